@@ -1,0 +1,28 @@
+// A ship with round figures, so that the tests' answers can be worked out by hand.
+import ./ship { Crane, Hull, Lot, Ship, Tank }
+
+// She displaces 410 tonnes for each metre of draught.
+pub const hull = Hull { length: 40, beam: 10, depth: 4, kg: 300_000, centre: 3 }
+
+// It holds 20 tonnes at 0.25 m, with a free surface moment of 213.33 tonne-metres.
+pub const tank = Tank {
+  name: "Water",
+  liquid: :fresh_water,
+  fill: 50,
+  length: 5,
+  width: 8,
+  height: 1,
+  floor: 0,
+  offset: 0,
+}
+
+// She weighs 820 tonnes and floats at 2 m. Her crane's tip is 12 m up and 10 m out.
+pub const coaster = Ship {
+  hull,
+  crane: Crane { reach: 5, height: 8, rating: 100_000 },
+  lots: [
+    Lot { name: "Rice", kg: 400_000, height: 2, offset: 0 },
+    Lot { name: "Timber", kg: 100_000, height: 5, offset: 0 },
+  ],
+  tanks: [tank],
+}

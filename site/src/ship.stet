@@ -1,0 +1,106 @@
+// What a trainee enters about the ship. Weights are in whole kilograms, and lengths are in metres
+// with two decimals, so the `units` of a length are whole centimetres.
+import json { Json }
+
+pub type Metres = Decimal(2)
+
+pub type Length = Metres where 10 <= it <= 200, "Enter 10 to 200 metres."
+pub type Beam = Metres where 4 <= it <= 30, "Enter 4 to 30 metres."
+pub type Depth = Metres where 1.5 <= it <= 20, "Enter 1.5 to 20 metres."
+pub type Height = Metres where 0 <= it <= 40, "Enter 0 to 40 metres."
+pub type Span = Metres where 0.1 <= it <= 60, "Enter 0.1 to 60 metres."
+pub type Boom = Metres where 1 <= it <= 25, "Enter 1 to 25 metres."
+
+// A distance from the centreline, which is positive to starboard.
+pub type Offset = Metres where -15 <= it <= 15, "Enter -15 to 15 metres."
+
+pub type Kilograms = Int where 0 <= it <= 50_000_000, "Enter 0 to 50,000,000 whole kilograms."
+
+pub type HullWeight = Int
+  where 1000 <= it <= 50_000_000, "Enter 1,000 to 50,000,000 whole kilograms."
+
+pub type Rating = Int where 100 <= it <= 500_000, "Enter 100 to 500,000 whole kilograms."
+pub type Percent = Int where 0 <= it <= 100, "Enter 0 to 100 percent."
+pub type Bays = Int where 1 <= it <= 4, "Enter 1 to 4 bays."
+
+// A density is in kilograms to the cubic metre.
+pub table Liquid | label: Str    | density: Int {
+  sea_water      | "Sea water"   | 1025
+  fresh_water    | "Fresh water" | 1000
+  coconut_oil    | "Coconut oil" | 920
+  diesel         | "Diesel"      | 850
+}
+
+pub const sea_density = 1025
+
+// A watertight box. Its weight is that of the empty ship with her crane, and `centre` is how far
+// above the keel that weight acts.
+pub data Hull is Json { length: Length, beam: Beam, depth: Depth, kg: HullWeight, centre: Height }
+
+// A lot of cargo, whose centre is `height` above the keel.
+pub data Lot is Json { name: Text, kg: Kilograms, height: Height, offset: Offset }
+
+// A box whose `floor` is measured from the keel. Walls that run fore and aft divide it into bays.
+pub data Tank is Json {
+  name: Text,
+  liquid: Liquid,
+  fill: Percent,
+  length: Span,
+  width: Span,
+  height: Span,
+  floor: Height,
+  offset: Offset,
+  bays: Bays = 1,
+}
+
+// The crane works over the starboard side. Its `reach` is measured from that side and its `height`
+// from the deck, so its tip is clear of any hull.
+pub data Crane is Json { reach: Boom, height: Boom, rating: Rating }
+
+pub data Ship is Json { hull: Hull, crane: Crane, lots: List<Lot>, tanks: List<Tank> }
+
+Liquid is Json
+
+// A cubic metre has this many cubic centimetres.
+pub const cubic_metre = 1_000_000
+
+// The liquid's weight, to the nearest kilogram.
+pub fn Tank.kg(self) -> Int {
+  claim result >= 0
+
+  volume = @length.units * @width.units * @height.units
+  (volume * @fill * @liquid.density + 50 * cubic_metre) / (100 * cubic_metre)
+}
+
+// The centimetres from the keel to the middle of the liquid, rounded up.
+pub fn Tank.centre(self) -> Int { @floor.units + (@height.units * @fill).ceil_div(200) }
+
+// A slack tank is partly filled, so its liquid can run to the low side.
+pub fn Tank.is_slack(self) -> Bool { 0 < @fill < 100 }
+
+// The free surface moment, density × length × width³ ÷ 12 for each bay, in kilogram-centimetres.
+// It's rounded up, which errs toward less stability.
+pub fn Tank.slosh(self) -> Int {
+  claim result >= 0
+  claim (result == 0) == (@fill == 0 or @fill == 100)
+
+  if not @is_slack() { return 0 }
+  width = i128(@width.units)
+  inertia = width * width * width * @length.units * @liquid.density
+  divisor = 12 * cubic_metre * @bays * @bays
+  Int((inertia + divisor - 1) / divisor)
+}
+
+// The centimetres from the keel to the crane's tip.
+pub fn Ship.tip_height(self) -> Int { @hull.depth.units + @crane.height.units }
+
+// The centimetres from the centreline to the crane's tip when it's swung right out.
+pub fn Ship.tip_offset(self) -> Int { @hull.beam.units.ceil_div(2) + @crane.reach.units }
+
+pub fn Lot.fits(self, hull: Hull) -> Bool { 2 * @offset.units.abs() <= hull.beam.units }
+
+pub fn Tank.fits(self, hull: Hull) -> Bool {
+  @length <= hull.length
+    and 2 * @offset.units.abs() + @width.units <= hull.beam.units
+    and @floor.units + @height.units <= hull.depth.units
+}
