@@ -1,0 +1,105 @@
+// The table of weights and moments, as a mate would write it out at each stage of a lift. Lengths
+// are in centimetres, and moments in kilogram-centimetres.
+import json { Json }
+import ./ship { Kilograms, Lot, Ship, Tank }
+
+// One line of the table, which says where a weight acts.
+pub data Weight { name: Text, kg: Int, height: Int, offset: Int, slosh: Int = 0 }
+
+pub fn Weight.moment_up(self) -> Int { @kg * @height }
+pub fn Weight.moment_across(self) -> Int { @kg * @offset }
+
+// The table's totals, which are all that stability depends on besides the hull.
+pub data Loading { kg: Int, moment_up: Int, moment_across: Int, slosh: Int }
+
+pub fn add_up(weights: [Weight]) -> Loading {
+  Loading {
+    kg: weights.sum(weight => weight.kg),
+    moment_up: weights.sum(weight => weight.moment_up()),
+    moment_across: weights.sum(weight => weight.moment_across()),
+    slosh: weights.sum(weight => weight.slosh),
+  }
+}
+
+fn lot_weight(lot: Lot) -> Weight {
+  Weight { name: lot.name, kg: lot.kg, height: lot.height.units, offset: lot.offset.units }
+}
+
+fn tank_weight(tank: Tank) -> Weight {
+  Weight {
+    name: tank.name,
+    kg: tank.kg(),
+    height: tank.centre(),
+    offset: tank.offset.units,
+    slosh: tank.slosh(),
+  }
+}
+
+// The empty ship comes first, then each lot, and then each tank.
+fn stowed_weights(ship: Ship) -> List<Weight> {
+  claim result.size > ship.lots.size
+  claim every i, lot in ship.lots { result[i + 1] == lot_weight(lot) }
+  claim every weight in result { weight.kg >= 0 and weight.slosh >= 0 }
+  claim result.sum(weight => weight.kg) == total_kg(ship)
+
+  hull = Weight { name: "Empty ship", kg: ship.hull.kg, height: ship.hull.centre.units, offset: 0 }
+  [hull] + ship.lots.map(lot_weight) + ship.tanks.map(tank_weight)
+}
+
+// Everything that the ship weighs before a lift begins.
+pub spec fn total_kg(ship: Ship) -> Int {
+  ship.hull.kg + ship.lots.sum(lot => lot.kg) + ship.tanks.sum(tank => tank.kg())
+}
+
+// Where the lifted cargo is. A hanging load has no height of its own, since it acts from the
+// crane's tip however much wire is out. Once it's landed, the boat carries it.
+pub type Place = stowed | hanging(offset: Int) | landed
+
+// A ship, and which of her lots the crane is to lift from.
+pub data Job is Json { ship: Ship, chosen: Int } where 0 <= chosen < ship.lots.size
+
+pub fn Job.lot(self) -> read Lot { @ship.lots[@chosen] }
+
+pub fn Job.stowed(self) -> Loading { add_up(stowed_weights(@ship)) }
+
+// The table when `kg` of the chosen lot is at `place`.
+pub fn Job.weights(self, kg: Int, place: Place) -> List<Weight> {
+  require 0 <= kg <= @lot().kg
+
+  // Lifting cargo that's aboard never changes the total. Only landing it does, by just its weight.
+  claim result.sum(weight => weight.kg) == total_kg(@ship) - (if place is :landed { kg } else { 0 })
+  claim every weight in result { weight.kg >= 0 }
+
+  var weights = stowed_weights(@ship)
+  if place is :stowed { return weights }
+  weights[@chosen + 1].kg -= kg
+  if place is :hanging(offset) {
+    weights.push(Weight { name: "On the hook", kg, height: @ship.tip_height(), offset })
+  }
+
+  weights
+}
+
+pub fn Job.loading(self, kg: Int, place: Place) -> Loading {
+  require 0 <= kg <= @lot().kg
+
+  claim result.kg == total_kg(@ship) - (if place is :landed { kg } else { 0 })
+  claim result.kg > 0
+  claim result.slosh == @stowed().slosh
+
+  // A hanging load counts as if it had been moved to the crane's tip.
+  claim if place is :hanging(offset) {
+    result.moment_up == @stowed().moment_up + kg * (@ship.tip_height() - @lot().height.units)
+      and result.moment_across == @stowed().moment_across + kg * (offset - @lot().offset.units)
+  }
+
+  add_up(@weights(kg, place))
+}
+
+// The boat leaves with `kg` of the chosen lot.
+pub fn Job.send_ashore(edit self, kg: Kilograms) {
+  require kg <= @lot().kg
+  claim total_kg(@ship) == total_kg(old @ship) - kg
+
+  @ship.lots[@chosen].kg -= kg
+}
