@@ -1,5 +1,6 @@
 // A ship with round figures, so that the tests' answers can be worked out by hand.
 import ./ship { Crane, Hull, Lot, Ship, Tank }
+import ./stability { Limits }
 
 // She displaces 410 tonnes for each metre of draught.
 pub const hull = Hull { length: 40, beam: 10, depth: 4, kg: 300_000, centre: 3 }
@@ -26,3 +27,5 @@ pub const coaster = Ship {
   ],
   tanks: [tank],
 }
+
+pub const limits = Limits { heel: 5, freeboard: 0.3, gm: 0.15 }

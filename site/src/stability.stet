@@ -1,0 +1,153 @@
+// Decides whether a loading is within the mate's limits. It works in whole numbers, so that its
+// verdicts can be proved. Lengths are in centimetres, and moments in kilogram-centimetres.
+import json { Json }
+import ./loading { Loading }
+import ./ship { Hull, Metres, cubic_metre, sea_density }
+
+// A heel is measured as a slope, which is its tangent in millionths.
+const million = 1_000_000
+
+pub type Degrees = Decimal(1)
+pub type HeelLimit = Degrees where 0.5 <= it <= 20, "Enter 0.5 to 20 degrees."
+pub type Margin = Metres where 0.01 <= it <= 5, "Enter 0.01 to 5 metres."
+
+// The most heel, and the least freeboard and metacentric height, that a lift may cause.
+pub data Limits is Json { heel: HeelLimit, freeboard: Margin, gm: Margin }
+
+// The bilge is a limit because the wall-sided formula is only right while it stays under water.
+pub type Breach = heel | deck_edge | stability | bilge
+
+// It's rounded down, so that a slope within it is within the angle.
+pub fn Limits.slope(self) -> Int {
+  claim 0 <= result <= million
+
+  (F64(@heel).to_radians().tan() * F64(million)).floor().to_int_clamped(0, million)
+}
+
+// The kilograms that sink the hull by a centimetre, in millionths.
+fn immersion(hull: Hull) -> Int {
+  claim result > 0
+
+  sea_density * hull.length.units * hull.beam.units
+}
+
+pub fn floats(hull: Hull, kg: Int) -> Bool {
+  i128(kg) * cubic_metre < i128(immersion(hull)) * hull.depth.units
+}
+
+// The weight times KB, the height of the centre of buoyancy, which is half the draught.
+pub fn buoyancy_moment(hull: Hull, kg: Int) -> Int {
+  Int(i128(kg) * kg * cubic_metre / (2 * immersion(hull)))
+}
+
+// The weight times BM, the height of the metacentre above the centre of buoyancy. For a box, it's
+// the same at every draught.
+pub fn waterplane_moment(hull: Hull) -> Int {
+  claim result >= 0
+
+  Int(i128(immersion(hull)) * hull.beam.units * hull.beam.units / (12 * cubic_metre))
+}
+
+// The weight times GM, after the loss to slack tanks. She's stable only if it's above zero.
+pub fn stiffness(hull: Hull, loading: Loading) -> Int {
+  buoyancy_moment(hull, loading.kg) + waterplane_moment(hull) - loading.moment_up - loading.slosh
+}
+
+// The wall-sided formula: at a heel whose tangent is t, she resists a heeling moment of up to
+// weight × t × (GM + BM × t² ÷ 2). If that's enough at `slope`, she comes to rest there or sooner.
+pub spec fn is_held_at(hull: Hull, loading: Loading, slope: Int) -> Bool {
+  2 * million * million * million * max(loading.moment_across, -loading.moment_across)
+    <= 2 * million * million * stiffness(hull, loading) * slope
+      + waterplane_moment(hull) * slope * slope * slope
+}
+
+// At `slope`, the draught plus half the beam × t is at least `clearance` short of the depth.
+pub spec fn has_freeboard(hull: Hull, kg: Int, slope: Int, clearance: Int) -> Bool {
+  per_centimetre = sea_density * hull.length.units * hull.beam.units
+  2 * million * cubic_metre * kg + per_centimetre * hull.beam.units * slope
+    <= 2 * million * per_centimetre * (hull.depth.units - clearance)
+}
+
+// At `slope`, half the beam × t is no more than the draught.
+spec fn has_wet_bilge(hull: Hull, kg: Int, slope: Int) -> Bool {
+  sea_density * hull.length.units * hull.beam.units * hull.beam.units * slope
+    <= 2 * million * cubic_metre * kg
+}
+
+spec fn rests_safely_by(hull: Hull, loading: Loading, limits: Limits, slope: Int) -> Bool {
+  is_held_at(hull, loading, slope)
+    and has_freeboard(hull, loading.kg, slope, limits.freeboard.units)
+    and has_wet_bilge(hull, loading.kg, slope)
+}
+
+pub spec fn is_within(hull: Hull, loading: Loading, limits: Limits) -> Bool {
+  stiffness(hull, loading) >= limits.gm.units * loading.kg
+    and any slope in 0..=limits.slope() { rests_safely_by(hull, loading, limits, slope) }
+}
+
+// The slope at which a side of the ship has risen or sunk by `distance`, which is in centimetres
+// times the immersion.
+fn slope_for(hull: Hull, distance: i128) -> Int {
+  claim every slope: Int {
+    (slope <= result) == (immersion(hull) * hull.beam.units * slope <= 2 * million * distance)
+  }
+
+  Int((2 * million * distance).floor_div(immersion(hull) * hull.beam.units))
+}
+
+// The steepest slope that's allowed, and the limit that sets it. It's negative if she has too
+// little freeboard even when she's upright.
+fn steepest_allowed(hull: Hull, kg: Int, limits: Limits) -> (Int, Breach) {
+  claim every slope: Int {
+    (slope <= result.0)
+      == (slope <= limits.slope()
+        and has_freeboard(hull, kg, slope, limits.freeboard.units)
+        and has_wet_bilge(hull, kg, slope))
+  }
+
+  draught = i128(kg) * cubic_metre
+  deepest = i128(immersion(hull)) * (hull.depth.units - limits.freeboard.units)
+  to_deck = slope_for(hull, deepest - draught)
+  to_bilge = slope_for(hull, draught)
+  if to_deck <= min(to_bilge, limits.slope()) { return (to_deck, :deck_edge) }
+  if to_bilge < limits.slope() { (to_bilge, :bilge) } else { (limits.slope(), :heel) }
+}
+
+// The greatest heeling moment that she resists at `slope`.
+fn righting_moment(hull: Hull, loading: Loading, slope: Int) -> i128 {
+  claim (loading.moment_across.abs() <= result) == is_held_at(hull, loading, slope)
+
+  from_gm = i128(stiffness(hull, loading)) * slope * 2 * million * million
+  from_walls = i128(waterplane_moment(hull)) * slope * slope * slope
+  (from_gm + from_walls).floor_div(2 * million * million * million)
+}
+
+// Returns the limit that this loading breaks, if it breaks any.
+pub fn breach(hull: Hull, loading: Loading, limits: Limits) -> Breach? {
+  require loading.kg > 0
+  claim (result is none) == is_within(hull, loading, limits)
+
+  (slope, limit) = steepest_allowed(hull, loading.kg, limits)
+  if slope < 0 { return :deck_edge }
+  if stiffness(hull, loading) < limits.gm.units * loading.kg { return :stability }
+  if loading.moment_across.abs() > righting_moment(hull, loading, slope) {
+    prove every less in 0..=slope { not is_held_at(hull, loading, less) } by {
+      resists_more_as_she_heels(hull, loading, less, slope)
+    }
+
+    return limit
+  }
+
+  none
+}
+
+proof fn resists_more_as_she_heels(hull: Hull, loading: Loading, slope: Int, steeper: Int) {
+  require 0 <= slope <= steeper, stiffness(hull, loading) >= 0
+  claim if is_held_at(hull, loading, slope) { is_held_at(hull, loading, steeper) }
+
+  prove slope * slope <= steeper * steeper
+  prove slope * slope * slope <= steeper * steeper * steeper
+
+  mul_monotonic(slope * slope * slope, steeper * steeper * steeper, waterplane_moment(hull))
+  mul_monotonic(slope, steeper, stiffness(hull, loading))
+}
