@@ -6,17 +6,14 @@ import ./ship { Kilograms, Lot, Ship, Tank }
 // One line of the table, which says where a weight acts.
 pub data Weight { name: Text, kg: Int, height: Int, offset: Int, slosh: Int = 0 }
 
-pub fn Weight.moment_up(self) -> Int { @kg * @height }
-pub fn Weight.moment_across(self) -> Int { @kg * @offset }
-
 // The table's totals, which are all that stability depends on besides the hull.
 pub data Loading { kg: Int, moment_up: Int, moment_across: Int, slosh: Int }
 
 pub fn add_up(weights: [Weight]) -> Loading {
   Loading {
     kg: weights.sum(weight => weight.kg),
-    moment_up: weights.sum(weight => weight.moment_up()),
-    moment_across: weights.sum(weight => weight.moment_across()),
+    moment_up: weights.sum(weight => weight.kg * weight.height),
+    moment_across: weights.sum(weight => weight.kg * weight.offset),
     slosh: weights.sum(weight => weight.slosh),
   }
 }
@@ -41,6 +38,9 @@ fn stowed_weights(ship: Ship) -> List<Weight> {
   claim every i, lot in ship.lots { result[i + 1] == lot_weight(lot) }
   claim every weight in result { weight.kg >= 0 and weight.slosh >= 0 }
   claim result.sum(weight => weight.kg) == total_kg(ship)
+  claim result.sum(weight => weight.kg * weight.height) == total_moment_up(ship)
+  claim result.sum(weight => weight.kg * weight.offset) == total_moment_across(ship)
+  claim result.sum(weight => weight.slosh) == total_slosh(ship)
 
   hull = Weight { name: "Empty ship", kg: ship.hull.kg, height: ship.hull.centre.units, offset: 0 }
   [hull] + ship.lots.map(lot_weight) + ship.tanks.map(tank_weight)
@@ -51,6 +51,19 @@ pub spec fn total_kg(ship: Ship) -> Int {
   ship.hull.kg + ship.lots.sum(lot => lot.kg) + ship.tanks.sum(tank => tank.kg())
 }
 
+pub spec fn total_moment_up(ship: Ship) -> Int {
+  ship.hull.kg * ship.hull.centre.units
+    + ship.lots.sum(lot => lot.kg * lot.height.units)
+    + ship.tanks.sum(tank => tank.kg() * tank.centre())
+}
+
+pub spec fn total_moment_across(ship: Ship) -> Int {
+  ship.lots.sum(lot => lot.kg * lot.offset.units)
+    + ship.tanks.sum(tank => tank.kg() * tank.offset.units)
+}
+
+pub spec fn total_slosh(ship: Ship) -> Int { ship.tanks.sum(tank => tank.slosh()) }
+
 // Where the lifted cargo is. A hanging load has no height of its own, since it acts from the
 // crane's tip however much wire is out. Once it's landed, the boat carries it.
 pub type Place = stowed | hanging(offset: Int) | landed
@@ -60,7 +73,9 @@ pub data Job is Json { ship: Ship, chosen: Int } where 0 <= chosen < ship.lots.s
 
 pub fn Job.lot(self) -> read Lot { @ship.lots[@chosen] }
 
-pub fn Job.stowed(self) -> Loading { add_up(stowed_weights(@ship)) }
+pub fn Job.can_reach(self) -> Bool { @lot().height.units < @ship.tip_height() }
+
+pub fn Job.stowed(self) -> Loading { @loading(0, :stowed) }
 
 // The table when `kg` of the chosen lot is at `place`.
 pub fn Job.weights(self, kg: Int, place: Place) -> List<Weight> {
@@ -69,6 +84,11 @@ pub fn Job.weights(self, kg: Int, place: Place) -> List<Weight> {
   // Lifting cargo that's aboard never changes the total. Only landing it does, by just its weight.
   claim result.sum(weight => weight.kg) == total_kg(@ship) - (if place is :landed { kg } else { 0 })
   claim every weight in result { weight.kg >= 0 }
+  claim result.sum(weight => weight.slosh) == total_slosh(@ship)
+  claim result.sum(weight => weight.kg * weight.height)
+    == total_moment_up(@ship) + kg * @shift(place).0
+  claim result.sum(weight => weight.kg * weight.offset)
+    == total_moment_across(@ship) + kg * @shift(place).1
 
   var weights = stowed_weights(@ship)
   if place is :stowed { return weights }
@@ -80,18 +100,23 @@ pub fn Job.weights(self, kg: Int, place: Place) -> List<Weight> {
   weights
 }
 
+// What each lifted kilogram adds to the moments up and across. A hanging load counts as if it had
+// been moved to the crane's tip.
+pub spec fn Job.shift(self, place: Place) -> (Int, Int) {
+  (height, offset) = (@lot().height.units, @lot().offset.units)
+  match place {
+    :stowed => (0, 0)
+    :hanging(hook) => (@ship.tip_height() - height, hook - offset)
+    :landed => (-height, -offset)
+  }
+}
+
 pub fn Job.loading(self, kg: Int, place: Place) -> Loading {
   require 0 <= kg <= @lot().kg
-
-  claim result.kg == total_kg(@ship) - (if place is :landed { kg } else { 0 })
-  claim result.kg > 0
-  claim result.slosh == @stowed().slosh
-
-  // A hanging load counts as if it had been moved to the crane's tip.
-  claim if place is :hanging(offset) {
-    result.moment_up == @stowed().moment_up + kg * (@ship.tip_height() - @lot().height.units)
-      and result.moment_across == @stowed().moment_across + kg * (offset - @lot().offset.units)
-  }
+  claim result.kg == total_kg(@ship) - (if place is :landed { kg } else { 0 }) and result.kg > 0
+  claim result.slosh == total_slosh(@ship)
+  claim result.moment_up == total_moment_up(@ship) + kg * @shift(place).0
+  claim result.moment_across == total_moment_across(@ship) + kg * @shift(place).1
 
   add_up(@weights(kg, place))
 }

@@ -50,19 +50,39 @@ pub fn waterplane_moment(hull: Hull) -> Int {
 
 // The weight times GM, after the loss to slack tanks. She's stable only if it's above zero.
 pub fn stiffness(hull: Hull, loading: Loading) -> Int {
+  claim result == condition_of(hull, loading).stiffness
+
   buoyancy_moment(hull, loading.kg) + waterplane_moment(hull) - loading.moment_up - loading.slosh
+}
+
+// What the claims need to know of a loading, in numbers that can't overflow.
+pub spec data Condition { kg: Int, stiffness: Int, heeling: Int }
+
+// The weight times KM, which is draught ÷ 2 + beam² ÷ (12 × draught). Each part is rounded down.
+pub spec fn metacentre_moment(hull: Hull, kg: Int) -> Int {
+  per_centimetre = sea_density * hull.length.units * hull.beam.units
+  kg * kg * cubic_metre / (2 * per_centimetre)
+    + per_centimetre * hull.beam.units * hull.beam.units / (12 * cubic_metre)
+}
+
+pub spec fn condition_of(hull: Hull, loading: Loading) -> Condition {
+  Condition {
+    kg: loading.kg,
+    stiffness: metacentre_moment(hull, loading.kg) - loading.moment_up - loading.slosh,
+    heeling: loading.moment_across,
+  }
 }
 
 // The wall-sided formula: at a heel whose tangent is t, she resists a heeling moment of up to
 // weight × t × (GM + BM × t² ÷ 2). If that's enough at `slope`, she comes to rest there or sooner.
-pub spec fn is_held_at(hull: Hull, loading: Loading, slope: Int) -> Bool {
-  2 * million * million * million * max(loading.moment_across, -loading.moment_across)
-    <= 2 * million * million * stiffness(hull, loading) * slope
+spec fn is_held_at(hull: Hull, condition: Condition, slope: Int) -> Bool {
+  2 * million * million * million * max(condition.heeling, -condition.heeling)
+    <= 2 * million * million * condition.stiffness * slope
       + waterplane_moment(hull) * slope * slope * slope
 }
 
 // At `slope`, the draught plus half the beam × t is at least `clearance` short of the depth.
-pub spec fn has_freeboard(hull: Hull, kg: Int, slope: Int, clearance: Int) -> Bool {
+spec fn has_freeboard(hull: Hull, kg: Int, slope: Int, clearance: Int) -> Bool {
   per_centimetre = sea_density * hull.length.units * hull.beam.units
   2 * million * cubic_metre * kg + per_centimetre * hull.beam.units * slope
     <= 2 * million * per_centimetre * (hull.depth.units - clearance)
@@ -74,15 +94,15 @@ spec fn has_wet_bilge(hull: Hull, kg: Int, slope: Int) -> Bool {
     <= 2 * million * cubic_metre * kg
 }
 
-spec fn rests_safely_by(hull: Hull, loading: Loading, limits: Limits, slope: Int) -> Bool {
-  is_held_at(hull, loading, slope)
-    and has_freeboard(hull, loading.kg, slope, limits.freeboard.units)
-    and has_wet_bilge(hull, loading.kg, slope)
+spec fn rests_safely_by(hull: Hull, condition: Condition, limits: Limits, slope: Int) -> Bool {
+  is_held_at(hull, condition, slope)
+    and has_freeboard(hull, condition.kg, slope, limits.freeboard.units)
+    and has_wet_bilge(hull, condition.kg, slope)
 }
 
-pub spec fn is_within(hull: Hull, loading: Loading, limits: Limits) -> Bool {
-  stiffness(hull, loading) >= limits.gm.units * loading.kg
-    and any slope in 0..=limits.slope() { rests_safely_by(hull, loading, limits, slope) }
+pub spec fn is_within(hull: Hull, condition: Condition, limits: Limits) -> Bool {
+  condition.stiffness >= limits.gm.units * condition.kg
+    and any slope in 0..=limits.slope() { rests_safely_by(hull, condition, limits, slope) }
 }
 
 // The slope at which a side of the ship has risen or sunk by `distance`, which is in centimetres
@@ -115,7 +135,8 @@ fn steepest_allowed(hull: Hull, kg: Int, limits: Limits) -> (Int, Breach) {
 
 // The greatest heeling moment that she resists at `slope`.
 fn righting_moment(hull: Hull, loading: Loading, slope: Int) -> i128 {
-  claim (loading.moment_across.abs() <= result) == is_held_at(hull, loading, slope)
+  claim (loading.moment_across.abs() <= result)
+    == is_held_at(hull, condition_of(hull, loading), slope)
 
   from_gm = i128(stiffness(hull, loading)) * slope * 2 * million * million
   from_walls = i128(waterplane_moment(hull)) * slope * slope * slope
@@ -125,14 +146,15 @@ fn righting_moment(hull: Hull, loading: Loading, slope: Int) -> i128 {
 // Returns the limit that this loading breaks, if it breaks any.
 pub fn breach(hull: Hull, loading: Loading, limits: Limits) -> Breach? {
   require loading.kg > 0
-  claim (result is none) == is_within(hull, loading, limits)
+  claim (result is none) == is_within(hull, condition_of(hull, loading), limits)
 
   (slope, limit) = steepest_allowed(hull, loading.kg, limits)
   if slope < 0 { return :deck_edge }
   if stiffness(hull, loading) < limits.gm.units * loading.kg { return :stability }
   if loading.moment_across.abs() > righting_moment(hull, loading, slope) {
-    prove every less in 0..=slope { not is_held_at(hull, loading, less) } by {
-      resists_more_as_she_heels(hull, loading, less, slope)
+    spec condition = condition_of(hull, loading)
+    prove every less in 0..=slope { not is_held_at(hull, condition, less) } by {
+      resists_more_as_she_heels(hull, condition, less, slope)
     }
 
     return limit
@@ -141,13 +163,40 @@ pub fn breach(hull: Hull, loading: Loading, limits: Limits) -> Breach? {
   none
 }
 
-proof fn resists_more_as_she_heels(hull: Hull, loading: Loading, slope: Int, steeper: Int) {
-  require 0 <= slope <= steeper, stiffness(hull, loading) >= 0
-  claim if is_held_at(hull, loading, slope) { is_held_at(hull, loading, steeper) }
+proof fn resists_more_as_she_heels(hull: Hull, condition: Condition, slope: Int, steeper: Int) {
+  require 0 <= slope <= steeper, condition.stiffness >= 0
+  claim if is_held_at(hull, condition, slope) { is_held_at(hull, condition, steeper) }
 
   prove slope * slope <= steeper * steeper
   prove slope * slope * slope <= steeper * steeper * steeper
 
   mul_monotonic(slope * slope * slope, steeper * steeper * steeper, waterplane_moment(hull))
-  mul_monotonic(slope, steeper, stiffness(hull, loading))
+  mul_monotonic(slope, steeper, condition.stiffness)
+}
+
+// At the same weight, more stiffness and a smaller heeling moment are never worse.
+pub proof fn is_within_if_easier(hull: Hull, limits: Limits, hard: Condition, easy: Condition) {
+  require is_within(hull, hard, limits), easy.kg == hard.kg, easy.stiffness >= hard.stiffness
+  require max(easy.heeling, -easy.heeling) <= max(hard.heeling, -hard.heeling)
+  claim is_within(hull, easy, limits)
+
+  prove every slope in 0..=limits.slope() {
+    if is_held_at(hull, hard, slope) { is_held_at(hull, easy, slope) }
+  } by {
+    mul_monotonic(hard.stiffness, easy.stiffness, slope)
+  }
+}
+
+// She's stable, and comes to rest with her deck edge at least a centimetre above the sea.
+pub spec fn keeps_deck_dry(hull: Hull, condition: Condition) -> Bool {
+  condition.stiffness > 0 and any slope in 0..=million {
+    is_held_at(hull, condition, slope)
+      and has_freeboard(hull, condition.kg, slope, 1)
+      and has_wet_bilge(hull, condition.kg, slope)
+  }
+}
+
+pub proof fn any_limits_keep_the_deck_dry(hull: Hull, condition: Condition, limits: Limits) {
+  require is_within(hull, condition, limits), condition.kg > 0
+  claim keeps_deck_dry(hull, condition)
 }

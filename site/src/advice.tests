@@ -1,0 +1,70 @@
+import ./samples { coaster, limits }
+
+// With everything stowed, her weight × GM is 1818.33 tonne-metres, and her weight × BM 3416.67.
+const timber = Job { ship: coaster, chosen: 1 }
+
+test "the heaviest lift takes her to the chosen angle, to the kilogram" {
+  // With t = tan 5°, 10 w = t × (1818.33 − 7 w + 3416.67 t² ÷ 2).
+  expect heaviest_lift(timber, limits)
+    == Advice { kg: 15_098, obstacle: :breach(:full_reach, :heel) }
+}
+
+test "a list away from the crane allows more" {
+  var job = timber
+  job.ship.lots[1].offset = -0.5
+  expect heaviest_lift(job, limits).kg == 18_918
+}
+
+test "the deck edge stops a deep ship short of the angle" {
+  var job = timber
+  job.ship.lots[0].kg = 1_015_000
+  expect heaviest_lift(job, limits)
+    == Advice { kg: 8_880, obstacle: :breach(:full_reach, :deck_edge) }
+}
+
+test "the least GM is kept from the moment of picking up" {
+  // 1818.33 − 7 w = 2 × 820.
+  expect heaviest_lift(timber, Limits { ..limits, heel: 20, gm: 2 })
+    == Advice { kg: 25_476, obstacle: :breach(:pick_up, :stability) }
+}
+
+test "picking up can make a list worse, though the swing would cure it" {
+  var job = timber
+  job.ship.lots[0].offset = -0.25
+  job.ship.lots[1].offset = -0.5
+  expect heaviest_lift(job, limits) == Advice { kg: 16_698, obstacle: :breach(:pick_up, :heel) }
+}
+
+test "landing a load that balanced her can be the limit" {
+  var job = timber
+  job.ship.lots[0].offset = -1
+  job.ship.lots[1].offset = 2.8
+  expect heaviest_lift(job, limits) == Advice { kg: 15_863, obstacle: :breach(:landing, :heel) }
+}
+
+test "no more is suggested than the crane is rated for, or than there is" {
+  var job = timber
+  job.ship.crane.rating = 9_000
+  expect heaviest_lift(job, limits) == Advice { kg: 9_000, obstacle: :crane_rating }
+  job.ship.lots[1].kg = 8_000
+  expect heaviest_lift(job, limits) == Advice { kg: 8_000, obstacle: :no_more_cargo }
+  job.ship.lots[1].kg = 0
+  expect heaviest_lift(job, limits) == Advice { kg: 0, obstacle: :no_more_cargo }
+}
+
+test "nothing is suggested for cargo that's as high as the crane's tip" {
+  var job = timber
+  job.ship.lots[1].height = 12
+  expect heaviest_lift(job, limits) == Advice { kg: 0, obstacle: :tip_too_low }
+}
+
+test "nothing is suggested for a ship that's unstable, listing too far or sunk" {
+  var job = timber
+  job.ship.lots[0].height = 7
+  expect heaviest_lift(job, limits) == Advice { kg: 0, obstacle: :breach(:pick_up, :stability) }
+  job = timber
+  job.ship.lots[0].offset = -0.5
+  expect heaviest_lift(job, limits) == Advice { kg: 0, obstacle: :breach(:pick_up, :heel) }
+  job.ship.lots[0].kg = 2_000_000
+  expect heaviest_lift(job, limits) == Advice { kg: 0, obstacle: :breach(:pick_up, :deck_edge) }
+}

@@ -1,0 +1,67 @@
+// What a lift does to the ship at every point of its swing. Only proofs use this file.
+import ./loading { Job, total_kg, total_moment_across, total_moment_up, total_slosh }
+import ./stability { Condition, Limits, is_within, metacentre_moment }
+
+// Whether the hook passes over `offset` on its way from the stow to full reach.
+pub spec fn is_on_the_way(job: Job, offset: Int) -> Bool {
+  (from, to) = (job.lot().offset.units, job.ship.tip_offset())
+  min(from, to) <= offset <= max(from, to)
+}
+
+// The ship weighs what she did, but the load has in effect been moved to the crane's tip.
+pub spec fn hanging(job: Job, kg: Int, offset: Int) -> Condition {
+  (ship, lot) = (job.ship, job.lot())
+  moment_up = total_moment_up(ship) + kg * (ship.tip_height() - lot.height.units)
+  Condition {
+    kg: total_kg(ship),
+    stiffness: metacentre_moment(ship.hull, total_kg(ship)) - moment_up - total_slosh(ship),
+    heeling: total_moment_across(ship) + kg * (offset - lot.offset.units),
+  }
+}
+
+// The boat has the load, and the ship is that much lighter.
+pub spec fn landed(job: Job, kg: Int) -> Condition {
+  (ship, lot) = (job.ship, job.lot())
+  moment_up = total_moment_up(ship) - kg * lot.height.units
+  Condition {
+    kg: total_kg(ship) - kg,
+    stiffness: metacentre_moment(ship.hull, total_kg(ship) - kg) - moment_up - total_slosh(ship),
+    heeling: total_moment_across(ship) - kg * lot.offset.units,
+  }
+}
+
+pub spec fn swings_within(job: Job, limits: Limits, kg: Int) -> Bool {
+  every offset: Int {
+    if is_on_the_way(job, offset) { is_within(job.ship.hull, hanging(job, kg, offset), limits) }
+  }
+}
+
+// If a lift is within the limits at both ends of its swing, then so is that lift or any lighter one
+// all the way between them. That's why the solver only has to look at the ends.
+pub proof fn the_ends_are_worst(job: Job, limits: Limits, kg: Int, lighter: Int) {
+  require 0 <= lighter <= kg, job.can_reach()
+  require is_within(job.ship.hull, hanging(job, kg, job.lot().offset.units), limits)
+  require is_within(job.ship.hull, hanging(job, kg, job.ship.tip_offset()), limits)
+  claim swings_within(job, limits, lighter)
+
+  (from, to) = (job.lot().offset.units, job.ship.tip_offset())
+  (first, last) = (hanging(job, kg, from), hanging(job, kg, to))
+  is_first_worse = max(first.heeling, -first.heeling) > max(last.heeling, -last.heeling)
+  worse = if is_first_worse { first } else { last }
+  mul_monotonic(lighter, kg, job.ship.tip_height() - job.lot().height.units)
+  prove every offset: Int {
+    if is_on_the_way(job, offset) {
+      is_within(job.ship.hull, hanging(job, lighter, offset), limits)
+    }
+  } by {
+    if is_on_the_way(job, offset) {
+      moment_is_between(lighter, offset - from, kg, to - from)
+      stability.is_within_if_easier(job.ship.hull, limits, worse, hanging(job, lighter, offset))
+    }
+  }
+}
+
+proof fn moment_is_between(lighter: Int, nearer: Int, kg: Int, distance: Int) {
+  require 0 <= lighter <= kg, min(0, distance) <= nearer <= max(0, distance)
+  claim min(0, kg * distance) <= lighter * nearer <= max(0, kg * distance)
+}
