@@ -1,4 +1,5 @@
 // A ship with round figures, so that the tests' answers can be worked out by hand.
+import ./loading { Loading }
 import ./ship { Crane, Hull, Lot, Ship, Tank }
 import ./stability { Limits }
 
@@ -29,3 +30,8 @@ pub const coaster = Ship {
 }
 
 pub const limits = Limits { heel: 5, freeboard: 0.3, gm: 0.15 }
+
+// The sample hull with this many tonnes, whose centre is `height` centimetres above the keel.
+pub fn loaded(tonnes: Int, height: Int, moment_across: Int = 0) -> Loading {
+  Loading { kg: tonnes * 1000, moment_up: tonnes * 1000 * height, moment_across, slosh: 0 }
+}

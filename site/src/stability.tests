@@ -1,9 +1,4 @@
-import ./samples { hull, limits }
-
-// The sample hull with this many tonnes, whose centre is `height` centimetres above the keel.
-fn loaded(tonnes: Int, height: Int, moment_across: Int = 0) -> Loading {
-  Loading { kg: tonnes * 1000, moment_up: tonnes * 1000 * height, moment_across, slosh: 0 }
-}
+import ./samples { hull, limits, loaded }
 
 test "GM is KB + BM − KG, less the loss to slosh" {
   // At 2 m, KB is 1 m and BM is 10² ÷ (12 × 2) = 4.1667 m.

@@ -1,0 +1,101 @@
+// Finds the angle at which the ship comes to rest, by where her buoyancy balances her weight. It
+// goes by the true shape of the box under water, so it stays right after her deck edge has gone in.
+import ./loading { Loading }
+import ./section { Point, Section }
+import ./ship { Hull, sea_density }
+import ./stability { condition_of, floats, stiffness }
+
+// A ship that hasn't come to rest by this many degrees counts as capsized.
+pub const steepest = 60.0
+
+// The angle is in degrees, and is positive to starboard. Only a ship that's stable has one.
+pub type Heel = leans(degrees: F64) | unstable | capsizes | sinks
+
+pub fn Heel.degrees(self) -> F64? {
+  if self is :leans(degrees) { degrees } else { none }
+}
+
+// The heights above the keel that a mate works with, in metres. `gravity` is where the weight acts
+// in effect, so it has been raised by `slosh`, the loss to slack tanks.
+pub data Trim { beam: F64, depth: F64, draught: F64, gravity: Point, slosh: F64 }
+
+pub fn trim_of(hull: Hull, loading: Loading) -> Trim {
+  kg = F64(loading.kg)
+  Trim {
+    beam: F64(hull.beam),
+    depth: F64(hull.depth),
+    draught: kg / (F64(sea_density) * F64(hull.length) * F64(hull.beam)),
+    gravity: Point {
+      x: F64(loading.moment_across) / kg / 100.0,
+      y: F64(loading.moment_up + loading.slosh) / kg / 100.0,
+    },
+    slosh: F64(loading.slosh) / kg / 100.0,
+  }
+}
+
+pub fn Trim.kb(self) -> F64 { @draught / 2.0 }
+pub fn Trim.bm(self) -> F64 { @beam * @beam / (12.0 * @draught) }
+pub fn Trim.km(self) -> F64 { @kb() + @bm() }
+pub fn Trim.gm(self) -> F64 { @km() - @gravity.y }
+
+pub fn Trim.displaced(self, degrees: F64) -> section.Water {
+  Section { width: @beam, height: @depth, depth: min(@draught, @depth) }.water(degrees)
+}
+
+// How far the low deck edge is above the sea. It's negative once that's under water.
+pub fn Trim.freeboard(self, degrees: F64) -> F64 {
+  Point { x: @beam / 2.0, y: @depth - @displaced(degrees).level }.heeled(degrees.abs()).y
+}
+
+// 1 if she leans to starboard or is upright, and -1 if she leans to port.
+pub fn Trim.side(self) -> F64 {
+  if @gravity.x < 0.0 { -1.0 } else { 1.0 }
+}
+
+// GZ, the lever by which buoyancy turns her back when she's `degrees` over toward her low side.
+pub fn Trim.lever(self, degrees: F64) -> F64 {
+  @displaced(degrees).centre.plus(-@gravity.x.abs(), -@gravity.y).heeled(degrees).x
+}
+
+// The angle at which her deck edge goes under.
+pub fn Trim.deck_edge_angle(self) -> F64 {
+  first_where(0.0, 89.0, degrees => @freeboard(degrees) <= 0.0)
+}
+
+// Narrows down on the angle at which a test that fails at `low` and passes at `high` changes.
+fn first_where(low: F64, high: F64, passes: fn(F64) -> Bool) -> F64 {
+  var below = low, above = high
+  for _ in 0..40 {
+    middle = (below + above) / 2.0
+    if passes(middle) { above = middle } else { below = middle }
+  }
+
+  above
+}
+
+fn Trim.resting_angle(self) -> F64? {
+  if @gravity.x == 0.0 { return 0.0 }
+
+  // The lever can't change sign twice while the sea meets both her sides. After that it can, so
+  // the search goes on in small steps.
+  slope = 2.0 * min(@draught, @depth - @draught) / @beam
+  var low = 0.0, high = min(slope.atan().to_degrees(), steepest)
+  while @lever(high) < 0.0 {
+    if high >= steepest { return none }
+    (low, high) = (high, min(high + 0.25, steepest))
+  }
+
+  @side() * first_where(low, high, degrees => @lever(degrees) >= 0.0)
+}
+
+pub fn heel_of(hull: Hull, loading: Loading) -> Heel {
+  // An unstable ship never gets an angle, and a stable one is never called unstable.
+  claim (result is :sinks) == not floats(hull, loading.kg)
+  claim (result is :unstable)
+    == (floats(hull, loading.kg) and condition_of(hull, loading).stiffness <= 0)
+  claim if result is :leans(_) { condition_of(hull, loading).stiffness > 0 }
+
+  if not floats(hull, loading.kg) { return :sinks }
+  if stiffness(hull, loading) <= 0 { return :unstable }
+  if trim_of(hull, loading).resting_angle() is some(degrees) { :leans(degrees) } else { :capsizes }
+}
