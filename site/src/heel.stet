@@ -42,9 +42,9 @@ pub fn Trim.displaced(self, degrees: F64) -> section.Water {
   Section { width: @beam, height: @depth, depth: min(@draught, @depth) }.water(degrees)
 }
 
-// How far the low deck edge is above the sea. It's negative once that's under water.
+// How far up her low side the deck edge is from the sea. It's negative once that's under water.
 pub fn Trim.freeboard(self, degrees: F64) -> F64 {
-  Point { x: @beam / 2.0, y: @depth - @displaced(degrees).level }.heeled(degrees.abs()).y
+  @depth - @displaced(degrees).level - @beam / 2.0 * degrees.abs().to_radians().tan()
 }
 
 // 1 if she leans to starboard or is upright, and -1 if she leans to port.

@@ -11,14 +11,14 @@ fn rests_at(loading: Loading, degrees: F64, freeboard: F64) -> Bool {
 }
 
 test "she leans toward her weight, and not at all if it's in the middle" {
-  expect rests_at(loaded(820, 300, 10_000_000), 3.2118, 1.7167)
-  expect rests_at(loaded(820, 300, -10_000_000), -3.2118, 1.7167)
+  expect rests_at(loaded(820, 300, 10_000_000), 3.2118, 1.7194)
+  expect rests_at(loaded(820, 300, -10_000_000), -3.2118, 1.7194)
   expect heel_of(hull, loaded(820, 300)) == :leans(0.0)
 }
 
 test "she still finds her angle with her deck edge under or her bilge out" {
-  expect rests_at(loaded(1435, 300, 17_000_000), 5.9258, -0.0191)
-  expect rests_at(loaded(164, 300, 29_520_000), 5.9567, 3.0697)
+  expect rests_at(loaded(1435, 300, 17_000_000), 5.9258, -0.0192)
+  expect rests_at(loaded(164, 300, 29_520_000), 5.9567, 3.0864)
 }
 
 test "there's no angle for a ship that's unstable, pulled right over or sunk" {

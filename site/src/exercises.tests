@@ -1,0 +1,38 @@
+// Each exercise has to teach what its words say that it does.
+import ./advice { Advice, heaviest_lift, obstacle }
+import ./heel { heel_of }
+
+fn advice_for(tried: Plan) -> Advice { heaviest_lift(tried.job, tried.limits) }
+
+test "every exercise starts upright, with everything inside the hull" {
+  start = Exercise.all[each(0..Exercise.all.size)].plan().job
+  hull = start.ship.hull
+  expect heel_of(hull, start.stowed()) == :leans(0.0)
+  expect start.ship.lots.all(lot => lot.fits(hull))
+    and start.ship.tanks.all(tank => tank.fits(hull))
+}
+
+test "filling, emptying or dividing the slack tanks allows a heavier lift" {
+  var tried = Exercise.slack_tanks.plan()
+  before = advice_for(tried).kg
+  (fill, bays) = each((100, 1), (0, 1), (50, 2))
+  for edit tank in tried.job.ship.tanks { tank = Tank { ..tank, fill, bays } }
+  expect advice_for(tried).kg > before * 3 / 2
+}
+
+test "the deck edge stops the deep laden ship" {
+  expect advice_for(Exercise.deep_laden.plan()).obstacle == :breach(:full_reach, :deck_edge)
+}
+
+test "the top heavy ship is stable until the timber is hoisted" {
+  tried = Exercise.top_heavy.plan()
+  expect heel_of(tried.job.ship.hull, tried.job.loading(tried.lift_kg(), :hanging(240)))
+    == :unstable
+}
+
+test "the digger can go only with ballast to port" {
+  var tried = Exercise.counterweight.plan()
+  expect obstacle(tried.job, tried.limits, 22_000) == some(:breach(:full_reach, :heel))
+  tried.job.ship.tanks[1].fill = 65
+  expect advice_for(tried) == Advice { kg: 22_000, obstacle: :no_more_cargo }
+}
