@@ -1,6 +1,7 @@
 // A ship stability calculator, which shows how far a small freighter leans under her own crane.
 import ./exercises { Exercise }
 import ./readout { Figures, Readout }
+import ./scene { Scene }
 import ./state
 
 view Page() {
@@ -8,7 +9,7 @@ view Page() {
     <Masthead/>
     <main>
       <section class="stage" aria-label="The ship">
-        <div class="window"><Readout/></div>
+        <div class="window"><Readout/><Scene/></div>
         <Figures/>
       </section>
     </main>

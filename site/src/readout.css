@@ -71,3 +71,10 @@
     font-weight: 600;
   }
 }
+
+@container (width >= 36rem) {
+  .readout {
+    position: absolute;
+    width: max(15rem, 31cqi);
+  }
+}

@@ -7,3 +7,13 @@ pub fn verdict(tab: BrowserTab) -> List<Text> { tab.texts(css(".verdict, .peril 
 
 // The total weight, the draught, GM and the freeboard.
 pub fn figures(tab: BrowserTab) -> List<Text> { tab.texts(css(".figures dd")) }
+
+// The numbers in an attribute of the drawing, such as a transform or a list of points.
+pub fn numbers_in(tab: BrowserTab, selector: Str, name: Str) -> List<F64> {
+  var text = tab.attribute(css(selector), name) else panic("{selector} has no {name}")
+  for mark in ["(", ")", ","] { text = text.replace(mark, " ") }
+  text.words().list().filter_map(word => word.to_float())
+}
+
+// SVG turns the other way, so this is minus the angle in the ship's transform.
+pub fn angle_drawn(tab: BrowserTab) -> F64 { -numbers_in(tab, ".ship", "transform")[0] }
