@@ -17,7 +17,7 @@
   --bad: light-dark(#b3201b, #ff9a92);
 }
 
-body {
+html, body {
   background: var(--paper);
 }
 
@@ -64,4 +64,24 @@ body {
 .window {
   position: relative;
   container-type: inline-size;
+}
+
+main {
+  display: grid;
+  grid-template-columns: minmax(0, 1fr);
+  gap: 1rem 1.25rem;
+  align-items: start;
+}
+
+aside {
+  display: grid;
+  grid-template-columns: minmax(0, 1fr);
+  gap: 1rem;
+  align-content: start;
+}
+
+@media (width >= 62rem) {
+  main {
+    grid-template-columns: minmax(0, 1fr) 24rem;
+  }
 }

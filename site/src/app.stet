@@ -1,5 +1,6 @@
 // A ship stability calculator, which shows how far a small freighter leans under her own crane.
 import ./exercises { Exercise }
+import ./planner { Planner }
 import ./readout { Figures, Readout }
 import ./scene { Scene }
 import ./state
@@ -12,6 +13,7 @@ view Page() {
         <div class="window"><Readout/><Scene/></div>
         <Figures/>
       </section>
+      <aside><Planner/></aside>
     </main>
   </div>
 }

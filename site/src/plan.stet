@@ -13,3 +13,9 @@ pub fn Plan.lift_kg(self) -> Kilograms {
 
   if @job.can_reach() { min(@asked_kg, @job.lot().kg) } else { 0 }
 }
+
+pub fn Plan.choose(edit self, lot: Int) {
+  require 0 <= lot < @job.ship.lots.size
+
+  @job.chosen = lot
+}

@@ -17,3 +17,13 @@ pub fn numbers_in(tab: BrowserTab, selector: Str, name: Str) -> List<F64> {
 
 // SVG turns the other way, so this is minus the angle in the ship's transform.
 pub fn angle_drawn(tab: BrowserTab) -> F64 { -numbers_in(tab, ".ship", "transform")[0] }
+
+// The heaviest lift, and the reason that it's no heavier.
+pub fn suggestion(tab: BrowserTab) -> List<Text> { tab.texts(css(".answer output, .reason")) }
+
+pub fn cautions(tab: BrowserTab) -> List<Text> { tab.texts(css(".caution")) }
+
+pub fn enter(tab: BrowserTab, field: Str, text: Str) {
+  tab.type(field, text)
+  tab.press_in(field, "enter")
+}

@@ -1,6 +1,8 @@
 // What the page knows, and what follows from it.
+import ./advice { heaviest_lift, obstacle }
 import ./exercises { Exercise }
 import ./heel { heel_of, trim_of }
+import ./plan { Plan }
 import ./stability
 import ./timeline { Progress, Step, place_at }
 
@@ -10,6 +12,8 @@ pub var progress: Progress = Step.swung_out.progress
 pub live job = @plan.job
 pub live hull = @job.ship.hull
 pub live lift_kg = @plan.lift_kg()
+pub live best = heaviest_lift(@job, @plan.limits)
+pub live objection = obstacle(@job, @plan.limits, @lift_kg)
 
 // These describe the moment of the lift that's being shown.
 pub live place = place_at(@job, @progress)
@@ -22,5 +26,13 @@ pub live breach = stability.breach(@hull, @loading, @plan.limits)
 
 pub fn start(exercise: Exercise) {
   @plan = exercise.plan()
+  @progress = Step.swung_out.progress
+}
+
+pub fn change(make_change: fn(edit Plan)) { make_change(edit @plan) }
+
+pub fn lift_the_heaviest() {
+  kg = @best.kg
+  change(it => it.asked_kg = kg)
   @progress = Step.swung_out.progress
 }

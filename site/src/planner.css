@@ -1,0 +1,76 @@
+.planner {
+  border: 1px solid var(--border);
+  border-radius: 14px;
+  background: var(--card);
+
+  p {
+    margin: 0;
+    font-size: 0.875rem;
+  }
+}
+
+.suggestion {
+  display: grid;
+  gap: 0.35rem;
+  padding: 0.9rem 1.1rem;
+  border-radius: 13px 13px 0 0;
+  background: color-mix(in srgb, var(--primary) 9%, var(--card));
+}
+
+.question, .answer {
+  display: flex;
+  flex-wrap: wrap;
+  gap: 0.4rem;
+  align-items: center;
+}
+
+.question {
+  align-items: baseline;
+
+  h2 {
+    margin: 0;
+    font: 600 1rem var(--font-sans);
+    letter-spacing: 0;
+  }
+
+  :global(label) {
+    display: flex;
+    gap: 0.5rem;
+    align-items: baseline;
+    font-size: 1rem;
+    font-weight: 600;
+  }
+
+  :global(.input) {
+    width: 5rem;
+  }
+}
+
+.answer {
+  justify-content: space-between;
+
+  output {
+    font: 700 2rem / 1.25 var(--font-heading);
+  }
+}
+
+.lift {
+  display: grid;
+  grid-template-columns: 1fr 1fr;
+  align-items: start;
+  gap: 0.6rem 0.75rem;
+  padding: 0.9rem 1.1rem;
+
+  > input, > p {
+    grid-column: 1 / -1;
+  }
+
+  select {
+    width: 100%;
+  }
+}
+
+.caution {
+  color: var(--poor);
+  font-weight: 600;
+}

@@ -1,0 +1,107 @@
+// The controls for the lift, and the solver's answer.
+import ./advice { Obstacle, Stage }
+import ./field { NumberField }
+import ./stability { Breach }
+import ./state
+import ./words { kilograms }
+
+pub view Planner() {
+  <section class="planner" aria-label="The lift">
+    <Suggestion/>
+    <LiftControls/>
+  </section>
+}
+
+view Suggestion() {
+  best = state.best
+
+  <div class="suggestion">
+    <div class="question">
+      <h2>"Heaviest lift"</h2>
+      <NumberField
+        label="within"
+        unit="°"
+        number={state.plan.limits.heel}
+        on.change={state.change(it => it.limits.heel = value)}
+      />
+    </div>
+    <div class="answer">
+      <output>
+        if best.kg > 0 { {kilograms(best.kg)} } else { "No safe lift" }
+      </output>
+      if best.kg > 0 {
+        <button class="primary" on.click={state.lift_the_heaviest()}>"Lift it"</button>
+      }
+    </div>
+    <p class="reason">{reason(best)}</p>
+  </div>
+}
+
+view LiftControls() {
+  lot = state.job.lot()
+
+  <div class="lift">
+    <label>
+      "Lift from"
+      <select value={state.job.chosen} on.change={state.change(it => it.choose(value))}>
+        for i, choice in state.job.ship.lots key i {
+          <option value="{i}">{choice.name}</option>
+        }
+      </select>
+    </label>
+    <NumberField
+      label="Weight to lift"
+      unit="kg"
+      number={state.lift_kg}
+      on.change={state.change(it => it.asked_kg = value)}
+    />
+    <input
+      type="range"
+      aria-label="Slide the weight"
+      min="0"
+      max={min(lot.kg, state.job.ship.crane.rating)}
+      disabled={lot.kg == 0 or not state.job.can_reach()}
+      value={state.lift_kg}
+      on.input={state.change(it => it.asked_kg = value)}
+    />
+    if state.plan.asked_kg > lot.kg {
+      <p class="caution">"There's only {kilograms(lot.kg)} of {lot.name} aboard."</p>
+    }
+    if state.lift_kg > 0 and state.objection is some(found) {
+      <p class="caution">"Don't lift this: {consequence(found)}."</p>
+    }
+  </div>
+}
+
+fn reason(best: advice.Advice) -> Text {
+  match (best.kg, best.obstacle) {
+    (0, :no_more_cargo) => "There's none of this cargo left to lift."
+    (_, :no_more_cargo) => "That's all of it."
+    (_, :crane_rating) => "That's as much as the crane is rated for."
+    (0, :tip_too_low) => "The crane's tip is no higher than this cargo."
+    (0, other) => "Even with one kilogram, {consequence(other)}."
+    (_, other) => "With any more, {consequence(other)}."
+  }
+}
+
+fn consequence(obstacle: Obstacle) -> Text {
+  match obstacle {
+    :no_more_cargo => "there isn't that much aboard"
+    :tip_too_low => "the crane's tip is no higher than the cargo"
+    :crane_rating => "it's more than the crane is rated for"
+    :breach(stage, limit) => "{what_goes_wrong(limit)} {when(stage)}"
+  }
+}
+
+table what_goes_wrong(limit: Breach) -> Str {
+  :heel      => "she'd lean past your angle"
+  :deck_edge => "her deck edge would be too low"
+  :stability => "she'd have too little GM"
+  :bilge     => "her bilge would lift out of the water"
+}
+
+table when(stage: Stage) -> Str {
+  :pick_up    => "as it leaves the stow"
+  :full_reach => "at full reach"
+  :landing    => "once the boat has it"
+}

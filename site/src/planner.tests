@@ -1,0 +1,87 @@
+import test_tabs { css, open_tab }
+import ./screen { angle_shown, cautions, enter, figures, suggestion, verdict }
+
+with test_tabs
+
+const too_far = "With any more, she'd lean past your angle at full reach."
+
+test "the heaviest lift follows the chosen angle and the chosen cargo" {
+  tab = open_tab("/")
+  expect suggestion(tab) == ["13,398 kg", too_far]
+  tab.type("Lift from", "Rice")
+  expect suggestion(tab) == ["9,454 kg", too_far]
+  expect angle_shown(tab) == ["5.3° to starboard"]
+  tab.type("Lift from", "Cement")
+  enter(tab, "within", "3")
+  expect suggestion(tab) == ["8,317 kg", too_far]
+}
+
+test "lifting the suggestion takes her to the angle, and a kilogram more is refused" {
+  tab = open_tab("/")
+  tab.click("Lift it")
+  expect tab.value("Weight to lift") == "13398" and angle_shown(tab) == ["5.0° to starboard"]
+  expect verdict(tab) == ["Within your limits"] and cautions(tab) == []
+  enter(tab, "Weight to lift", "13399")
+  expect verdict(tab) == ["Past your 5.0° limit"]
+  expect cautions(tab) == ["Don't lift this: she'd lean past your angle at full reach."]
+}
+
+test "the total weight is the same whatever is on the hook" {
+  tab = open_tab("/")
+  tab.type("Slide the weight", each("0", "1", "20001", "30000"))
+  expect figures(tab)[0] == "817,680 kg"
+}
+
+test "a deep ship's suggestion keeps her freeboard, however wide the angle" {
+  tab = open_tab("/")
+  tab.click("Deep laden")
+  enter(tab, "within", "20")
+  expect suggestion(tab)
+    == ["10,712 kg", "With any more, her deck edge would be too low at full reach."]
+  tab.click("Lift it")
+  expect figures(tab)[3] == "0.30 m" and verdict(tab) == ["Within your limits"]
+}
+
+test "heavier lifts on a deep ship wet her deck and then capsize her" {
+  tab = open_tab("/")
+  tab.click("Deep laden")
+  enter(tab, "Weight to lift", "13398")
+  expect verdict(tab) == ["Freeboard under 0.30 m"]
+  enter(tab, "Weight to lift", "23000")
+  expect verdict(tab) == ["Deck edge under water"] and figures(tab)[3] == "−0.01 m"
+  enter(tab, "Weight to lift", "30000")
+  expect verdict(tab) == ["She capsizes"] and angle_shown(tab) == []
+}
+
+test "asking for more than is aboard lifts what there is, and says so" {
+  tab = open_tab("/")
+  tab.type("Lift from", "Timber")
+  enter(tab, "Weight to lift", "50000")
+  expect tab.value("Weight to lift") == "40000"
+  expect cautions(tab) == [
+    "There's only 40,000 kg of Timber aboard.",
+    "Don't lift this: it's more than the crane is rated for.",
+  ]
+}
+
+test "a weight that isn't whole kilograms changes nothing" {
+  tab = open_tab("/")
+  enter(tab, "Weight to lift", each("12.5", "-1", "lots", ""))
+  expect angle_shown(tab) == ["3.6° to starboard"]
+}
+
+test "an angle that's out of range is turned down, with the reason" {
+  tab = open_tab("/")
+  enter(tab, "within", "45")
+  expect tab.texts(css(".problem")) == ["Enter 0.5 to 20 degrees. It's still 5.0."]
+  expect tab.value("within") == "45" and suggestion(tab) == ["13,398 kg", too_far]
+  enter(tab, "within", "5")
+  expect tab.texts(css(".problem")) == [] and tab.value("within") == "5.0"
+}
+
+test "a refused entry gives way when its value is set some other way" {
+  tab = open_tab("/")
+  enter(tab, "Weight to lift", "lots")
+  tab.click("Lift it")
+  expect tab.texts(css(".problem")) == [] and tab.value("Weight to lift") == "13398"
+}
