@@ -1,6 +1,7 @@
 // A ship stability calculator, which shows how far a small freighter leans under her own crane.
 import ./exercises { Exercise }
 import ./planner { Planner }
+import ./player { Player }
 import ./readout { Figures, Readout }
 import ./scene { Scene }
 import ./state
@@ -11,6 +12,7 @@ view Page() {
     <main>
       <section class="stage" aria-label="The ship">
         <div class="window"><Readout/><Scene/></div>
+        <Player/>
         <Figures/>
       </section>
       <aside><Planner/></aside>

@@ -1,5 +1,6 @@
 // The picture of the ship leaning, with her load and the boat.
 import ./layout { camera_for, picture_height, picture_width, svg_points }
+import ./motion
 import ./scenery { Backdrop, Boat }
 import ./section { Point }
 import ./state
@@ -8,9 +9,7 @@ import ./vessel { Crate, Vessel }
 pub view Scene() {
   live camera = camera_for(state.job)
   live boat = layout.boat_at(state.job, state.lift_kg)
-
-  // A ship that has no angle is drawn upright, and faded.
-  live pose = layout.pose_of(state.trim, state.rest.degrees() else 0.0)
+  live pose = layout.pose_of(state.trim, motion.roll)
   live tip = layout.tip_at(state.job, state.progress)
   live load = layout.load_at(state.job, state.lift_kg, state.progress, @pose, @boat)
   live lifted = if state.place is :stowed { 0 } else { state.lift_kg }
@@ -31,7 +30,7 @@ pub view Scene() {
         class="ship"
         transform="rotate({(0.0 - @pose.degrees).to_fixed(2)}) translate(0 {(-@pose.level).to_fixed(3)})"
       >
-        <Vessel job={state.job} lifted={@lifted} tip={@tip} tilt={@pose.degrees}/>
+        <Vessel job={state.job} lifted={@lifted} tip={@tip} tilt={motion.tilt}/>
       </g>
       <path class="waterline" d="M{-state.trim.beam / 2.0} 0h{state.trim.beam}"/>
       <Tackle tip={@pose.world(@tip)} load={@load}/>

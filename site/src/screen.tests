@@ -1,6 +1,6 @@
 // Ways to read the page, for the page tests. The figures that those expect were worked out apart
 // from this program, by clipping the hull's outline as a polygon.
-import test_tabs { BrowserTab, css }
+import test_tabs { BrowserTab, css, open_tab, wait }
 
 pub fn angle_shown(tab: BrowserTab) -> List<Text> { tab.texts(css(".angle")) }
 pub fn verdict(tab: BrowserTab) -> List<Text> { tab.texts(css(".verdict, .peril h2")) }
@@ -26,4 +26,13 @@ pub fn cautions(tab: BrowserTab) -> List<Text> { tab.texts(css(".caution")) }
 pub fn enter(tab: BrowserTab, field: Str, text: Str) {
   tab.type(field, text)
   tab.press_in(field, "enter")
+}
+
+// Waits for the crane to stop and the ship to come to rest.
+pub fn settle() { wait(10s) }
+
+pub fn open_settled() -> BrowserTab {
+  tab = open_tab("/")
+  settle()
+  tab
 }

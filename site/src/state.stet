@@ -26,7 +26,7 @@ pub live breach = stability.breach(@hull, @loading, @plan.limits)
 
 pub fn start(exercise: Exercise) {
   @plan = exercise.plan()
-  @progress = Step.swung_out.progress
+  jump_to(Step.swung_out.progress)
 }
 
 pub fn change(make_change: fn(edit Plan)) { make_change(edit @plan) }
@@ -34,5 +34,51 @@ pub fn change(make_change: fn(edit Plan)) { make_change(edit @plan) }
 pub fn lift_the_heaviest() {
   kg = @best.kg
   change(it => it.asked_kg = kg)
-  @progress = Step.swung_out.progress
+  jump_to(Step.swung_out.progress)
+}
+
+// The landed cargo leaves for good, and the next lift starts from what remains.
+pub fn send_ashore() {
+  if @place is not :landed { return }
+  kg = @lift_kg
+  change(it => it.job.send_ashore(kg))
+  jump_to(Step.stowed.progress)
+}
+
+pub fn prefers_stillness() -> Bool { Window.matches_media("(prefers-reduced-motion: reduce)") }
+
+pub live is_playing = travel.running
+
+pub fn jump_to(to: Progress) {
+  travel.stop()
+  @progress = to
+}
+
+pub fn go_to(step: Step) {
+  if prefers_stillness() { jump_to(step.progress) } else { travel(step.progress, 400.0) }
+}
+
+pub fn play_or_pause() {
+  if travel.running { return travel.stop() }
+
+  // A lift that was paused partway goes on from there.
+  if Step.all.any(step => step.progress == @progress) { @progress = Step.stowed.progress }
+  travel(Step.landed.progress, 50.0)
+}
+
+// `speed` is in progress a second, of which each step has 100.
+action travel(to: Progress, speed: F64) {
+  restart if running
+
+  from = @progress
+  var moved = 0.0, last_frame = await Window.next_frame()
+  while @progress != to {
+    now = await Window.next_frame()
+
+    // A hidden tab gets no frames, and the lift waits for it.
+    moved += speed * min(now - last_frame, 100.0) / 1000.0
+    last_frame = now
+    distance = moved.to_int_clamped(0, (to - from).abs())
+    @progress = if to > from { from + distance } else { from - distance }
+  }
 }

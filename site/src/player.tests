@@ -1,0 +1,89 @@
+import test_tabs { css, open_tab, wait }
+import ./screen { angle_drawn, angle_shown, figures, numbers_in, open_settled, settle, verdict }
+
+with test_tabs
+
+test "each step has its own angle, weight and GM" {
+  (step, angle, total, gm, drawn) = each(
+    ("Stowed", "0.0° upright", "817,680 kg", "1.42 m", 0.0),
+    ("Hoisted", "0.0° upright", "817,680 kg", "1.32 m", 0.0),
+    ("Lowered", "3.6° to starboard", "817,680 kg", "1.32 m", 3.65),
+    ("Landed", "0.8° to port", "807,680 kg", "1.44 m", -0.79),
+  )
+  tab = open_tab("/")
+  tab.click(step)
+  settle()
+  expect angle_shown(tab) == [angle] and angle_drawn(tab) == drawn
+  expect (figures(tab)[0], figures(tab)[2]) == (total, gm)
+  expect tab.texts(css(`.steps [aria-pressed="true"]`)) == [step]
+}
+
+test "halfway through the swing she has half the lean" {
+  tab = open_tab("/")
+  tab.type("Stage of the lift", "150")
+  expect angle_shown(tab) == ["1.8° to starboard"]
+}
+
+test "the total weight holds through every frame until the boat has the load" {
+  tab = open_tab("/")
+  tab.set_frame_rate(10)
+  tab.click("Play the lift")
+  always(
+    () => (figures(tab)[0] == "817,680 kg") == (tab.value("Stage of the lift") != "400"),
+    () => settle(),
+  )
+  expect tab.value("Stage of the lift") == "400" and tab.is_visible("Play the lift")
+}
+
+test "a paused lift stays put, and then goes on from there" {
+  tab = open_tab("/")
+  tab.click("Play the lift")
+  wait(3s)
+  tab.click("Pause")
+  paused = tab.value("Stage of the lift").to_int() else panic("the slider has a number")
+  wait(3s)
+  expect 140 < paused <= 150 and tab.value("Stage of the lift") == "{paused}"
+  tab.click("Play the lift")
+  wait(5500ms)
+  expect tab.value("Stage of the lift") == "400"
+}
+
+test "whatever moves the crane by hand stops a lift that's playing" {
+  tab = open_tab("/")
+  tab.click("Play the lift")
+  wait(1s)
+  match each("slider", "Swung out", "Lift it", "Deep laden") {
+    "slider" => tab.type("Stage of the lift", "200")
+    button => tab.click(button)
+  }
+
+  settle()
+  expect tab.value("Stage of the lift") == "200" and tab.is_visible("Play the lift")
+}
+
+test "the top heavy ship is stable until the load leaves the deck" {
+  tab = open_tab("/")
+  tab.click("Top heavy")
+  tab.type("Stage of the lift", "0")
+  expect angle_shown(tab) == ["0.0° upright"]
+  tab.type("Stage of the lift", "1")
+  expect angle_shown(tab) == [] and verdict(tab) == ["Unstable"]
+}
+
+test "the load comes down in the boat, and stays there as the ship rolls back" {
+  tab = open_settled()
+  tab.click("Landed")
+  settle()
+  load = numbers_in(tab, ".load g", "transform")
+  expect load[0] == 9.029 and 0.0 < load[1] < 1.0
+  expect numbers_in(tab, ".boat", "transform")[0].is_near(9.029, 0.001)
+}
+
+test "sending the boat ashore takes off one load, however often it's pressed" {
+  tab = open_tab("/")
+  expect not tab.is_visible("Send the boat ashore")
+  tab.type("Stage of the lift", "400")
+  tab.double_click("Send the boat ashore")
+  expect figures(tab)[0] == "807,680 kg" and tab.value("Stage of the lift") == "0"
+  expect angle_shown(tab) == ["0.8° to port"]
+}
