@@ -9,7 +9,7 @@
   .scene { aspect-ratio: 700 / 540 }
 }
 
-.faded { opacity: 0.55 }
+.faded .ship { filter: grayscale(0.85) }
 .hook { fill: var(--gravity) }
 
 .wire, .sling {

@@ -1,5 +1,6 @@
 // The picture of the ship leaning, with her load and the boat.
 import ./layout { camera_for, picture_height, picture_width, svg_points }
+import ./markers { Centres, DeckEdge, Legend, LoadPoint }
 import ./motion
 import ./scenery { Backdrop, Boat }
 import ./section { Point }
@@ -37,7 +38,17 @@ pub view Scene() {
       <g class="load"><Crate at={@load} kg={@lifted} hull={state.hull}/></g>
       <Boat at={@boat} width={layout.boat_width(state.job)}/>
     </g>
+    if state.rest is not :sinks {
+      <Centres trim={state.trim} pose={@pose} camera={@camera}/>
+    }
+    if state.freeboard is some(metres) and metres < F64(state.plan.limits.freeboard) {
+      <DeckEdge trim={state.trim} pose={@pose} camera={@camera}/>
+    }
+    if state.place is :hanging(_) and @lifted > 0 {
+      <LoadPoint tip={@camera.pixel(@pose.world(@tip))} kg={@lifted}/>
+    }
   </svg>
+  <Legend/>
 }
 
 // The wire and the hook, with slings while they bear the load.

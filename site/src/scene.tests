@@ -1,5 +1,5 @@
-import test_tabs { css }
-import ./screen { angle_drawn, numbers_in, open_settled, settle }
+import test_tabs { BrowserTab, css }
+import ./screen { angle_drawn, enter, numbers_in, open_settled, settle }
 
 with test_tabs
 
@@ -28,4 +28,43 @@ test "an unstable ship is drawn faded, with no lean to read an angle from" {
   tab.click("Top heavy")
   settle()
   expect tab.count(css(".faded")) == 1 and angle_drawn(tab) == 0.0
+}
+
+// The pixels of G, B and M. A larger y is lower down.
+fn centres(tab: BrowserTab) -> List<List<F64>> {
+  ["gravity", "buoyancy", "metacentre"].map(name => numbers_in(tab, ".{name} .centre", "transform"))
+}
+
+test "at rest, B is straight below G, and M is GM above it" {
+  tab = open_settled()
+  [g, b, m] = centres(tab) else panic("there are three")
+  pixels_to_a_metre = numbers_in(tab, "g:has(> .ship)", "transform")[2]
+  expect b[0] == g[0] and b[1] > g[1]
+  expect ((g[1] - m[1]) / pixels_to_a_metre).is_near(1.32, 0.01)
+}
+
+test "an unstable ship has G above M" {
+  tab = open_settled()
+  tab.click("Top heavy")
+  settle()
+  expect centres(tab)[0][1] < centres(tab)[2][1]
+}
+
+test "the load is marked at the tip for as long as it hangs, however low" {
+  tab = open_settled()
+  at_tip = numbers_in(tab, ".load-point circle", "cy")
+  tab.type("Stage of the lift", "399")
+  settle()
+  expect tab.texts(css(".note")) == ["10,000 kg acts here"]
+  expect numbers_in(tab, ".load-point circle", "cy") == at_tip
+  tab.type("Stage of the lift", "400")
+  expect tab.texts(css(".note")) == []
+}
+
+test "the deck edge is ringed when it's too near the sea" {
+  tab = open_settled()
+  tab.click("Deep laden")
+  expect tab.count(css(".deck-edge")) == 0
+  enter(tab, "Weight to lift", "11000")
+  expect numbers_in(tab, ".deck-edge", "cx")[0] > centres(tab)[0][0]
 }

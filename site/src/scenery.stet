@@ -23,7 +23,7 @@ pub view Backdrop(horizon: F64) {
   />
   <path
     class="cloud"
-    d="M560 52h96a12 12 0 0 0-19-13a20 20 0 0 0-38-6a15 15 0 0 0-22 8a12 12 0 0 0-17 11z"
+    d="M470 48h96a12 12 0 0 0-19-13a20 20 0 0 0-38-6a15 15 0 0 0-22 8a12 12 0 0 0-17 11z"
   />
   <g transform="translate(0 {horizon})">
     <circle class="sun" cx="128" cy="-112" r="30"/>
