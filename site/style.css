@@ -85,3 +85,28 @@ aside {
     grid-template-columns: minmax(0, 1fr) 24rem;
   }
 }
+
+/* The ship stays in view while a long list of cargo is edited beside her. */
+@media (width >= 62rem) and (height >= 38rem) {
+  .stage {
+    position: sticky;
+    top: 0.75rem;
+  }
+}
+
+.fields {
+  display: grid;
+  grid-template-columns: repeat(2, minmax(0, 1fr));
+  gap: 0.5rem 0.6rem;
+  align-items: start;
+
+  &.thirds {
+    grid-template-columns: repeat(3, minmax(0, 1fr));
+  }
+}
+
+.hint {
+  margin: 0;
+  color: var(--muted-foreground);
+  font-size: 0.825rem;
+}

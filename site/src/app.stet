@@ -1,4 +1,5 @@
 // A ship stability calculator, which shows how far a small freighter leans under her own crane.
+import ./editor { Editor }
 import ./exercises { Exercise }
 import ./planner { Planner }
 import ./player { Player }
@@ -15,7 +16,7 @@ view Page() {
         <Player/>
         <Figures/>
       </section>
-      <aside><Planner/></aside>
+      <aside><Planner/><Editor/></aside>
     </main>
   </div>
 }

@@ -3,13 +3,15 @@ import fields { Fields }
 import page
 import ./entry { read_number }
 
-// `owner` tells apart the fields of different lots or tanks, for a screen reader.
+// `owner` tells apart the fields of different lots or tanks, for a screen reader. A phone's keypad
+// for numbers may have no minus, so a field that `is_signed` gets the whole keyboard.
 pub view NumberField<T: Fields + Shown + Equal + Copy + Owned>(
   label: Str,
   unit: Str,
   number: T,
   on.change: T,
   owner: Str = "",
+  is_signed: Bool = false,
 ) {
   var id = page.uuid()
 
@@ -41,6 +43,7 @@ pub view NumberField<T: Fields + Shown + Equal + Copy + Owned>(
           aria-invalid={@refused is not none}
           aria-describedby="problem-{@id}"
           autocomplete="off"
+          inputmode={if is_signed { "text" } else { "decimal" }}
           value={if @refused is some((typed, _)) { typed } else { "{number}" }}
           on.change={submit(value)}
         />

@@ -1,7 +1,7 @@
 // Everything that the trainee has entered: the ship, the lift and its limits.
 import json { Json }
 import ./loading { Job }
-import ./ship { Kilograms }
+import ./ship { Kilograms, Lot, Tank }
 import ./stability { Limits }
 
 pub data Plan is Json { job: Job, limits: Limits, asked_kg: Kilograms }
@@ -18,4 +18,38 @@ pub fn Plan.choose(edit self, lot: Int) {
   require 0 <= lot < @job.ship.lots.size
 
   @job.chosen = lot
+}
+
+pub fn Plan.add_lot(edit self) {
+  name = unused_name("Cargo", @job.ship.lots.map(lot => lot.name))
+  @job.ship.lots.push(Lot { name, kg: 10_000, height: @job.ship.hull.depth, offset: 0 })
+}
+
+// The crane keeps to its lot, unless that's the one that goes. There's always a lot to choose.
+pub fn Plan.remove_lot(edit self, index: Int) {
+  require 0 <= index < @job.ship.lots.size, @job.ship.lots.size > 1
+  claim if index != old @job.chosen { @job.lot() == old @job.lot() }
+
+  if @job.chosen > 0 and @job.chosen >= index { @job.chosen -= 1 }
+  _ = @job.ship.lots.remove(index)
+}
+
+// A new tank fits in the smallest hull that can be entered.
+pub fn Plan.add_tank(edit self) {
+  @job.ship.tanks.push(Tank {
+    name: unused_name("Tank", @job.ship.tanks.map(tank => tank.name)),
+    liquid: :diesel,
+    fill: 50,
+    length: 6,
+    width: 4,
+    height: 1,
+    floor: 0,
+    offset: 0,
+  })
+}
+
+fn unused_name(kind: Str, names: [Text]) -> Text {
+  var number = names.size + 1
+  while names.has("{kind} {number}") { number += 1 }
+  "{kind} {number}"
 }

@@ -59,9 +59,9 @@
   grid-template-columns: 1fr 1fr;
   align-items: start;
   gap: 0.6rem 0.75rem;
-  padding: 0.9rem 1.1rem;
+  padding: 0.9rem 1.1rem 0.6rem;
 
-  > input, > p {
+  > input, > p, > .check {
     grid-column: 1 / -1;
   }
 
@@ -73,4 +73,9 @@
 .caution {
   color: var(--poor);
   font-weight: 600;
+}
+
+/* It keeps its height, so that the sliders below don't move while one is being dragged. */
+.check {
+  min-height: 2.7rem;
 }

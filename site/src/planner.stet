@@ -34,6 +34,9 @@ view Suggestion() {
       }
     </div>
     <p class="reason">{reason(best)}</p>
+    for i, name in state.job.ship.misfits() key i {
+      <p class="caution">"{name} is outside the hull, but is counted as you entered it."</p>
+    }
   </div>
 }
 
@@ -67,9 +70,17 @@ view LiftControls() {
     if state.plan.asked_kg > lot.kg {
       <p class="caution">"There's only {kilograms(lot.kg)} of {lot.name} aboard."</p>
     }
-    if state.lift_kg > 0 and state.objection is some(found) {
-      <p class="caution">"Don't lift this: {consequence(found)}."</p>
-    }
+    <div class="check">
+      if state.lift_kg == 0 {
+        <p class="hint">"Choose a weight to see what it does to her."</p>
+      } else if state.objection is some(found) {
+        <p class="caution">"Don't lift this: {consequence(found)}."</p>
+      } else {
+        <p class="hint">
+          "This lift stays within your limits all the way from the stow to the boat."
+        </p>
+      }
+    </div>
   </div>
 }
 

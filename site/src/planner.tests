@@ -21,6 +21,7 @@ test "lifting the suggestion takes her to the angle, and a kilogram more is refu
   tab.click("Lift it")
   expect tab.value("Weight to lift") == "13398" and angle_shown(tab) == ["5.0° to starboard"]
   expect verdict(tab) == ["Within your limits"] and cautions(tab) == []
+  expect tab.is_visible("This lift stays within your limits all the way from the stow to the boat.")
   enter(tab, "Weight to lift", "13399")
   expect verdict(tab) == ["Past your 5.0° limit"]
   expect cautions(tab) == ["Don't lift this: she'd lean past your angle at full reach."]

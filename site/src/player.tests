@@ -77,6 +77,10 @@ test "the load comes down in the boat, and stays there as the ship rolls back" {
   load = numbers_in(tab, ".load g", "transform")
   expect load[0] == 9.029 and 0.0 < load[1] < 1.0
   expect numbers_in(tab, ".boat", "transform")[0].is_near(9.029, 0.001)
+
+  // The empty hook hangs plumb from wherever the tip has gone.
+  wire = numbers_in(tab, ".wire", "points")
+  expect wire[0] == wire[2] and wire[0] < 8.5
 }
 
 test "sending the boat ashore takes off one load, however often it's pressed" {

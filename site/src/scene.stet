@@ -59,7 +59,8 @@ view Tackle(tip: Point, load: Point) {
     state.hull,
   )
   top = load.plus(0.0, size.height / 2.0)
-  hook = if state.job.can_reach() { top.toward(tip, 0.12) } else { tip }
+  on_load = if state.job.can_reach() { top.toward(tip, 0.12) } else { tip }
+  hook = if is_bearing { on_load } else { Point { x: tip.x, y: on_load.y } }
 
   <polyline class="wire" points={svg_points([tip, hook])}/>
   if is_bearing and state.lift_kg > 0 {

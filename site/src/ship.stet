@@ -104,3 +104,9 @@ pub fn Tank.fits(self, hull: Hull) -> Bool {
     and 2 * @offset.units.abs() + @width.units <= hull.beam.units
     and @floor.units + @height.units <= hull.depth.units
 }
+
+// The names of the lots and tanks that don't fit.
+pub fn Ship.misfits(self) -> List<Text> {
+  @lots.filter(lot => not lot.fits(@hull)).map(lot => lot.name)
+    + @tanks.filter(tank => not tank.fits(@hull)).map(tank => tank.name)
+}

@@ -1,0 +1,96 @@
+import test_tabs { BrowserTab, css, open_tab, role }
+import ./screen { angle_shown, enter, figures, suggestion }
+
+with test_tabs
+
+fn open_cargo() -> BrowserTab {
+  tab = open_tab("/")
+  tab.click(role(:tab, "Cargo"))
+  tab
+}
+
+fn lifted_from(tab: BrowserTab) -> Text {
+  tab.texts(css(".lift option"))[tab.value("Lift from").to_int() else panic("it's a position")]
+}
+
+test "a lot's weight, height and offset all count" {
+  tab = open_cargo()
+  enter(tab, "Weight of Rice", "150000")
+  enter(tab, "Height of Rice", "2.5")
+  enter(tab, "Off centre of Rice", "-2.6")
+  expect angle_shown(tab) == ["1.9° to port"]
+  expect figures(tab) == ["787,680 kg", "2.03 m", "1.25 m", "2.02 m"]
+}
+
+test "the crane keeps to its lot when others go, and the last lot can't be removed" {
+  tab = open_cargo()
+  tab.type("Lift from", "Timber")
+  tab.click("Remove Cement")
+  tab.click("Remove Roofing")
+  expect lifted_from(tab) == "Timber" and figures(tab)[0] == "597,680 kg"
+  tab.click("Remove Timber")
+  expect lifted_from(tab) == "Rice" and tab.is_disabled("Remove Rice")
+}
+
+test "new cargo gets a name of its own, which can be changed but not blanked" {
+  tab = open_cargo()
+  tab.click("Add cargo")
+  tab.click("Remove Rice")
+  tab.click("Add cargo")
+  enter(tab, "Name of Cargo 5", " Copra ")
+  enter(tab, "Name of Cargo 6", "  ")
+  expect tab.texts(css(".lift option")) == ["Cement", "Timber", "Roofing", "Copra", "Cargo 6"]
+  expect tab.value("Name of Cargo 6") == "Cargo 6" and figures(tab)[0] == "657,680 kg"
+}
+
+test "a refused entry doesn't pass to the next lot when its own is removed" {
+  tab = open_cargo()
+  enter(tab, "Weight of Cement", "heavy")
+  tab.click("Remove Cement")
+  expect tab.value("Weight of Rice") == "180000"
+}
+
+test "cargo that's above the crane's tip can't be lifted" {
+  tab = open_cargo()
+  enter(tab, "Weight of Cement", "20000")
+  enter(tab, "Height of Cement", "10.7")
+  expect suggestion(tab) == ["No safe lift", "The crane's tip is no higher than this cargo."]
+  expect tab.is_visible("There's nothing on the hook.")
+}
+
+test "filling a tank right up stops its slosh" {
+  tab = open_tab("/")
+  tab.type("Fill of Drinking water", "100")
+  expect tab.texts(css(".gauge span"))[0] == "100% · 62,000 kg"
+  expect angle_shown(tab) == ["3.0° to starboard"] and figures(tab)[2] == "1.55 m"
+}
+
+test "every measure of a tank counts, and each bay is drawn" {
+  tab = open_tab("/")
+  tab.click("Edit Drinking water")
+  for (field, text) in [
+    ("Length", "14"), ("Width", "5"), ("Height", "2"), ("Floor above keel", ".5"),
+    ("Off centre", "-.5"),
+  ] {
+    enter(tab, "{field} of Drinking water", text)
+  }
+
+  tab.type("Liquid in Drinking water", "Diesel")
+  tab.type("Bays of Drinking water", "2 bays")
+  expect angle_shown(tab) == ["1.7° to starboard"]
+  expect figures(tab) == ["849,030 kg", "2.19 m", "1.48 m", "1.88 m"]
+  expect tab.count(css(`[data-liquid="diesel"]`)) == 2
+}
+
+test "all her tanks can be removed, and one added" {
+  tab = open_tab("/")
+  for name in ["Port ballast", "Drinking water", "Starboard ballast"] {
+    tab.click("Edit {name}")
+    tab.click("Remove {name}")
+  }
+
+  expect tab.is_visible("She has no tanks, so nothing sloshes.")
+  expect figures(tab) == ["750,000 kg", "1.94 m", "1.56 m", "2.00 m"]
+  tab.click("Add a tank")
+  expect tab.texts(css(".gauge b, .gauge span")) == ["Tank 1", "50% · 10,200 kg"]
+}
