@@ -30,10 +30,13 @@ html, body {
 .masthead {
   display: flex;
   flex-wrap: wrap;
-  gap: 0.75rem 1.5rem;
+  gap: 0.6rem 0.75rem;
   align-items: center;
-  justify-content: space-between;
   margin-bottom: 0.9rem;
+
+  hgroup {
+    margin-inline-end: auto;
+  }
 
   h1 {
     margin: 0;
@@ -52,6 +55,24 @@ html, body {
   display: flex;
   flex-wrap: wrap;
   gap: 0.35rem;
+
+  button {
+    border: 1px solid var(--border);
+    border-radius: 1rem;
+    background: var(--card);
+  }
+
+  [aria-pressed="true"] {
+    border-color: transparent;
+    background: var(--primary);
+    color: var(--primary-foreground);
+  }
+}
+
+.task {
+  margin: 0;
+  padding: 0.5rem 1.25rem;
+  font-size: 0.875rem;
 }
 
 .stage {

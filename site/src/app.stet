@@ -1,9 +1,11 @@
 // A ship stability calculator, which shows how far a small freighter leans under her own crane.
+import icons { Icon }
 import ./editor { Editor }
 import ./exercises { Exercise }
 import ./planner { Planner }
 import ./player { Player }
 import ./readout { Figures, Readout }
+import ./saved
 import ./scene { Scene }
 import ./state
 
@@ -12,6 +14,7 @@ view Page() {
     <Masthead/>
     <main>
       <section class="stage" aria-label="The ship">
+        <p class="task"><b>"{saved.exercise.title}. "</b>{saved.exercise.task}</p>
         <div class="window"><Readout/><Scene/></div>
         <Player/>
         <Figures/>
@@ -29,8 +32,17 @@ view Masthead() {
     </hgroup>
     <div class="exercises" role="group" aria-label="Exercises">
       for exercise in Exercise.all {
-        <button class="small" on.click={state.start(exercise)}>{exercise.title}</button>
+        <button
+          class="small"
+          aria-pressed={exercise == saved.exercise}
+          on.click={state.start(exercise)}
+        >
+          {exercise.title}
+        </button>
       }
     </div>
+    <button class="small ghost" disabled={not saved.can_undo} on.click={saved.take_back()}>
+      <Icon name={icons.undo_2}/>"Undo"
+    </button>
   </header>
 }

@@ -2,6 +2,7 @@
 import widgets/tabs
 import ./field { NumberField }
 import ./holds { CargoEditor, TankEditor }
+import ./saved
 import ./state
 
 table Part | title: Str {
@@ -45,7 +46,7 @@ view CraneEditor() {
       label="Reach past the side"
       unit="m"
       number={crane.reach}
-      on.change={state.change(it => it.job.ship.crane.reach = value)}
+      on.change={saved.change(it => it.job.ship.crane.reach = value)}
     />
     <input
       type="range"
@@ -54,13 +55,13 @@ view CraneEditor() {
       max="25"
       step="0.05"
       value={crane.reach}
-      on.input={state.change(it => it.job.ship.crane.reach = value)}
+      on.input={saved.change(it => it.job.ship.crane.reach = value, slider: "reach")}
     />
     <NumberField
       label="Tip above the deck"
       unit="m"
       number={crane.height}
-      on.change={state.change(it => it.job.ship.crane.height = value)}
+      on.change={saved.change(it => it.job.ship.crane.height = value)}
     />
     <input
       type="range"
@@ -69,13 +70,13 @@ view CraneEditor() {
       max="25"
       step="0.05"
       value={crane.height}
-      on.input={state.change(it => it.job.ship.crane.height = value)}
+      on.input={saved.change(it => it.job.ship.crane.height = value, slider: "height")}
     />
     <NumberField
       label="Safe working load"
       unit="kg"
       number={crane.rating}
-      on.change={state.change(it => it.job.ship.crane.rating = value)}
+      on.change={saved.change(it => it.job.ship.crane.rating = value)}
     />
   </div>
   <p class="hint">
@@ -91,19 +92,19 @@ view HullEditor() {
       label="Length"
       unit="m"
       number={hull.length}
-      on.change={state.change(it => it.job.ship.hull.length = value)}
+      on.change={saved.change(it => it.job.ship.hull.length = value)}
     />
     <NumberField
       label="Beam"
       unit="m"
       number={hull.beam}
-      on.change={state.change(it => it.job.ship.hull.beam = value)}
+      on.change={saved.change(it => it.job.ship.hull.beam = value)}
     />
     <NumberField
       label="Depth"
       unit="m"
       number={hull.depth}
-      on.change={state.change(it => it.job.ship.hull.depth = value)}
+      on.change={saved.change(it => it.job.ship.hull.depth = value)}
     />
   </div>
   <div class="fields">
@@ -111,13 +112,13 @@ view HullEditor() {
       label="Empty weight"
       unit="kg"
       number={hull.kg}
-      on.change={state.change(it => it.job.ship.hull.kg = value)}
+      on.change={saved.change(it => it.job.ship.hull.kg = value)}
     />
     <NumberField
       label="Its centre above keel"
       unit="m"
       number={hull.centre}
-      on.change={state.change(it => it.job.ship.hull.centre = value)}
+      on.change={saved.change(it => it.job.ship.hull.centre = value)}
     />
   </div>
   <p class="hint">"The hull is a watertight box, floating level fore and aft in sea water."</p>
@@ -131,13 +132,13 @@ view LimitsEditor() {
       label="Least freeboard"
       unit="m"
       number={limits.freeboard}
-      on.change={state.change(it => it.limits.freeboard = value)}
+      on.change={saved.change(it => it.limits.freeboard = value)}
     />
     <NumberField
       label="Least GM"
       unit="m"
       number={limits.gm}
-      on.change={state.change(it => it.limits.gm = value)}
+      on.change={saved.change(it => it.limits.gm = value)}
     />
   </div>
   <p class="hint">

@@ -1,4 +1,5 @@
 // Ready-made situations to learn from. Each loads the same island trader in a different way.
+import json { Json }
 import ./loading { Job }
 import ./plan { Plan }
 import ./ship { Crane, Hull, Lot, Ship, Tank }
@@ -11,6 +12,8 @@ pub table Exercise | title: Str      | task: Str {
   top_heavy        | "Top heavy"     | "She's stable with the timber on deck, but not with it on the hook. Step between Stowed and Hoisted, and watch G."
   counterweight    | "Counterweight" | "The digger can't be split, and it's too heavy for 5°. Ballast her until all of it can go."
 }
+
+pub Exercise is Json
 
 const wing_tank = Tank {
   name: "Port ballast",

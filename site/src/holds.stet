@@ -3,6 +3,7 @@ import icons { Icon }
 import unicode
 import ./field { NumberField }
 import ./ship { Liquid, Lot, Tank }
+import ./saved
 import ./state
 import ./words { kilograms }
 
@@ -13,13 +14,13 @@ pub view CargoEditor() {
   <ul class="items" tabindex="-1">
     for i, lot in lots key (i, lots.size) { <LotEditor index={i} lot={lot}/> }
   </ul>
-  <button on.click={state.change(it => it.add_lot())}><Icon name={icons.plus}/>"Add cargo"</button>
+  <button on.click={saved.change(it => it.add_lot())}><Icon name={icons.plus}/>"Add cargo"</button>
   <p class="hint">"Heights are to the middle of the cargo, from the keel. Port is minus."</p>
 }
 
 view LotEditor(index: Int, lot: Lot) {
   fn change(make_change: fn(edit Lot)) {
-    state.change(it => make_change(edit it.job.ship.lots[index]))
+    saved.change(it => make_change(edit it.job.ship.lots[index]))
   }
 
   <li>
@@ -27,7 +28,7 @@ view LotEditor(index: Int, lot: Lot) {
       name={lot.name}
       can_remove={state.job.ship.lots.size > 1}
       on.rename={change(it => it.name = value)}
-      on.remove={state.change(it => it.remove_lot(index))}
+      on.remove={saved.change(it => it.remove_lot(index))}
     />
     <div class="fields thirds weighed">
       <NumberField
@@ -63,7 +64,7 @@ pub view TankEditor() {
     for i, tank in tanks key (i, tanks.size) { <TankRow index={i} tank={tank}/> }
   </ul>
   if tanks.is_empty() { <p class="hint">"She has no tanks, so nothing sloshes."</p> }
-  <button on.click={state.change(it => it.add_tank())}>
+  <button on.click={saved.change(it => it.add_tank())}>
     <Icon name={icons.plus}/>"Add a tank"
   </button>
 }
@@ -72,7 +73,7 @@ view TankRow(index: Int, tank: Tank) {
   var is_open = false
 
   fn change(make_change: fn(edit Tank)) {
-    state.change(it => make_change(edit it.job.ship.tanks[index]))
+    saved.change(it => make_change(edit it.job.ship.tanks[index]))
   }
 
   <li>
@@ -93,7 +94,7 @@ view TankRow(index: Int, tank: Tank) {
         min="0"
         max="100"
         value={tank.fill}
-        on.input={change(it => it.fill = value)}
+        on.input={saved.change(it => it.job.ship.tanks[index].fill = value, slider: "fill {index}")}
       />
     </div>
     if @is_open {
@@ -101,7 +102,7 @@ view TankRow(index: Int, tank: Tank) {
         name={tank.name}
         can_remove={true}
         on.rename={change(it => it.name = value)}
-        on.remove={state.change(it => _ = it.job.ship.tanks.remove(index))}
+        on.remove={saved.change(it => _ = it.job.ship.tanks.remove(index))}
       />
       <div class="fields thirds">
         <NumberField

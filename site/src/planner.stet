@@ -2,6 +2,7 @@
 import ./advice { Obstacle, Stage }
 import ./field { NumberField }
 import ./stability { Breach }
+import ./saved
 import ./state
 import ./words { kilograms }
 
@@ -22,7 +23,7 @@ view Suggestion() {
         label="within"
         unit="°"
         number={state.plan.limits.heel}
-        on.change={state.change(it => it.limits.heel = value)}
+        on.change={saved.change(it => it.limits.heel = value)}
       />
     </div>
     <div class="answer">
@@ -46,7 +47,7 @@ view LiftControls() {
   <div class="lift">
     <label>
       "Lift from"
-      <select value={state.job.chosen} on.change={state.change(it => it.choose(value))}>
+      <select value={state.job.chosen} on.change={saved.change(it => it.choose(value))}>
         for i, choice in state.job.ship.lots key i {
           <option value="{i}">{choice.name}</option>
         }
@@ -56,7 +57,7 @@ view LiftControls() {
       label="Weight to lift"
       unit="kg"
       number={state.lift_kg}
-      on.change={state.change(it => it.asked_kg = value)}
+      on.change={saved.change(it => it.asked_kg = value)}
     />
     <input
       type="range"
@@ -65,7 +66,7 @@ view LiftControls() {
       max={min(lot.kg, state.job.ship.crane.rating)}
       disabled={lot.kg == 0 or not state.job.can_reach()}
       value={state.lift_kg}
-      on.input={state.change(it => it.asked_kg = value)}
+      on.input={saved.change(it => it.asked_kg = value, slider: "weight")}
     />
     if state.plan.asked_kg > lot.kg {
       <p class="caution">"There's only {kilograms(lot.kg)} of {lot.name} aboard."</p>

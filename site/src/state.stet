@@ -2,13 +2,13 @@
 import ./advice { heaviest_lift, obstacle }
 import ./exercises { Exercise }
 import ./heel { heel_of, trim_of }
-import ./plan { Plan }
+import ./saved
 import ./stability
 import ./timeline { Progress, Step, place_at }
 
-pub var plan = Exercise.island_call.plan()
 pub var progress: Progress = Step.swung_out.progress
 
+pub live plan = saved.plan
 pub live job = @plan.job
 pub live hull = @job.ship.hull
 pub live lift_kg = @plan.lift_kg()
@@ -25,15 +25,13 @@ pub live is_awash = @freeboard is some(metres) and metres <= 0.0
 pub live breach = stability.breach(@hull, @loading, @plan.limits)
 
 pub fn start(exercise: Exercise) {
-  @plan = exercise.plan()
+  saved.start(exercise)
   jump_to(Step.swung_out.progress)
 }
 
-pub fn change(make_change: fn(edit Plan)) { make_change(edit @plan) }
-
 pub fn lift_the_heaviest() {
   kg = @best.kg
-  change(it => it.asked_kg = kg)
+  saved.change(it => it.asked_kg = kg)
   jump_to(Step.swung_out.progress)
 }
 
@@ -41,7 +39,7 @@ pub fn lift_the_heaviest() {
 pub fn send_ashore() {
   if @place is not :landed { return }
   kg = @lift_kg
-  change(it => it.job.send_ashore(kg))
+  saved.change(it => it.job.send_ashore(kg))
   jump_to(Step.stowed.progress)
 }
 

@@ -1,0 +1,55 @@
+import test_tabs { css, open_tab, role }
+import ./screen { angle_shown, enter, figures }
+
+with test_tabs
+
+test "the trainee's work is still there after a reload" {
+  tab = open_tab("/")
+  tab.click("Deep laden")
+  enter(tab, "Weight to lift", "20000")
+  tab.reload()
+  expect angle_shown(tab) == ["6.0° to starboard"]
+  expect tab.texts(css(`.exercises [aria-pressed="true"], .task b`))
+    == ["Deep laden", "Deep laden."]
+}
+
+test "Undo brings back work that an exercise replaced, and a lot that was removed" {
+  tab = open_tab("/")
+  expect tab.is_disabled("Undo")
+  tab.click(role(:tab, "Cargo"))
+  tab.click("Remove Timber")
+  tab.click("Top heavy")
+  tab.click("Top heavy")
+  tab.click("Undo")
+  expect figures(tab)[0] == "777,680 kg" and tab.texts(css(".task b")) == ["Island call."]
+  tab.click("Undo")
+  expect figures(tab)[0] == "817,680 kg" and tab.is_disabled("Undo")
+}
+
+test "a drag is undone in one step, but two sliders' drags are two" {
+  tab = open_tab("/")
+  for fill in ["40", "50", "60"] { tab.type("Fill of Port ballast", fill) }
+  for fill in ["30", "20"] { tab.type("Fill of Starboard ballast", fill) }
+  tab.click("Undo")
+  expect (tab.value("Fill of Port ballast"), tab.value("Fill of Starboard ballast")) == ("60", "35")
+  tab.click("Undo")
+  expect tab.value("Fill of Port ballast") == "35" and tab.is_disabled("Undo")
+}
+
+test "two tabs share one ship, and neither can undo the other's work" {
+  (first, second) = (open_tab("/"), open_tab("/"))
+  enter(first, "Weight to lift", "5000")
+  second.type("Fill of Drinking water", "100")
+  expect second.value("Weight to lift") == "5000" and figures(first)[0] == "845,580 kg"
+  expect first.is_disabled("Undo") and not second.is_disabled("Undo")
+}
+
+test "saved work that breaks a rule gives way to the first exercise" {
+  tab = open_tab("/")
+  tab.click("Deep laden")
+  text = tab.stored(:local, "work") else panic("it was saved")
+  (good, bad) = each((`"chosen":0`, `"chosen":9`), (`"fill":55`, `"fill":155`))
+  tab.store(:local, "work", text.replace(good, bad))
+  tab.reload()
+  expect figures(tab)[0] == "817,680 kg"
+}
