@@ -87,7 +87,7 @@ html, body {
   container-type: inline-size;
 }
 
-main {
+.bridge {
   display: grid;
   grid-template-columns: minmax(0, 1fr);
   gap: 1rem 1.25rem;
@@ -102,7 +102,7 @@ aside {
 }
 
 @media (width >= 62rem) {
-  main {
+  .bridge {
     grid-template-columns: minmax(0, 1fr) 24rem;
   }
 }
@@ -130,4 +130,47 @@ aside {
   margin: 0;
   color: var(--muted-foreground);
   font-size: 0.825rem;
+}
+
+.chapter {
+  margin-top: 2.25rem;
+
+  > hgroup {
+    margin-bottom: 0.9rem;
+
+    h2 {
+      margin: 0;
+      font: 700 1.4rem var(--font-heading);
+    }
+
+    p {
+      margin: 0.15rem 0 0;
+      color: var(--muted-foreground);
+    }
+  }
+}
+
+.cards {
+  display: grid;
+  grid-template-columns: repeat(auto-fit, minmax(min(19rem, 100%), 1fr));
+  gap: 1.25rem;
+
+  > article {
+    display: flex;
+    flex-direction: column;
+    gap: 0.75rem;
+    margin: 0;
+    padding: 1.1rem 1.25rem;
+    border: 1px solid var(--border);
+    border-radius: 14px;
+    background: var(--card);
+
+    > :is(h3, p) {
+      margin: 0;
+    }
+
+    > p:not(.hint) {
+      font-size: 0.925rem;
+    }
+  }
 }

@@ -5,6 +5,6 @@
     <path d="M5 17h16v10H5z" fill="#17324a"/>
   </g>
   <path d="M26 6v8" stroke="#17324a"/>
-  <path d="M23.500 14h5v4h-5z" fill="#d9572b"/>
+  <path d="M23.5 14h5v4h-5z" fill="#d9572b"/>
   <path d="M0 23h32v2a7 7 0 0 1-7 7H7a7 7 0 0 1-7-7z" fill="#1b9aaa" opacity=".75"/>
 </svg>

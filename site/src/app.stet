@@ -2,6 +2,7 @@
 import icons { Icon }
 import ./editor { Editor }
 import ./exercises { Exercise }
+import ./lessons { Lessons }
 import ./planner { Planner }
 import ./player { Player }
 import ./readout { Figures, Readout }
@@ -13,14 +14,22 @@ view Page() {
   <div class="page">
     <Masthead/>
     <main>
-      <section class="stage" aria-label="The ship">
-        <p class="task"><b>"{saved.exercise.title}. "</b>{saved.exercise.task}</p>
-        <div class="window"><Readout/><Scene/></div>
-        <Player/>
-        <Figures/>
-      </section>
-      <aside><Planner/><Editor/></aside>
+      <Bridge/>
+      <Lessons/>
     </main>
+  </div>
+}
+
+// The ship, with the controls beside her.
+view Bridge() {
+  <div class="bridge">
+    <section class="stage" aria-label="The ship">
+      <p class="task"><b>"{saved.exercise.title}. "</b>{saved.exercise.task}</p>
+      <div class="window"><Readout/><Scene/></div>
+      <Player/>
+      <Figures/>
+    </section>
+    <aside><Planner/><Editor/></aside>
   </div>
 }
 
