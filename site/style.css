@@ -155,6 +155,10 @@ aside {
   grid-template-columns: repeat(auto-fit, minmax(min(19rem, 100%), 1fr));
   gap: 1.25rem;
 
+  + .cards {
+    margin-top: 1.25rem;
+  }
+
   > article {
     display: flex;
     flex-direction: column;

@@ -1,4 +1,5 @@
 // Explains the lean, with the trainee's own figures.
+import ./charts { Charts }
 import ./heel { Heel }
 import ./sketches { HangingSketch, SloshSketch }
 import ./state
@@ -18,6 +19,7 @@ pub view Lessons() {
       <SloshLesson sums={@sums}/>
       <BudgetLesson sums={@sums}/>
     </div>
+    <Charts/>
   </section>
 }
 

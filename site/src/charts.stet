@@ -1,0 +1,94 @@
+// Two charts of the lift at full reach: how the lean grows, and how much she has in reserve.
+import ./chart { Beyond, Chart, Dot, Frame, Level }
+import ./curves { axis_over, lean_curve, lever_curve, tonnes }
+import ./heel { steepest }
+import ./section { Point }
+import ./state
+import ./words { angle }
+import ./working { work_out }
+
+pub view Charts() {
+  <div class="cards">
+    <article class="lean-chart">
+      <h3>"How the lean grows with the load"</h3>
+      <LeanChart/>
+    </article>
+    <article class="lever-chart">
+      <h3>"What she has in reserve"</h3>
+      <LeverChart/>
+    </article>
+  </div>
+}
+
+view LeanChart() {
+  live most_kg = min(state.job.lot().kg, max(state.job.ship.crane.rating, state.lift_kg))
+  live curve = lean_curve(state.job, @most_kg)
+
+  if not state.job.can_reach() or @most_kg == 0 or @curve.size < 2 {
+    <p class="hint">"There's no lift to chart."</p>
+    return
+  }
+
+  limit = F64(state.plan.limits.heel)
+  frame = Frame {
+    across: axis_over([tonnes(@most_kg)]),
+    up: axis_over(@curve.map(point => point.y) + [limit]),
+  }
+
+  end = @curve[@curve.size - 1].x
+
+  <Chart frame={frame} curve={@curve} across="Tonnes on the hook" up="Degrees to starboard">
+    if end < tonnes(@most_kg) {
+      <Beyond frame={frame} from={end} label="Unstable or capsized"/>
+    }
+    <Level frame={frame} at={limit} label="Your limit"/>
+    if state.best.kg > 0 and point_for(state.best.kg) is some(point) {
+      <Dot frame={frame} at={point} label="Heaviest" kind="heaviest" is_label_above={true}/>
+    }
+    if point_for(state.lift_kg) is some(point) {
+      <Dot frame={frame} at={point} label="Your lift" kind="yours"/>
+    }
+  </Chart>
+  <p class="hint">
+    "A heavier load pulls her over harder, and also takes away more of the GM that resists it."
+  </p>
+}
+
+fn point_for(kg: Int) -> Point? {
+  Point { x: tonnes(kg), y: try work_out(state.job, kg).rest.degrees() }
+}
+
+view LeverChart() {
+  live sums = work_out(state.job, state.lift_kg)
+
+  if @sums.rest is :sinks | :unstable {
+    <p class="hint">"She isn't stable with this lift, so she has nothing in reserve."</p>
+    return
+  }
+
+  curve = lever_curve(@sums.trim)
+  frame = Frame { across: axis_over([steepest]), up: axis_over(curve.map(point => point.y)) }
+  deck_edge = @sums.trim.deck_edge_angle()
+
+  <Chart
+    frame={frame}
+    curve={curve}
+    across="Degrees toward her low side"
+    up="Righting lever GZ, in metres"
+  >
+    if deck_edge < steepest {
+      <Beyond frame={frame} from={deck_edge} label="Deck edge under from {angle(deck_edge)}"/>
+    }
+    if @sums.rest is :leans(degrees) {
+      <Dot
+        frame={frame}
+        at={Point { x: degrees.abs(), y: 0.0 }}
+        label="Rests at {angle(degrees)}"
+        kind="yours"
+      />
+    }
+  </Chart>
+  <p class="hint">
+    "Above zero, she's pushed back toward upright. The hump is her margin against a swell or a gust."
+  </p>
+}

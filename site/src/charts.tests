@@ -1,0 +1,54 @@
+import test_tabs { BrowserTab, css, open_tab }
+import ./screen { enter, numbers_in }
+
+with test_tabs
+
+// Whether a pixel's x and y are those of a point, on axes that run over these ranges.
+fn is_at(pixel: [F64], x: F64, y: F64, across: F64, up: (F64, F64)) -> Bool {
+  pixel[0].is_near(46.0 + 418.0 * x / across, 0.1)
+    and pixel[1].is_near(226.0 - 200.0 * (y - up.0) / (up.1 - up.0), 0.1)
+}
+
+fn ticks(tab: BrowserTab, selector: Str) -> Text { tab.texts(css(selector)).join(" ") }
+
+test "the lean chart goes up to the crane's rating, and marks both lifts" {
+  tab = open_tab("/")
+  expect ticks(tab, ".lean-chart .across-tick") == "0 5 10 15 20 25 30"
+  expect ticks(tab, ".lean-chart .up-tick") == "0 5 10 15"
+  curve = numbers_in(tab, ".lean-chart .curve", "points")
+  up = (0.0, 15.0)
+  expect is_at(curve[20..], 5.0, 1.761, 30.0, up) and is_at(curve[120..], 30.0, 12.152, 30.0, up)
+  expect is_at(numbers_in(tab, ".lean-chart .yours", "transform"), 10.0, 3.649, 30.0, up)
+  expect is_at(numbers_in(tab, ".lean-chart .heaviest", "transform"), 13.398, 5.0, 30.0, up)
+  expect tab.attribute(css(".mark path"), "d") == "M46 159.3H464"
+}
+
+test "the lever chart crosses zero where she rests, and shades where her deck edge is under" {
+  tab = open_tab("/")
+  expect ticks(tab, ".lever-chart .up-tick") == "−0.2 0.0 0.2 0.4 0.6 0.8"
+  curve = numbers_in(tab, ".lever-chart .curve", "points")
+  up = (-0.2, 0.8)
+  for (degrees, lever) in [(0, -0.0844), (10, 0.1542), (30, 0.7436), (60, 0.1628)] {
+    expect is_at(curve[2 * degrees..], F64(degrees), lever, 60.0, up)
+  }
+
+  expect is_at(numbers_in(tab, ".lever-chart .yours", "transform"), 3.649, 0.0, 60.0, up)
+  expect tab.texts(css(".lever-chart g text")) == ["Deck edge under from 24.9°", "Rests at 3.6°"]
+  expect numbers_in(tab, ".lever-chart .beyond rect", "x") == [219.5]
+}
+
+test "neither chart gives an angle for an unstable lift" {
+  tab = open_tab("/")
+  tab.click("Top heavy")
+  expect tab.texts(css(".lean-chart g text")) == ["Unstable or capsized", "Your limit", "Heaviest"]
+  expect tab.count(css(".lever-chart svg")) == 0
+}
+
+test "there's no lean chart once the cargo has all gone" {
+  tab = open_tab("/")
+  tab.click("Counterweight")
+  enter(tab, "Weight to lift", "22000")
+  tab.type("Stage of the lift", "400")
+  tab.click("Send the boat ashore")
+  expect tab.is_visible("There's no lift to chart.")
+}
