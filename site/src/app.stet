@@ -2,6 +2,7 @@
 import icons { Icon }
 import ./editor { Editor }
 import ./exercises { Exercise }
+import ./ledger { Ledger }
 import ./lessons { Lessons }
 import ./planner { Planner }
 import ./player { Player }
@@ -16,6 +17,7 @@ view Page() {
     <main>
       <Bridge/>
       <Lessons/>
+      <Ledger/>
     </main>
   </div>
 }
