@@ -84,6 +84,8 @@ html, body {
 
 .window {
   position: relative;
+  display: flex;
+  flex-direction: column;
   container-type: inline-size;
 }
 
@@ -176,5 +178,59 @@ aside {
     > p:not(.hint) {
       font-size: 0.925rem;
     }
+  }
+}
+
+.small-print {
+  max-width: 48rem;
+  margin-top: 2rem;
+}
+
+@media (width < 36rem) {
+  .masthead {
+    display: grid;
+    grid-template-columns: minmax(0, 1fr) auto;
+    align-items: start;
+
+    h1 {
+      font-size: 1.35rem;
+    }
+  }
+
+  .exercises {
+    grid-area: 2 / 1 / 3 / 3;
+  }
+
+  /* The stage comes apart, so that the hull and her angle can stay in view above the controls. */
+  .bridge {
+    gap: 0;
+  }
+
+  html {
+    scroll-padding-top: calc(45vw + 5rem);
+  }
+
+  .stage {
+    display: contents;
+
+    > * {
+      margin-inline: -0.75rem;
+      background: var(--card);
+    }
+
+    > .window {
+      position: sticky;
+      z-index: 2;
+      top: -32vw;
+      border-bottom: 1px solid var(--border);
+    }
+  }
+
+  .task {
+    padding-inline: 0.75rem;
+  }
+
+  aside {
+    margin-top: 1rem;
   }
 }

@@ -19,6 +19,9 @@ view Page() {
       <Lessons/>
       <Ledger/>
     </main>
+    <footer class="hint small-print">
+      "This is a teaching model of a box in still water, with no wind, swell or snatch on the wire. Plan a real lift from the ship's own stability book."
+    </footer>
   </div>
 }
 

@@ -30,7 +30,11 @@ pub fn camera_for(job: Job) -> Camera {
   room = picture_width - readout_width
   scale = min((picture_height - 50.0) / (height + 0.09 * stowed.beam), room / (left + right))
   x = readout_width + (room + (left - right) * scale) / 2.0
-  Camera { scale, origin: Point { x, y: picture_height - 8.0 - below * scale } }
+
+  // A ship that's wide and low leaves height to spare, some of which goes to the sea.
+  lowest = picture_height - 8.0 - below * scale
+  highest = 42.0 + (height - min(stowed.draught, stowed.depth)) * scale
+  Camera { scale, origin: Point { x, y: min(lowest, max(highest, 400.0)) } }
 }
 
 // How the ship lies: her heel, and how far up her centreline the sea comes.

@@ -55,7 +55,7 @@
   display: grid;
   grid-template-columns: repeat(auto-fit, minmax(8.5rem, 1fr));
   gap: 0.5rem 1rem;
-  margin: 0;
+  margin-block: 0;
   padding: 0.65rem 1.25rem;
   border-top: 1px solid var(--border);
 
@@ -69,6 +69,32 @@
     font-size: 1.1rem;
     font-variant-numeric: tabular-nums;
     font-weight: 600;
+  }
+}
+
+/* On a phone it's one line, under the picture. */
+@container (width < 36rem) {
+  .readout {
+    display: flex;
+    flex-wrap: wrap;
+    order: 1;
+    align-items: baseline;
+    justify-content: space-between;
+    padding: 0 0.75rem 0.5rem;
+
+    .verdict {
+      margin: 0;
+      padding-inline: 0.4rem;
+    }
+  }
+
+  .angle strong {
+    display: inline;
+    font-size: 1.75rem;
+  }
+
+  .angle span {
+    font-size: 0.9rem;
   }
 }
 

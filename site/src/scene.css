@@ -4,7 +4,7 @@
   aspect-ratio: 900 / 540;
 }
 
-/* A phone has the readout above the picture, and so can do without the sky that it sat in. */
+/* A phone has the readout under the picture, and so can do without the sky that it sat in. */
 @container (width < 36rem) {
   .scene { aspect-ratio: 700 / 540 }
 }
