@@ -59,14 +59,16 @@ pub view Beyond(frame: Frame, from: F64, label: Str) {
 
 pub view Dot(frame: Frame, at: Point, label: Str, kind: Literal, is_label_above: Bool = false) {
   pixel = frame.pixel(at)
-  is_near_edge = pixel.x > right - 90.0
+
+  // The curves rise to the right, so a label is clear of them above and left, or below and right.
+  is_label_left = if is_label_above { pixel.x > left + 140.0 } else { pixel.x > right - 55.0 }
 
   <g class="dot {kind}" transform="translate({pixel.x.round_to(1)} {pixel.y.round_to(1)})">
     <circle r="5.5"/>
     <text
-      x={if is_near_edge { -4.0 } else { 4.0 }}
+      x={if is_label_left { -4.0 } else { 4.0 }}
       y={if is_label_above { -11.0 } else { 20.0 }}
-      text-anchor={if is_near_edge { "end" } else if is_label_above { "middle" } else { "start" }}
+      text-anchor={if is_label_left { "end" } else { "start" }}
     >
       {label}
     </text>

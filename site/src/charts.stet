@@ -24,7 +24,7 @@ view LeanChart() {
   live most_kg = min(state.job.lot().kg, max(state.job.ship.crane.rating, state.lift_kg))
   live curve = lean_curve(state.job, @most_kg)
 
-  if not state.job.can_reach() or @most_kg == 0 or @curve.size < 2 {
+  if not state.job.can_reach() or @most_kg == 0 or @curve.points.size < 2 {
     <p class="hint">"There's no lift to chart."</p>
     return
   }
@@ -32,14 +32,12 @@ view LeanChart() {
   limit = F64(state.plan.limits.heel)
   frame = Frame {
     across: axis_over([tonnes(@most_kg)]),
-    up: axis_over(@curve.map(point => point.y) + [limit]),
+    up: axis_over(@curve.points.map(point => point.y) + [limit]),
   }
 
-  end = @curve[@curve.size - 1].x
-
-  <Chart frame={frame} curve={@curve} across="Tonnes on the hook" up="Degrees to starboard">
-    if end < tonnes(@most_kg) {
-      <Beyond frame={frame} from={end} label="Unstable or capsized"/>
+  <Chart frame={frame} curve={@curve.points} across="Tonnes on the hook" up="Degrees to starboard">
+    if @curve.last_dry < tonnes(@most_kg) {
+      <Beyond frame={frame} from={@curve.last_dry} label="Deck edge under, or worse"/>
     }
     <Level frame={frame} at={limit} label="Your limit"/>
     if state.best.kg > 0 and point_for(state.best.kg) is some(point) {

@@ -37,10 +37,21 @@ test "the lever chart crosses zero where she rests, and shades where her deck ed
   expect numbers_in(tab, ".lever-chart .beyond rect", "x") == [219.5]
 }
 
+test "the lean chart shades the lifts that put her deck edge under" {
+  tab = open_tab("/")
+  expect tab.count(css(".lean-chart .beyond")) == 0
+  tab.click("Deep laden")
+
+  // It's dry with 22.5 tonnes, and under with 23.
+  expect tab.texts(css(".lean-chart .beyond")) == ["Deck edge under, or worse"]
+  expect numbers_in(tab, ".lean-chart .beyond rect", "x") == [46.0 + 418.0 * 22.5 / 30.0]
+}
+
 test "neither chart gives an angle for an unstable lift" {
   tab = open_tab("/")
   tab.click("Top heavy")
-  expect tab.texts(css(".lean-chart g text")) == ["Unstable or capsized", "Your limit", "Heaviest"]
+  expect tab.texts(css(".lean-chart g text"))
+    == ["Deck edge under, or worse", "Your limit", "Heaviest"]
   expect tab.count(css(".lever-chart svg")) == 0
 }
 

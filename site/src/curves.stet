@@ -1,18 +1,22 @@
 // The numbers behind the charts.
-import ./heel { Trim, heel_of, steepest }
+import ./heel { Trim, heel_of, steepest, trim_of }
 import ./loading { Job }
 import ./section { Point }
 
 pub fn tonnes(kg: Int) -> F64 { F64(kg) / 1000.0 }
 
-// Her heel at full reach against the tonnes lifted. It ends where she no longer has an angle.
-pub fn lean_curve(job: Job, most_kg: Int) -> List<Point> {
-  var curve = List<Point>()
+// Her heel at full reach against the tonnes lifted, up to where she no longer has an angle. She
+// has her deck edge dry with `last_dry` tonnes, and not at any later point.
+pub data LeanCurve { points: List<Point> = [], last_dry: F64 = 0.0 }
+
+pub fn lean_curve(job: Job, most_kg: Int) -> LeanCurve {
+  var curve = LeanCurve {}
   for step in 0..=60 {
     kg = most_kg * step / 60
     swung = job.loading(kg, :hanging(job.ship.tip_offset()))
     degrees = heel_of(job.ship.hull, swung).degrees() else break
-    curve.push(Point { x: tonnes(kg), y: degrees })
+    curve.points.push(Point { x: tonnes(kg), y: degrees })
+    if trim_of(job.ship.hull, swung).freeboard(degrees) > 0.0 { curve.last_dry = tonnes(kg) }
   }
 
   curve
