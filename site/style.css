@@ -134,6 +134,13 @@ aside {
   font-size: 0.825rem;
 }
 
+.caution {
+  margin: 0.5rem 0 0;
+  color: var(--poor);
+  font-size: 0.875rem;
+  font-weight: 600;
+}
+
 .chapter {
   margin-top: 2.25rem;
 

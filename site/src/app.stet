@@ -1,5 +1,6 @@
 // A ship stability calculator, which shows how far a small freighter leans under her own crane.
 import icons { Icon }
+import widgets/toasts
 import ./editor { Editor }
 import ./exercises { Exercise }
 import ./ledger { Ledger }
@@ -22,6 +23,7 @@ view Page() {
     <footer class="hint small-print">
       "This is a teaching model of a box in still water, with no wind, swell or snatch on the wire. Plan a real lift from the ship's own stability book."
     </footer>
+    <toasts.ToastList/>
   </div>
 }
 

@@ -1,5 +1,8 @@
+import json
 import test_tabs { css, open_tab, role }
+import ./plan { Plan }
 import ./screen { angle_shown, figures, verdict }
+import ./timeline { Progress }
 
 with test_tabs
 
@@ -27,4 +30,26 @@ test "it fits a phone, and the angle stays in view while a tank is filled" {
 
   tab.click("Edit Starboard ballast")
   expect 0.0 < tab.bounding_box(css(".angle")).y < 350.0
+}
+
+// Most of these ships are absurd, but every one of them can be entered.
+test "any ship at any stage is shown with an angle or a warning, and real numbers" (
+  any_plan: Plan,
+  progress: Progress,
+) {
+  set_time_limit(3m)
+  tab = open_tab("/")
+  tab.store(:local, "work", json.fill(`{"exercise": "top_heavy", "plan": ?}`, any_plan))
+  tab.type("Stage of the lift", "{progress}")
+  expect tab.texts(css(".task b")) == ["Top heavy."]
+  expect tab.count(css(".angle, .peril")) == 1 and tab.count(css(".scene, .cards > article")) == 6
+  expect tab.count(css(`[d*="NaN"], [points*="NaN"], [transform*="NaN"]`)) == 0
+  expect not tab.texts(css("dd, .ledger td + td, .formula")).any(figure => figure.contains("NaN"))
+}
+
+test "clicking and typing at random breaks nothing" {
+  set_time_limit(3m)
+  tab = open_tab("/")
+  tab.set_frame_rate(4)
+  tab.run_random_steps(100)
 }

@@ -35,6 +35,9 @@ pub view Editor() {
         :limits => <LimitsEditor/>
       }
     </tabs.Panel>
+    for i, name in state.job.ship.misfits() key i {
+      <p class="caution">"{name} is outside the hull, but is counted as you entered it."</p>
+    }
   </section>
 }
 

@@ -10,7 +10,7 @@ import ./words { kilograms }
 pub view CargoEditor() {
   lots = state.job.ship.lots
 
-  // The rows start afresh when one goes, so that nothing half typed moves to another lot.
+  // The rows start afresh when one goes, so that the focus doesn't pass to the next lot's Remove.
   <ul class="items" tabindex="-1">
     for i, lot in lots key (i, lots.size) { <LotEditor index={i} lot={lot}/> }
   </ul>

@@ -12,7 +12,7 @@
 .suggestion {
   display: grid;
   gap: 0.35rem;
-  padding: 0.9rem 1.1rem;
+  padding: 0.9rem 1.1rem 0.4rem;
   border-radius: 13px 13px 0 0;
   background: color-mix(in srgb, var(--primary) 9%, var(--card));
 }
@@ -70,12 +70,11 @@
   }
 }
 
-.caution {
-  color: var(--poor);
-  font-weight: 600;
+/* These keep their height, so that the controls below don't move in the middle of a click. */
+.reason, .check {
+  min-height: 2.7rem;
 }
 
-/* It keeps its height, so that the sliders below don't move while one is being dragged. */
 .check {
-  min-height: 2.7rem;
+  margin-top: -0.6rem;
 }

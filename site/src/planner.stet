@@ -1,8 +1,8 @@
 // The controls for the lift, and the solver's answer.
 import ./advice { Obstacle, Stage }
 import ./field { NumberField }
-import ./stability { Breach }
 import ./saved
+import ./stability { Breach }
 import ./state
 import ./words { kilograms }
 
@@ -35,9 +35,6 @@ view Suggestion() {
       }
     </div>
     <p class="reason">{reason(best)}</p>
-    for i, name in state.job.ship.misfits() key i {
-      <p class="caution">"{name} is outside the hull, but is counted as you entered it."</p>
-    }
   </div>
 }
 
@@ -69,11 +66,13 @@ view LiftControls() {
       on.input={saved.change(it => it.asked_kg = value, slider: "weight")}
     />
     if state.plan.asked_kg > lot.kg {
-      <p class="caution">"There's only {kilograms(lot.kg)} of {lot.name} aboard."</p>
+      <p class="caution">"There's only {kilograms(lot.kg)} of it aboard."</p>
+    } else {
+      <p class="hint">"There's {kilograms(lot.kg)} of it aboard."</p>
     }
     <div class="check">
       if state.lift_kg == 0 {
-        <p class="hint">"Choose a weight to see what it does to her."</p>
+        <p class="hint">"Nothing is being lifted."</p>
       } else if state.objection is some(found) {
         <p class="caution">"Don't lift this: {consequence(found)}."</p>
       } else {

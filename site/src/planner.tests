@@ -1,4 +1,4 @@
-import test_tabs { css, open_tab }
+import test_tabs { open_tab }
 import ./screen { angle_shown, cautions, enter, figures, suggestion, verdict }
 
 with test_tabs
@@ -60,29 +60,37 @@ test "asking for more than is aboard lifts what there is, and says so" {
   enter(tab, "Weight to lift", "50000")
   expect tab.value("Weight to lift") == "40000"
   expect cautions(tab) == [
-    "There's only 40,000 kg of Timber aboard.",
+    "There's only 40,000 kg of it aboard.",
     "Don't lift this: it's more than the crane is rated for.",
   ]
 }
 
 test "a weight that isn't whole kilograms changes nothing" {
   tab = open_tab("/")
-  enter(tab, "Weight to lift", each("12.5", "-1", "lots", ""))
-  expect angle_shown(tab) == ["3.6° to starboard"]
+  typed = each("12.5", "-1", "lots", "")
+  enter(tab, "Weight to lift", typed)
+  why = if typed == "-1" {
+    "Enter 0 to 50,000,000 whole kilograms."
+  } else {
+    "Enter a whole number."
+  }
+
+  expect tab.is_visible("{why} It's still 10000.")
+  expect angle_shown(tab) == ["3.6° to starboard"] and tab.value("Weight to lift") == "10000"
 }
 
 test "an angle that's out of range is turned down, with the reason" {
   tab = open_tab("/")
   enter(tab, "within", "45")
-  expect tab.texts(css(".problem")) == ["Enter 0.5 to 20 degrees. It's still 5.0."]
-  expect tab.value("within") == "45" and suggestion(tab) == ["13,398 kg", too_far]
-  enter(tab, "within", "5")
-  expect tab.texts(css(".problem")) == [] and tab.value("within") == "5.0"
+  expect tab.is_visible("Enter 0.5 to 20 degrees. It's still 5.0.")
+  expect tab.value("within") == "5.0" and suggestion(tab) == ["13,398 kg", too_far]
 }
 
-test "a refused entry gives way when its value is set some other way" {
+test "a click isn't lost to the message that a half-entered field brings up" {
+  (field, text) = each(("within", "0"), ("within", "20"), ("Weight to lift", "200000"))
   tab = open_tab("/")
-  enter(tab, "Weight to lift", "lots")
-  tab.click("Lift it")
-  expect tab.texts(css(".problem")) == [] and tab.value("Weight to lift") == "13398"
+  before = tab.bounding_box("Cargo")
+  tab.type(field, text)
+  tab.click("Cargo")
+  expect tab.is_visible("Add cargo") and tab.bounding_box("Cargo") == before
 }
