@@ -32,6 +32,9 @@ fn immersion(hull: Hull) -> Int {
 }
 
 pub fn floats(hull: Hull, kg: Int) -> Bool {
+  spec volume = hull.length.units * hull.beam.units * hull.depth.units
+  claim result == (kg * cubic_metre < volume * sea_density)
+
   i128(kg) * cubic_metre < i128(immersion(hull)) * hull.depth.units
 }
 
@@ -43,6 +46,8 @@ pub fn buoyancy_moment(hull: Hull, kg: Int) -> Int {
 // The weight times BM, the height of the metacentre above the centre of buoyancy. For a box, it's
 // the same at every draught.
 pub fn waterplane_moment(hull: Hull) -> Int {
+  spec beam = hull.beam.units
+  claim result == sea_density * hull.length.units * beam * beam * beam / (12 * cubic_metre)
   claim result >= 0
 
   Int(i128(immersion(hull)) * hull.beam.units * hull.beam.units / (12 * cubic_metre))
