@@ -28,7 +28,6 @@ pub fn obstacle(job: Job, limits: Limits, kg: Int) -> Obstacle? {
   if kg > job.ship.crane.rating { return :crane_rating }
 
   (stow, tip) = (job.lot().offset.units, job.ship.tip_offset())
-  prove is_on_the_way(job, stow) and is_on_the_way(job, tip)
   if breach_hanging(job, limits, kg, stow) is some(limit) { return :breach(:pick_up, limit) }
   if breach_hanging(job, limits, kg, tip) is some(limit) { return :breach(:full_reach, limit) }
   proof swing.the_ends_are_worst(job, limits, kg, kg)

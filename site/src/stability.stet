@@ -173,10 +173,6 @@ proof fn resists_more_as_she_heels(hull: Hull, condition: Condition, slope: Int,
   claim if is_held_at(hull, condition, slope) { is_held_at(hull, condition, steeper) }
 
   prove slope * slope <= steeper * steeper
-  prove slope * slope * slope <= steeper * steeper * steeper
-
-  mul_monotonic(slope * slope * slope, steeper * steeper * steeper, waterplane_moment(hull))
-  mul_monotonic(slope, steeper, condition.stiffness)
 }
 
 // At the same weight, more stiffness and a smaller heeling moment are never worse.
@@ -187,8 +183,6 @@ pub proof fn is_within_if_easier(hull: Hull, limits: Limits, hard: Condition, ea
 
   prove every slope in 0..=limits.slope() {
     if is_held_at(hull, hard, slope) { is_held_at(hull, easy, slope) }
-  } by {
-    mul_monotonic(hard.stiffness, easy.stiffness, slope)
   }
 }
 

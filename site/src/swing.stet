@@ -48,7 +48,6 @@ pub proof fn the_ends_are_worst(job: Job, limits: Limits, kg: Int, lighter: Int)
   (first, last) = (hanging(job, kg, from), hanging(job, kg, to))
   is_first_worse = max(first.heeling, -first.heeling) > max(last.heeling, -last.heeling)
   worse = if is_first_worse { first } else { last }
-  mul_monotonic(lighter, kg, job.ship.tip_height() - job.lot().height.units)
   prove every offset: Int {
     if is_on_the_way(job, offset) {
       is_within(job.ship.hull, hanging(job, lighter, offset), limits)
