@@ -41,7 +41,7 @@ test "even the loosest limits keep the deck edge out of the water" {
   tab = open_tab("/")
   tab.click("Deep laden")
   tab.click(role(:tab, "Limits"))
-  enter(tab, "within", "20")
+  enter(tab, "Heaviest lift within", "20")
   enter(tab, "Least GM", "0.01")
   enter(tab, "Least freeboard", "0")
   expect suggestion(tab)[0] == "10,712 kg"
@@ -76,4 +76,15 @@ test "tanks that a narrower hull leaves outside are pointed out" {
     "Port ballast is outside the hull, but is counted as you entered it.",
     "Starboard ballast is outside the hull, but is counted as you entered it.",
   ]
+}
+
+test "a wide, light hull lifts its bilge well within the angle" {
+  tab = open_tab("/")
+  tab.click(role(:tab, "Hull"))
+  enter(tab, "Length", "100")
+  enter(tab, "Beam", "20")
+  tab.click(role(:tab, "Cargo"))
+  enter(tab, "Weight of Rice", "500000")
+  enter(tab, "Off centre of Rice", "-9")
+  expect angle_shown(tab) == ["3.6° to port"] and verdict(tab) == ["Bilge out of the water"]
 }

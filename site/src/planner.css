@@ -17,22 +17,7 @@
   background: color-mix(in srgb, var(--primary) 9%, var(--card));
 }
 
-.question, .answer {
-  display: flex;
-  flex-wrap: wrap;
-  gap: 0.4rem;
-  align-items: center;
-}
-
 .question {
-  align-items: baseline;
-
-  h2 {
-    margin: 0;
-    font: 600 1rem var(--font-sans);
-    letter-spacing: 0;
-  }
-
   :global(label) {
     display: flex;
     gap: 0.5rem;
@@ -47,6 +32,10 @@
 }
 
 .answer {
+  display: flex;
+  flex-wrap: wrap;
+  gap: 0.4rem;
+  align-items: center;
   justify-content: space-between;
 
   output {

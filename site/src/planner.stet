@@ -18,9 +18,8 @@ view Suggestion() {
 
   <div class="suggestion">
     <div class="question">
-      <h2>"Heaviest lift"</h2>
       <NumberField
-        label="within"
+        label="Heaviest lift within"
         unit="°"
         number={state.plan.limits.heel}
         on.change={saved.change(it => it.limits.heel = value)}

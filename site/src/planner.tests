@@ -12,7 +12,7 @@ test "the heaviest lift follows the chosen angle and the chosen cargo" {
   expect suggestion(tab) == ["9,454 kg", too_far]
   expect angle_shown(tab) == ["5.3° to starboard"]
   tab.type("Lift from", "Cement")
-  enter(tab, "within", "3")
+  enter(tab, "Heaviest lift within", "3")
   expect suggestion(tab) == ["8,317 kg", too_far]
 }
 
@@ -36,7 +36,7 @@ test "the total weight is the same whatever is on the hook" {
 test "a deep ship's suggestion keeps her freeboard, however wide the angle" {
   tab = open_tab("/")
   tab.click("Deep laden")
-  enter(tab, "within", "20")
+  enter(tab, "Heaviest lift within", "20")
   expect suggestion(tab)
     == ["10,712 kg", "With any more, her deck edge would be too low at full reach."]
   tab.click("Lift it")
@@ -52,6 +52,20 @@ test "heavier lifts on a deep ship wet her deck and then capsize her" {
   expect verdict(tab) == ["Deck edge under water"] and figures(tab)[3] == "−0.01 m"
   enter(tab, "Weight to lift", "30000")
   expect verdict(tab) == ["She capsizes"] and angle_shown(tab) == []
+}
+
+test "with too much ballast to port, it's the landing that limits the lift" {
+  tab = open_tab("/")
+  tab.type("Fill of Port ballast", "80")
+  expect suggestion(tab)
+    == ["12,609 kg", "With any more, she'd lean past your angle once the boat has it."]
+}
+
+test "the slider goes up to the crane's rating, or to all there is" {
+  tab = open_tab("/")
+  expect tab.attribute("Slide the weight", "max") == "30000"
+  tab.click("Counterweight")
+  expect tab.attribute("Slide the weight", "max") == "22000"
 }
 
 test "asking for more than is aboard lifts what there is, and says so" {
@@ -81,13 +95,17 @@ test "a weight that isn't whole kilograms changes nothing" {
 
 test "an angle that's out of range is turned down, with the reason" {
   tab = open_tab("/")
-  enter(tab, "within", "45")
+  enter(tab, "Heaviest lift within", "45")
   expect tab.is_visible("Enter 0.5 to 20 degrees. It's still 5.0.")
-  expect tab.value("within") == "5.0" and suggestion(tab) == ["13,398 kg", too_far]
+  expect tab.value("Heaviest lift within") == "5.0" and suggestion(tab) == ["13,398 kg", too_far]
 }
 
 test "a click isn't lost to the message that a half-entered field brings up" {
-  (field, text) = each(("within", "0"), ("within", "20"), ("Weight to lift", "200000"))
+  (field, text) = each(
+    ("Heaviest lift within", "0"),
+    ("Heaviest lift within", "20"),
+    ("Weight to lift", "200000"),
+  )
   tab = open_tab("/")
   before = tab.bounding_box("Cargo")
   tab.type(field, text)

@@ -16,6 +16,24 @@ test "the load hangs plumb under the crane's tip" {
   expect numbers_in(tab, ".load g", "transform")[0] == 9.029
 }
 
+test "cargo and tanks are drawn where they were entered" {
+  tab = open_settled()
+  expect numbers_in(tab, ".lot.chosen g", "transform")[..2] == [1.6, 1.9]
+  tab.click("Edit Port ballast")
+  tab.type("Liquid in Port ballast", "Diesel")
+  enter(tab, "Floor above keel of Port ballast", "1")
+  place = numbers_in(tab, `g:has(> [data-liquid="diesel"])`, "transform")
+  expect place[0].is_near(-3.85, 1e-9) and place[1] == 1.0
+}
+
+test "a lot that's lifted whole is drawn on the hook and not in its stow" {
+  tab = open_settled()
+  tab.click("Counterweight")
+  expect (tab.count(css(".lot .crate")), tab.count(css(".load .crate"))) == (3, 1)
+  tab.type("Stage of the lift", "0")
+  expect (tab.count(css(".lot .crate")), tab.count(css(".load .crate"))) == (4, 0)
+}
+
 test "a tank's liquid stays level, and so lies deeper on the low side" {
   // It's 0.55 m deep, and 3.1 m × tan 3.649° is 0.198 m.
   points = numbers_in(open_settled(), `[data-liquid="fresh_water"]`, "points")
@@ -67,4 +85,9 @@ test "the deck edge is ringed when it's too near the sea" {
   expect tab.count(css(".deck-edge")) == 0
   enter(tab, "Weight to lift", "11000")
   expect numbers_in(tab, ".deck-edge", "cx")[0] > centres(tab)[0][0]
+
+  // With the load back in its stow and ballast to port, the low side is the other one.
+  tab.type("Stage of the lift", "0")
+  tab.type("Fill of Port ballast", "100")
+  expect numbers_in(tab, ".deck-edge", "cx")[0] < centres(tab)[0][0]
 }
