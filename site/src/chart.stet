@@ -40,10 +40,10 @@ pub view Chart(frame: Frame, curve: [Point], across: Str, up: Str, children: vie
 }
 
 // A line right across the chart, at a value of its upright axis.
-pub view Level(frame: Frame, at: F64, label: Str) {
+pub view Level(frame: Frame, at: F64, label: Str, is_label_left: Bool) {
   <g class="mark">
     <path d="M{left} {frame.y(at).round_to(1)}H{right}"/>
-    <text x={left + 4.0} y={frame.y(at) - 6.0}>{label}</text>
+    <text x={if is_label_left { left + 4.0 } else { right }} y={frame.y(at) - 6.0} text-anchor={if is_label_left { "start" } else { "end" }}>{label}</text>
   </g>
 }
 
@@ -61,7 +61,7 @@ pub view Dot(frame: Frame, at: Point, label: Str, kind: Literal, is_label_above:
   pixel = frame.pixel(at)
 
   // The curves rise to the right, so a label is clear of them above and left, or below and right.
-  is_label_left = if is_label_above { pixel.x > left + 140.0 } else { pixel.x > right - 55.0 }
+  is_label_left = if is_label_above { pixel.x > left + 35.0 } else { pixel.x > right - 55.0 }
 
   <g class="dot {kind}" transform="translate({pixel.x.round_to(1)} {pixel.y.round_to(1)})">
     <circle r="5.5"/>

@@ -25,7 +25,7 @@ view LeanChart() {
   live curve = lean_curve(state.job, @most_kg)
 
   if not state.job.can_reach() or @most_kg == 0 or @curve.points.size < 2 {
-    <p class="hint">"There's no lift to chart."</p>
+    <p class="no-chart">"There's no lift to chart."</p>
     return
   }
 
@@ -39,7 +39,12 @@ view LeanChart() {
     if @curve.last_dry < tonnes(@most_kg) {
       <Beyond frame={frame} from={@curve.last_dry} label="Deck edge under, or worse"/>
     }
-    <Level frame={frame} at={limit} label="Your limit"/>
+    <Level
+      frame={frame}
+      at={limit}
+      label="Your limit"
+      is_label_left={frame.across.share(tonnes(state.best.kg)) > 0.5}
+    />
     if state.best.kg > 0 and point_for(state.best.kg) is some(point) {
       <Dot frame={frame} at={point} label="Heaviest" kind="heaviest" is_label_above={true}/>
     }
@@ -60,7 +65,9 @@ view LeverChart() {
   live sums = work_out(state.job, state.lift_kg)
 
   if @sums.rest is :sinks | :unstable {
-    <p class="hint">"She isn't stable with this lift, so she has nothing in reserve."</p>
+    <p class="no-chart">
+      "She has no stability with this lift, and so nothing in reserve. Try lifting less, stowing cargo lower or filling a slack tank."
+    </p>
     return
   }
 
