@@ -43,7 +43,13 @@ pub view Chart(frame: Frame, curve: [Point], across: Str, up: Str, children: vie
 pub view Level(frame: Frame, at: F64, label: Str, is_label_left: Bool) {
   <g class="mark">
     <path d="M{left} {frame.y(at).round_to(1)}H{right}"/>
-    <text x={if is_label_left { left + 4.0 } else { right }} y={frame.y(at) - 6.0} text-anchor={if is_label_left { "start" } else { "end" }}>{label}</text>
+    <text
+      x={if is_label_left { left + 4.0 } else { right }}
+      y={frame.y(at) - 6.0}
+      text-anchor={if is_label_left { "start" } else { "end" }}
+    >
+      {label}
+    </text>
   </g>
 }
 
