@@ -66,6 +66,10 @@ pub const cubic_metre = 1_000_000
 
 // The liquid's weight, to the nearest kilogram.
 pub fn Tank.kg(self) -> Int {
+  // It's within half a kilogram of volume × density × the share that's filled.
+  spec exact = @length.units * @width.units * @height.units * @liquid.density * @fill
+  spec kilogram = 100 * 100 * 100 * 100
+  claim 2 * exact - kilogram < 2 * kilogram * result <= 2 * exact + kilogram
   claim result >= 0
 
   volume = @length.units * @width.units * @height.units
@@ -73,7 +77,14 @@ pub fn Tank.kg(self) -> Int {
 }
 
 // The centimetres from the keel to the middle of the liquid, rounded up.
-pub fn Tank.centre(self) -> Int { @floor.units + (@height.units * @fill).ceil_div(200) }
+pub fn Tank.centre(self) -> Int {
+  // Twice its height above the floor is the liquid's depth, and it's never put lower than that.
+  claim 100 * 2 * (result - 1 - @floor.units) < @height.units * @fill
+  claim 100 * 2 * (result - @floor.units) >= @height.units * @fill
+  claim @floor.units <= result <= @floor.units + @height.units
+
+  @floor.units + (@height.units * @fill).ceil_div(200)
+}
 
 // A slack tank is partly filled, so its liquid can run to the low side.
 pub fn Tank.is_slack(self) -> Bool { 0 < @fill < 100 }
@@ -84,6 +95,12 @@ pub fn Tank.slosh(self) -> Int {
   claim result >= 0
   claim (result == 0) == (@fill == 0 or @fill == 100)
 
+  // Each bay has 1 ÷ bays of the width, so both sides are multiplied by bays³.
+  spec cubed = @width.units * @width.units * @width.units
+  spec exact = @bays * @liquid.density * @length.units * cubed
+  spec unit = 12 * 100 * 100 * 100 * @bays * @bays * @bays
+  claim if 0 < @fill < 100 { (result - 1) * unit < exact <= result * unit }
+
   if not @is_slack() { return 0 }
   width = i128(@width.units)
   inertia = width * width * width * @length.units * @liquid.density
@@ -92,10 +109,20 @@ pub fn Tank.slosh(self) -> Int {
 }
 
 // The centimetres from the keel to the crane's tip.
-pub fn Ship.tip_height(self) -> Int { @hull.depth.units + @crane.height.units }
+pub fn Ship.tip_height(self) -> Int {
+  claim result - @hull.depth.units == @crane.height.units
+
+  @hull.depth.units + @crane.height.units
+}
 
 // The centimetres from the centreline to the crane's tip when it's swung right out.
-pub fn Ship.tip_offset(self) -> Int { @hull.beam.units.ceil_div(2) + @crane.reach.units }
+pub fn Ship.tip_offset(self) -> Int {
+  // It's the crane's reach past her side. An odd beam puts it half a centimetre further, not
+  // nearer.
+  claim 0 <= 2 * (result - @crane.reach.units) - @hull.beam.units <= 1
+
+  @hull.beam.units.ceil_div(2) + @crane.reach.units
+}
 
 pub fn Lot.fits(self, hull: Hull) -> Bool { 2 * @offset.units.abs() <= hull.beam.units }
 

@@ -6,6 +6,25 @@ test "a tank's liquid has a weight and a height" {
   expect (wing.kg(), wing.centre()) == (20_400, 180)
 }
 
+test "a cubic metre of each liquid weighs what the tables say" {
+  cube = Tank { ..tank, fill: 100, length: 1, width: 1, height: 1 }
+  expect Liquid.all.map(liquid => Tank { ..cube, liquid }.kg()) == [1025, 1000, 920, 850]
+  expect sea_density == Liquid.sea_water.density
+}
+
+// The claims count in centimetres and hundredths, so this checks their units.
+test "any tank's figures are those of the formulas in metres" (any_tank: Tank) {
+  (length, bays) = (F64(any_tank.length), F64(any_tank.bays))
+  (bay, depth) = (F64(any_tank.width) / bays, F64(any_tank.height) * F64(any_tank.fill) / 100.0)
+  density = F64(any_tank.liquid.density)
+  expect F64(any_tank.kg()).is_near(density * length * bays * bay * depth, 0.5001)
+  expect -1e-9 < F64(any_tank.centre()) / 100.0 - (F64(any_tank.floor) + depth / 2.0) < 0.01
+  free_surface = bays * density * length * bay * bay * bay / 12.0
+  if 0 < any_tank.fill < 100 {
+    expect -1e-4 < F64(any_tank.slosh()) / 100.0 - free_surface < 0.0101
+  }
+}
+
 test "a slack tank sloshes just as much however little is in it" {
   expect tank.slosh() == 21_333_334
   expect Tank { ..tank, fill: 1 }.slosh() == 21_333_334
@@ -20,6 +39,7 @@ test "a wall down the middle of a tank leaves a quarter of its slosh" {
 
 test "the crane's tip is measured from the keel and the centreline" {
   expect (coaster.tip_height(), coaster.tip_offset()) == (1200, 1000)
+  expect Ship { ..coaster, hull: Hull { ..hull, beam: 10.01 } }.tip_offset() == 1001
 }
 
 test "a tank fits if it's inside the hull every way" {
