@@ -4,22 +4,22 @@ import ./samples { coaster, limits }
 const timber = Job { ship: coaster, chosen: 1 }
 
 test "the heaviest lift takes her to the chosen angle, to the kilogram" {
-  // With t = tan 5°, 10 w = t × (1818.33 − 7 w + 3416.67 t² ÷ 2).
+  // With t = tan 5°, 10 w = t × (1818.33 − 7 w + (3416.67 − 213.33) t² ÷ 2).
   expect heaviest_lift(timber, limits)
-    == Advice { kg: 15_098, obstacle: :breach(:full_reach, :heel) }
+    == Advice { kg: 15_091, obstacle: :breach(:full_reach, :heel) }
 }
 
 test "a list away from the crane allows more" {
   var job = timber
   job.ship.lots[1].offset = -0.5
-  expect heaviest_lift(job, limits).kg == 18_918
+  expect heaviest_lift(job, limits).kg == 18_911
 }
 
 test "the deck edge stops a deep ship short of the angle" {
   var job = timber
   job.ship.lots[0].kg = 1_015_000
   expect heaviest_lift(job, limits)
-    == Advice { kg: 8_880, obstacle: :breach(:full_reach, :deck_edge) }
+    == Advice { kg: 8_879, obstacle: :breach(:full_reach, :deck_edge) }
 }
 
 test "the least GM is kept from the moment of picking up" {
@@ -32,14 +32,14 @@ test "picking up can make a list worse, though the swing would cure it" {
   var job = timber
   job.ship.lots[0].offset = -0.25
   job.ship.lots[1].offset = -0.5
-  expect heaviest_lift(job, limits) == Advice { kg: 16_698, obstacle: :breach(:pick_up, :heel) }
+  expect heaviest_lift(job, limits) == Advice { kg: 16_581, obstacle: :breach(:pick_up, :heel) }
 }
 
 test "landing a load that balanced her can be the limit" {
   var job = timber
   job.ship.lots[0].offset = -1
   job.ship.lots[1].offset = 2.8
-  expect heaviest_lift(job, limits) == Advice { kg: 15_863, obstacle: :breach(:landing, :heel) }
+  expect heaviest_lift(job, limits) == Advice { kg: 15_834, obstacle: :breach(:landing, :heel) }
 }
 
 test "no more is suggested than the crane is rated for, or than there is" {

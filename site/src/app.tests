@@ -8,7 +8,7 @@ with test_tabs
 
 test "the page opens with ten tonnes of cement swung out" {
   tab = open_tab("/")
-  expect angle_shown(tab) == ["3.6° to starboard"]
+  expect angle_shown(tab) == ["3.7° to starboard"]
   expect verdict(tab) == ["Within your limits"]
   expect figures(tab) == ["817,680 kg", "2.11 m", "1.32 m", "1.80 m"]
 }

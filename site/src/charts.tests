@@ -17,9 +17,9 @@ test "the lean chart goes up to the crane's rating, and marks both lifts" {
   expect ticks(tab, ".lean-chart .up-tick") == "0 5 10 15"
   curve = numbers_in(tab, ".lean-chart .curve", "points")
   up = (0.0, 15.0)
-  expect is_at(curve[20..], 5.0, 1.761, 30.0, up) and is_at(curve[120..], 30.0, 12.152, 30.0, up)
-  expect is_at(numbers_in(tab, ".lean-chart .yours", "transform"), 10.0, 3.649, 30.0, up)
-  expect is_at(numbers_in(tab, ".lean-chart .heaviest", "transform"), 13.398, 5.0, 30.0, up)
+  expect is_at(curve[20..], 5.0, 1.762, 30.0, up) and is_at(curve[120..], 30.0, 12.204, 30.0, up)
+  expect is_at(numbers_in(tab, ".lean-chart .yours", "transform"), 10.0, 3.650, 30.0, up)
+  expect is_at(numbers_in(tab, ".lean-chart .heaviest", "transform"), 13.39, 5.0, 30.0, up)
   expect tab.attribute(css(".mark path"), "d") == "M46 159.3H464"
 }
 
@@ -28,12 +28,12 @@ test "the lever chart crosses zero where she rests, and shades where her deck ed
   expect ticks(tab, ".lever-chart .up-tick") == "−0.2 0.0 0.2 0.4 0.6 0.8"
   curve = numbers_in(tab, ".lever-chart .curve", "points")
   up = (-0.2, 0.8)
-  for (degrees, lever) in [(0, -0.0844), (10, 0.1542), (30, 0.7436), (60, 0.1628)] {
+  for (degrees, lever) in [(0, -0.0844), (10, 0.1535), (30, 0.7354), (60, 0.1486)] {
     expect is_at(curve[2 * degrees..], F64(degrees), lever, 60.0, up)
   }
 
-  expect is_at(numbers_in(tab, ".lever-chart .yours", "transform"), 3.649, 0.0, 60.0, up)
-  expect tab.texts(css(".lever-chart g text")) == ["Deck edge under from 24.9°", "Rests at 3.6°"]
+  expect is_at(numbers_in(tab, ".lever-chart .yours", "transform"), 3.650, 0.0, 60.0, up)
+  expect tab.texts(css(".lever-chart g text")) == ["Deck edge under from 24.9°", "Rests at 3.7°"]
   expect numbers_in(tab, ".lever-chart .beyond rect", "x") == [219.5]
 }
 

@@ -14,9 +14,9 @@ pub fn lean_curve(job: Job, most_kg: Int) -> LeanCurve {
   for step in 0..=60 {
     kg = most_kg * step / 60
     swung = job.loading(kg, :hanging(job.ship.tip_offset()))
-    degrees = heel_of(job.ship.hull, swung).degrees() else break
+    degrees = heel_of(job.ship, swung).degrees() else break
     curve.points.push(Point { x: tonnes(kg), y: degrees })
-    if trim_of(job.ship.hull, swung).freeboard(degrees) > 0.0 { curve.last_dry = tonnes(kg) }
+    if trim_of(job.ship, swung).freeboard(degrees) > 0.0 { curve.last_dry = tonnes(kg) }
   }
 
   curve

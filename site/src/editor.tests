@@ -44,10 +44,10 @@ test "even the loosest limits keep the deck edge out of the water" {
   enter(tab, "Heaviest lift within", "20")
   enter(tab, "Least GM", "0.01")
   enter(tab, "Least freeboard", "0")
-  expect suggestion(tab)[0] == "10,712 kg"
+  expect suggestion(tab)[0] == "10,710 kg"
   enter(tab, "Least freeboard", "0.01")
   tab.click("Lift it")
-  expect suggestion(tab)[0] == "22,182 kg" and figures(tab)[3] == "0.01 m"
+  expect suggestion(tab)[0] == "22,161 kg" and figures(tab)[3] == "0.01 m"
 }
 
 test "a ship with less than the least GM gets no suggestion" {

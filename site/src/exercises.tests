@@ -7,7 +7,7 @@ fn advice_for(tried: Plan) -> Advice { heaviest_lift(tried.job, tried.limits) }
 test "every exercise starts upright, with everything inside the hull" {
   start = Exercise.all[each(0..Exercise.all.size)].plan().job
   hull = start.ship.hull
-  expect heel_of(hull, start.stowed()) == :leans(0.0)
+  expect heel_of(start.ship, start.stowed()) == :leans(0.0)
   expect start.ship.lots.all(lot => lot.fits(hull))
     and start.ship.tanks.all(tank => tank.fits(hull))
 }
@@ -26,8 +26,7 @@ test "the deck edge stops the deep laden ship" {
 
 test "the top heavy ship is stable until the timber is hoisted" {
   tried = Exercise.top_heavy.plan()
-  expect heel_of(tried.job.ship.hull, tried.job.loading(tried.lift_kg(), :hanging(240)))
-    == :unstable
+  expect heel_of(tried.job.ship, tried.job.loading(tried.lift_kg(), :hanging(240))) == :unstable
 }
 
 test "the digger can go only with ballast to port" {

@@ -2,11 +2,14 @@
 // goes by the true shape of the box under water, so it stays right after her deck edge has gone in.
 import ./loading { Loading }
 import ./section { Point, Section }
-import ./ship { Hull, sea_density }
+import ./ship { Ship, Tank, sea_density }
 import ./stability { condition_of, floats, stiffness }
 
 // A ship that hasn't come to rest by this many degrees counts as capsized.
 pub const steepest = 60.0
+
+// No limit is steeper than this, so it's as far as the solver's formula has to be matched.
+const steepest_limit = 20.0
 
 // The angle is in degrees, and is positive to starboard. Only a ship that's stable has one.
 pub type Heel = leans(degrees: F64) | unstable | capsizes | sinks
@@ -16,11 +19,42 @@ pub fn Heel.degrees(self) -> F64? {
 }
 
 // The heights above the keel that a mate works with, in metres. `gravity` is where the weight acts
-// in effect, so it has been raised by `slosh`, the loss to slack tanks.
-pub data Trim { beam: F64, depth: F64, draught: F64, gravity: Point, slosh: F64 }
+// in effect when she's upright, so it has been raised by `slosh`, the loss to slack tanks.
+pub data Trim {
+  beam: F64,
+  depth: F64,
+  draught: F64,
+  gravity: Point,
+  slosh: F64,
+  liquids: List<SlackLiquid>,
+}
 
-pub fn trim_of(hull: Hull, loading: Loading) -> Trim {
-  kg = F64(loading.kg)
+// One bay of a slack tank, and that whole tank's share of her weight.
+pub data SlackLiquid { bay: Section, share: F64 }
+
+pub fn bay_of(tank: Tank) -> Section {
+  height = F64(tank.height)
+  Section {
+    width: F64(tank.width) / F64(tank.bays),
+    height,
+    depth: height * (F64(tank.fill) / 100.0),
+  }
+}
+
+fn slack_liquid(tank: Tank, total_kg: F64) -> SlackLiquid {
+  bay = bay_of(tank)
+  volume = F64(tank.length) * F64(tank.width) * bay.depth
+  SlackLiquid { bay, share: volume * F64(tank.liquid.density) / total_kg }
+}
+
+// The rise of G that would heel her as much as this liquid does by running level.
+fn SlackLiquid.rise(self, degrees: F64) -> F64 {
+  run = @bay.water(degrees).centre.plus(0.0, -@bay.depth / 2.0)
+  @share * run.heeled(degrees).x / degrees.to_radians().sin()
+}
+
+pub fn trim_of(ship: Ship, loading: Loading) -> Trim {
+  (hull, kg) = (ship.hull, F64(loading.kg))
   Trim {
     beam: F64(hull.beam),
     depth: F64(hull.depth),
@@ -30,6 +64,7 @@ pub fn trim_of(hull: Hull, loading: Loading) -> Trim {
       y: F64(loading.moment_up + loading.slosh) / kg / 100.0,
     },
     slosh: F64(loading.slosh) / kg / 100.0,
+    liquids: ship.tanks.filter(tank => tank.is_slack()).map(tank => slack_liquid(tank, kg)),
   }
 }
 
@@ -52,9 +87,24 @@ pub fn Trim.side(self) -> F64 {
   if @gravity.x < 0.0 { -1.0 } else { 1.0 }
 }
 
+// Where her weight acts in effect when she's heeled, which is never lower than level liquid would
+// put it. Within any limit it's where the solver has it, as if no tank had a top or a floor for its
+// liquid to meet. That would soon overstate the loss, so beyond there the liquids' own shapes
+// count.
+pub fn Trim.gravity_at(self, degrees: F64) -> Point {
+  slope = min(degrees.abs(), steepest_limit).to_radians().tan()
+  var loss = @slosh * (1.0 + slope * slope / 2.0)
+  if degrees.abs() > steepest_limit {
+    loss = max(loss, @liquids.sum(liquid => liquid.rise(degrees)))
+  }
+
+  @gravity.plus(0.0, loss - @slosh)
+}
+
 // GZ, the lever by which buoyancy turns her back when she's `degrees` over toward her low side.
 pub fn Trim.lever(self, degrees: F64) -> F64 {
-  @displaced(degrees).centre.plus(-@gravity.x.abs(), -@gravity.y).heeled(degrees).x
+  gravity = @gravity_at(degrees)
+  @displaced(degrees).centre.plus(-gravity.x.abs(), -gravity.y).heeled(degrees).x
 }
 
 // The angle at which her deck edge goes under.
@@ -76,10 +126,14 @@ fn first_where(low: F64, high: F64, passes: fn(F64) -> Bool) -> F64 {
 fn Trim.resting_angle(self) -> F64? {
   if @gravity.x == 0.0 { return 0.0 }
 
-  // The lever can't change sign twice while the sea meets both her sides. After that it can, so
-  // the search goes on in small steps.
-  slope = 2.0 * min(@draught, @depth - @draught) / @beam
-  var low = 0.0, high = min(slope.atan().to_degrees(), steepest)
+  // The lever can't change sign twice while the wall-sided formula holds and has yet to peak. After
+  // that it can, so the search goes on in small steps.
+  var slope = 2.0 * min(@draught, @depth - @draught) / @beam
+  if @slosh > @bm() {
+    slope = min(slope, (max(@gm(), 0.0) / (1.5 * (@slosh - @bm()))).sqrt())
+  }
+
+  var low = 0.0, high = min(slope.atan().to_degrees(), steepest_limit)
   while @lever(high) < 0.0 {
     if high >= steepest { return none }
     (low, high) = (high, min(high + 0.25, steepest))
@@ -88,14 +142,14 @@ fn Trim.resting_angle(self) -> F64? {
   @side() * first_where(low, high, degrees => @lever(degrees) >= 0.0)
 }
 
-pub fn heel_of(hull: Hull, loading: Loading) -> Heel {
+pub fn heel_of(ship: Ship, loading: Loading) -> Heel {
   // An unstable ship never gets an angle, and a stable one is never called unstable.
-  claim (result is :sinks) == not floats(hull, loading.kg)
+  claim (result is :sinks) == not floats(ship.hull, loading.kg)
   claim (result is :unstable)
-    == (floats(hull, loading.kg) and condition_of(hull, loading).stiffness <= 0)
-  claim if result is :leans(_) { condition_of(hull, loading).stiffness > 0 }
+    == (floats(ship.hull, loading.kg) and condition_of(ship.hull, loading).stiffness <= 0)
+  claim if result is :leans(_) { condition_of(ship.hull, loading).stiffness > 0 }
 
-  if not floats(hull, loading.kg) { return :sinks }
-  if stiffness(hull, loading) <= 0 { return :unstable }
-  if trim_of(hull, loading).resting_angle() is some(degrees) { :leans(degrees) } else { :capsizes }
+  if not floats(ship.hull, loading.kg) { return :sinks }
+  if stiffness(ship.hull, loading) <= 0 { return :unstable }
+  if trim_of(ship, loading).resting_angle() is some(degrees) { :leans(degrees) } else { :capsizes }
 }

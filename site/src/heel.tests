@@ -1,19 +1,22 @@
 import ./advice { heaviest_lift }
 import ./loading { Job, Place }
-import ./samples { coaster, hull, loaded }
-import ./ship { Metres }
+import ./samples { coaster, loaded }
+import ./ship { Metres, Ship }
 import ./stability { Limits }
+
+const tankless = Ship { ..coaster, tanks: [] }
 
 // The expected angles and freeboards come from clipping a polygon, in a separate program.
 fn rests_at(loading: Loading, degrees: F64, freeboard: F64) -> Bool {
-  found = heel_of(hull, loading).degrees() else return false
-  found.is_near(degrees, 1e-4) and trim_of(hull, loading).freeboard(found).is_near(freeboard, 1e-4)
+  found = heel_of(tankless, loading).degrees() else return false
+  found.is_near(degrees, 1e-4)
+    and trim_of(tankless, loading).freeboard(found).is_near(freeboard, 1e-4)
 }
 
 test "she leans toward her weight, and not at all if it's in the middle" {
   expect rests_at(loaded(820, 300, 10_000_000), 3.2118, 1.7194)
   expect rests_at(loaded(820, 300, -10_000_000), -3.2118, 1.7194)
-  expect heel_of(hull, loaded(820, 300)) == :leans(0.0)
+  expect heel_of(tankless, loaded(820, 300)) == :leans(0.0)
 }
 
 test "she still finds her angle with her deck edge under or her bilge out" {
@@ -22,18 +25,18 @@ test "she still finds her angle with her deck edge under or her bilge out" {
 }
 
 test "there's no angle for a ship that's unstable, pulled right over or sunk" {
-  expect heel_of(hull, loaded(820, 516)) is :leans(_)
-  expect heel_of(hull, loaded(820, 517)) == :unstable
-  expect heel_of(hull, Loading { ..loaded(820, 516), slosh: 546_666 }) == :unstable
-  expect heel_of(hull, loaded(1435, 300, 40_000_000)) == :capsizes
-  expect heel_of(hull, loaded(1640, 100)) == :sinks
+  expect heel_of(tankless, loaded(820, 516)) is :leans(_)
+  expect heel_of(tankless, loaded(820, 517)) == :unstable
+  expect heel_of(tankless, Loading { ..loaded(820, 516), slosh: 546_666 }) == :unstable
+  expect heel_of(tankless, loaded(1435, 300, 40_000_000)) == :capsizes
+  expect heel_of(tankless, loaded(1640, 100)) == :sinks
 }
 
 test "the deck edge goes under where the freeboard meets half the beam" {
-  expect trim_of(hull, loaded(820, 300)).deck_edge_angle().is_near(21.8014, 1e-4)
+  expect trim_of(tankless, loaded(820, 300)).deck_edge_angle().is_near(21.8014, 1e-4)
 
   // Her bilge is out by then, and the sea makes a triangle of 4 m² that's 4 m high.
-  expect trim_of(hull, loaded(164, 300)).deck_edge_angle().is_near(63.4349, 1e-4)
+  expect trim_of(tankless, loaded(164, 300)).deck_edge_angle().is_near(63.4349, 1e-4)
 }
 
 // A number from 0 to 100, which says how far up a range to go.
@@ -69,9 +72,9 @@ fn worst_of_lift(job: Job, kg: Int) -> (F64, F64)? {
   var most_heel = 0.0, least_freeboard = F64.infinity()
   for place in swing + [Place.stowed, :landed] {
     loading = job.loading(kg, place)
-    degrees = try heel_of(job.ship.hull, loading).degrees()
+    degrees = try heel_of(job.ship, loading).degrees()
     most_heel = max(most_heel, degrees.abs())
-    least_freeboard = min(least_freeboard, trim_of(job.ship.hull, loading).freeboard(degrees))
+    least_freeboard = min(least_freeboard, trim_of(job.ship, loading).freeboard(degrees))
   }
 
   (most_heel, least_freeboard)

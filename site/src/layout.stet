@@ -22,7 +22,7 @@ pub fn Camera.pixel(self, world: Point) -> Point {
 
 // The camera fits the whole lift, and so stays still while one is played.
 pub fn camera_for(job: Job) -> Camera {
-  stowed = trim_of(job.ship.hull, job.stowed())
+  stowed = trim_of(job.ship, job.stowed())
   height = metres(job.ship.tip_height())
   left = stowed.beam / 2.0 + 0.1 * height
   right = metres(job.ship.tip_offset()) + 0.12 * height + boat_width(job) / 2.0
@@ -70,10 +70,10 @@ pub fn boat_width(job: Job) -> F64 {
 
 // The boat waits where the load will come down, but never against the hull or out of the picture.
 pub fn boat_at(job: Job, kg: Int) -> Point {
-  (hull, loading) = (job.ship.hull, job.loading(kg, :hanging(job.ship.tip_offset())))
-  degrees = (heel_of(hull, loading).degrees() else 0.0).clamp(-15.0, 15.0)
-  tip = pose_of(trim_of(hull, loading), degrees).world(tip_at(job, Step.swung_out.progress))
-  Point { x: max(tip.x, (F64(hull.beam) + 1.1 * boat_width(job)) / 2.0), y: 0.0 }
+  (ship, loading) = (job.ship, job.loading(kg, :hanging(job.ship.tip_offset())))
+  degrees = (heel_of(ship, loading).degrees() else 0.0).clamp(-15.0, 15.0)
+  tip = pose_of(trim_of(ship, loading), degrees).world(tip_at(job, Step.swung_out.progress))
+  Point { x: max(tip.x, (F64(ship.hull.beam) + 1.1 * boat_width(job)) / 2.0), y: 0.0 }
 }
 
 // The middle of the load, in the world. Between the stow and the boat, it hangs plumb.

@@ -23,7 +23,7 @@ test "each tank's loss is listed, and the wide one costs the most" {
   expect tab.texts(css(".slosh dt, .slosh dd"))
     == ["Drinking water", "0.243 m", "Port ballast", "0.003 m", "Starboard ballast", "0.003 m"]
   expect tab.texts(css(".slosh .hint"))
-    == ["If it were all frozen, she'd lean 3.1° instead of 3.6°."]
+    == ["If it were all frozen, she'd lean 3.1° instead of 3.7°."]
   tab.type("Fill of Drinking water", "100")
   for side in ["Port", "Starboard"] { tab.type("Fill of {side} ballast", "0") }
   expect tab.texts(css(".slosh .hint")) == ["No tank is slack, so she loses nothing."]
@@ -36,9 +36,13 @@ test "the losses come off her GM, in figures and in bars" {
     "−0.108 m",
     "−0.248 m",
     "1.317 m",
-    "By hand, tan θ is about G's offset ÷ GM, or 0.084 ÷ 1.317, which gives 3.7°. The hull's true shape gives 3.6°.",
+    "By hand, tan θ is about G's offset ÷ GM, or 0.084 ÷ 1.317, which gives 3.7°. The hull's true shape gives 3.7°.",
   ]
   expect tab.attribute(css(".bar .liquid"), "style") == "margin-left: 78.7%; width: 14.8%;"
+
+  // The two angles part as she leans further.
+  enter(tab, "Weight to lift", "30000")
+  expect budget(tab)[4].ends_with("which gives 12.9°. The hull's true shape gives 12.2°.")
 }
 
 test "the lessons give no angle for an unstable ship either" {

@@ -5,7 +5,7 @@ import ./section { Point }
 import ./words { kilograms }
 
 pub view Centres(trim: Trim, pose: Pose, camera: Camera) {
-  gravity = camera.pixel(pose.world(trim.gravity))
+  gravity = camera.pixel(pose.world(trim.gravity_at(pose.degrees)))
   buoyancy = camera.pixel(pose.world(trim.displaced(pose.degrees).centre))
   metacentre = camera.pixel(pose.world(Point { x: 0.0, y: trim.km() }))
 

@@ -7,22 +7,22 @@ const too_far = "With any more, she'd lean past your angle at full reach."
 
 test "the heaviest lift follows the chosen angle and the chosen cargo" {
   tab = open_tab("/")
-  expect suggestion(tab) == ["13,398 kg", too_far]
+  expect suggestion(tab) == ["13,390 kg", too_far]
   tab.type("Lift from", "Rice")
-  expect suggestion(tab) == ["9,454 kg", too_far]
+  expect suggestion(tab) == ["9,448 kg", too_far]
   expect angle_shown(tab) == ["5.3° to starboard"]
   tab.type("Lift from", "Cement")
   enter(tab, "Heaviest lift within", "3")
-  expect suggestion(tab) == ["8,317 kg", too_far]
+  expect suggestion(tab) == ["8,315 kg", too_far]
 }
 
 test "lifting the suggestion takes her to the angle, and a kilogram more is refused" {
   tab = open_tab("/")
   tab.click("Lift it")
-  expect tab.value("Weight to lift") == "13398" and angle_shown(tab) == ["5.0° to starboard"]
+  expect tab.value("Weight to lift") == "13390" and angle_shown(tab) == ["5.0° to starboard"]
   expect verdict(tab) == ["Within your limits"] and cautions(tab) == []
   expect tab.is_visible("This lift stays within your limits all the way from the stow to the boat.")
-  enter(tab, "Weight to lift", "13399")
+  enter(tab, "Weight to lift", "13391")
   expect verdict(tab) == ["Past your 5.0° limit"]
   expect cautions(tab) == ["Don't lift this: she'd lean past your angle at full reach."]
 }
@@ -38,7 +38,7 @@ test "a deep ship's suggestion keeps her freeboard, however wide the angle" {
   tab.click("Deep laden")
   enter(tab, "Heaviest lift within", "20")
   expect suggestion(tab)
-    == ["10,712 kg", "With any more, her deck edge would be too low at full reach."]
+    == ["10,710 kg", "With any more, her deck edge would be too low at full reach."]
   tab.click("Lift it")
   expect figures(tab)[3] == "0.30 m" and verdict(tab) == ["Within your limits"]
 }
@@ -58,7 +58,7 @@ test "with too much ballast to port, it's the landing that limits the lift" {
   tab = open_tab("/")
   tab.type("Fill of Port ballast", "80")
   expect suggestion(tab)
-    == ["12,609 kg", "With any more, she'd lean past your angle once the boat has it."]
+    == ["12,567 kg", "With any more, she'd lean past your angle once the boat has it."]
 }
 
 test "the slider goes up to the crane's rating, or to all there is" {
@@ -90,14 +90,14 @@ test "a weight that isn't whole kilograms changes nothing" {
   }
 
   expect tab.is_visible("{why} It's still 10000.")
-  expect angle_shown(tab) == ["3.6° to starboard"] and tab.value("Weight to lift") == "10000"
+  expect angle_shown(tab) == ["3.7° to starboard"] and tab.value("Weight to lift") == "10000"
 }
 
 test "an angle that's out of range is turned down, with the reason" {
   tab = open_tab("/")
   enter(tab, "Heaviest lift within", "45")
   expect tab.is_visible("Enter 0.5 to 20 degrees. It's still 5.0.")
-  expect tab.value("Heaviest lift within") == "5.0" and suggestion(tab) == ["13,398 kg", too_far]
+  expect tab.value("Heaviest lift within") == "5.0" and suggestion(tab) == ["13,390 kg", too_far]
 }
 
 test "a click isn't lost to the message that a half-entered field brings up" {

@@ -7,7 +7,7 @@ test "each step has its own angle, weight and GM" {
   (step, angle, total, gm, drawn) = each(
     ("Stowed", "0.0° upright", "817,680 kg", "1.42 m", 0.0),
     ("Hoisted", "0.0° upright", "817,680 kg", "1.32 m", 0.0),
-    ("Lowered", "3.6° to starboard", "817,680 kg", "1.32 m", 3.65),
+    ("Lowered", "3.7° to starboard", "817,680 kg", "1.32 m", 3.65),
     ("Landed", "0.8° to port", "807,680 kg", "1.44 m", -0.79),
   )
   tab = open_tab("/")
@@ -75,8 +75,8 @@ test "the load comes down in the boat, and stays there as the ship rolls back" {
   tab.click("Landed")
   settle()
   load = numbers_in(tab, ".load g", "transform")
-  expect load[0] == 9.029 and 0.0 < load[1] < 1.0
-  expect numbers_in(tab, ".boat", "transform")[0].is_near(9.029, 0.001)
+  expect load[0] == 9.03 and 0.0 < load[1] < 1.0
+  expect numbers_in(tab, ".boat", "transform")[0].is_near(9.03, 0.001)
 
   // The empty hook hangs plumb from wherever the tip has gone.
   wire = numbers_in(tab, ".wire", "points")

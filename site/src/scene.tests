@@ -10,10 +10,10 @@ test "the ship is drawn at her angle and her draught" {
 test "the load hangs plumb under the crane's tip" {
   tab = open_settled()
 
-  // The tip is 8.5 m out and 8.59 m above the sea, turned by 3.649°.
+  // The tip is 8.5 m out and 8.59 m above the sea, turned by 3.650°.
   wire = numbers_in(tab, ".wire", "points")
-  expect wire[..3] == [9.029, 8.031, 9.029]
-  expect numbers_in(tab, ".load g", "transform")[0] == 9.029
+  expect wire[..3] == [9.03, 8.031, 9.03]
+  expect numbers_in(tab, ".load g", "transform")[0] == 9.03
 }
 
 test "cargo and tanks are drawn where they were entered" {
@@ -35,7 +35,7 @@ test "a lot that's lifted whole is drawn on the hook and not in its stow" {
 }
 
 test "a tank's liquid stays level, and so lies deeper on the low side" {
-  // It's 0.55 m deep, and 3.1 m × tan 3.649° is 0.198 m.
+  // It's 0.55 m deep, and 3.1 m × tan 3.650° is 0.198 m.
   points = numbers_in(open_settled(), `[data-liquid="fresh_water"]`, "points")
   expect points[..2] == [-3.1, 0.352] and points[6..8] == [3.1, 0.748]
 }

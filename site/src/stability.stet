@@ -61,7 +61,7 @@ pub fn stiffness(hull: Hull, loading: Loading) -> Int {
 }
 
 // What the claims need to know of a loading, in numbers that can't overflow.
-pub spec data Condition { kg: Int, stiffness: Int, heeling: Int }
+pub spec data Condition { kg: Int, stiffness: Int, heeling: Int, slosh: Int }
 
 // The weight times KM, which is draught ÷ 2 + beam² ÷ (12 × draught). Each part is rounded down.
 pub spec fn metacentre_moment(hull: Hull, kg: Int) -> Int {
@@ -75,15 +75,21 @@ pub spec fn condition_of(hull: Hull, loading: Loading) -> Condition {
     kg: loading.kg,
     stiffness: metacentre_moment(hull, loading.kg) - loading.moment_up - loading.slosh,
     heeling: loading.moment_across,
+    slosh: loading.slosh,
   }
 }
 
 // The wall-sided formula: at a heel whose tangent is t, she resists a heeling moment of up to
-// weight × t × (GM + BM × t² ÷ 2). If that's enough at `slope`, she comes to rest there or sooner.
+// weight × t × (GM + (BM − the loss to slack tanks) × t² ÷ 2). The loss comes off twice because a
+// level liquid climbs the low side of its tank, just as the sea climbs hers.
+spec fn resistance(stiffness: Int, walls: Int, slope: Int) -> Int {
+  2 * million * million * stiffness * slope + walls * slope * slope * slope
+}
+
+// If she resists enough at `slope`, she comes to rest there or sooner.
 spec fn is_held_at(hull: Hull, condition: Condition, slope: Int) -> Bool {
   2 * million * million * million * max(condition.heeling, -condition.heeling)
-    <= 2 * million * million * condition.stiffness * slope
-      + waterplane_moment(hull) * slope * slope * slope
+    <= resistance(condition.stiffness, waterplane_moment(hull) - condition.slosh, slope)
 }
 
 // At `slope`, the draught plus half the beam × t is at least `clearance` short of the depth.
@@ -138,14 +144,83 @@ fn steepest_allowed(hull: Hull, kg: Int, limits: Limits) -> (Int, Breach) {
   if to_bilge < limits.slope() { (to_bilge, :bilge) } else { (limits.slope(), :heel) }
 }
 
-// The greatest heeling moment that she resists at `slope`.
-fn righting_moment(hull: Hull, loading: Loading, slope: Int) -> i128 {
-  claim (loading.moment_across.abs() <= result)
-    == is_held_at(hull, condition_of(hull, loading), slope)
+// The greatest heeling moment that she resists at `steepest`, or on the way there.
+fn righting_moment(stiffness: Int, walls: Int, steepest: Int) -> i128 {
+  require stiffness >= 0, 0 <= steepest <= million
+  claim any slope in 0..=steepest {
+    2 * million * million * million * result <= resistance(stiffness, walls, slope)
+  }
 
-  from_gm = i128(stiffness(hull, loading)) * slope * 2 * million * million
-  from_walls = i128(waterplane_moment(hull)) * slope * slope * slope
+  claim every slope in 0..=steepest {
+    resistance(stiffness, walls, slope) < 2 * million * million * million * (result + 1)
+  }
+
+  strongest = strongest_slope(stiffness, walls, steepest)
+  from_gm = i128(stiffness) * strongest * 2 * million * million
+  from_walls = i128(walls) * strongest * strongest * strongest
   (from_gm + from_walls).floor_div(2 * million * million * million)
+}
+
+// She resists more as she heels, unless her tanks have more free surface than her own waterplane.
+// Then her resistance has a peak, which may come before `steepest`.
+fn strongest_slope(stiffness: Int, walls: Int, steepest: Int) -> Int {
+  require stiffness >= 0, 0 <= steepest <= million
+  claim 0 <= result <= steepest
+  claim every slope in 0..=steepest {
+    resistance(stiffness, walls, slope) <= resistance(stiffness, walls, result)
+  }
+
+  var low = if walls >= 0 { steepest } else { 0 }, high = steepest
+  while low < high {
+    invariant 0 <= low <= high <= steepest
+    invariant low == 0 or gain_at(stiffness, walls, low) >= 0
+    invariant high == steepest or gain_at(stiffness, walls, high + 1) < 0
+
+    middle = (low + high + 1) / 2
+    if is_rising_at(stiffness, walls, middle) { low = middle } else { high = middle - 1 }
+  }
+
+  prove every slope in 0..=steepest {
+    resistance(stiffness, walls, slope) <= resistance(stiffness, walls, low)
+  } by {
+    if slope < low { rises_up_to(stiffness, walls, slope, low) }
+    if slope > low { falls_after(stiffness, walls, low, slope) }
+  }
+
+  low
+}
+
+fn is_rising_at(stiffness: Int, walls: Int, slope: Int) -> Bool {
+  require 0 <= slope <= million
+  claim result == (gain_at(stiffness, walls, slope) >= 0)
+
+  i128(stiffness) * 2 * million * million + i128(walls) * (3 * slope * (slope - 1) + 1) >= 0
+}
+
+// How much more she resists at `slope` than at the one before it.
+spec fn gain_at(stiffness: Int, walls: Int, slope: Int) -> Int {
+  resistance(stiffness, walls, slope) - resistance(stiffness, walls, slope - 1)
+}
+
+proof fn rises_up_to(stiffness: Int, walls: Int, less: Int, slope: Int) {
+  require stiffness >= 0, 0 <= less < slope, gain_at(stiffness, walls, slope) >= 0
+  claim resistance(stiffness, walls, less) <= resistance(stiffness, walls, slope)
+
+  spread = slope * slope + slope * less + less * less
+  prove 0 <= spread <= 3 * slope * (slope - 1) + 1
+  prove 2 * million * million * stiffness + walls * spread >= 0
+  mul_nonnegative(slope - less, 2 * million * million * stiffness + walls * spread)
+}
+
+proof fn falls_after(stiffness: Int, walls: Int, slope: Int, more: Int) {
+  require stiffness >= 0, 0 <= slope < more, gain_at(stiffness, walls, slope + 1) < 0
+  claim resistance(stiffness, walls, more) <= resistance(stiffness, walls, slope)
+
+  spread = slope * slope + slope * more + more * more
+  prove spread >= 3 * slope * (slope + 1) + 1
+  prove walls < 0
+  prove 2 * million * million * stiffness + walls * spread <= 0
+  mul_nonnegative(more - slope, -(2 * million * million * stiffness + walls * spread))
 }
 
 // Returns the limit that this loading breaks, if it breaks any.
@@ -155,29 +230,16 @@ pub fn breach(hull: Hull, loading: Loading, limits: Limits) -> Breach? {
 
   (slope, limit) = steepest_allowed(hull, loading.kg, limits)
   if slope < 0 { return :deck_edge }
-  if stiffness(hull, loading) < limits.gm.units * loading.kg { return :stability }
-  if loading.moment_across.abs() > righting_moment(hull, loading, slope) {
-    spec condition = condition_of(hull, loading)
-    prove every less in 0..=slope { not is_held_at(hull, condition, less) } by {
-      resists_more_as_she_heels(hull, condition, less, slope)
-    }
-
-    return limit
-  }
-
-  none
-}
-
-proof fn resists_more_as_she_heels(hull: Hull, condition: Condition, slope: Int, steeper: Int) {
-  require 0 <= slope <= steeper, condition.stiffness >= 0
-  claim if is_held_at(hull, condition, slope) { is_held_at(hull, condition, steeper) }
-
-  prove slope * slope <= steeper * steeper
+  stiff = stiffness(hull, loading)
+  if stiff < limits.gm.units * loading.kg { return :stability }
+  walls = waterplane_moment(hull) - loading.slosh
+  if loading.moment_across.abs() > righting_moment(stiff, walls, slope) { limit } else { none }
 }
 
 // At the same weight, more stiffness and a smaller heeling moment are never worse.
 pub proof fn is_within_if_easier(hull: Hull, limits: Limits, hard: Condition, easy: Condition) {
-  require is_within(hull, hard, limits), easy.kg == hard.kg, easy.stiffness >= hard.stiffness
+  require is_within(hull, hard, limits), easy.kg == hard.kg, easy.slosh == hard.slosh
+  require easy.stiffness >= hard.stiffness
   require max(easy.heeling, -easy.heeling) <= max(hard.heeling, -hard.heeling)
   claim is_within(hull, easy, limits)
 

@@ -18,8 +18,8 @@ pub live objection = obstacle(@job, @plan.limits, @lift_kg)
 // These describe the moment of the lift that's being shown.
 pub live place = place_at(@job, @progress)
 pub live loading = @job.loading(@lift_kg, @place)
-pub live trim = trim_of(@hull, @loading)
-pub live rest = heel_of(@hull, @loading)
+pub live trim = trim_of(@job.ship, @loading)
+pub live rest = heel_of(@job.ship, @loading)
 pub live freeboard = @rest.degrees().map(degrees => @trim.freeboard(degrees))
 pub live is_awash = @freeboard is some(metres) and metres <= 0.0
 pub live breach = stability.breach(@hull, @loading, @plan.limits)

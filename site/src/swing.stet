@@ -16,6 +16,7 @@ pub spec fn hanging(job: Job, kg: Int, offset: Int) -> Condition {
     kg: total_kg(ship),
     stiffness: metacentre_moment(ship.hull, total_kg(ship)) - moment_up - total_slosh(ship),
     heeling: total_moment_across(ship) + kg * (offset - lot.offset.units),
+    slosh: total_slosh(ship),
   }
 }
 
@@ -27,6 +28,7 @@ pub spec fn landed(job: Job, kg: Int) -> Condition {
     kg: total_kg(ship) - kg,
     stiffness: metacentre_moment(ship.hull, total_kg(ship) - kg) - moment_up - total_slosh(ship),
     heeling: total_moment_across(ship) - kg * lot.offset.units,
+    slosh: total_slosh(ship),
   }
 }
 

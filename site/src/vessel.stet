@@ -1,7 +1,8 @@
 // The ship's cross-section. It's drawn in metres aboard, with y running up from the keel.
+import ./heel { bay_of }
 import ./layout { crate_size, stow_of, svg_points }
 import ./loading { Job }
-import ./section { Point, Section }
+import ./section { Point }
 import ./ship { Hull, Tank }
 
 // `lifted` is how much of the chosen lot has left its stow, and `tilt` is the angle that the
@@ -25,7 +26,7 @@ pub view Vessel(job: Job, lifted: Int, tip: Point, tilt: F64) {
 
 view TankSection(tank: Tank, tilt: F64) {
   (width, height) = (F64(tank.width), F64(tank.height))
-  bay = Section { width: width / F64(tank.bays), height, depth: height * (F64(tank.fill) / 100.0) }
+  bay = bay_of(tank)
 
   for i in 0..tank.bays {
     middle = F64(tank.offset) - width / 2.0 + (F64(i) + 0.5) * bay.width

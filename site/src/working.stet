@@ -2,6 +2,7 @@
 import ./heel { Heel, Trim, heel_of, trim_of }
 import ./loading { Job, Loading }
 import ./section { metres }
+import ./ship { Ship }
 
 pub data Working {
   kg: Int,
@@ -28,9 +29,9 @@ pub fn work_out(job: Job, kg: Int) -> Working {
     total_kg: swung.kg,
     up: metres(ship.tip_height() - lot.height.units),
     out: metres(ship.tip_offset() - lot.offset.units),
-    trim: trim_of(ship.hull, swung),
-    rest: heel_of(ship.hull, swung),
-    rest_if_frozen: heel_of(ship.hull, Loading { ..swung, slosh: 0 }),
+    trim: trim_of(ship, swung),
+    rest: heel_of(ship, swung),
+    rest_if_frozen: heel_of(Ship { ..ship, tanks: [] }, Loading { ..swung, slosh: 0 }),
     losses: ship.tanks.map(tank => (tank.name, metres(tank.slosh()) / F64(swung.kg))),
   }
 }

@@ -1,0 +1,78 @@
+// Makes ships that a trainee might enter. Those that Stet generates mostly sink or are unstable.
+import random
+import ./loading { Job }
+import ./plan { Plan }
+import ./ship { Crane, Hull, Liquid, Lot, Metres, Ship, Tank }
+import ./stability { HeelLimit, Limits }
+
+// A number from `low` to `high`, inclusive.
+fn between(edit dice: random.Rng, low: Int, high: Int) -> Int { low + dice.below(high - low + 1) }
+
+fn metres(edit dice: random.Rng, low_cm: Int, high_cm: Int) -> Metres {
+  Metres.units(between(edit dice, low_cm, high_cm))
+}
+
+// Most of these float upright enough to lift something, and have wide slack tanks.
+pub fn likely_plan(seed: u32) -> Plan {
+  var dice = random.new(seed)
+  (length, beam) = (between(edit dice, 2500, 6000), between(edit dice, 700, 1400))
+  depth = between(edit dice, beam / 4, beam / 2)
+
+  // What she'd displace with her deck level with the sea.
+  full_kg = length * beam * depth / 1000
+  hull = Hull {
+    length: Metres.units(length),
+    beam: Metres.units(beam),
+    depth: Metres.units(depth),
+    kg: between(edit dice, full_kg / 10, full_kg / 4),
+    centre: metres(edit dice, depth / 4, depth * 3 / 4),
+  }
+
+  // The second lot roughly balances the first.
+  (kg, offset) = (between(edit dice, full_kg / 50, full_kg / 4), between(edit dice, -300, 300))
+  lots: List<Lot> = [
+    Lot {
+      name: "Copra",
+      kg,
+      height: metres(edit dice, 0, depth + 150),
+      offset: Metres.units(offset),
+    },
+    Lot {
+      name: "Rice",
+      kg,
+      height: metres(edit dice, 0, depth),
+      offset: metres(edit dice, -offset - 40, -offset + 40),
+    },
+  ]
+
+  var tanks = List<Tank>()
+  for i in 0..between(edit dice, 0, 3) {
+    tanks.push(Tank {
+      name: "Tank {i + 1}",
+      liquid: Liquid.all[dice.below(Liquid.all.size)],
+      fill: between(edit dice, -5, 105).clamp(0, 100),
+      length: metres(edit dice, 300, length / 2),
+      width: metres(edit dice, beam / 3, beam - 20),
+      height: metres(edit dice, 50, depth * 3 / 4),
+      floor: metres(edit dice, 0, depth / 4),
+      offset: metres(edit dice, -10, 10),
+      bays: max(between(edit dice, -3, 4), 1),
+    })
+  }
+
+  crane = Crane {
+    reach: metres(edit dice, 100, 600),
+    height: metres(edit dice, 160, 900),
+    rating: between(edit dice, 20_000, 200_000),
+  }
+
+  Plan {
+    job: Job { ship: Ship { hull, crane, lots, tanks }, chosen: dice.below(2) },
+    limits: Limits {
+      heel: HeelLimit.units(min(between(edit dice, 20, 250), 200)),
+      freeboard: metres(edit dice, 1, 30),
+      gm: metres(edit dice, 1, 30),
+    },
+    asked_kg: between(edit dice, 0, 60_000),
+  }
+}

@@ -1,0 +1,84 @@
+// Compares the solver and the angle that's shown with a model whose liquids run level.
+import ./advice { heaviest_lift }
+import ./exercises { Exercise }
+import ./fleet { likely_plan }
+import ./heel { heel_of, trim_of }
+import ./loading { Job, Place }
+import ./model { at_rest, held_at }
+import ./samples { coaster, tank }
+import ./ship { Hull, Lot, Metres, Tank }
+import ./stability { Limits }
+
+fn full_reach(job: Job) -> Place { :hanging(job.ship.tip_offset()) }
+
+test "a deep, half-full tank doesn't take a suggested lift's deck edge under" {
+  var job = Exercise.island_call.plan().job
+  job.ship.tanks[0] = Tank { ..job.ship.tanks[0], length: 25, width: 8, height: 3, fill: 50 }
+
+  // This is what the textbook correction alone would suggest.
+  wet = at_rest(job, 26_833, full_reach(job)) else panic("she has an angle")
+  expect wet.freeboard.is_near(-0.04, 0.005)
+
+  found = heaviest_lift(job, Limits { heel: 20, freeboard: 0.05, gm: 0.15 })
+  rest = at_rest(job, found.kg, full_reach(job)) else panic("she has an angle")
+  expect found.obstacle == :breach(:full_reach, :deck_edge) and 0.05 <= rest.freeboard < 0.052
+}
+
+test "with her liquids level, a suggested lift keeps to the angle and the freeboard" (seed: u32) {
+  set_time_limit(2m)
+  plan = likely_plan(seed)
+  (job, kg) = (plan.job, heaviest_lift(plan.job, plan.limits).kg)
+  if kg == 0 { return }
+
+  (stow, tip) = (job.lot().offset.units, job.ship.tip_offset())
+  for place in [Place.stowed, :hanging(stow), :hanging((stow + tip) / 2), :hanging(tip), :landed] {
+    rest = at_rest(job, kg, place) else panic("she capsizes")
+    expect rest.degrees.abs() <= F64(plan.limits.heel)
+    expect rest.freeboard >= F64(plan.limits.freeboard)
+  }
+}
+
+test "at no angle is she shown with more righting lever than level liquid leaves her" (seed: u32) {
+  plan = likely_plan(seed)
+  (job, kg) = (plan.job, plan.lift_kg())
+  trim = trim_of(job.ship, job.loading(kg, full_reach(job)))
+  if trim.draught >= trim.depth { return }
+
+  for degrees in [2.0, 10.0, 19.0, 21.0, 35.0, 60.0] {
+    modelled = trim.side() * held_at(job, kg, full_reach(job), trim.side() * degrees).lever
+    expect trim.lever(degrees) <= modelled + 1e-6
+    if trim.slosh == 0.0 { expect trim.lever(degrees) > modelled - 0.005 }
+  }
+}
+
+test "until the liquid meets a tank's top or floor, the angle shown is the model's" {
+  var job = Job { ship: coaster, chosen: 1 }
+
+  // Its surface stays between the two until 45°.
+  job.ship.tanks[0] = Tank { ..tank, length: 10, height: 4, bays: 2 }
+  kg = each(1_000, 30_000, 60_000, 75_000)
+  modelled = at_rest(job, kg, full_reach(job)) else panic("she has an angle")
+  shown = heel_of(job.ship, job.loading(kg, full_reach(job))).degrees()
+  expect shown is some(degrees) and degrees.is_near(modelled.degrees, 1e-4)
+}
+
+// Tanks above one another can have more free surface than her waterplane has. She then resists most
+// at some angle short of the limit, and less beyond it.
+test "a ship that weakens as she heels may lift what she can hold at her strongest" {
+  var job = Job { ship: coaster, chosen: 1 }
+  job.ship.hull = Hull { ..job.ship.hull, depth: 12 }
+  job.ship.lots[0] = Lot { ..job.ship.lots[0], kg: 2_000_000, height: 0 }
+  job.ship.tanks = List.filled_by(3, i => Tank {
+    ..tank,
+    length: 40,
+    width: 10,
+    height: 0.5,
+    floor: Metres.units(50 * i),
+  })
+
+  // The most w for which 10 w = t × (717.91 − 15 w − 6583.33 t² ÷ 2) has a root, at about 13.6°.
+  found = heaviest_lift(job, Limits { heel: 20, freeboard: 0.3, gm: 0.01 })
+  expect found.kg == 9_323 and found.obstacle == :breach(:full_reach, :heel)
+  shown = heel_of(job.ship, job.loading(found.kg, full_reach(job))).degrees()
+  expect shown is some(degrees) and degrees.is_near(13.6, 0.2)
+}
