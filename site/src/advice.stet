@@ -1,5 +1,6 @@
 // Solves for the heaviest lift. A lift has to be within the limits from the moment that it leaves
 // its stow until it hangs at full reach, and again once the boat has taken its weight.
+import ./level { stays_dry_as_drawn }
 import ./loading { Job }
 import ./ship { Kilograms }
 import ./stability { Breach, Limits, breach, is_within, keeps_deck_dry }
@@ -66,6 +67,15 @@ pub fn heaviest_lift(job: Job, limits: Limits) -> Advice {
   }
 
   claim if result.kg > 0 { keeps_deck_dry(job.ship.hull, landed(job, result.kg)) }
+
+  // Nor does it with each tank's liquid level, whether or not that has met the top or the floor.
+  claim every offset: Int {
+    if result.kg > 0 and is_on_the_way(job, offset) {
+      stays_dry_as_drawn(job.ship, hanging(job, result.kg, offset))
+    }
+  }
+
+  claim if result.kg > 0 { stays_dry_as_drawn(job.ship, landed(job, result.kg)) }
 
   var allowed = 0, refused = job.lot().kg + 1, reason = Obstacle.no_more_cargo
   while refused - allowed > 1 {

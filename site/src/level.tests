@@ -6,10 +6,35 @@ import ./heel { heel_of, trim_of }
 import ./loading { Job, Place }
 import ./model { at_rest, held_at }
 import ./samples { coaster, tank }
+import ./section { Section }
 import ./ship { Hull, Lot, Metres, Tank }
-import ./stability { Limits }
+import ./stability { HeelLimit, Limits }
 
 fn full_reach(job: Job) -> Place { :hanging(job.ship.tip_offset()) }
+
+type Tenths = u32 where it <= 100
+
+// The proof takes these two moments from geometry, so they're compared with the drawing's.
+test "a surface's moments are those of the liquid that's drawn" (
+  dry: Tenths,
+  open: Tenths,
+  brimming: Tenths,
+  limit: HeelLimit,
+) {
+  surface = Surface { dry, open: open + 1, brimming }
+  (width, slope) = (F64(dry + open + 1 + brimming), F64(limit).to_radians().tan())
+  rise = F64(open + 1) * slope
+  (below, above) = (if dry == 0 { 1.0 } else { 0.0 }, if brimming == 0 { 2.0 } else { 0.0 })
+  depth = below + rise * (F64(open + 1) / 2.0 + F64(brimming)) / width
+  centre = Section { width, height: below + rise + above, depth }.water(F64(limit)).centre
+
+  // A bay's free surface moment is width³ ÷ 12.
+  across = 12.0 * width * depth * centre.x / slope
+  up = 12.0 * width * depth * (centre.y - depth / 2.0) * width / (slope * slope / 2.0)
+  expect across.is_near(across.round(), 0.01) and up.is_near(up.round(), 0.01)
+  claim some(surface.run_across()) == across.round().to_int()
+  claim some(surface.run_up()) == up.round().to_int()
+}
 
 test "a deep, half-full tank doesn't take a suggested lift's deck edge under" {
   var job = Exercise.island_call.plan().job

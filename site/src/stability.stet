@@ -5,7 +5,7 @@ import ./loading { Loading }
 import ./ship { Hull, Metres, cubic_metre, sea_density }
 
 // A heel is measured as a slope, which is its tangent in millionths.
-const million = 1_000_000
+pub const million = 1_000_000
 
 pub type Degrees = Decimal(1)
 pub type HeelLimit = Degrees where 0.5 <= it <= 20, "Enter 0.5 to 20 degrees."
@@ -82,25 +82,25 @@ pub spec fn condition_of(hull: Hull, loading: Loading) -> Condition {
 // The wall-sided formula: at a heel whose tangent is t, she resists a heeling moment of up to
 // weight × t × (GM + (BM − the loss to slack tanks) × t² ÷ 2). The loss comes off twice because a
 // level liquid climbs the low side of its tank, just as the sea climbs hers.
-spec fn resistance(stiffness: Int, walls: Int, slope: Int) -> Int {
+pub spec fn resistance(stiffness: Int, walls: Int, slope: Int) -> Int {
   2 * million * million * stiffness * slope + walls * slope * slope * slope
 }
 
 // If she resists enough at `slope`, she comes to rest there or sooner.
-spec fn is_held_at(hull: Hull, condition: Condition, slope: Int) -> Bool {
+pub spec fn is_held_at(hull: Hull, condition: Condition, slope: Int) -> Bool {
   2 * million * million * million * max(condition.heeling, -condition.heeling)
     <= resistance(condition.stiffness, waterplane_moment(hull) - condition.slosh, slope)
 }
 
 // At `slope`, the draught plus half the beam × t is at least `clearance` short of the depth.
-spec fn has_freeboard(hull: Hull, kg: Int, slope: Int, clearance: Int) -> Bool {
+pub spec fn has_freeboard(hull: Hull, kg: Int, slope: Int, clearance: Int) -> Bool {
   per_centimetre = sea_density * hull.length.units * hull.beam.units
   2 * million * cubic_metre * kg + per_centimetre * hull.beam.units * slope
     <= 2 * million * per_centimetre * (hull.depth.units - clearance)
 }
 
 // At `slope`, half the beam × t is no more than the draught.
-spec fn has_wet_bilge(hull: Hull, kg: Int, slope: Int) -> Bool {
+pub spec fn has_wet_bilge(hull: Hull, kg: Int, slope: Int) -> Bool {
   sea_density * hull.length.units * hull.beam.units * hull.beam.units * slope
     <= 2 * million * cubic_metre * kg
 }
