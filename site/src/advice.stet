@@ -3,7 +3,7 @@
 import ./level { stays_dry_as_drawn }
 import ./loading { Job }
 import ./ship { Kilograms }
-import ./stability { Breach, Limits, breach, is_within, keeps_deck_dry }
+import ./stability { Breach, Limits, all_breach_between, breach, is_within, keeps_deck_dry }
 import ./swing { hanging, is_on_the_way, landed, swings_within }
 
 pub type Stage = pick_up | full_reach | landing
@@ -12,17 +12,32 @@ pub type Obstacle = no_more_cargo | tip_too_low | crane_rating | breach(Stage, B
 // The heaviest lift, which is 0 if there's none, and what stands in the way of one kilogram more.
 pub data Advice { kg: Kilograms, obstacle: Obstacle }
 
-spec fn is_allowed(job: Job, limits: Limits, kg: Int) -> Bool {
+spec fn can_swing(job: Job, limits: Limits, kg: Int) -> Bool {
   0 <= kg <= min(job.lot().kg, job.ship.crane.rating)
     and job.lot().height.units < job.ship.tip_height()
     and swings_within(job, limits, kg)
-    and is_within(job.ship.hull, landed(job, kg), limits)
+}
+
+spec fn can_land(job: Job, limits: Limits, kg: Int) -> Bool {
+  is_within(job.ship.hull, landed(job, kg), limits)
+}
+
+spec fn is_allowed(job: Job, limits: Limits, kg: Int) -> Bool {
+  can_swing(job, limits, kg) and can_land(job, limits, kg)
 }
 
 // Returns the first thing that's wrong with lifting `kg`, if anything is.
 pub fn obstacle(job: Job, limits: Limits, kg: Int) -> Obstacle? {
   require kg >= 0
   claim (result is none) == is_allowed(job, limits, kg)
+
+  if obstacle_to_swing(job, limits, kg) is some(found) { return found }
+  breach_landed(job, limits, kg).map(limit => :breach(:landing, limit))
+}
+
+fn obstacle_to_swing(job: Job, limits: Limits, kg: Int) -> Obstacle? {
+  require kg >= 0
+  claim (result is none) == can_swing(job, limits, kg)
 
   if kg > job.lot().kg { return :no_more_cargo }
   if not job.can_reach() { return :tip_too_low }
@@ -32,7 +47,7 @@ pub fn obstacle(job: Job, limits: Limits, kg: Int) -> Obstacle? {
   if breach_hanging(job, limits, kg, stow) is some(limit) { return :breach(:pick_up, limit) }
   if breach_hanging(job, limits, kg, tip) is some(limit) { return :breach(:full_reach, limit) }
   proof swing.the_ends_are_worst(job, limits, kg, kg)
-  breach_landed(job, limits, kg).map(limit => :breach(:landing, limit))
+  none
 }
 
 fn breach_hanging(job: Job, limits: Limits, kg: Int, offset: Int) -> Breach? {
@@ -52,10 +67,7 @@ fn breach_landed(job: Job, limits: Limits, kg: Int) -> Breach? {
 pub fn heaviest_lift(job: Job, limits: Limits) -> Advice {
   claim result.kg == 0 or is_allowed(job, limits, result.kg)
   claim obstacle(job, limits, result.kg + 1) == some(result.obstacle)
-  claim not is_allowed(job, limits, result.kg + 1)
-
-  // Nothing heavier would do either. That's left open if it's the landing that stops her.
-  claim result.obstacle is :breach(:landing, _) or every heavier: Int {
+  claim every heavier: Int {
     if heavier > result.kg { not is_allowed(job, limits, heavier) }
   }
 
@@ -77,29 +89,64 @@ pub fn heaviest_lift(job: Job, limits: Limits) -> Advice {
 
   claim if result.kg > 0 { stays_dry_as_drawn(job.ship, landed(job, result.kg)) }
 
-  var allowed = 0, refused = job.lot().kg + 1, reason = Obstacle.no_more_cargo
+  kg = heaviest_landing(job, limits, 1, heaviest_swing(job, limits)) else 0
+
+  // This shows that the panic below is never reached.
+  prove not is_allowed(job, limits, kg + 1)
+  Advice { kg, obstacle: obstacle(job, limits, kg + 1) else panic("a heavier lift is allowed") }
+}
+
+// The most that can be taken out to full reach, or 0. Anything lighter can be too, so it bisects.
+fn heaviest_swing(job: Job, limits: Limits) -> Kilograms {
+  claim result <= job.lot().kg
+  claim every kg: Int {
+    if kg > 0 { can_swing(job, limits, kg) == (kg <= result) }
+  }
+
+  var allowed = 0, refused = job.lot().kg + 1
   while refused - allowed > 1 {
     invariant 0 <= allowed < refused <= job.lot().kg + 1
-    invariant allowed == 0 or is_allowed(job, limits, allowed)
-    invariant obstacle(job, limits, refused) == some(reason)
+    invariant allowed == 0 or can_swing(job, limits, allowed)
+    invariant not can_swing(job, limits, refused)
 
     middle = (allowed + refused) / 2
-    if obstacle(job, limits, middle) is some(found) {
-      (refused, reason) = (middle, found)
-    } else {
-      allowed = middle
-    }
+    if obstacle_to_swing(job, limits, middle) is none { allowed = middle } else { refused = middle }
   }
 
-  prove every heavier: Int {
-    if heavier >= refused and is_allowed(job, limits, heavier) {
-      swings_within(job, limits, refused)
-    }
+  prove every kg: Int {
+    if kg > 0 { can_swing(job, limits, kg) == (kg <= allowed) }
   } by {
-    if heavier >= refused and is_allowed(job, limits, heavier) {
-      swing.the_ends_are_worst(job, limits, heavier, refused)
+    if kg <= allowed { swing.the_ends_are_worst(job, limits, allowed, kg) }
+    if kg >= refused and can_swing(job, limits, kg) {
+      swing.the_ends_are_worst(job, limits, kg, refused)
     }
   }
 
-  Advice { kg: allowed, obstacle: reason }
+  allowed
+}
+
+// The most from `low` to `high` that can be landed. A heavy load may leave her better off than a
+// lighter one would, so this can't bisect. It searches from the top, and skips hopeless ranges.
+fn heaviest_landing(job: Job, limits: Limits, low: Int, high: Kilograms) -> Kilograms? {
+  require low >= 0, high <= job.lot().kg
+  claim if result is some(kg) { low <= kg <= high and can_land(job, limits, kg) }
+  claim every kg in low..=high {
+    if can_land(job, limits, kg) { result is some(most) and kg <= most }
+  }
+
+  if low > high { return none }
+  (hull, lighter) = (job.ship.hull, job.loading(high, :landed))
+  if breach(hull, lighter, limits) is none { return high }
+  if low == high { return none }
+  if all_breach_between(hull, lighter, job.loading(low, :landed), limits) {
+    prove every kg in low..=high { not can_land(job, limits, kg) } by {
+      swing.lands_between(job, low, kg, high, job.loading(low, :landed), lighter)
+    }
+
+    return none
+  }
+
+  middle = (low + high) / 2
+  if heaviest_landing(job, limits, middle + 1, high - 1) is some(kg) { return kg }
+  heaviest_landing(job, limits, low, middle)
 }

@@ -1,4 +1,5 @@
 import ./samples { coaster, limits }
+import ./ship { Crane, Hull, Lot, Ship }
 
 // With everything stowed, her weight × GM is 1818.33 tonne-metres, and her weight × BM 3416.67.
 const timber = Job { ship: coaster, chosen: 1 }
@@ -67,4 +68,38 @@ test "nothing is suggested for a ship that's unstable, listing too far or sunk" 
   expect heaviest_lift(job, limits) == Advice { kg: 0, obstacle: :breach(:pick_up, :heel) }
   job.ship.lots[0].kg = 2_000_000
   expect heaviest_lift(job, limits) == Advice { kg: 0, obstacle: :breach(:pick_up, :deck_edge) }
+}
+
+// The deck cargo balances the ballast, so landing some of it lists her to port. Landing more lowers
+// G and gains freeboard faster than the list grows.
+const balanced = Ship {
+  hull: Hull { length: 30.89, beam: 10.59, depth: 3.84, kg: 173_745, centre: 1.6 },
+  crane: Crane { reach: 2.16, height: 2.57, rating: 500_000 },
+  lots: [
+    Lot { name: "Deck cargo", kg: 245_467, height: 6.3, offset: 2.83 },
+    Lot { name: "Ballast", kg: 347_492, height: 0.91, offset: -3.24 },
+  ],
+  tanks: [],
+}
+
+// Tries every weight, from the top down.
+fn heaviest_by_trying_all(job: Job, allowed: Limits) -> Int {
+  for kg in reverse 1..=min(job.lot().kg, job.ship.crane.rating) {
+    if obstacle(job, allowed, kg) is none { return kg }
+  }
+
+  0
+}
+
+test "a heavy lift is found though lighter ones can't be landed" {
+  (job, wide) = (Job { ship: balanced, chosen: 0 }, Limits { ..limits, heel: 20 })
+  expect obstacle(job, wide, 68_202) is none and obstacle(job, wide, 170_000) is none
+  expect obstacle(job, wide, 68_203) == some(:breach(:landing, :deck_edge))
+  expect heaviest_lift(job, wide).kg == heaviest_by_trying_all(job, wide)
+
+  // If the crane isn't rated for any of the heavy ones, the lighter one is still found.
+  var weak = job
+  weak.ship.crane.rating = 100_000
+  found = heaviest_lift(weak, wide)
+  expect found.kg == heaviest_by_trying_all(weak, wide) and 68_202 <= found.kg < 68_300
 }

@@ -127,19 +127,18 @@ fn slope_for(hull: Hull, distance: i128) -> Int {
 }
 
 // The steepest slope that's allowed, and the limit that sets it. It's negative if she has too
-// little freeboard even when she's upright.
-fn steepest_allowed(hull: Hull, kg: Int, limits: Limits) -> (Int, Breach) {
+// little freeboard even when she's upright. Less weight helps her deck edge, and more her bilge.
+fn steepest_allowed(hull: Hull, least_kg: Int, most_kg: Int, limits: Limits) -> (Int, Breach) {
   claim every slope: Int {
     (slope <= result.0)
       == (slope <= limits.slope()
-        and has_freeboard(hull, kg, slope, limits.freeboard.units)
-        and has_wet_bilge(hull, kg, slope))
+        and has_freeboard(hull, least_kg, slope, limits.freeboard.units)
+        and has_wet_bilge(hull, most_kg, slope))
   }
 
-  draught = i128(kg) * cubic_metre
   deepest = i128(immersion(hull)) * (hull.depth.units - limits.freeboard.units)
-  to_deck = slope_for(hull, deepest - draught)
-  to_bilge = slope_for(hull, draught)
+  to_deck = slope_for(hull, deepest - i128(least_kg) * cubic_metre)
+  to_bilge = slope_for(hull, i128(most_kg) * cubic_metre)
   if to_deck <= min(to_bilge, limits.slope()) { return (to_deck, :deck_edge) }
   if to_bilge < limits.slope() { (to_bilge, :bilge) } else { (limits.slope(), :heel) }
 }
@@ -228,12 +227,53 @@ pub fn breach(hull: Hull, loading: Loading, limits: Limits) -> Breach? {
   require loading.kg > 0
   claim (result is none) == is_within(hull, condition_of(hull, loading), limits)
 
-  (slope, limit) = steepest_allowed(hull, loading.kg, limits)
+  (slope, limit) = steepest_allowed(hull, loading.kg, loading.kg, limits)
   if slope < 0 { return :deck_edge }
   stiff = stiffness(hull, loading)
   if stiff < limits.gm.units * loading.kg { return :stability }
   walls = waterplane_moment(hull) - loading.slosh
   if loading.moment_across.abs() > righting_moment(stiff, walls, slope) { limit } else { none }
+}
+
+// Whether `condition` could come of taking weight off `heavier` on the way to `lighter`.
+pub spec fn is_between(
+  hull: Hull,
+  lighter: Loading,
+  heavier: Loading,
+  condition: Condition,
+) -> Bool {
+  (from, to) = (lighter.moment_across, heavier.moment_across)
+  lighter.kg <= condition.kg <= heavier.kg
+    and condition.slosh == lighter.slosh
+    and condition.stiffness
+      <= metacentre_moment(hull, heavier.kg) - lighter.moment_up - lighter.slosh
+    and min(from, to) <= condition.heeling <= max(from, to)
+}
+
+// Gives her the best of two loadings in every way. If she breaks a limit even then, so does every
+// loading between them.
+pub fn all_breach_between(hull: Hull, lighter: Loading, heavier: Loading, limits: Limits) -> Bool {
+  require lighter.kg > 0
+  claim every condition: Condition {
+    if result and is_between(hull, lighter, heavier, condition) {
+      not is_within(hull, condition, limits)
+    }
+  }
+
+  (slope, _) = steepest_allowed(hull, lighter.kg, heavier.kg, limits)
+  if slope < 0 { return true }
+  stiff = stiffness(hull, Loading { ..lighter, kg: heavier.kg })
+  if stiff < limits.gm.units * lighter.kg { return true }
+  (from, to) = (lighter.moment_across, heavier.moment_across)
+  least_heeling = 0.clamp(min(from, to), max(from, to)).abs()
+  least_heeling > righting_moment(stiff, waterplane_moment(hull) - lighter.slosh, slope)
+}
+
+pub proof fn weight_raises_the_moment(hull: Hull, kg: Int, more: Int) {
+  require 0 <= kg <= more
+  claim metacentre_moment(hull, kg) <= metacentre_moment(hull, more)
+
+  prove kg * kg <= more * more
 }
 
 // At the same weight, more stiffness and a smaller heeling moment are never worse.

@@ -1,6 +1,6 @@
 // What a lift does to the ship at every point of its swing. Only proofs use this file.
-import ./loading { Job, total_kg, total_moment_across, total_moment_up, total_slosh }
-import ./stability { Condition, Limits, is_within, metacentre_moment }
+import ./loading { Job, Loading, total_kg, total_moment_across, total_moment_up, total_slosh }
+import ./stability { Condition, Limits, condition_of, is_between, is_within, metacentre_moment }
 
 // Whether the hook passes over `offset` on its way from the stow to full reach.
 pub spec fn is_on_the_way(job: Job, offset: Int) -> Bool {
@@ -65,4 +65,21 @@ pub proof fn the_ends_are_worst(job: Job, limits: Limits, kg: Int, lighter: Int)
 proof fn moment_is_between(lighter: Int, nearer: Int, kg: Int, distance: Int) {
   require 0 <= lighter <= kg, min(0, distance) <= nearer <= max(0, distance)
   claim min(0, kg * distance) <= lighter * nearer <= max(0, kg * distance)
+}
+
+pub proof fn lands_between(
+  job: Job,
+  low: Int,
+  kg: Int,
+  high: Int,
+  heavier: Loading,
+  lighter: Loading,
+) {
+  require 0 <= low <= kg <= high <= job.lot().kg, lighter.kg > 0
+  require condition_of(job.ship.hull, heavier) == landed(job, low)
+  require condition_of(job.ship.hull, lighter) == landed(job, high)
+  claim is_between(job.ship.hull, lighter, heavier, landed(job, kg))
+
+  stability.weight_raises_the_moment(job.ship.hull, total_kg(job.ship) - kg, heavier.kg)
+  mul_monotonic(kg, high, job.lot().height.units)
 }
