@@ -12,6 +12,10 @@ import ./saved
 import ./scene { Scene }
 import ./state
 
+// Only the trainee's entries, the exercises, Undo and the boat's leaving change the saved ship. So
+// nothing that plays a lift, steps through it or draws it can.
+claim never uses Storage.set except [Planner, Editor, Masthead, player.SendAshore]
+
 view Page() {
   <div class="page">
     <Masthead/>

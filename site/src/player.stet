@@ -8,35 +8,42 @@ pub view Player() {
   step = step_at(state.progress)
 
   <div class="player">
-    <button class="play" on.click={state.play_or_pause()}>
-      if state.is_playing {
-        <Icon name={icons.pause}/>"Pause"
-      } else {
-        <Icon name={icons.play}/>"Play the lift"
-      }
-    </button>
-    <div class="track">
-      <input
-        type="range"
-        aria-label="Stage of the lift"
-        aria-valuetext={step.title}
-        min="0"
-        max={Step.landed.progress}
-        value={state.progress}
-        on.input={state.jump_to(value)}
-      />
-      <div class="steps">
-        for each_step in Step.all {
-          <button class="plain" aria-pressed={each_step == step} on.click={state.go_to(each_step)}>
-            {each_step.title}
-          </button>
-        }
-      </div>
-    </div>
+    <Controls step={step}/>
     <div class="story">
       <p>{story(step, state.lift_kg)}</p>
-      if step is :landed and state.lift_kg > 0 {
-        <button class="small" on.click={state.send_ashore()}>"Send the boat ashore"</button>
+      if step is :landed and state.lift_kg > 0 { <SendAshore/> }
+    </div>
+  </div>
+}
+
+// It's apart from the controls, since it alone here may change the ship.
+pub view SendAshore() {
+  <button class="small" on.click={state.send_ashore()}>"Send the boat ashore"</button>
+}
+
+view Controls(step: Step) {
+  <button class="play" on.click={state.play_or_pause()}>
+    if state.is_playing {
+      <Icon name={icons.pause}/>"Pause"
+    } else {
+      <Icon name={icons.play}/>"Play the lift"
+    }
+  </button>
+  <div class="track">
+    <input
+      type="range"
+      aria-label="Stage of the lift"
+      aria-valuetext={step.title}
+      min="0"
+      max={Step.landed.progress}
+      value={state.progress}
+      on.input={state.jump_to(value)}
+    />
+    <div class="steps">
+      for each_step in Step.all {
+        <button class="plain" aria-pressed={each_step == step} on.click={state.go_to(each_step)}>
+          {each_step.title}
+        </button>
       }
     </div>
   </div>

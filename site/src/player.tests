@@ -35,6 +35,26 @@ test "the total weight holds through every frame until the boat has the load" {
   expect tab.value("Stage of the lift") == "400" and tab.is_visible("Play the lift")
 }
 
+test "playing, stepping and dragging leave the saved ship and its figures as they were" {
+  tab = open_tab("/")
+  tab.set_frame_rate(4)
+  tab.click("Slack tanks")
+  (work, before) = (tab.stored(:local, "work"), tab.texts(css("dd, .ledger td, output")))
+  expect work is not none
+  always(
+    () => tab.stored(:local, "work") == work,
+    () => {
+      for button in ["Play the lift", "Stowed", "Landed", "Hoisted", "Landed, in the table"] {
+        tab.click(button)
+        settle()
+      }
+
+      for progress in ["0", "399", "400", "200"] { tab.type("Stage of the lift", progress) }
+    },
+  )
+  expect tab.texts(css("dd, .ledger td, output")) == before
+}
+
 test "a paused lift stays put, and then goes on from there" {
   tab = open_tab("/")
   tab.click("Play the lift")
