@@ -22,7 +22,7 @@ spec fn can_land(job: Job, limits: Limits, kg: Int) -> Bool {
   is_within(job.ship.hull, landed(job, kg), limits)
 }
 
-spec fn is_allowed(job: Job, limits: Limits, kg: Int) -> Bool {
+pub spec fn is_allowed(job: Job, limits: Limits, kg: Int) -> Bool {
   can_swing(job, limits, kg) and can_land(job, limits, kg)
 }
 
@@ -65,6 +65,7 @@ fn breach_landed(job: Job, limits: Limits, kg: Int) -> Breach? {
 }
 
 pub fn heaviest_lift(job: Job, limits: Limits) -> Advice {
+  claim terminates
   claim result.kg == 0 or is_allowed(job, limits, result.kg)
   claim obstacle(job, limits, result.kg + 1) == some(result.obstacle)
   claim every heavier: Int {
@@ -129,6 +130,7 @@ fn heaviest_swing(job: Job, limits: Limits) -> Kilograms {
 // lighter one would, so this can't bisect. It searches from the top, and skips hopeless ranges.
 fn heaviest_landing(job: Job, limits: Limits, low: Int, high: Kilograms) -> Kilograms? {
   require low >= 0, high <= job.lot().kg
+  decreases max(high - low + 1, 0)
   claim if result is some(kg) { low <= kg <= high and can_land(job, limits, kg) }
   claim every kg in low..=high {
     if can_land(job, limits, kg) { result is some(most) and kg <= most }

@@ -2,6 +2,7 @@
 import ./heel { Trim, heel_of, steepest, trim_of }
 import ./loading { Job }
 import ./section { Point }
+import ./swing
 
 pub fn tonnes(kg: Int) -> F64 { F64(kg) / 1000.0 }
 
@@ -10,6 +11,11 @@ pub fn tonnes(kg: Int) -> F64 { F64(kg) / 1000.0 }
 pub data LeanCurve { points: List<Point> = [], last_dry: F64 = 0.0 }
 
 pub fn lean_curve(job: Job, most_kg: Int) -> LeanCurve {
+  // No load that makes her unstable is charted.
+  claim every step in 0..result.points.size {
+    swing.hanging(job, most_kg * step / 60, job.ship.tip_offset()).stiffness > 0
+  }
+
   var curve = LeanCurve {}
   for step in 0..=60 {
     kg = most_kg * step / 60

@@ -3,7 +3,7 @@ import random
 import ./loading { Job }
 import ./plan { Plan }
 import ./ship { Crane, Hull, Liquid, Lot, Metres, Ship, Tank }
-import ./stability { HeelLimit, Limits }
+import ./stability { HeelLimit, Limits, stiffness }
 
 // A number from `low` to `high`, inclusive.
 fn between(edit dice: random.Rng, low: Int, high: Int) -> Int { low + dice.below(high - low + 1) }
@@ -66,8 +66,16 @@ pub fn likely_plan(seed: u32) -> Plan {
     rating: between(edit dice, 20_000, 200_000),
   }
 
+  var job = Job { ship: Ship { hull, crane, lots, tanks }, chosen: dice.below(2) }
+
+  // One in four is made top heavy, so that a lift may take away all her GM.
+  if seed % 4 == 0 {
+    spare = stiffness(hull, job.stowed()) - between(edit dice, -10, 40) * job.stowed().kg
+    job.ship.hull.centre = Metres.units((hull.centre.units + spare / hull.kg).clamp(0, 4000))
+  }
+
   Plan {
-    job: Job { ship: Ship { hull, crane, lots, tanks }, chosen: dice.below(2) },
+    job,
     limits: Limits {
       heel: HeelLimit.units(min(between(edit dice, 20, 250), 200)),
       freeboard: metres(edit dice, 1, 30),

@@ -128,7 +128,8 @@ pub fn Job.send_ashore(edit self, kg: Kilograms) {
 
   // She's left just as she was when the load was landed, which is what the solver has checked.
   claim total_moment_up(@ship) == total_moment_up(old @ship) + kg * (old self).shift(:landed).0
-  claim total_moment_across(@ship) == total_moment_across(old @ship) + kg * (old self).shift(:landed).1
+  claim total_moment_across(@ship)
+    == total_moment_across(old @ship) + kg * (old self).shift(:landed).1
   claim identical(self, Job { ..old self, ship: Ship { ..old @ship, lots: @ship.lots } })
 
   @ship.lots[@chosen].kg -= kg

@@ -26,9 +26,7 @@ view Suggestion() {
       />
     </div>
     <div class="answer">
-      <output>
-        if best.kg > 0 { {kilograms(best.kg)} } else { "No safe lift" }
-      </output>
+      <output>{state.offer.answer}</output>
       if best.kg > 0 {
         <button class="primary" on.click={state.lift_the_heaviest()}>"Lift it"</button>
       }

@@ -1,30 +1,20 @@
 // The angle, or the warning that takes its place, and the figures that go with it.
 import icons { Icon }
 import ./state
-import ./words { angle, direction, in_metres, kilograms }
+import ./words { in_metres }
 
 pub view Readout() {
   <div class="readout">
-    match state.rest {
-      :leans(degrees) => {
-        <p class="angle"><strong>{angle(degrees)}</strong> <span>" {direction(degrees)}"</span></p>
+    match state.shown.headline {
+      :angle(figure, side) => {
+        <p class="angle"><strong>{figure}</strong> <span>" {side}"</span></p>
         <Verdict/>
       }
-      :unstable => <Warning title="Unstable">
-        "G is at or above M, so nothing holds her upright. She'll flop to one side, and may capsize."
-      </Warning>
-      :capsizes => <Warning title="She capsizes">
-        "Her weight is further out than her buoyancy can reach, so she has no angle of rest."
-      </Warning>
-      :sinks => <Warning title="She sinks">"She weighs more than her hull can displace."</Warning>
+      :warning(peril) => <div class="peril" role="alert">
+        <h2><Icon name={icons.triangle_alert}/>{peril.title}</h2>
+        <p>{peril.explanation}</p>
+      </div>
     }
-  </div>
-}
-
-view Warning(title: Str, children: view()) {
-  <div class="peril" role="alert">
-    <h2><Icon name={icons.triangle_alert}/>{title}</h2>
-    <p>children()</p>
   </div>
 }
 
@@ -33,7 +23,7 @@ view Verdict() {
 
   if state.is_awash {
     <p class="verdict bad" role="alert">"Deck edge under water"</p>
-  } else if state.breach is some(limit) {
+  } else if state.shown.breach is some(limit) {
     <p class="verdict poor">
       match limit {
         :heel => "Past your {limits.heel}° limit"
@@ -53,7 +43,7 @@ pub view Figures() {
   is_afloat = state.rest is not :sinks
 
   <dl class="figures">
-    <Figure label="Total weight" figure={kilograms(state.loading.kg)}/>
+    <Figure label="Total weight" figure={state.shown.total_weight}/>
     <Figure label="Draught" figure={if is_afloat { in_metres(state.trim.draught) } else { none }}/>
     <Figure
       label="Stability, GM"

@@ -1,10 +1,9 @@
 // What the page knows, and what follows from it.
-import ./advice { heaviest_lift, obstacle }
+import ./advice { obstacle }
 import ./exercises { Exercise }
-import ./heel { heel_of, trim_of }
+import ./reading { offer_for, reading_at, take_the_offer }
 import ./saved
-import ./stability
-import ./timeline { Progress, Step, place_at }
+import ./timeline { Progress, Step }
 
 pub var progress: Progress = Step.swung_out.progress
 
@@ -12,17 +11,19 @@ pub live plan = saved.plan
 pub live job = @plan.job
 pub live hull = @job.ship.hull
 pub live lift_kg = @plan.lift_kg()
-pub live best = heaviest_lift(@job, @plan.limits)
-pub live objection = obstacle(@job, @plan.limits, @lift_kg)
+live limits = @plan.limits
+pub live offer = offer_for(@job, @limits)
+pub live best = @offer.advice
+pub live objection = obstacle(@job, @limits, @lift_kg)
 
 // These describe the moment of the lift that's being shown.
-pub live place = place_at(@job, @progress)
-pub live loading = @job.loading(@lift_kg, @place)
-pub live trim = trim_of(@job.ship, @loading)
-pub live rest = heel_of(@job.ship, @loading)
+pub live shown = reading_at(@plan, @progress)
+pub live place = @shown.place
+pub live loading = @shown.loading
+pub live trim = @shown.trim
+pub live rest = @shown.rest
 pub live freeboard = @rest.degrees().map(degrees => @trim.freeboard(degrees))
 pub live is_awash = @freeboard is some(metres) and metres <= 0.0
-pub live breach = stability.breach(@hull, @loading, @plan.limits)
 
 pub fn start(exercise: Exercise) {
   saved.start(exercise)
@@ -30,8 +31,7 @@ pub fn start(exercise: Exercise) {
 }
 
 pub fn lift_the_heaviest() {
-  kg = @best.kg
-  saved.change(it => it.asked_kg = kg)
+  saved.change(it => take_the_offer(edit it))
   jump_to(Step.swung_out.progress)
 }
 

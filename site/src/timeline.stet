@@ -23,6 +23,12 @@ pub table step_at(progress: Progress) -> Step {
 
 // The centimetres from the centreline to the crane's tip.
 pub fn hook_offset(job: Job, progress: Progress) -> Int {
+  // It starts over the stow, stays within the swing that the solver has checked, and ends right
+  // out.
+  claim if progress <= Step.hoisted.progress { result == job.lot().offset.units }
+  claim swing.is_on_the_way(job, result)
+  claim if progress >= Step.swung_out.progress { result == job.ship.tip_offset() }
+
   (from, to) = (job.lot().offset.units, job.ship.tip_offset())
   swung = (progress - Step.hoisted.progress).clamp(0, 100)
   from + (to - from) * swung / 100

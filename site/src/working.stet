@@ -3,6 +3,7 @@ import ./heel { Heel, Trim, heel_of, trim_of }
 import ./loading { Job, Loading }
 import ./section { metres }
 import ./ship { Ship }
+import ./swing
 
 pub data Working {
   kg: Int,
@@ -22,6 +23,10 @@ pub data Working {
 }
 
 pub fn work_out(job: Job, kg: Int) -> Working {
+  // The lessons and the charts keep the brief's rules too.
+  claim result.total_kg == loading.total_kg(job.ship)
+  claim if result.rest is :leans(_) { swing.hanging(job, kg, job.ship.tip_offset()).stiffness > 0 }
+
   (ship, lot) = (job.ship, job.lot())
   swung = job.loading(kg, :hanging(ship.tip_offset()))
   Working {

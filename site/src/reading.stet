@@ -1,0 +1,123 @@
+// What the page says about a plan, down to its words. No claim can say what a view draws, so the
+// brief's rules are claimed here, and the views only copy these answers out.
+import ./advice { Advice, heaviest_lift, is_allowed }
+import ./heel { Heel, Trim, heel_of, trim_of }
+import ./level { stays_dry_as_drawn }
+import ./loading { Job, Loading, Place, total_kg }
+import ./plan { Plan }
+import ./stability { Breach, Condition, Limits, condition_of, floats, is_within }
+import ./swing { hanging, landed }
+import ./timeline { Progress, Step, hook_offset, place_at }
+import ./words { angle, direction, kilograms }
+
+pub table Peril | title: Str     | explanation: Str {
+  unstable      | "Unstable"     | "G is at or above M, so nothing holds her upright. She'll flop to one side, and may capsize."
+  capsizes      | "She capsizes" | "Her weight is further out than her buoyancy can reach, so she has no angle of rest."
+  sinks         | "She sinks"    | "She weighs more than her hull can displace."
+}
+
+pub type Headline = angle(figure: Text, side: Text) | warning(Peril)
+
+// One moment of a lift. Only `reading_at` can make one.
+pub type Reading {
+  pub readonly place: Place,
+  pub readonly loading: Loading,
+  pub readonly trim: Trim,
+  pub readonly rest: Heel,
+  pub readonly breach: Breach?,
+  pub readonly headline: Headline,
+  pub readonly total_weight: Text,
+}
+
+// How she stands at `progress` through a lift of `kg`.
+spec fn condition_at(job: Job, kg: Int, progress: Progress) -> Condition {
+  if progress == Step.stowed.progress { return hanging(job, 0, job.lot().offset.units) }
+  if progress == Step.landed.progress { return landed(job, kg) }
+  hanging(job, kg, hook_offset(job, progress))
+}
+
+pub fn reading_at(plan: Plan, progress: Progress) -> Reading {
+  spec hull = plan.job.ship.hull
+  spec condition = condition_at(plan.job, plan.lift_kg(), progress)
+  claim condition_of(hull, result.loading) == condition
+  claim (result.breach is none) == is_within(hull, condition, plan.limits)
+
+  // The total that's shown is all that was aboard, until the boat has the load.
+  claim result.total_weight == "{result.loading.kg.with_commas()} kg"
+  claim result.loading.kg
+    == total_kg(plan.job.ship) - (if progress == Step.landed.progress { plan.lift_kg() } else { 0 })
+
+  // An unstable ship gets a warning in place of an angle, and has none to be drawn at either.
+  claim if condition.stiffness <= 0 {
+    result.headline is :warning(_) and result.rest is not :leans(_)
+  }
+
+  claim (result.headline is :warning(:unstable))
+    == (floats(hull, result.loading.kg) and condition.stiffness <= 0)
+  claim (result.headline is :warning(:sinks)) == not floats(hull, result.loading.kg)
+  claim if result.rest is :leans(degrees) {
+    result.headline is :angle(figure, _) and figure == angle(degrees)
+  }
+
+  (ship, place) = (plan.job.ship, place_at(plan.job, progress))
+  loading = plan.job.loading(plan.lift_kg(), place)
+  rest = heel_of(ship, loading)
+  Reading {
+    place,
+    loading,
+    trim: trim_of(ship, loading),
+    rest,
+    breach: stability.breach(ship.hull, loading, plan.limits),
+    headline: match rest {
+      :leans(degrees) => :angle(angle(degrees), direction(degrees))
+      :unstable => :warning(:unstable)
+      :capsizes => :warning(:capsizes)
+      :sinks => :warning(:sinks)
+    },
+    total_weight: kilograms(loading.kg),
+  }
+}
+
+// The solver's advice, and the answer that the page gives for it.
+pub type Offer { pub readonly advice: Advice, pub readonly answer: Text }
+
+pub fn offer_for(job: Job, limits: Limits) -> Offer {
+  claim result.advice == heaviest_lift(job, limits)
+  claim if result.advice.kg == 0 { result.answer == "No safe lift" }
+  claim if result.advice.kg > 0 { result.answer == "{result.advice.kg.with_commas()} kg" }
+
+  advice = heaviest_lift(job, limits)
+  Offer { advice, answer: if advice.kg > 0 { kilograms(advice.kg) } else { "No safe lift" } }
+}
+
+// What "Lift it" does.
+pub fn take_the_offer(edit plan: Plan) {
+  claim identical(plan, Plan { ..old plan, asked_kg: plan.asked_kg })
+  claim plan.lift_kg() == heaviest_lift(plan.job, plan.limits).kg
+
+  // At every moment that can then be shown, she's within the limits and her deck edge is dry.
+  claim every progress: Progress {
+    if plan.lift_kg() > 0 { is_safe_at(plan.job, plan.limits, plan.lift_kg(), progress) }
+  }
+
+  plan.asked_kg = heaviest_lift(plan.job, plan.limits).kg
+  prove every progress: Progress {
+    if plan.asked_kg > 0 { is_safe_at(plan.job, plan.limits, plan.asked_kg, progress) }
+  } by {
+    is_safe_throughout(plan.job, plan.limits, plan.asked_kg, progress)
+  }
+}
+
+spec fn is_safe_at(job: Job, limits: Limits, kg: Int, progress: Progress) -> Bool {
+  condition = condition_at(job, kg, progress)
+  is_within(job.ship.hull, condition, limits) and stays_dry_as_drawn(job.ship, condition)
+}
+
+proof fn is_safe_throughout(job: Job, limits: Limits, kg: Int, progress: Progress) {
+  require is_allowed(job, limits, kg)
+  claim is_safe_at(job, limits, kg, progress)
+
+  swing.the_ends_are_worst(job, limits, kg, 0)
+  stability.any_limits_keep_the_deck_dry(job.ship.hull, condition_at(job, kg, progress), limits)
+  level.the_formula_covers_level_liquid(job.ship, condition_at(job, kg, progress))
+}
