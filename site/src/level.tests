@@ -63,6 +63,13 @@ test "with her liquids level, a suggested lift keeps to the angle and the freebo
   }
 }
 
+test "a top heavy ship whose bilge is about to lift is held, if only just" {
+  plan = likely_plan(9_895_636)
+  (job, kg) = (plan.job, heaviest_lift(plan.job, plan.limits).kg)
+  expect at_rest(job, kg, full_reach(job)) is some(rest) and rest.degrees.is_near(8.27, 0.01)
+  expect held_at(job, kg, full_reach(job), 9.0).lever < 0.0
+}
+
 test "at no angle is she shown with more righting lever than level liquid leaves her" (seed: u32) {
   plan = likely_plan(seed)
   (job, kg) = (plan.job, plan.lift_kg())

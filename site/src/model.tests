@@ -100,16 +100,21 @@ pub fn held_at(job: Job, kg: Int, place: Place, degrees: F64) -> Attitude {
 
 // Lets her go from upright, and finds where she stops. That's none if it's past 60°.
 pub fn at_rest(job: Job, kg: Int, place: Place) -> Attitude? {
+  // A ship with little in reserve may be held over less than a degree.
+  if search(job, kg, place, 1.0) is some(rest) { rest } else { search(job, kg, place, 0.01) }
+}
+
+fn search(job: Job, kg: Int, place: Place, step: F64) -> Attitude? {
   upright = held_at(job, kg, place, 0.0)
   if upright.lever.abs() < 1e-10 { return upright }
   side = -upright.lever.sign()
-  var high = 1.0
+  var high = step
   while side * held_at(job, kg, place, side * high).lever < 0.0 {
     if high >= 60.0 { return none }
-    high += 1.0
+    high += step
   }
 
-  var low = high - 1.0
+  var low = high - step
   for _ in 0..24 {
     middle = (low + high) / 2.0
     is_held = side * held_at(job, kg, place, side * middle).lever >= 0.0
