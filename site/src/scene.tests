@@ -1,5 +1,5 @@
 import test_tabs { BrowserTab, css }
-import ./screen { angle_drawn, enter, numbers_in, open_settled, settle }
+import ./screen { angle_drawn, enter, numbers_in, open_settled, settle, verdict }
 
 with test_tabs
 
@@ -59,6 +59,20 @@ test "at rest, B is straight below G, and M is GM above it" {
   pixels_to_a_metre = numbers_in(tab, "g:has(> .ship)", "transform")[2]
   expect b[0] == g[0] and b[1] > g[1]
   expect ((g[1] - m[1]) / pixels_to_a_metre).is_near(1.32, 0.01)
+}
+
+test "B is still straight below G when a deep tank's liquid has climbed its side" {
+  tab = open_settled()
+  tab.click("Edit Drinking water")
+  for (field, text) in [("Length", "25"), ("Width", "8"), ("Height", "3")] {
+    enter(tab, "{field} of Drinking water", text)
+  }
+
+  tab.type("Fill of Drinking water", "50")
+  enter(tab, "Weight to lift", "26833")
+  settle()
+  expect angle_drawn(tab).is_near(17.8, 0.05) and verdict(tab) == ["Deck edge under water"]
+  expect centres(tab)[1][0] == centres(tab)[0][0]
 }
 
 test "an unstable ship has G above M" {
