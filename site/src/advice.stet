@@ -106,7 +106,6 @@ fn heaviest_swing(job: Job, limits: Limits) -> Kilograms {
 
   var allowed = 0, refused = job.lot().kg + 1
   while refused - allowed > 1 {
-    invariant 0 <= allowed < refused <= job.lot().kg + 1
     invariant allowed == 0 or can_swing(job, limits, allowed)
     invariant not can_swing(job, limits, refused)
 

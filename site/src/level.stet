@@ -97,8 +97,6 @@ proof fn pulls_no_more(heeled: HeeledTank, slope: Int) {
   (surface, width) = (heeled.surface, heeled.surface.width())
   prove surface.run_across() <= width * width * width
   prove surface.run_up() <= width * width * width * width
-  mul_monotonic(surface.run_across(), width * width * width, 2 * million * million * slope * width)
-  mul_monotonic(surface.run_up(), width * width * width * width, slope * slope * slope)
   a_share_is_no_more(
     heeled.tank.slosh(),
     2 * million * million * slope * surface.run_across() * width

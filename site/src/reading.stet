@@ -119,5 +119,4 @@ proof fn is_safe_throughout(job: Job, limits: Limits, kg: Int, progress: Progres
 
   swing.the_ends_are_worst(job, limits, kg, 0)
   stability.any_limits_keep_the_deck_dry(job.ship.hull, condition_at(job, kg, progress), limits)
-  level.the_formula_covers_level_liquid(job.ship, condition_at(job, kg, progress))
 }

@@ -171,7 +171,7 @@ fn strongest_slope(stiffness: Int, walls: Int, steepest: Int) -> Int {
 
   var low = if walls >= 0 { steepest } else { 0 }, high = steepest
   while low < high {
-    invariant 0 <= low <= high <= steepest
+    // The peak is from `low` to `high`.
     invariant low == 0 or gain_at(stiffness, walls, low) >= 0
     invariant high == steepest or gain_at(stiffness, walls, high + 1) < 0
 
@@ -206,8 +206,6 @@ proof fn rises_up_to(stiffness: Int, walls: Int, less: Int, slope: Int) {
   claim resistance(stiffness, walls, less) <= resistance(stiffness, walls, slope)
 
   spread = slope * slope + slope * less + less * less
-  prove 0 <= spread <= 3 * slope * (slope - 1) + 1
-  prove 2 * million * million * stiffness + walls * spread >= 0
   mul_nonnegative(slope - less, 2 * million * million * stiffness + walls * spread)
 }
 
@@ -216,9 +214,6 @@ proof fn falls_after(stiffness: Int, walls: Int, slope: Int, more: Int) {
   claim resistance(stiffness, walls, more) <= resistance(stiffness, walls, slope)
 
   spread = slope * slope + slope * more + more * more
-  prove spread >= 3 * slope * (slope + 1) + 1
-  prove walls < 0
-  prove 2 * million * million * stiffness + walls * spread <= 0
   mul_nonnegative(more - slope, -(2 * million * million * stiffness + walls * spread))
 }
 
@@ -272,8 +267,6 @@ pub fn all_breach_between(hull: Hull, lighter: Loading, heavier: Loading, limits
 pub proof fn weight_raises_the_moment(hull: Hull, kg: Int, more: Int) {
   require 0 <= kg <= more
   claim metacentre_moment(hull, kg) <= metacentre_moment(hull, more)
-
-  prove kg * kg <= more * more
 }
 
 // At the same weight, more stiffness and a smaller heeling moment are never worse.
@@ -282,10 +275,6 @@ pub proof fn is_within_if_easier(hull: Hull, limits: Limits, hard: Condition, ea
   require easy.stiffness >= hard.stiffness
   require max(easy.heeling, -easy.heeling) <= max(hard.heeling, -hard.heeling)
   claim is_within(hull, easy, limits)
-
-  prove every slope in 0..=limits.slope() {
-    if is_held_at(hull, hard, slope) { is_held_at(hull, easy, slope) }
-  }
 }
 
 // She's stable, and comes to rest with her deck edge at least a centimetre above the sea.

@@ -56,15 +56,9 @@ pub proof fn the_ends_are_worst(job: Job, limits: Limits, kg: Int, lighter: Int)
     }
   } by {
     if is_on_the_way(job, offset) {
-      moment_is_between(lighter, offset - from, kg, to - from)
       stability.is_within_if_easier(job.ship.hull, limits, worse, hanging(job, lighter, offset))
     }
   }
-}
-
-proof fn moment_is_between(lighter: Int, nearer: Int, kg: Int, distance: Int) {
-  require 0 <= lighter <= kg, min(0, distance) <= nearer <= max(0, distance)
-  claim min(0, kg * distance) <= lighter * nearer <= max(0, kg * distance)
 }
 
 pub proof fn lands_between(
