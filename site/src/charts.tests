@@ -1,5 +1,5 @@
-import test_tabs { BrowserTab, css, open_tab }
-import ./screen { enter, numbers_in }
+import test_tabs { BrowserTab, css, open_tab, role }
+import ./screen { enter, numbers_in, suggestion, verdict }
 
 with test_tabs
 
@@ -45,6 +45,43 @@ test "the lean chart shades the lifts that put her deck edge under" {
   // It's dry with 22.5 tonnes, and under with 23.
   expect tab.texts(css(".lean-chart .beyond")) == ["Deck edge under, or worse"]
   expect numbers_in(tab, ".lean-chart .beyond rect", "x") == [46.0 + 418.0 * 22.5 / 30.0]
+}
+
+// The deep laden ship, with a crane that's rated for far more than she can bear.
+fn open_with_a_strong_crane() -> BrowserTab {
+  tab = open_tab("/")
+  tab.click("Deep laden")
+  tab.click(role(:tab, "Crane"))
+  enter(tab, "Safe working load", "500000")
+  tab
+}
+
+test "a lift that leaves her deck edge dry isn't shaded, however strong the crane" {
+  tab = open_with_a_strong_crane()
+  enter(tab, "Weight to lift", "20000")
+  expect verdict(tab) == ["Freeboard under 0.30 m"]
+  expect numbers_in(tab, ".lean-chart .yours", "transform")[0]
+    < numbers_in(tab, ".lean-chart .beyond rect", "x")[0]
+}
+
+test "a lift that's suggested is charted, however strong the crane" {
+  tab = open_with_a_strong_crane()
+  enter(tab, "Reach past the side", "25")
+  expect suggestion(tab)[0] == "2,778 kg"
+  expect tab.texts(css(".lean-chart .heaviest")) == ["Heaviest"]
+}
+
+test "light lifts are shaded too, if they leave her port deck edge under" {
+  tab = open_tab("/")
+  tab.click("Deep laden")
+  tab.type("Fill of Port ballast", "100")
+  tab.type("Fill of Starboard ballast", "5")
+  enter(tab, "Weight to lift", "1000")
+  expect verdict(tab) == ["Deck edge under water"]
+  expect tab.count(css(".lean-chart rect")) == 1
+  expect numbers_in(tab, ".lean-chart rect", "x") == [46.0]
+  expect numbers_in(tab, ".lean-chart .yours", "transform")[0]
+    < 46.0 + numbers_in(tab, ".lean-chart rect", "width")[0]
 }
 
 test "neither chart gives an angle for an unstable lift" {
