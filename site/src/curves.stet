@@ -10,6 +10,8 @@ pub fn tonnes(kg: Int) -> F64 { F64(kg) / 1000.0 }
 // has her deck edge dry with `last_dry` tonnes, and not at any later point.
 pub data LeanCurve { points: List<Point> = [], last_dry: F64 = 0.0 }
 
+pub fn LeanCurve.is_shaded(self, kg: Int) -> Bool { tonnes(kg) > @last_dry }
+
 pub fn lean_curve(job: Job, most_kg: Int) -> LeanCurve {
   // No load that makes her unstable is charted.
   claim every step in 0..result.points.size {
