@@ -8,8 +8,8 @@ text { fill: var(--muted-foreground); font-size: 11px }
 
 .mark { color: var(--poor) }
 .mark path { stroke: currentcolor; stroke-dasharray: 5 4 }
-.beyond { color: var(--bad) }
-.beyond rect { fill: currentcolor; opacity: 0.09 }
+.before, .beyond { color: var(--bad) }
+.before rect, .beyond rect { fill: currentcolor; opacity: 0.09 }
 .yours { color: var(--load) }
 .heaviest { color: var(--good) }
 .dot circle { fill: currentcolor; stroke: var(--card); stroke-width: 2 }

@@ -53,6 +53,14 @@ pub view Level(frame: Frame, at: F64, label: Str, is_label_left: Bool) {
   </g>
 }
 
+// Shades the chart up to a value of its level axis.
+pub view Before(frame: Frame, to: F64, label: Str) {
+  <g class="before">
+    <rect x={left} y={top} width={(frame.x(to) - left).round_to(1)} height={bottom - top}/>
+    <text x={left + 4.0} y={top + 14.0}>{label}</text>
+  </g>
+}
+
 // Shades the chart from a value of its level axis onward.
 pub view Beyond(frame: Frame, from: F64, label: Str) {
   x = frame.x(from)

@@ -1,6 +1,6 @@
 // Two charts of the lift at full reach: how the lean grows, and how much she has in reserve.
-import ./chart { Beyond, Chart, Dot, Frame, Level }
-import ./curves { axis_over, lean_curve, lever_curve, tonnes }
+import ./chart { Before, Beyond, Chart, Dot, Frame, Level }
+import ./curves { Loads, axis_over, lean_curve, lever_curve, tonnes }
 import ./heel { steepest }
 import ./section { Point }
 import ./state
@@ -24,21 +24,20 @@ view LeanChart() {
   live most_kg = min(state.job.lot().kg, max(state.job.ship.crane.rating, state.lift_kg))
   live curve = lean_curve(state.job, @most_kg)
 
-  if not state.job.can_reach() or @most_kg == 0 or @curve.points.size < 2 {
+  if not state.job.can_reach() or @most_kg == 0 or @curve.leans.size < 2 {
     <p class="no-chart">"There's no lift to chart."</p>
     return
   }
 
   limit = F64(state.plan.limits.heel)
+  points = @curve.leans.map(lean => Point { x: tonnes(lean.kg), y: lean.degrees })
   frame = Frame {
     across: axis_over([tonnes(@most_kg)]),
-    up: axis_over(@curve.points.map(point => point.y) + [limit]),
+    up: axis_over(points.map(point => point.y) + [limit]),
   }
 
-  <Chart frame={frame} curve={@curve.points} across="Tonnes on the hook" up="Degrees to starboard">
-    if @curve.last_dry < tonnes(@most_kg) {
-      <Beyond frame={frame} from={@curve.last_dry} label="Deck edge under, or worse"/>
-    }
+  <Chart frame={frame} curve={points} across="Tonnes on the hook" up="Degrees to starboard">
+    <WetLoads frame={frame} dry={@curve.dry} most_kg={@most_kg}/>
     <Level
       frame={frame}
       at={limit}
@@ -55,6 +54,19 @@ view LeanChart() {
   <p class="hint">
     "A heavier load pulls her over harder, and also takes away more of the GM that resists it."
   </p>
+}
+
+// Shades every load but those that leave her deck edge `dry`.
+view WetLoads(frame: Frame, dry: Loads?, most_kg: Int) {
+  if dry is some(loads) and loads.least > 0 {
+    <Before frame={frame} to={tonnes(loads.least)} label="Deck edge under"/>
+  }
+
+  last_dry = dry?.most else 0
+
+  if last_dry < most_kg {
+    <Beyond frame={frame} from={tonnes(last_dry)} label="Deck edge under, or worse"/>
+  }
 }
 
 fn point_for(kg: Int) -> Point? {

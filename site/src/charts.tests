@@ -42,9 +42,10 @@ test "the lean chart shades the lifts that put her deck edge under" {
   expect tab.count(css(".lean-chart .beyond")) == 0
   tab.click("Deep laden")
 
-  // It's dry with 22.5 tonnes, and under with 23.
+  // By the wall-sided formula, it goes under at 22,535 kg.
   expect tab.texts(css(".lean-chart .beyond")) == ["Deck edge under, or worse"]
-  expect numbers_in(tab, ".lean-chart .beyond rect", "x") == [46.0 + 418.0 * 22.5 / 30.0]
+  expect numbers_in(tab, ".lean-chart .beyond rect", "x")
+    == [(46.0 + 418.0 * 22.535 / 30.0).round_to(1)]
 }
 
 // The deep laden ship, with a crane that's rated for far more than she can bear.

@@ -1,33 +1,61 @@
 // The numbers behind the charts.
-import ./heel { Trim, heel_of, steepest, trim_of }
-import ./loading { Job }
+import ./heel { Heel, Trim, heel_of, steepest, trim_of }
+import ./loading { Job, Loading }
 import ./section { Point }
 import ./swing
 
 pub fn tonnes(kg: Int) -> F64 { F64(kg) / 1000.0 }
 
-// Her heel at full reach against the tonnes lifted, up to where she no longer has an angle. She
-// has her deck edge dry with `last_dry` tonnes, and not at any later point.
-pub data LeanCurve { points: List<Point> = [], last_dry: F64 = 0.0 }
+pub data Lean { kg: Int, degrees: F64 }
 
-pub fn LeanCurve.is_shaded(self, kg: Int) -> Bool { tonnes(kg) > @last_dry }
+// The loads from `least` to `most` kilograms, inclusive.
+pub data Loads { least: Int, most: Int }
+
+// Her heel at full reach against the load, for as long as she has an angle. A ship that lists to
+// port may need some load to bring her deck edge out, so the `dry` loads needn't start from 0.
+pub data LeanCurve { leans: List<Lean>, dry: Loads? }
 
 pub fn lean_curve(job: Job, most_kg: Int) -> LeanCurve {
   // No load that makes her unstable is charted.
-  claim every step in 0..result.points.size {
-    swing.hanging(job, most_kg * step / 60, job.ship.tip_offset()).stiffness > 0
+  claim every lean in result.leans {
+    swing.hanging(job, lean.kg, job.ship.tip_offset()).stiffness > 0
   }
 
-  var curve = LeanCurve {}
+  last_kg = furthest(0, most_kg, kg => heel_with(job, kg) is :leans(_))
+  var leans = List<Lean>()
   for step in 0..=60 {
-    kg = most_kg * step / 60
-    swung = job.loading(kg, :hanging(job.ship.tip_offset()))
-    degrees = heel_of(job.ship, swung).degrees() else break
-    curve.points.push(Point { x: tonnes(kg), y: degrees })
-    if trim_of(job.ship, swung).freeboard(degrees) > 0.0 { curve.last_dry = tonnes(kg) }
+    kg = last_kg * step / 60
+    degrees = heel_with(job, kg).degrees() else break
+    leans.push(Lean { kg, degrees })
   }
 
-  curve
+  dry = leans.first_where(lean => is_dry_with(job, lean.kg)).map(first => Loads {
+    least: furthest(first.kg, 0, kg => is_dry_with(job, kg)),
+    most: furthest(first.kg, last_kg, kg => is_dry_with(job, kg)),
+  })
+
+  LeanCurve { leans, dry }
+}
+
+fn at_full_reach(job: Job, kg: Int) -> Loading { job.loading(kg, :hanging(job.ship.tip_offset())) }
+
+fn heel_with(job: Job, kg: Int) -> Heel { heel_of(job.ship, at_full_reach(job, kg)) }
+
+fn is_dry_with(job: Job, kg: Int) -> Bool {
+  degrees = heel_with(job, kg).degrees() else return false
+  trim_of(job.ship, at_full_reach(job, kg)).freeboard(degrees) > 0.0
+}
+
+// How far the load can go from `from` toward `to`, up or down, before it stops passing a test.
+fn furthest(from: Int, to: Int, passes: fn(Int) -> Bool) -> Int {
+  if passes(to) { return to }
+  var passed = from, failed = to
+  while (failed - passed).abs() > 1 {
+    middle = (passed + failed) / 2
+    if passes(middle) { passed = middle } else { failed = middle }
+  }
+
+  passed
 }
 
 // Her righting lever at each whole degree.

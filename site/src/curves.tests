@@ -30,10 +30,10 @@ test "the lean chart shades a load exactly when the readout doesn't show her dry
   for step in 0..=211 {
     kg = most_kg * step / 211
     reading = swung_out(plan, kg)
-    expect curve.is_shaded(kg) == not is_dry(reading)
+    expect (curve.dry is some(dry) and dry.least <= kg <= dry.most) == is_dry(reading)
 
     // The curve goes on for as long as she has an angle.
-    if reading.rest is :leans(_) { expect curve.points.any(point => point.x >= tonnes(kg)) }
+    if reading.rest is :leans(_) { expect curve.leans.any(lean => lean.kg >= kg) }
   }
 }
 
