@@ -5,9 +5,9 @@ import ./fleet { likely_plan }
 import ./heel { heel_of, trim_of }
 import ./loading { Job, Place }
 import ./model { at_rest, held_at }
-import ./samples { coaster, tank }
+import ./samples { coaster, tank, tanker }
 import ./section { Section }
-import ./ship { Hull, Lot, Metres, Tank }
+import ./ship { Tank }
 import ./stability { HeelLimit, Limits }
 
 fn full_reach(job: Job) -> Place { :hanging(job.ship.tip_offset()) }
@@ -94,19 +94,8 @@ test "until the liquid meets a tank's top or floor, the angle shown is the model
   expect shown is some(degrees) and degrees.is_near(modelled.degrees, 1e-4)
 }
 
-// Tanks above one another can have more free surface than her waterplane has. She then resists most
-// at some angle short of the limit, and less beyond it.
 test "a ship that weakens as she heels may lift what she can hold at her strongest" {
-  var job = Job { ship: coaster, chosen: 1 }
-  job.ship.hull = Hull { ..job.ship.hull, depth: 12 }
-  job.ship.lots[0] = Lot { ..job.ship.lots[0], kg: 2_000_000, height: 0 }
-  job.ship.tanks = List.filled_by(3, i => Tank {
-    ..tank,
-    length: 40,
-    width: 10,
-    height: 0.5,
-    floor: Metres.units(50 * i),
-  })
+  job = Job { ship: tanker, chosen: 1 }
 
   // The most w for which 10 w = t × (717.91 − 15 w − 6583.33 t² ÷ 2) has a root, at about 13.6°.
   found = heaviest_lift(job, Limits { heel: 20, freeboard: 0.3, gm: 0.01 })

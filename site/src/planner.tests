@@ -1,5 +1,9 @@
 import test_tabs { open_tab }
-import ./screen { angle_shown, cautions, enter, figures, suggestion, verdict }
+import ./loading { Job }
+import ./plan { Plan }
+import ./samples { tanker }
+import ./screen { angle_shown, cautions, enter, figures, open_with, suggestion, verdict }
+import ./stability { Limits }
 
 with test_tabs
 
@@ -52,6 +56,16 @@ test "heavier lifts on a deep ship wet her deck and then capsize her" {
   expect verdict(tab) == ["Deck edge under water"] and figures(tab)[3] == "−0.01 m"
   enter(tab, "Weight to lift", "30000")
   expect verdict(tab) == ["She capsizes"] and angle_shown(tab) == []
+}
+
+test "a lift that takes the last of her righting lever says so, and doesn't blame the angle" {
+  limits = Limits { heel: 20, freeboard: 0.3, gm: 0.01 }
+  tab = open_with(Plan { job: Job { ship: tanker, chosen: 1 }, limits, asked_kg: 9_323 })
+  expect angle_shown(tab) == ["13.5° to starboard"]
+  expect suggestion(tab)
+    == ["9,323 kg", "With any more, she'd run out of righting lever and lurch over at full reach."]
+  enter(tab, "Weight to lift", "9324")
+  expect verdict(tab) == ["Past your 20.0° limit"]
 }
 
 test "with too much ballast to port, it's the landing that limits the lift" {

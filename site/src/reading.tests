@@ -1,17 +1,10 @@
 // Reads the page back on many ships, since no claim can say that a view draws what it's given.
-import json
-import test_tabs { BrowserTab, css, open_tab }
+import test_tabs { css }
 import ./fleet { likely_plan }
 import ./model { at_rest, held_at }
-import ./screen { angle_shown, figures, suggestion, verdict }
+import ./screen { angle_shown, figures, open_with, suggestion, verdict }
 
 const fleet_size = 40
-
-fn open_with(plan: Plan) -> BrowserTab {
-  tab = open_tab("/")
-  tab.store(:local, "work", json.fill(`{"exercise": "top_heavy", "plan": ?}`, plan))
-  tab
-}
 
 // By the model alone: whether a small heel makes her lever grow.
 fn is_stable(job: Job, kg: Int, place: Place) -> Bool {

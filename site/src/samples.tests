@@ -1,6 +1,6 @@
 // A ship with round figures, so that the tests' answers can be worked out by hand.
 import ./loading { Loading }
-import ./ship { Crane, Hull, Lot, Ship, Tank }
+import ./ship { Crane, Hull, Lot, Metres, Ship, Tank }
 import ./stability { Limits }
 
 // She displaces 410 tonnes for each metre of draught.
@@ -27,6 +27,21 @@ pub const coaster = Ship {
     Lot { name: "Timber", kg: 100_000, height: 5, offset: 0 },
   ],
   tanks: [tank],
+}
+
+// Tanks above one another give her more free surface than her waterplane has. So she resists most
+// at about 13.6°, and less beyond it.
+pub const tanker = Ship {
+  ..coaster,
+  hull: Hull { ..hull, depth: 12 },
+  lots: [Lot { ..coaster.lots[0], kg: 2_000_000, height: 0 }, coaster.lots[1]],
+  tanks: List.filled_by(3, i => Tank {
+    ..tank,
+    length: 40,
+    width: 10,
+    height: 0.5,
+    floor: Metres.units(50 * i),
+  }),
 }
 
 pub const limits = Limits { heel: 5, freeboard: 0.3, gm: 0.15 }

@@ -1,6 +1,8 @@
 // Ways to read the page, for the page tests. The figures that those expect were worked out apart
 // from this program, by clipping the hull's outline as a polygon.
+import json
 import test_tabs { BrowserTab, css, open_tab, wait }
+import ./plan { Plan }
 
 pub fn angle_shown(tab: BrowserTab) -> List<Text> { tab.texts(css(".angle")) }
 pub fn verdict(tab: BrowserTab) -> List<Text> { tab.texts(css(".verdict, .peril h2")) }
@@ -34,5 +36,11 @@ pub fn settle() { wait(10s) }
 pub fn open_settled() -> BrowserTab {
   tab = open_tab("/")
   settle()
+  tab
+}
+
+pub fn open_with(plan: Plan) -> BrowserTab {
+  tab = open_tab("/")
+  tab.store(:local, "work", json.fill(`{"exercise": "top_heavy", "plan": ?}`, plan))
   tab
 }
