@@ -136,6 +136,13 @@ fn steepest_allowed(hull: Hull, least_kg: Int, most_kg: Int, limits: Limits) -> 
         and has_wet_bilge(hull, most_kg, slope))
   }
 
+  claim match result.1 {
+    :heel => result.0 == limits.slope()
+    :deck_edge => not has_freeboard(hull, least_kg, result.0 + 1, limits.freeboard.units)
+    :bilge => not has_wet_bilge(hull, most_kg, result.0 + 1)
+    else => false
+  }
+
   deepest = i128(immersion(hull)) * (hull.depth.units - limits.freeboard.units)
   to_deck = slope_for(hull, deepest - i128(least_kg) * cubic_metre)
   to_bilge = slope_for(hull, i128(most_kg) * cubic_metre)
@@ -217,10 +224,37 @@ proof fn falls_after(stiffness: Int, walls: Int, slope: Int, more: Int) {
   mul_nonnegative(more - slope, -(2 * million * million * stiffness + walls * spread))
 }
 
+// She goes past `slope`, and resists as hard there as anywhere on the way. So it isn't a slope that
+// she only falls through.
+spec fn leans_past(hull: Hull, condition: Condition, slope: Int) -> Bool {
+  (stiff, walls) = (condition.stiffness, waterplane_moment(hull) - condition.slosh)
+  not is_held_at(hull, condition, slope) and every less in 0..=slope {
+    resistance(stiff, walls, less) <= resistance(stiff, walls, slope)
+  }
+}
+
+// Whether it would be true to tell the trainee that `limit` is what stops her.
+spec fn is_to_blame(hull: Hull, condition: Condition, limits: Limits, limit: Breach) -> Bool {
+  (kg, clearance) = (condition.kg, limits.freeboard.units)
+  match limit {
+    :stability => condition.stiffness < limits.gm.units * kg
+    :heel => leans_past(hull, condition, limits.slope())
+    :deck_edge => not has_freeboard(hull, kg, 0, clearance) or any slope in 0..=limits.slope() {
+      leans_past(hull, condition, slope) and not has_freeboard(hull, kg, slope + 1, clearance)
+    }
+    :bilge => any slope in 0..=limits.slope() {
+      leans_past(hull, condition, slope) and not has_wet_bilge(hull, kg, slope + 1)
+    }
+  }
+}
+
 // Returns the limit that this loading breaks, if it breaks any.
 pub fn breach(hull: Hull, loading: Loading, limits: Limits) -> Breach? {
   require loading.kg > 0
   claim (result is none) == is_within(hull, condition_of(hull, loading), limits)
+  claim if result is some(limit) {
+    is_to_blame(hull, condition_of(hull, loading), limits, limit)
+  }
 
   (slope, limit) = steepest_allowed(hull, loading.kg, loading.kg, limits)
   if slope < 0 { return :deck_edge }
