@@ -99,7 +99,7 @@ test "a ship that weakens as she heels may lift what she can hold at her stronge
 
   // The most w for which 10 w = t × (717.91 − 15 w − 6583.33 t² ÷ 2) has a root, at about 13.6°.
   found = heaviest_lift(job, Limits { heel: 20, freeboard: 0.3, gm: 0.01 })
-  expect found.kg == 9_323 and found.obstacle == :breach(:full_reach, :heel)
+  expect found.kg == 9_323 and found.obstacle == :breach(:full_reach, :lever)
   shown = heel_of(job.ship, job.loading(found.kg, full_reach(job))).degrees()
   expect shown is some(degrees) and degrees.is_near(13.6, 0.2)
 }

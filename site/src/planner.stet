@@ -106,6 +106,7 @@ table what_goes_wrong(limit: Breach) -> Str {
   :deck_edge => "her deck edge would be too low"
   :stability => "she'd have too little GM"
   :bilge     => "her bilge would lift out of the water"
+  :lever     => "she'd run out of righting lever and lurch over"
 }
 
 table when(stage: Stage) -> Str {

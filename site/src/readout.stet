@@ -26,7 +26,7 @@ view Verdict() {
   } else if state.shown.breach is some(limit) {
     <p class="verdict poor">
       match limit {
-        :heel => "Past your {limits.heel}° limit"
+        :heel | :lever => "Past your {limits.heel}° limit"
         :deck_edge => "Freeboard under {limits.freeboard} m"
         :stability => "GM under {limits.gm} m"
         :bilge => "Bilge out of the water"

@@ -15,7 +15,8 @@ pub type Margin = Metres where 0.01 <= it <= 5, "Enter 0.01 to 5 metres."
 pub data Limits is Json { heel: HeelLimit, freeboard: Margin, gm: Margin }
 
 // The bilge is a limit because the wall-sided formula is only right while it stays under water.
-pub type Breach = heel | deck_edge | stability | bilge
+// Her `lever` runs out if she has so much free surface that she weakens before she reaches a limit.
+pub type Breach = heel | deck_edge | stability | bilge | lever
 
 // It's rounded down, so that a slope within it is within the angle.
 pub fn Limits.slope(self) -> Int {
@@ -245,6 +246,7 @@ spec fn is_to_blame(hull: Hull, condition: Condition, limits: Limits, limit: Bre
     :bilge => any slope in 0..=limits.slope() {
       leans_past(hull, condition, slope) and not has_wet_bilge(hull, kg, slope + 1)
     }
+    :lever => every slope in 0..=million { not is_held_at(hull, condition, slope) }
   }
 }
 
@@ -261,7 +263,24 @@ pub fn breach(hull: Hull, loading: Loading, limits: Limits) -> Breach? {
   stiff = stiffness(hull, loading)
   if stiff < limits.gm.units * loading.kg { return :stability }
   walls = waterplane_moment(hull) - loading.slosh
-  if loading.moment_across.abs() > righting_moment(stiff, walls, slope) { limit } else { none }
+  if loading.moment_across.abs() <= righting_moment(stiff, walls, slope) { return none }
+  if slope > 0 and not is_rising_at(stiff, walls, slope) {
+    prove every more in slope..=million {
+      resistance(stiff, walls, more) <= resistance(stiff, walls, slope - 1)
+    } by {
+      falls_after(stiff, walls, slope - 1, more)
+    }
+
+    return :lever
+  }
+
+  prove every less in 0..slope {
+    resistance(stiff, walls, less) <= resistance(stiff, walls, slope)
+  } by {
+    rises_up_to(stiff, walls, less, slope)
+  }
+
+  limit
 }
 
 // Whether `condition` could come of taking weight off `heavier` on the way to `lighter`.
