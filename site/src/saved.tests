@@ -13,6 +13,16 @@ test "the trainee's work is still there after a reload" {
     == ["Deep laden", "Deep laden."]
 }
 
+test "a ship that was entered is still there after a look at another exercise, and a reload" {
+  tab = open_tab("/")
+  tab.click(role(:tab, "Hull"))
+  enter(tab, "Empty weight", "400000")
+  tab.click("Top heavy")
+  tab.reload()
+  tab.click("Island call")
+  expect figures(tab)[0] == "907,680 kg"
+}
+
 test "Undo brings back work that an exercise replaced, and a lot that was removed" {
   tab = open_tab("/")
   expect tab.is_disabled("Undo")
