@@ -23,6 +23,32 @@ test "a ship that was entered is still there after a look at another exercise, a
   expect figures(tab)[0] == "907,680 kg"
 }
 
+type Tonnes = Int where 1 <= it <= 20
+type Move = choose(Exercise) | lift(Tonnes) | reload
+type Moves = List<Move> where it.size <= 8
+
+test "each exercise keeps what was last entered in it, wherever the trainee goes" (moves: Moves) {
+  set_time_limit(3m)
+  tab = open_tab("/")
+  var current = Exercise.island_call
+  var entered = Map.of(Exercise.all, exercise => (exercise, exercise.plan().asked_kg))
+  for move in moves + [Move.choose(:island_call)] {
+    match move {
+      :choose(exercise) => {
+        tab.click(exercise.title)
+        current = exercise
+      }
+      :lift(tonnes) => {
+        enter(tab, "Weight to lift", "{tonnes * 1000}")
+        entered[current] = tonnes * 1000
+      }
+      :reload => tab.reload()
+    }
+
+    expect tab.value("Weight to lift").to_int() == entered.get(current)
+  }
+}
+
 test "Undo brings back work that an exercise replaced, and a lot that was removed" {
   tab = open_tab("/")
   expect tab.is_disabled("Undo")
