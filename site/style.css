@@ -35,7 +35,7 @@ html, body {
   margin-bottom: 0.9rem;
 
   hgroup {
-    margin-inline-end: auto;
+    flex: 1 1 20rem;
   }
 
   h1 {
@@ -67,6 +67,10 @@ html, body {
     background: var(--primary);
     color: var(--primary-foreground);
   }
+}
+
+.retreats {
+  display: flex;
 }
 
 .task {
@@ -206,6 +210,11 @@ aside {
 
   .exercises {
     grid-area: 2 / 1 / 3 / 3;
+  }
+
+  .retreats {
+    flex-direction: column;
+    align-items: start;
   }
 
   /* The stage comes apart, so that the hull and her angle can stay in view above the controls. */

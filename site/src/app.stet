@@ -12,8 +12,8 @@ import ./saved
 import ./scene { Scene }
 import ./state
 
-// Only the trainee's entries, the exercises, Undo and the boat's leaving change the saved ship. So
-// nothing that plays a lift, steps through it or draws it can.
+// Only the trainee's entries, the exercises, Undo, Start over and the boat's leaving change the
+// saved ship. So nothing that plays a lift, steps through it or draws it can.
 claim never uses Storage.set except [Planner, Editor, Masthead, player.SendAshore]
 
 view Page() {
@@ -55,14 +55,23 @@ view Masthead() {
         <button
           class="small"
           aria-pressed={exercise == saved.exercise}
-          on.click={state.start(exercise)}
+          on.click={state.turn_to(exercise)}
         >
           {exercise.title}
         </button>
       }
     </div>
-    <button class="small ghost" disabled={not saved.can_undo} on.click={saved.take_back()}>
-      <Icon name={icons.undo_2}/>"Undo"
-    </button>
+    <div class="retreats">
+      <button class="small ghost" disabled={not saved.can_undo} on.click={saved.take_back()}>
+        <Icon name={icons.undo_2}/>"Undo"
+      </button>
+      <button
+        class="small ghost"
+        disabled={saved.plan == saved.exercise.plan()}
+        on.click={state.start_over()}
+      >
+        <Icon name={icons.rotate_ccw}/>"Start over"
+      </button>
+    </div>
   </header>
 }

@@ -1,17 +1,12 @@
 // Keeps the trainee's work in the browser, with a history for Undo.
-import json { Json }
 import storage
 import extra/undo
 import ./exercises { Exercise }
 import ./plan { Plan }
-
-// The plan, and the exercise that it started from.
-data Work is Json { exercise: Exercise, plan: Plan }
-
-fn work_for(exercise: Exercise) -> Work { Work { exercise, plan: exercise.plan() } }
+import ./work { Work }
 
 // Undoing past another tab's change would erase it.
-live store = storage.slot("work", work_for(:island_call), on.outside_change: forget_history())
+live store = storage.slot("work", Work(:island_call), on.outside_change: forget_history())
 
 var history = undo.History<Work>.new(max_steps: 200)
 
@@ -22,7 +17,11 @@ pub live plan = @store.value.plan
 pub live exercise = @store.value.exercise
 pub live can_undo = @history.can_undo()
 
-pub fn start(chosen: Exercise) { save(work_for(chosen), none) }
+pub fn turn_to(chosen: Exercise) {
+  var work = copy @store.value
+  work.turn_to(chosen)
+  save(work, none)
+}
 
 // A run of changes from one `slider` is undone as one step.
 pub fn change(make_change: fn(edit Plan), slider: Text? = none) {

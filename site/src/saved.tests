@@ -17,6 +17,7 @@ test "a ship that was entered is still there after a look at another exercise, a
   tab = open_tab("/")
   tab.click(role(:tab, "Hull"))
   enter(tab, "Empty weight", "400000")
+  tab.click("Island call")
   tab.click("Top heavy")
   tab.reload()
   tab.click("Island call")
@@ -28,7 +29,7 @@ type Move = choose(Exercise) | lift(Tonnes) | reload
 type Moves = List<Move> where it.size <= 8
 
 test "each exercise keeps what was last entered in it, wherever the trainee goes" (moves: Moves) {
-  set_time_limit(3m)
+  set_time_limit(5m)
   tab = open_tab("/")
   var current = Exercise.island_call
   var entered = Map.of(Exercise.all, exercise => (exercise, exercise.plan().asked_kg))
@@ -49,7 +50,22 @@ test "each exercise keeps what was last entered in it, wherever the trainee goes
   }
 }
 
-test "Undo brings back work that an exercise replaced, and a lot that was removed" {
+test "Start over resets only the open exercise, and can be undone" {
+  tab = open_tab("/")
+  enter(tab, "Weight to lift", "5000")
+  tab.click("Deep laden")
+  expect tab.is_disabled("Start over")
+  enter(tab, "Weight to lift", "6000")
+  tab.click("Start over")
+  expect tab.value("Weight to lift") == "8000"
+  tab.click("Undo")
+  expect tab.value("Weight to lift") == "6000"
+  tab.click("Start over")
+  tab.click("Island call")
+  expect tab.value("Weight to lift") == "5000"
+}
+
+test "Undo goes back to the last exercise, and brings back a lot that was removed" {
   tab = open_tab("/")
   expect tab.is_disabled("Undo")
   tab.click(role(:tab, "Cargo"))

@@ -25,8 +25,15 @@ pub live rest = @shown.rest
 pub live freeboard = @rest.degrees().map(degrees => @trim.freeboard(degrees))
 pub live is_awash = @freeboard is some(metres) and metres <= 0.0
 
-pub fn start(exercise: Exercise) {
-  saved.start(exercise)
+pub fn turn_to(exercise: Exercise) {
+  saved.turn_to(exercise)
+  jump_to(Step.swung_out.progress)
+}
+
+// Puts the open exercise back as it was set.
+pub fn start_over() {
+  fresh = saved.exercise.plan()
+  saved.change(it => it = fresh)
   jump_to(Step.swung_out.progress)
 }
 
