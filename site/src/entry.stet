@@ -27,7 +27,7 @@ pub fn read_number<T: Fields + Owned + Copy>(typed: Str) -> T fails Misread {
 // Commas that mark off thousands are dropped, and any other is taken for a decimal point.
 fn respell(typed: Str) -> Text {
   text = typed.trim().replace("−", "-")
-  groups = text.split(',').list()
-  is_grouped = groups[1..].all(group => group.size == 3) and groups[0] is not ("" | "0" | "-0")
+  is_grouped = text.replace(",", "").to_int() is some(whole)
+    and whole.with_commas() == (text.strip_prefix("+") else text)
   text.replace(",", if is_grouped { "" } else { "." })
 }
