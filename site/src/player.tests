@@ -68,6 +68,17 @@ test "a paused lift stays put, and then goes on from there" {
   expect tab.value("Stage of the lift") == "400"
 }
 
+test "a lift that's paused just as the load is hoisted goes on from there too" {
+  tab = open_tab("/")
+  tab.click("Play the lift")
+  wait(2010ms)
+  tab.click("Pause")
+  expect tab.value("Stage of the lift") == "100"
+  tab.click("Play the lift")
+  wait(2010ms)
+  expect tab.value("Stage of the lift") == "200"
+}
+
 test "whatever moves the crane by hand stops a lift that's playing" {
   tab = open_tab("/")
   tab.click("Play the lift")
