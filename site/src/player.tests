@@ -79,6 +79,39 @@ test "a lift that's paused just as the load is hoisted goes on from there too" {
   expect tab.value("Stage of the lift") == "200"
 }
 
+test "wherever a lift is paused it goes on from there, and a finished one starts again" {
+  set_time_limit(2m)
+  tab = open_tab("/")
+  tab.set_frame_rate(10)
+
+  // It's played for a frame or two at a time.
+  var stops = List<Int>()
+  while not stops.has(400) {
+    tab.click("Play the lift")
+    wait(200ms)
+    if tab.is_visible("Pause") { tab.click("Pause") }
+    stop = tab.value("Stage of the lift").to_int() else panic("the slider has a number")
+    expect stop > (stops.last() else 0)
+    stops.push(stop)
+  }
+
+  expect [100, 200, 300].all(step => stops.has(step))
+  tab.click("Play the lift")
+  expect tab.value("Stage of the lift") == "0"
+}
+
+test "Play starts from the stow once a step has been chosen by hand" {
+  tab = open_tab("/")
+  tab.set_frame_rate(10)
+  tab.click("Play the lift")
+  wait(1s)
+  tab.click("Pause")
+  tab.click(each("Hoisted", "Hoisted, in the table"))
+  settle()
+  tab.click("Play the lift")
+  expect tab.value("Stage of the lift") == "0"
+}
+
 test "whatever moves the crane by hand stops a lift that's playing" {
   tab = open_tab("/")
   tab.click("Play the lift")
