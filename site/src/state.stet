@@ -54,8 +54,12 @@ pub fn prefers_stillness() -> Bool { Window.matches_media("(prefers-reduced-moti
 
 pub live is_playing = travel.running
 
+// Whether the crane was paused partway, which may have been just as it reached a step.
+var is_paused = false
+
 pub fn jump_to(to: Progress) {
   travel.stop()
+  @is_paused = false
   @progress = to
 }
 
@@ -64,10 +68,16 @@ pub fn go_to(step: Step) {
 }
 
 pub fn play_or_pause() {
-  if travel.running { return travel.stop() }
+  if travel.running {
+    @is_paused = @progress < Step.landed.progress
+    return travel.stop()
+  }
 
-  // A lift that was paused partway goes on from there.
-  if Step.all.any(step => step.progress == @progress) { @progress = Step.stowed.progress }
+  // A lift that was paused, or dragged to between two steps, goes on from there.
+  if not @is_paused and Step.all.any(step => step.progress == @progress) {
+    @progress = Step.stowed.progress
+  }
+
   travel(Step.landed.progress, 50.0)
 }
 
@@ -75,6 +85,7 @@ pub fn play_or_pause() {
 action travel(to: Progress, speed: F64) {
   restart if running
 
+  @is_paused = false
   from = @progress
   var moved = 0.0, last_frame = await Window.next_frame()
   while @progress != to {
