@@ -3,7 +3,8 @@
 import ./level { stays_dry_as_drawn }
 import ./loading { Job }
 import ./ship { Kilograms }
-import ./stability { Breach, Limits, all_breach_between, breach, is_within, keeps_deck_dry }
+import ./stability { Breach, Limits, all_breach_between, breach }
+import ./stability { is_to_blame, is_within, keeps_deck_dry }
 import ./swing { hanging, is_on_the_way, landed, swings_within }
 
 pub type Stage = pick_up | full_reach | landing
@@ -26,10 +27,30 @@ pub spec fn is_allowed(job: Job, limits: Limits, kg: Int) -> Bool {
   can_swing(job, limits, kg) and can_land(job, limits, kg)
 }
 
+// Whether it would be true to give `found` as the reason against lifting `kg`.
+spec fn is_in_the_way(job: Job, limits: Limits, kg: Int, found: Obstacle) -> Bool {
+  (ship, lot) = (job.ship, job.lot())
+  match found {
+    :no_more_cargo => kg > lot.kg
+    :tip_too_low => ship.tip_height() <= lot.height.units
+    :crane_rating => kg > ship.crane.rating
+    :breach(stage, limit) => {
+      condition = match stage {
+        :pick_up => hanging(job, kg, lot.offset.units)
+        :full_reach => hanging(job, kg, ship.tip_offset())
+        :landing => landed(job, kg)
+      }
+
+      is_to_blame(ship.hull, condition, limits, limit)
+    }
+  }
+}
+
 // Returns the first thing that's wrong with lifting `kg`, if anything is.
 pub fn obstacle(job: Job, limits: Limits, kg: Int) -> Obstacle? {
   require kg >= 0
   claim (result is none) == is_allowed(job, limits, kg)
+  claim if result is some(found) { is_in_the_way(job, limits, kg, found) }
 
   if obstacle_to_swing(job, limits, kg) is some(found) { return found }
   breach_landed(job, limits, kg).map(limit => :breach(:landing, limit))
@@ -38,6 +59,7 @@ pub fn obstacle(job: Job, limits: Limits, kg: Int) -> Obstacle? {
 fn obstacle_to_swing(job: Job, limits: Limits, kg: Int) -> Obstacle? {
   require kg >= 0
   claim (result is none) == can_swing(job, limits, kg)
+  claim if result is some(found) { is_in_the_way(job, limits, kg, found) }
 
   if kg > job.lot().kg { return :no_more_cargo }
   if not job.can_reach() { return :tip_too_low }
@@ -53,6 +75,9 @@ fn obstacle_to_swing(job: Job, limits: Limits, kg: Int) -> Obstacle? {
 fn breach_hanging(job: Job, limits: Limits, kg: Int, offset: Int) -> Breach? {
   require 0 <= kg <= job.lot().kg
   claim (result is none) == is_within(job.ship.hull, hanging(job, kg, offset), limits)
+  claim if result is some(limit) {
+    is_to_blame(job.ship.hull, hanging(job, kg, offset), limits, limit)
+  }
 
   breach(job.ship.hull, job.loading(kg, :hanging(offset)), limits)
 }
@@ -60,6 +85,7 @@ fn breach_hanging(job: Job, limits: Limits, kg: Int, offset: Int) -> Breach? {
 fn breach_landed(job: Job, limits: Limits, kg: Int) -> Breach? {
   require 0 <= kg <= job.lot().kg
   claim (result is none) == is_within(job.ship.hull, landed(job, kg), limits)
+  claim if result is some(limit) { is_to_blame(job.ship.hull, landed(job, kg), limits, limit) }
 
   breach(job.ship.hull, job.loading(kg, :landed), limits)
 }

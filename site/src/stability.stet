@@ -235,7 +235,7 @@ spec fn leans_past(hull: Hull, condition: Condition, slope: Int) -> Bool {
 }
 
 // Whether it would be true to tell the trainee that `limit` is what stops her.
-spec fn is_to_blame(hull: Hull, condition: Condition, limits: Limits, limit: Breach) -> Bool {
+pub spec fn is_to_blame(hull: Hull, condition: Condition, limits: Limits, limit: Breach) -> Bool {
   (kg, clearance) = (condition.kg, limits.freeboard.units)
   match limit {
     :stability => condition.stiffness < limits.gm.units * kg
