@@ -1,5 +1,4 @@
-import ./samples { coaster, limits }
-import ./ship { Crane, Hull, Lot, Ship }
+import ./samples { balanced, coaster, limits }
 
 // With everything stowed, her weight × GM is 1818.33 tonne-metres, and her weight × BM 3416.67.
 const timber = Job { ship: coaster, chosen: 1 }
@@ -68,18 +67,6 @@ test "nothing is suggested for a ship that's unstable, listing too far or sunk" 
   expect heaviest_lift(job, limits) == Advice { kg: 0, obstacle: :breach(:pick_up, :heel) }
   job.ship.lots[0].kg = 2_000_000
   expect heaviest_lift(job, limits) == Advice { kg: 0, obstacle: :breach(:pick_up, :deck_edge) }
-}
-
-// The deck cargo balances the ballast, so landing some of it lists her to port. Landing more lowers
-// G and gains freeboard faster than the list grows.
-const balanced = Ship {
-  hull: Hull { length: 30.89, beam: 10.59, depth: 3.84, kg: 173_745, centre: 1.6 },
-  crane: Crane { reach: 2.16, height: 2.57, rating: 500_000 },
-  lots: [
-    Lot { name: "Deck cargo", kg: 245_467, height: 6.3, offset: 2.83 },
-    Lot { name: "Ballast", kg: 347_492, height: 0.91, offset: -3.24 },
-  ],
-  tanks: [],
 }
 
 // Tries every weight, from the top down.

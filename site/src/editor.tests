@@ -87,4 +87,6 @@ test "a wide, light hull lifts its bilge well within the angle" {
   enter(tab, "Weight of Rice", "500000")
   enter(tab, "Off centre of Rice", "-9")
   expect angle_shown(tab) == ["3.6° to port"] and verdict(tab) == ["Bilge out of the water"]
+  expect cautions(tab)
+    == ["Don't lift this: her bilge would lift out of the water as it leaves the stow."]
 }

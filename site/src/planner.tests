@@ -1,7 +1,7 @@
 import test_tabs { open_tab }
 import ./loading { Job }
 import ./plan { Plan }
-import ./samples { tanker }
+import ./samples { balanced, tanker }
 import ./screen { angle_shown, cautions, enter, figures, open_with, suggestion, verdict }
 import ./stability { Limits }
 
@@ -66,6 +66,24 @@ test "a lift that takes the last of her righting lever says so, and doesn't blam
     == ["9,323 kg", "With any more, she'd run out of righting lever and lurch over at full reach."]
   enter(tab, "Weight to lift", "9324")
   expect verdict(tab) == ["Past your 20.0° limit"]
+}
+
+test "a lift that's lighter than the suggestion is warned against if it can't be landed" {
+  limits = Limits { heel: 20, freeboard: 0.3, gm: 0.15 }
+  tab = open_with(Plan { job: Job { ship: balanced, chosen: 0 }, limits, asked_kg: 110_000 })
+  expect suggestion(tab)[0] == "176,266 kg"
+  expect cautions(tab) == ["Don't lift this: her deck edge would be too low once the boat has it."]
+  enter(tab, "Weight to lift", each("60000", "170000"))
+  expect cautions(tab) == []
+}
+
+test "her deck edge is called under water from the first kilogram that puts it there" {
+  tab = open_tab("/")
+  tab.click("Deep laden")
+  enter(tab, "Weight to lift", "22534")
+  expect verdict(tab) == ["Freeboard under 0.30 m"]
+  enter(tab, "Weight to lift", "22535")
+  expect verdict(tab) == ["Deck edge under water"]
 }
 
 test "with too much ballast to port, it's the landing that limits the lift" {

@@ -44,6 +44,18 @@ pub const tanker = Ship {
   }),
 }
 
+// The deck cargo balances the ballast, so landing some of it lists her to port. Landing more lowers
+// G and gains freeboard faster than the list grows.
+pub const balanced = Ship {
+  hull: Hull { length: 30.89, beam: 10.59, depth: 3.84, kg: 173_745, centre: 1.6 },
+  crane: Crane { reach: 2.16, height: 2.57, rating: 500_000 },
+  lots: [
+    Lot { name: "Deck cargo", kg: 245_467, height: 6.3, offset: 2.83 },
+    Lot { name: "Ballast", kg: 347_492, height: 0.91, offset: -3.24 },
+  ],
+  tanks: [],
+}
+
 pub const limits = Limits { heel: 5, freeboard: 0.3, gm: 0.15 }
 
 // The sample hull with this many tonnes, whose centre is `height` centimetres above the keel.
