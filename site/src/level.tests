@@ -63,6 +63,22 @@ test "with her liquids level, a suggested lift keeps to the angle and the freebo
   }
 }
 
+test "a suggested lift keeps to the limits while the boat is taking its weight" {
+  set_time_limit(2m)
+  plan = likely_plan(u32(each(0..100)))
+  kg = heaviest_lift(plan.job, plan.limits).kg
+  if kg == 0 { return }
+
+  for quarters in 1..=3 {
+    var job = copy plan.job
+    taken = kg * quarters / 4
+    job.send_ashore(taken)
+    rest = at_rest(job, kg - taken, full_reach(job)) else panic("she capsizes")
+    expect rest.degrees.abs() <= F64(plan.limits.heel)
+    expect rest.freeboard >= F64(plan.limits.freeboard)
+  }
+}
+
 test "a top heavy ship whose bilge is about to lift is held, if only just" {
   plan = likely_plan(9_895_636)
   (job, kg) = (plan.job, heaviest_lift(plan.job, plan.limits).kg)
