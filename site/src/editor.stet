@@ -83,7 +83,7 @@ view CraneEditor() {
     />
   </div>
   <p class="hint">
-    "The crane works over the starboard side. Its own weight is part of the empty ship's."
+    "The crane works over the starboard side. Its own weight is part of the empty ship's. Nothing checks that the load clears her side or the sea."
   </p>
 }
 
@@ -145,6 +145,6 @@ view LimitsEditor() {
     />
   </div>
   <p class="hint">
-    "A suggested lift keeps to these and to your angle, from the moment it leaves the stow until the boat has it. Freeboard is the height of the low deck edge above the sea."
+    "A suggested lift keeps to these and to your angle, from the moment it leaves the stow until the boat has it. Freeboard is measured up her low side, from the sea to the deck edge."
   </p>
 }
