@@ -55,7 +55,7 @@ view SloshLesson(sums: Working) {
     <h3>"Sloshing liquid costs stability"</h3>
     <SloshSketch/>
     <p>
-      "In a partly filled tank, liquid runs to the low side and leans her further, just as if G were higher. The loss goes by the cube of the tank's width, not by how much is in it. A full or empty tank costs nothing. That's the textbook's rule, and once liquid meets its tank's top or floor, she really leans less than is shown."
+      "In a partly filled tank, liquid runs to the low side and leans her further, just as if G were higher. The loss goes by the cube of the tank's width, not by how much is in it. A full or empty tank costs nothing. That's the textbook's rule, and once liquid meets its tank's top or floor, she may really lean much less than is shown."
     </p>
     <dl>
       for i, (name, loss) in sums.losses key i {
