@@ -119,3 +119,13 @@ test "a ship that weakens as she heels may lift what she can hold at her stronge
   shown = heel_of(job.ship, job.loading(found.kg, full_reach(job))).degrees()
   expect shown is some(degrees) and degrees.is_near(13.6, 0.2)
 }
+
+test "tanks that are all but empty cost her as much as half-full ones" {
+  var plan = Exercise.slack_tanks.plan()
+  for edit slack in plan.job.ship.tanks { slack.fill = 1 }
+  (job, place) = (plan.job, full_reach(plan.job))
+  expect heaviest_lift(job, plan.limits).kg == 4_096
+  expect at_rest(job, 12_329, place) is some(rest) and rest.degrees.is_near(5.0, 0.001)
+  expect heel_of(job.ship, job.loading(30_000, place)) == :capsizes
+  expect at_rest(job, 30_000, place) is some(rest) and rest.degrees.is_near(12.65, 0.01)
+}

@@ -68,8 +68,9 @@ fn liquid_moment(tank: Tank, radians: F64) -> F64 {
   F64(tank.kg()) * upright.across(radians) + exact_kg * run.across(radians)
 }
 
-// `lever` is how far to starboard of her weight her buoyancy acts.
-pub data Attitude { degrees: F64, lever: F64, freeboard: F64 }
+// `lever` is how far to starboard of her weight her buoyancy acts, and `hook_past_bilge` is how far
+// outside her starboard bilge a plumb line from the tip falls, when that's swung right out.
+pub data Attitude { degrees: F64, lever: F64, freeboard: F64, hook_past_bilge: F64 }
 
 // How she lies when she's held `degrees` to starboard, with `kg` of the chosen lot at `place`.
 pub fn held_at(job: Job, kg: Int, place: Place, degrees: F64) -> Attitude {
@@ -91,10 +92,12 @@ pub fn held_at(job: Job, kg: Int, place: Place, degrees: F64) -> Attitude {
   (beam, depth) = (F64(hull.beam), F64(hull.depth))
   (sea, buoyancy) = pour(beam, depth, total / 1025.0 / F64(hull.length), radians)
   edge = Spot { x: if degrees < 0.0 { -beam / 2.0 } else { beam / 2.0 }, y: depth }
+  tip = Spot { x: beam / 2.0 + F64(job.ship.crane.reach), y: depth + F64(job.ship.crane.height) }
   Attitude {
     degrees,
     lever: buoyancy.across(radians) - moment / total,
     freeboard: (edge.above(radians) - sea) / radians.cos(),
+    hook_past_bilge: tip.across(radians) - Spot { x: beam / 2.0, y: 0.0 }.across(radians),
   }
 }
 
@@ -102,6 +105,13 @@ pub fn held_at(job: Job, kg: Int, place: Place, degrees: F64) -> Attitude {
 pub fn at_rest(job: Job, kg: Int, place: Place) -> Attitude? {
   // A ship with little in reserve may be held over less than a degree.
   if search(job, kg, place, 1.0) is some(rest) { rest } else { search(job, kg, place, 0.01) }
+}
+
+// Where she rests at full reach, once the boat has `taken` some of a lift of `kg`.
+pub fn handing_over(job: Job, kg: Int, taken: Int) -> Attitude? {
+  var lighter = job
+  lighter.ship.lots[job.chosen].kg -= taken
+  at_rest(lighter, kg - taken, :hanging(job.ship.tip_offset()))
 }
 
 fn search(job: Job, kg: Int, place: Place, step: F64) -> Attitude? {

@@ -56,7 +56,31 @@ pub const balanced = Ship {
   tanks: [],
 }
 
+// She lists far to port, which brings the hook of her tall, short crane back over her own deck.
+pub const short_reach = Ship {
+  hull: Hull { length: 40, beam: 14.37, depth: 13.9, kg: 6_000_000, centre: 5.3 },
+  crane: Crane { reach: 1, height: 18.24, rating: 500_000 },
+  lots: [
+    Lot { name: "Deck cargo", kg: 500_000, height: 8.6, offset: 6.82 },
+    Lot { name: "Ballast", kg: 1_013_000, height: 5.38, offset: -4.1 },
+  ],
+  tanks: [],
+}
+
+// Her first lot is far outside her starboard side. With all of it on the hook or all in the boat,
+// her hook is clear and her port deck edge is just dry.
+pub const outrigged = Ship {
+  hull: Hull { length: 25, beam: 7, depth: 12, kg: 995_000, centre: 1 },
+  crane: Crane { reach: 11.26, height: 18, rating: 500_000 },
+  lots: [
+    Lot { name: "Outrigger", kg: 220_000, height: 1, offset: 14.76 },
+    Lot { name: "Ballast", kg: 933_000, height: 1, offset: -3.5 },
+  ],
+  tanks: [],
+}
+
 pub const limits = Limits { heel: 5, freeboard: 0.3, gm: 0.15 }
+pub const loose_limits = Limits { heel: 20, freeboard: 0.01, gm: 0.15 }
 
 // The sample hull with this many tonnes, whose centre is `height` centimetres above the keel.
 pub fn loaded(tonnes: Int, height: Int, moment_across: Int = 0) -> Loading {

@@ -1,0 +1,36 @@
+// Follows suggested lifts from full reach until the boat has all of the load, by the slow model.
+import ./advice { heaviest_lift }
+import ./exercises { Exercise }
+import ./loading { Job }
+import ./model { Attitude, handing_over }
+import ./samples { loose_limits, outrigged, short_reach }
+import ./ship { Crane }
+import ./stability { Limits }
+
+// How she lies as the boat takes each quarter of the suggested lift, if there is one.
+fn moments(job: Job, limits: Limits) -> List<Attitude> {
+  kg = heaviest_lift(job, limits).kg
+  if kg == 0 { return [] }
+  List.filled_by(5, quarters => handing_over(job, kg, kg * quarters / 4) else panic("she capsizes"))
+}
+
+test "a ship whose hook is over her own deck isn't offered a lift that wets its edge" {
+  job = Job { ship: short_reach, chosen: 0 }
+  expect handing_over(job, 499_648, 374_736) is some(rest) and rest.freeboard.is_near(-0.023, 0.001)
+  expect moments(job, loose_limits).all(rest => rest.freeboard > 0.0)
+}
+
+test "nor is a ship whose cargo is outside her starboard side, though her hook is clear" {
+  job = Job { ship: outrigged, chosen: 0 }
+  expect handing_over(job, 220_000, 110_000) is some(rest)
+    and rest.freeboard.is_near(-0.184, 0.001)
+    and rest.hook_past_bilge > 0.0
+  expect moments(job, loose_limits).all(rest => rest.freeboard > 0.0)
+}
+
+test "landing the timber from a tall, short crane leaves the hook just clear of her side" {
+  var job = Job { ..Exercise.island_call.plan().job, chosen: 2 }
+  job.ship.crane = Crane { ..job.ship.crane, reach: 1, height: 12 }
+  expect moments(job, Limits { ..samples.limits, heel: 10 }).last() is some(landed)
+    and 0.0 <= landed.hook_past_bilge < 0.001
+}
