@@ -1,11 +1,12 @@
 // Solves for the heaviest lift. A lift has to be within the limits from the moment that it leaves
 // its stow until it hangs at full reach, and again once the boat has taken its weight.
-import ./level { stays_dry_as_drawn }
+import ./clearance { hook_clears_her_side }
+import ./level { stays_above_the_sea, stays_dry_as_drawn }
 import ./loading { Job }
 import ./ship { Kilograms }
-import ./stability { Breach, Limits, all_breach_between, breach }
-import ./stability { is_to_blame, is_within, keeps_deck_dry }
-import ./swing { hanging, is_on_the_way, landed, swings_within }
+import ./stability { Breach, Condition, Limits, all_breach_between, breach }
+import ./stability { is_all_but_within, is_to_blame, is_within, keeps_deck_dry }
+import ./swing { handing_over, hanging, is_on_the_way, landed, swings_within }
 
 pub type Stage = pick_up | full_reach | landing
 pub type Obstacle = no_more_cargo | tip_too_low | crane_rating | breach(Stage, Breach)
@@ -25,6 +26,12 @@ spec fn can_land(job: Job, limits: Limits, kg: Int) -> Bool {
 
 pub spec fn is_allowed(job: Job, limits: Limits, kg: Int) -> Bool {
   can_swing(job, limits, kg) and can_land(job, limits, kg)
+}
+
+spec fn is_safe_to_hand_over(job: Job, limits: Limits, condition: Condition) -> Bool {
+  stays_above_the_sea(job.ship, condition)
+    and is_all_but_within(job.ship.hull, condition, limits)
+    and hook_clears_her_side(job.ship, condition)
 }
 
 // Whether it would be true to give `found` as the reason against lifting `kg`.
@@ -115,6 +122,13 @@ pub fn heaviest_lift(job: Job, limits: Limits) -> Advice {
   }
 
   claim if result.kg > 0 { stays_dry_as_drawn(job.ship, landed(job, result.kg)) }
+
+  // Nor while the boat is taking the weight, when she keeps to the limits and the hook is clear.
+  claim every taken in 0..=result.kg {
+    if result.kg > 0 {
+      is_safe_to_hand_over(job, limits, handing_over(job, result.kg, taken))
+    }
+  }
 
   kg = heaviest_landing(job, limits, 1, heaviest_swing(job, limits)) else 0
 

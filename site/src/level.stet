@@ -57,6 +57,15 @@ pub spec fn stays_dry_as_drawn(ship: Ship, condition: Condition) -> Bool {
   }
 }
 
+// The same, for the moments that `is_all_but_within` covers: her deck edge is above the sea.
+pub spec fn stays_above_the_sea(ship: Ship, condition: Condition) -> Bool {
+  condition.stiffness > 0 and any slope in 0..=million {
+    is_held_however_it_lies(ship, condition, slope)
+      and has_freeboard(ship.hull, condition.kg, slope + 1, 0)
+      and has_wet_bilge(ship.hull, condition.kg, slope - 1)
+  }
+}
+
 pub proof fn the_formula_covers_level_liquid(ship: Ship, condition: Condition) {
   about stays_dry_as_drawn
 

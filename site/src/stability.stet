@@ -339,6 +339,16 @@ pub spec fn keeps_deck_dry(hull: Hull, condition: Condition) -> Bool {
   }
 }
 
+// She's within the limits, but for a millionth of slope, which is at most 0.015 mm at her side.
+// Between two loadings that are right on a limit, a whole number of millionths may not fit.
+pub spec fn is_all_but_within(hull: Hull, condition: Condition, limits: Limits) -> Bool {
+  condition.stiffness >= limits.gm.units * condition.kg and any slope in 0..=limits.slope() {
+    is_held_at(hull, condition, slope)
+      and has_freeboard(hull, condition.kg, slope - 1, limits.freeboard.units)
+      and has_wet_bilge(hull, condition.kg, slope - 1)
+  }
+}
+
 pub proof fn any_limits_keep_the_deck_dry(hull: Hull, condition: Condition, limits: Limits) {
   require is_within(hull, condition, limits), condition.kg > 0
   claim keeps_deck_dry(hull, condition)

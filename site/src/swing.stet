@@ -32,6 +32,19 @@ pub spec fn landed(job: Job, kg: Int) -> Condition {
   }
 }
 
+// The hook is at full reach, and the boat has `taken` some of a lift of `kg`. That goes from none
+// of it, when the load is hanging, to all of it, when it has landed.
+pub spec fn handing_over(job: Job, kg: Int, taken: Int) -> Condition {
+  (ship, lot, hung) = (job.ship, job.lot(), kg - taken)
+  moment_up = total_moment_up(ship) - kg * lot.height.units + hung * ship.tip_height()
+  Condition {
+    kg: total_kg(ship) - taken,
+    stiffness: metacentre_moment(ship.hull, total_kg(ship) - taken) - moment_up - total_slosh(ship),
+    heeling: total_moment_across(ship) - kg * lot.offset.units + hung * ship.tip_offset(),
+    slosh: total_slosh(ship),
+  }
+}
+
 pub spec fn swings_within(job: Job, limits: Limits, kg: Int) -> Bool {
   every offset: Int {
     if is_on_the_way(job, offset) { is_within(job.ship.hull, hanging(job, kg, offset), limits) }
