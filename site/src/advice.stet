@@ -1,6 +1,8 @@
 // Solves for the heaviest lift. A lift has to be within the limits from the moment that it leaves
-// its stow until it hangs at full reach, and again once the boat has taken its weight.
-import ./clearance { hook_clears_her_side }
+// its stow until it hangs at full reach, and again once the boat has taken its weight. From full
+// reach on, the crane needs room too.
+import ./clearance { Clearance, all_foul_between, has_room, hook_clears_her_side }
+import ./clearance { is_clear_of, is_hook_clear }
 import ./level { stays_above_the_sea, stays_dry_as_drawn }
 import ./loading { Job }
 import ./ship { Kilograms }
@@ -9,7 +11,13 @@ import ./stability { is_all_but_within, is_to_blame, is_within, keeps_deck_dry }
 import ./swing { handing_over, hanging, is_on_the_way, landed, swings_within }
 
 pub type Stage = pick_up | full_reach | landing
-pub type Obstacle = no_more_cargo | tip_too_low | crane_rating | breach(Stage, Breach)
+
+pub type Obstacle =
+  | no_more_cargo
+  | tip_too_low
+  | crane_rating
+  | breach(Stage, Breach)
+  | foul(Stage, Clearance)
 
 // The heaviest lift, which is 0 if there's none, and what stands in the way of one kilogram more.
 pub data Advice { kg: Kilograms, obstacle: Obstacle }
@@ -22,10 +30,13 @@ spec fn can_swing(job: Job, limits: Limits, kg: Int) -> Bool {
 
 spec fn can_land(job: Job, limits: Limits, kg: Int) -> Bool {
   is_within(job.ship.hull, landed(job, kg), limits)
+    and hook_clears_her_side(job.ship, landed(job, kg))
 }
 
 pub spec fn is_allowed(job: Job, limits: Limits, kg: Int) -> Bool {
-  can_swing(job, limits, kg) and can_land(job, limits, kg)
+  can_swing(job, limits, kg)
+    and can_land(job, limits, kg)
+    and every taken in 0..=kg { has_room(job.ship, handing_over(job, kg, taken)) }
 }
 
 spec fn is_safe_to_hand_over(job: Job, limits: Limits, condition: Condition) -> Bool {
@@ -41,15 +52,20 @@ spec fn is_in_the_way(job: Job, limits: Limits, kg: Int, found: Obstacle) -> Boo
     :no_more_cargo => kg > lot.kg
     :tip_too_low => ship.tip_height() <= lot.height.units
     :crane_rating => kg > ship.crane.rating
-    :breach(stage, limit) => {
-      condition = match stage {
-        :pick_up => hanging(job, kg, lot.offset.units)
-        :full_reach => hanging(job, kg, ship.tip_offset())
-        :landing => landed(job, kg)
-      }
+    :breach(stage, limit) => is_to_blame(ship.hull, at_stage(job, kg, stage), limits, limit)
 
-      is_to_blame(ship.hull, condition, limits, limit)
-    }
+    // A clearance is named only if she keeps to the other limits at that stage.
+    :foul(stage, clearance) => stage is not :pick_up
+      and is_within(ship.hull, at_stage(job, kg, stage), limits)
+      and not is_clear_of(ship, at_stage(job, kg, stage), clearance)
+  }
+}
+
+spec fn at_stage(job: Job, kg: Int, stage: Stage) -> Condition {
+  match stage {
+    :pick_up => hanging(job, kg, job.lot().offset.units)
+    :full_reach => hanging(job, kg, job.ship.tip_offset())
+    :landing => landed(job, kg)
   }
 }
 
@@ -60,7 +76,9 @@ pub fn obstacle(job: Job, limits: Limits, kg: Int) -> Obstacle? {
   claim if result is some(found) { is_in_the_way(job, limits, kg, found) }
 
   if obstacle_to_swing(job, limits, kg) is some(found) { return found }
-  breach_landed(job, limits, kg).map(limit => :breach(:landing, limit))
+  swung_out = job.loading(kg, :hanging(job.ship.tip_offset()))
+  if not is_hook_clear(job.ship, swung_out) { return :foul(:full_reach, :side) }
+  obstacle_to_land(job, limits, kg)
 }
 
 fn obstacle_to_swing(job: Job, limits: Limits, kg: Int) -> Obstacle? {
@@ -89,12 +107,14 @@ fn breach_hanging(job: Job, limits: Limits, kg: Int, offset: Int) -> Breach? {
   breach(job.ship.hull, job.loading(kg, :hanging(offset)), limits)
 }
 
-fn breach_landed(job: Job, limits: Limits, kg: Int) -> Breach? {
+fn obstacle_to_land(job: Job, limits: Limits, kg: Int) -> Obstacle? {
   require 0 <= kg <= job.lot().kg
-  claim (result is none) == is_within(job.ship.hull, landed(job, kg), limits)
-  claim if result is some(limit) { is_to_blame(job.ship.hull, landed(job, kg), limits, limit) }
+  claim (result is none) == can_land(job, limits, kg)
+  claim if result is some(found) { is_in_the_way(job, limits, kg, found) }
 
-  breach(job.ship.hull, job.loading(kg, :landed), limits)
+  loading = job.loading(kg, :landed)
+  if breach(job.ship.hull, loading, limits) is some(limit) { return :breach(:landing, limit) }
+  if is_hook_clear(job.ship, loading) { none } else { :foul(:landing, :side) }
 }
 
 pub fn heaviest_lift(job: Job, limits: Limits) -> Advice {
@@ -176,12 +196,13 @@ fn heaviest_landing(job: Job, limits: Limits, low: Int, high: Kilograms) -> Kilo
   }
 
   if low > high { return none }
-  (hull, lighter) = (job.ship.hull, job.loading(high, :landed))
-  if breach(hull, lighter, limits) is none { return high }
+  if obstacle_to_land(job, limits, high) is none { return high }
   if low == high { return none }
-  if all_breach_between(hull, lighter, job.loading(low, :landed), limits) {
+  (lighter, heavier) = (job.loading(high, :landed), job.loading(low, :landed))
+  if all_breach_between(job.ship.hull, lighter, heavier, limits)
+      or all_foul_between(job.ship, lighter, heavier) {
     prove every kg in low..=high { not can_land(job, limits, kg) } by {
-      swing.lands_between(job, low, kg, high, job.loading(low, :landed), lighter)
+      swing.lands_between(job, low, kg, high, heavier, lighter)
     }
 
     return none

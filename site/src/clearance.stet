@@ -1,7 +1,12 @@
 // Decides whether the crane has room to work when it's swung right out. Like stability.stet, it
 // works in whole numbers. Lengths are in centimetres, and a slope is a tangent in millionths.
+import ./loading { Loading }
 import ./ship { Ship }
-import ./stability { Condition, is_held_at, million }
+import ./stability { Condition, condition_of, is_between, is_held_at, million }
+import ./stability { righting_moment, stiffness, waterplane_moment }
+
+// What the crane has to keep clear of.
+pub type Clearance = side
 
 // A plumb line from the tip doesn't fall inside her starboard bilge. Either she has no list to
 // port, or its tangent is at most the reach ÷ the tip's height above the keel.
@@ -10,4 +15,53 @@ pub spec fn hook_clears_her_side(ship: Ship, condition: Condition) -> Bool {
     is_held_at(ship.hull, condition, slope)
       and slope * ship.tip_height() <= million * ship.crane.reach.units
   }
+}
+
+pub spec fn is_clear_of(ship: Ship, condition: Condition, clearance: Clearance) -> Bool {
+  match clearance {
+    :side => hook_clears_her_side(ship, condition)
+  }
+}
+
+pub spec fn has_room(ship: Ship, condition: Condition) -> Bool {
+  hook_clears_her_side(ship, condition)
+}
+
+// The greatest heeling moment that she resists without going past `slope`.
+fn holding_moment(ship: Ship, loading: Loading, slope: Int) -> i128 {
+  walls = waterplane_moment(ship.hull) - loading.slosh
+  righting_moment(stiffness(ship.hull, loading), walls, min(slope, million))
+}
+
+pub fn is_hook_clear(ship: Ship, loading: Loading) -> Bool {
+  require stiffness(ship.hull, loading) >= 0
+  claim result == hook_clears_her_side(ship, condition_of(ship.hull, loading))
+
+  steepest = million * ship.crane.reach.units / ship.tip_height()
+  -loading.moment_across <= holding_moment(ship, loading, steepest)
+}
+
+// Returns the clearance that this loading breaks, if it breaks any.
+pub fn fouled(ship: Ship, loading: Loading) -> Clearance? {
+  require stiffness(ship.hull, loading) >= 0
+  claim (result is none) == has_room(ship, condition_of(ship.hull, loading))
+  claim if result is some(found) {
+    not is_clear_of(ship, condition_of(ship.hull, loading), found)
+  }
+
+  if is_hook_clear(ship, loading) { none } else { :side }
+}
+
+// Gives her the best of two loadings in every way. If the hook is inside her side even then, so it
+// is for every loading between them.
+pub fn all_foul_between(ship: Ship, lighter: Loading, heavier: Loading) -> Bool {
+  claim every condition: Condition {
+    if result and is_between(ship.hull, lighter, heavier, condition) {
+      not hook_clears_her_side(ship, condition)
+    }
+  }
+
+  moment_across = max(lighter.moment_across, heavier.moment_across)
+  best = Loading { ..lighter, kg: heavier.kg, moment_across }
+  stiffness(ship.hull, best) >= 0 and not is_hook_clear(ship, best)
 }

@@ -1,5 +1,6 @@
 // The controls for the lift, and the solver's answer.
 import ./advice { Obstacle, Stage }
+import ./clearance { Clearance }
 import ./field { NumberField }
 import ./saved
 import ./stability { Breach }
@@ -98,6 +99,7 @@ fn consequence(obstacle: Obstacle) -> Text {
     :tip_too_low => "the crane's tip is no higher than the cargo"
     :crane_rating => "it's more than the crane is rated for"
     :breach(stage, limit) => "{what_goes_wrong(limit)} {when(stage)}"
+    :foul(stage, clearance) => "{what_is_fouled(clearance)} {when(stage)}"
   }
 }
 
@@ -108,6 +110,8 @@ table what_goes_wrong(limit: Breach) -> Str {
   :bilge     => "her bilge would lift out of the water"
   :lever     => "she'd run out of righting lever and lurch over"
 }
+
+table what_is_fouled(clearance: Clearance) -> Str { :side => "the hook wouldn't clear her side" }
 
 table when(stage: Stage) -> Str {
   :pick_up    => "as it leaves the stow"

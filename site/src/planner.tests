@@ -1,7 +1,7 @@
-import test_tabs { open_tab }
+import test_tabs { BrowserTab, open_tab, role }
 import ./loading { Job }
 import ./plan { Plan }
-import ./samples { balanced, tanker }
+import ./samples { balanced, loose_limits, short_reach, tanker }
 import ./screen { angle_shown, cautions, enter, figures, open_with, suggestion, verdict }
 import ./stability { Limits }
 
@@ -91,6 +91,54 @@ test "with too much ballast to port, it's the landing that limits the lift" {
   tab.type("Fill of Port ballast", "80")
   expect suggestion(tab)
     == ["12,567 kg", "With any more, she'd lean past your angle once the boat has it."]
+}
+
+// Island call, with another crane and another limit.
+fn open_with_crane(reach: Str, height: Str, degrees: Str) -> BrowserTab {
+  tab = open_tab("/")
+  tab.click(role(:tab, "Crane"))
+  enter(tab, "Reach past the side", reach)
+  enter(tab, "Tip above the deck", height)
+  enter(tab, "Heaviest lift within", degrees)
+  tab
+}
+
+test "a list to port after landing mustn't bring the hook inside her side" {
+  tab = open_with_crane("1", "12", "10")
+  tab.type("Lift from", "Timber")
+  expect suggestion(tab)
+    == ["26,360 kg", "With any more, the hook wouldn't clear her side once the boat has it."]
+  tab.click("Lift it")
+  tab.type("Stage of the lift", "400")
+  expect angle_shown(tab) == ["3.5° to port"] and verdict(tab) == ["Within your limits"]
+
+  enter(tab, "Weight to lift", "26361")
+  expect cautions(tab)
+    == ["Don't lift this: the hook wouldn't clear her side once the boat has it."]
+  expect angle_shown(tab) == ["3.5° to port"] and verdict(tab) == ["Hook not clear of her side"]
+  tab.type("Stage of the lift", "399")
+  expect verdict(tab) == ["Within your limits"]
+
+  // If landing it takes her past the angle too, that's what is named.
+  enter(tab, "Heaviest lift within", "4")
+  tab.click(role(:tab, "Tanks"))
+  tab.type("Fill of Port ballast", "50")
+  tab.type("Stage of the lift", "400")
+  expect cautions(tab) == ["Don't lift this: she'd lean past your angle once the boat has it."]
+  expect verdict(tab) == ["Past your 4.0° limit"]
+}
+
+test "there's no safe lift if the hook is over her own deck, which matters from full reach on" {
+  job = Job { ship: short_reach, chosen: 0 }
+  tab = open_with(Plan { job, limits: loose_limits, asked_kg: 1_000 })
+  expect suggestion(tab)
+    == ["No safe lift", "Even with one kilogram, the hook wouldn't clear her side at full reach."]
+  expect cautions(tab) == ["Don't lift this: the hook wouldn't clear her side at full reach."]
+  for progress in [0, 199, 200, 399, 400] {
+    tab.type("Stage of the lift", "{progress}")
+    expect verdict(tab)
+      == [if progress < 200 { "Within your limits" } else { "Hook not clear of her side" }]
+  }
 }
 
 test "the slider goes up to the crane's rating, or to all there is" {

@@ -1,6 +1,7 @@
 // What the page says about a plan, down to its words. No claim can say what a view draws, so the
 // brief's rules are claimed here, and the views only copy these answers out.
 import ./advice { Advice, heaviest_lift, is_allowed }
+import ./clearance { Clearance, fouled, has_room, is_clear_of }
 import ./heel { Heel, Trim, heel_of, trim_of }
 import ./level { stays_dry_as_drawn }
 import ./loading { Job, Loading, Place, total_kg }
@@ -25,6 +26,7 @@ pub type Reading {
   pub readonly trim: Trim,
   pub readonly rest: Heel,
   pub readonly breach: Breach?,
+  pub readonly foul: Clearance?,
   pub readonly headline: Headline,
   pub readonly total_weight: Text,
 }
@@ -41,6 +43,13 @@ pub fn reading_at(plan: Plan, progress: Progress) -> Reading {
   spec condition = condition_at(plan.job, plan.lift_kg(), progress)
   claim condition_of(hull, result.loading) == condition
   claim (result.breach is none) == is_within(hull, condition, plan.limits)
+
+  // A clearance is pointed out just when it's broken from full reach on, and no limit is.
+  claim (result.foul is not none)
+    == (progress >= Step.swung_out.progress
+      and result.breach is none
+      and not has_room(plan.job.ship, condition))
+  claim if result.foul is some(found) { not is_clear_of(plan.job.ship, condition, found) }
 
   // The total that's shown is all that was aboard, until the boat has the load.
   claim result.total_weight == "{result.loading.kg.with_commas()} kg"
@@ -62,12 +71,15 @@ pub fn reading_at(plan: Plan, progress: Progress) -> Reading {
   (ship, place) = (plan.job.ship, place_at(plan.job, progress))
   loading = plan.job.loading(plan.lift_kg(), place)
   rest = heel_of(ship, loading)
+  breach = stability.breach(ship.hull, loading, plan.limits)
+  is_out = progress >= Step.swung_out.progress
   Reading {
     place,
     loading,
     trim: trim_of(ship, loading),
     rest,
-    breach: stability.breach(ship.hull, loading, plan.limits),
+    breach,
+    foul: if is_out and breach is none { fouled(ship, loading) } else { none },
     headline: match rest {
       :leans(degrees) => :angle(angle(degrees), direction(degrees))
       :unstable => :warning(:unstable)

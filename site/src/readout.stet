@@ -34,6 +34,12 @@ view Verdict() {
     </p>
   } else if state.place is :hanging(_) and state.lift_kg > state.job.ship.crane.rating {
     <p class="verdict poor">"Over the crane's rating"</p>
+  } else if state.shown.foul is some(clearance) {
+    <p class="verdict poor">
+      match clearance {
+        :side => "Hook not clear of her side"
+      }
+    </p>
   } else {
     <p class="verdict good">"Within your limits"</p>
   }

@@ -152,7 +152,7 @@ fn steepest_allowed(hull: Hull, least_kg: Int, most_kg: Int, limits: Limits) -> 
 }
 
 // The greatest heeling moment that she resists at `steepest`, or on the way there.
-fn righting_moment(stiffness: Int, walls: Int, steepest: Int) -> i128 {
+pub fn righting_moment(stiffness: Int, walls: Int, steepest: Int) -> i128 {
   require stiffness >= 0, 0 <= steepest <= million
   claim any slope in 0..=steepest {
     2 * million * million * million * result <= resistance(stiffness, walls, slope)
