@@ -15,6 +15,7 @@ pub type Stage = pick_up | full_reach | landing
 pub type Obstacle =
   | no_more_cargo
   | tip_too_low
+  | stowed_outboard
   | crane_rating
   | breach(Stage, Breach)
   | foul(Stage, Clearance)
@@ -25,6 +26,7 @@ pub data Advice { kg: Kilograms, obstacle: Obstacle }
 spec fn can_swing(job: Job, limits: Limits, kg: Int) -> Bool {
   0 <= kg <= min(job.lot().kg, job.ship.crane.rating)
     and job.lot().height.units < job.ship.tip_height()
+    and 2 * job.lot().offset.units <= job.ship.hull.beam.units
     and swings_within(job, limits, kg)
 }
 
@@ -51,6 +53,7 @@ spec fn is_in_the_way(job: Job, limits: Limits, kg: Int, found: Obstacle) -> Boo
   match found {
     :no_more_cargo => kg > lot.kg
     :tip_too_low => ship.tip_height() <= lot.height.units
+    :stowed_outboard => 2 * lot.offset.units > ship.hull.beam.units
     :crane_rating => kg > ship.crane.rating
     :breach(stage, limit) => is_to_blame(ship.hull, at_stage(job, kg, stage), limits, limit)
 
@@ -88,6 +91,7 @@ fn obstacle_to_swing(job: Job, limits: Limits, kg: Int) -> Obstacle? {
 
   if kg > job.lot().kg { return :no_more_cargo }
   if not job.can_reach() { return :tip_too_low }
+  if job.is_outboard() { return :stowed_outboard }
   if kg > job.ship.crane.rating { return :crane_rating }
 
   (stow, tip) = (job.lot().offset.units, job.ship.tip_offset())

@@ -1,5 +1,5 @@
 import test_tabs { BrowserTab, css, open_tab, role }
-import ./screen { angle_shown, enter, figures, suggestion }
+import ./screen { angle_shown, cautions, enter, figures, suggestion }
 
 with test_tabs
 
@@ -56,6 +56,23 @@ test "cargo that's above the crane's tip can't be lifted" {
   enter(tab, "Height of Cement", "10.7")
   expect suggestion(tab) == ["No safe lift", "The crane's tip is no higher than this cargo."]
   expect tab.is_visible("There's nothing on the hook.")
+}
+
+test "cargo that's outside her starboard side isn't offered, but cargo outside her port side is" {
+  tab = open_cargo()
+  enter(tab, "Weight of Timber", "5000")
+  enter(tab, "Weight of Roofing", "5000")
+  tab.type("Lift from", "Timber")
+  for offset in ["4.5", "-4.51"] {
+    enter(tab, "Off centre of Timber", offset)
+    expect suggestion(tab) == ["5,000 kg", "That's all of it."]
+  }
+
+  enter(tab, "Off centre of Timber", "4.51")
+  expect suggestion(tab) == ["No safe lift", "This cargo is stowed outside her starboard side."]
+  expect cautions(tab).has("Don't lift this: it's stowed outside her starboard side.")
+  tab.type("Lift from", "Roofing")
+  expect suggestion(tab) == ["5,000 kg", "That's all of it."]
 }
 
 test "filling a tank right up stops its slosh" {

@@ -75,6 +75,10 @@ pub fn Job.lot(self) -> read Lot { @ship.lots[@chosen] }
 
 pub fn Job.can_reach(self) -> Bool { @lot().height.units < @ship.tip_height() }
 
+// Lifting from there can put her port deck edge under while the boat is taking the weight, though
+// it's dry before and after.
+pub fn Job.is_outboard(self) -> Bool { 2 * @lot().offset.units > @ship.hull.beam.units }
+
 pub fn Job.stowed(self) -> Loading { @loading(0, :stowed) }
 
 // The table when `kg` of the chosen lot is at `place`.

@@ -88,6 +88,7 @@ fn reason(best: advice.Advice) -> Text {
     (_, :no_more_cargo) => "That's all of it."
     (_, :crane_rating) => "That's as much as the crane is rated for."
     (0, :tip_too_low) => "The crane's tip is no higher than this cargo."
+    (0, :stowed_outboard) => "This cargo is stowed outside her starboard side."
     (0, other) => "Even with one kilogram, {consequence(other)}."
     (_, other) => "With any more, {consequence(other)}."
   }
@@ -97,6 +98,7 @@ fn consequence(obstacle: Obstacle) -> Text {
   match obstacle {
     :no_more_cargo => "there isn't that much aboard"
     :tip_too_low => "the crane's tip is no higher than the cargo"
+    :stowed_outboard => "it's stowed outside her starboard side"
     :crane_rating => "it's more than the crane is rated for"
     :breach(stage, limit) => "{what_goes_wrong(limit)} {when(stage)}"
     :foul(stage, clearance) => "{what_is_fouled(clearance)} {when(stage)}"
