@@ -3,6 +3,7 @@
 // reach on, the crane needs room too.
 import ./clearance { Clearance, all_foul_between, has_room, hook_clears_her_side }
 import ./clearance { is_clear_of, is_hook_clear }
+import ./handover
 import ./level { stays_above_the_sea, stays_dry_as_drawn }
 import ./loading { Job }
 import ./ship { Kilograms }
@@ -47,6 +48,22 @@ spec fn is_safe_to_hand_over(job: Job, limits: Limits, condition: Condition) -> 
     and hook_clears_her_side(job.ship, condition)
 }
 
+// The solver looks only before and after the boat takes the weight, and that's enough.
+proof fn is_safe_in_between(job: Job, limits: Limits, kg: Int) {
+  require can_swing(job, limits, kg), can_land(job, limits, kg)
+  claim is_allowed(job, limits, kg)
+  claim every taken in 0..=kg {
+    is_safe_to_hand_over(job, limits, handing_over(job, kg, taken))
+  }
+
+  prove every taken in 0..=kg {
+    is_safe_to_hand_over(job, limits, handing_over(job, kg, taken))
+  } by {
+    handover.the_ends_are_enough(job, limits, kg, taken)
+    level.any_limits_keep_her_above_the_sea(job.ship, handing_over(job, kg, taken), limits)
+  }
+}
+
 // Whether it would be true to give `found` as the reason against lifting `kg`.
 spec fn is_in_the_way(job: Job, limits: Limits, kg: Int, found: Obstacle) -> Bool {
   (ship, lot) = (job.ship, job.lot())
@@ -80,8 +97,11 @@ pub fn obstacle(job: Job, limits: Limits, kg: Int) -> Obstacle? {
 
   if obstacle_to_swing(job, limits, kg) is some(found) { return found }
   swung_out = job.loading(kg, :hanging(job.ship.tip_offset()))
+  prove handing_over(job, kg, 0) == hanging(job, kg, job.ship.tip_offset())
   if not is_hook_clear(job.ship, swung_out) { return :foul(:full_reach, :side) }
-  obstacle_to_land(job, limits, kg)
+  if obstacle_to_land(job, limits, kg) is some(found) { return found }
+  proof is_safe_in_between(job, limits, kg)
+  none
 }
 
 fn obstacle_to_swing(job: Job, limits: Limits, kg: Int) -> Obstacle? {
@@ -155,6 +175,7 @@ pub fn heaviest_lift(job: Job, limits: Limits) -> Advice {
   }
 
   kg = heaviest_landing(job, limits, 1, heaviest_swing(job, limits)) else 0
+  proof if kg > 0 { is_safe_in_between(job, limits, kg) }
 
   // This shows that the panic below is never reached.
   prove not is_allowed(job, limits, kg + 1)

@@ -27,10 +27,16 @@ pub spec fn has_room(ship: Ship, condition: Condition) -> Bool {
   hook_clears_her_side(ship, condition)
 }
 
-// The greatest heeling moment that she resists without going past `slope`.
-fn holding_moment(ship: Ship, loading: Loading, slope: Int) -> i128 {
+// Whether she comes to rest at `steepest` or sooner, on whichever side she leans.
+fn is_held_by(ship: Ship, loading: Loading, steepest: Int) -> Bool {
+  require stiffness(ship.hull, loading) >= 0, steepest >= 0
+  claim result == any slope in 0..=million {
+    slope <= steepest and is_held_at(ship.hull, condition_of(ship.hull, loading), slope)
+  }
+
   walls = waterplane_moment(ship.hull) - loading.slosh
-  righting_moment(stiffness(ship.hull, loading), walls, min(slope, million))
+  loading.moment_across.abs()
+    <= righting_moment(stiffness(ship.hull, loading), walls, min(steepest, million))
 }
 
 pub fn is_hook_clear(ship: Ship, loading: Loading) -> Bool {
@@ -38,7 +44,11 @@ pub fn is_hook_clear(ship: Ship, loading: Loading) -> Bool {
   claim result == hook_clears_her_side(ship, condition_of(ship.hull, loading))
 
   steepest = million * ship.crane.reach.units / ship.tip_height()
-  -loading.moment_across <= holding_moment(ship, loading, steepest)
+  prove every slope: Int {
+    (slope <= steepest) == (slope * ship.tip_height() <= million * ship.crane.reach.units)
+  }
+
+  loading.moment_across >= 0 or is_held_by(ship, loading, steepest)
 }
 
 // Returns the clearance that this loading breaks, if it breaks any.

@@ -2,7 +2,7 @@
 import ./advice { heaviest_lift }
 import ./exercises { Exercise }
 import ./loading { Job }
-import ./model { Attitude, handing_over }
+import ./model { Attitude, at_handover }
 import ./samples { loose_limits, outrigged, short_reach }
 import ./ship { Crane }
 import ./stability { Limits }
@@ -11,18 +11,18 @@ import ./stability { Limits }
 fn moments(job: Job, limits: Limits) -> List<Attitude> {
   kg = heaviest_lift(job, limits).kg
   if kg == 0 { return [] }
-  List.filled_by(5, quarters => handing_over(job, kg, kg * quarters / 4) else panic("she capsizes"))
+  List.filled_by(5, quarters => at_handover(job, kg, kg * quarters / 4) else panic("she capsizes"))
 }
 
 test "a ship whose hook is over her own deck isn't offered a lift that wets its edge" {
   job = Job { ship: short_reach, chosen: 0 }
-  expect handing_over(job, 499_648, 374_736) is some(rest) and rest.freeboard.is_near(-0.023, 0.001)
+  expect at_handover(job, 499_648, 374_736) is some(rest) and rest.freeboard.is_near(-0.023, 0.001)
   expect moments(job, loose_limits).all(rest => rest.freeboard > 0.0)
 }
 
 test "nor is a ship whose cargo is outside her starboard side, though her hook is clear" {
   job = Job { ship: outrigged, chosen: 0 }
-  expect handing_over(job, 220_000, 110_000) is some(rest)
+  expect at_handover(job, 220_000, 110_000) is some(rest)
     and rest.freeboard.is_near(-0.184, 0.001)
     and rest.hook_past_bilge > 0.0
   expect moments(job, loose_limits).all(rest => rest.freeboard > 0.0)

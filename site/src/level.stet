@@ -3,7 +3,7 @@
 import ./loading { total_slosh }
 import ./ship { Ship, Tank }
 import ./stability { Condition, has_freeboard, has_wet_bilge, is_held_at, keeps_deck_dry }
-import ./stability { million, resistance, waterplane_moment }
+import ./stability { Limits, is_all_but_within, million, resistance, waterplane_moment }
 
 // How a level liquid lies across a heeled bay, in any unit of width. From the high side, the floor
 // is `dry`, then the surface is `open` and slopes with her heel, and then the bay is `brimming`.
@@ -72,6 +72,23 @@ pub proof fn the_formula_covers_level_liquid(ship: Ship, condition: Condition) {
   require keeps_deck_dry(ship.hull, condition), condition.slosh == total_slosh(ship)
 
   claim stays_dry_as_drawn(ship, condition)
+
+  level_liquid_is_held_too(ship, condition)
+}
+
+pub proof fn any_limits_keep_her_above_the_sea(ship: Ship, condition: Condition, limits: Limits) {
+  require is_all_but_within(ship.hull, condition, limits), condition.kg > 0
+  require condition.slosh == total_slosh(ship)
+  claim stays_above_the_sea(ship, condition)
+
+  level_liquid_is_held_too(ship, condition)
+}
+
+proof fn level_liquid_is_held_too(ship: Ship, condition: Condition) {
+  require condition.slosh == total_slosh(ship)
+  claim every slope in 0..=million {
+    if is_held_at(ship.hull, condition, slope) { is_held_however_it_lies(ship, condition, slope) }
+  }
 
   prove every slope in 0..=million {
     if is_held_at(ship.hull, condition, slope) { is_held_however_it_lies(ship, condition, slope) }

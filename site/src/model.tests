@@ -108,7 +108,7 @@ pub fn at_rest(job: Job, kg: Int, place: Place) -> Attitude? {
 }
 
 // Where she rests at full reach, once the boat has `taken` some of a lift of `kg`.
-pub fn handing_over(job: Job, kg: Int, taken: Int) -> Attitude? {
+pub fn at_handover(job: Job, kg: Int, taken: Int) -> Attitude? {
   var lighter = job
   lighter.ship.lots[job.chosen].kg -= taken
   at_rest(lighter, kg - taken, :hanging(job.ship.tip_offset()))

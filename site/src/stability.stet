@@ -106,7 +106,7 @@ pub spec fn has_wet_bilge(hull: Hull, kg: Int, slope: Int) -> Bool {
     <= 2 * million * cubic_metre * kg
 }
 
-spec fn rests_safely_by(hull: Hull, condition: Condition, limits: Limits, slope: Int) -> Bool {
+pub spec fn rests_safely_by(hull: Hull, condition: Condition, limits: Limits, slope: Int) -> Bool {
   is_held_at(hull, condition, slope)
     and has_freeboard(hull, condition.kg, slope, limits.freeboard.units)
     and has_wet_bilge(hull, condition.kg, slope)
