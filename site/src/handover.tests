@@ -4,7 +4,8 @@ import ./exercises { Exercise }
 import ./loading { Job }
 import ./model { Attitude, at_handover }
 import ./samples { loose_limits, outrigged, short_reach }
-import ./ship { Crane }
+import ./ship { Boom, Crane }
+import ./stability { HeelLimit }
 import ./stability { Limits }
 
 // How she lies as the boat takes each quarter of the suggested lift, if there is one.
@@ -33,4 +34,13 @@ test "landing the timber from a tall, short crane leaves the hook just clear of 
   job.ship.crane = Crane { ..job.ship.crane, reach: 1, height: 12 }
   expect moments(job, Limits { ..samples.limits, heel: 10 }).last() is some(landed)
     and 0.0 <= landed.hook_past_bilge < 0.001
+}
+
+test "a long, low crane's tip is left just a metre above the sea" {
+  (reach, height, heel): (Boom, Boom, HeelLimit) = each((25, 2, 10), (15, 1, 15))
+  var job = Exercise.island_call.plan().job
+  job.ship.crane = Crane { ..job.ship.crane, reach, height }
+  expect moments(job, Limits { ..samples.limits, heel }).map(rest => rest.tip_above_sea).min()
+      is some(least)
+    and 1.0 <= least < 1.01
 }

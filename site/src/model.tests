@@ -68,9 +68,16 @@ fn liquid_moment(tank: Tank, radians: F64) -> F64 {
   F64(tank.kg()) * upright.across(radians) + exact_kg * run.across(radians)
 }
 
-// `lever` is how far to starboard of her weight her buoyancy acts, and `hook_past_bilge` is how far
-// outside her starboard bilge a plumb line from the tip falls, when that's swung right out.
-pub data Attitude { degrees: F64, lever: F64, freeboard: F64, hook_past_bilge: F64 }
+// `lever` is how far to starboard of her weight her buoyancy acts. With the crane swung right out,
+// `hook_past_bilge` is how far outside her starboard bilge a plumb line from the tip falls, and
+// `tip_above_sea` is measured parallel to her side.
+pub data Attitude {
+  degrees: F64,
+  lever: F64,
+  freeboard: F64,
+  hook_past_bilge: F64,
+  tip_above_sea: F64,
+}
 
 // How she lies when she's held `degrees` to starboard, with `kg` of the chosen lot at `place`.
 pub fn held_at(job: Job, kg: Int, place: Place, degrees: F64) -> Attitude {
@@ -98,6 +105,7 @@ pub fn held_at(job: Job, kg: Int, place: Place, degrees: F64) -> Attitude {
     lever: buoyancy.across(radians) - moment / total,
     freeboard: (edge.above(radians) - sea) / radians.cos(),
     hook_past_bilge: tip.across(radians) - Spot { x: beam / 2.0, y: 0.0 }.across(radians),
+    tip_above_sea: (tip.above(radians) - sea) / radians.cos(),
   }
 }
 
