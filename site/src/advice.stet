@@ -2,7 +2,7 @@
 // its stow until it hangs at full reach, and again once the boat has taken its weight. From full
 // reach on, the crane needs room too.
 import ./clearance { Clearance, all_foul_between, has_room, hook_clears_her_side }
-import ./clearance { is_clear_of, is_hook_clear }
+import ./clearance { is_clear_of, is_hook_clear, tip_clears_the_sea }
 import ./handover
 import ./level { stays_above_the_sea, stays_dry_as_drawn }
 import ./loading { Job }
@@ -172,6 +172,11 @@ pub fn heaviest_lift(job: Job, limits: Limits) -> Advice {
     if result.kg > 0 {
       is_safe_to_hand_over(job, limits, handing_over(job, result.kg, taken))
     }
+  }
+
+  // From full reach on, the tip is never within a metre of the sea.
+  claim every taken in 0..=result.kg {
+    if result.kg > 0 { tip_clears_the_sea(job.ship, handing_over(job, result.kg, taken)) }
   }
 
   kg = heaviest_landing(job, limits, 1, heaviest_swing(job, limits)) else 0

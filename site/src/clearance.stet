@@ -1,12 +1,28 @@
 // Decides whether the crane has room to work when it's swung right out. Like stability.stet, it
 // works in whole numbers. Lengths are in centimetres, and a slope is a tangent in millionths.
 import ./loading { Loading }
-import ./ship { Ship }
+import ./ship { Ship, cubic_metre, sea_density }
 import ./stability { Condition, condition_of, is_between, is_held_at, million }
 import ./stability { righting_moment, stiffness, waterplane_moment }
 
 // What the crane has to keep clear of.
 pub type Clearance = side
+
+// At `slope` to starboard, the draught plus the tip's offset × t is a metre short of its height.
+spec fn has_tip_height(ship: Ship, kg: Int, slope: Int) -> Bool {
+  per_centimetre = sea_density * ship.hull.length.units * ship.hull.beam.units
+  million * cubic_metre * kg + per_centimetre * ship.tip_offset() * slope
+    <= million * per_centimetre * (ship.tip_height() - 100)
+}
+
+// The tip is at least a metre above the sea, measured parallel to her side. A list to port only
+// raises it, so then she's taken as upright.
+pub spec fn tip_clears_the_sea(ship: Ship, condition: Condition) -> Bool {
+  any slope in 0..=million {
+    (condition.heeling <= 0 or is_held_at(ship.hull, condition, slope))
+      and has_tip_height(ship, condition.kg, slope)
+  }
+}
 
 // A plumb line from the tip doesn't fall inside her starboard bilge. Either she has no list to
 // port, or its tangent is at most the reach ÷ the tip's height above the keel.

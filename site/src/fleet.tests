@@ -84,3 +84,23 @@ pub fn likely_plan(seed: u32) -> Plan {
     asked_kg: between(edit dice, 0, 60_000),
   }
 }
+
+// The same ships, with a crane that's long and low or tall and short, a list to port that lifting
+// may cure or landing may worsen, and a lot that may be outside the hull.
+pub fn cramped_plan(seed: u32) -> Plan {
+  var plan = likely_plan(seed), dice = random.new(seed)
+  edit ship = plan.job.ship
+  if dice.below(2) == 0 {
+    ship.crane.reach = metres(edit dice, 1000, 2500)
+    ship.crane.height = metres(edit dice, 100, 300)
+  } else {
+    ship.crane.reach = metres(edit dice, 100, 150)
+    ship.crane.height = metres(edit dice, 600, 2500)
+  }
+
+  offset = between(edit dice, 0, ship.hull.beam.units * 6 / 10)
+  ship.lots[0].offset = Metres.units(offset)
+  ship.lots[1].offset = metres(edit dice, -offset - 100, -offset)
+  plan.job.chosen = 0
+  plan
+}

@@ -1,6 +1,7 @@
 // Follows suggested lifts from full reach until the boat has all of the load, by the slow model.
 import ./advice { heaviest_lift }
 import ./exercises { Exercise }
+import ./fleet { cramped_plan }
 import ./loading { Job }
 import ./model { Attitude, at_handover }
 import ./samples { loose_limits, outrigged, short_reach }
@@ -43,4 +44,13 @@ test "a long, low crane's tip is left just a metre above the sea" {
   expect moments(job, Limits { ..samples.limits, heel }).map(rest => rest.tip_above_sea).min()
       is some(least)
     and 1.0 <= least < 1.01
+}
+
+test "whatever the crane, it has room and she has her freeboard until the boat has it" (seed: u32) {
+  set_time_limit(2m)
+  plan = cramped_plan(seed)
+  for rest in moments(plan.job, plan.limits) {
+    expect rest.tip_above_sea >= 1.0 and rest.hook_past_bilge >= 0.0
+    expect rest.freeboard >= F64(plan.limits.freeboard)
+  }
 }
