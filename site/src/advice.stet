@@ -2,7 +2,7 @@
 // its stow until it hangs at full reach, and again once the boat has taken its weight. From full
 // reach on, the crane needs room too.
 import ./clearance { Clearance, all_foul_between, has_room, hook_clears_her_side }
-import ./clearance { is_clear_of, is_hook_clear, tip_clears_the_sea }
+import ./clearance { is_clear_of, is_hook_clear, is_tip_clear, tip_clears_the_sea }
 import ./handover
 import ./level { stays_above_the_sea, stays_dry_as_drawn }
 import ./loading { Job }
@@ -29,6 +29,7 @@ spec fn can_swing(job: Job, limits: Limits, kg: Int) -> Bool {
     and job.lot().height.units < job.ship.tip_height()
     and 2 * job.lot().offset.units <= job.ship.hull.beam.units
     and swings_within(job, limits, kg)
+    and tip_clears_the_sea(job.ship, hanging(job, kg, job.ship.tip_offset()))
 }
 
 spec fn can_land(job: Job, limits: Limits, kg: Int) -> Bool {
@@ -45,7 +46,7 @@ pub spec fn is_allowed(job: Job, limits: Limits, kg: Int) -> Bool {
 spec fn is_safe_to_hand_over(job: Job, limits: Limits, condition: Condition) -> Bool {
   stays_above_the_sea(job.ship, condition)
     and is_all_but_within(job.ship.hull, condition, limits)
-    and hook_clears_her_side(job.ship, condition)
+    and has_room(job.ship, condition)
 }
 
 // The solver looks only before and after the boat takes the weight, and that's enough.
@@ -118,7 +119,11 @@ fn obstacle_to_swing(job: Job, limits: Limits, kg: Int) -> Obstacle? {
   if breach_hanging(job, limits, kg, stow) is some(limit) { return :breach(:pick_up, limit) }
   if breach_hanging(job, limits, kg, tip) is some(limit) { return :breach(:full_reach, limit) }
   proof swing.the_ends_are_worst(job, limits, kg, kg)
-  none
+  if is_tip_clear(job.ship, job.loading(kg, :hanging(tip))) {
+    none
+  } else {
+    :foul(:full_reach, :sea)
+  }
 }
 
 fn breach_hanging(job: Job, limits: Limits, kg: Int, offset: Int) -> Breach? {
@@ -167,16 +172,11 @@ pub fn heaviest_lift(job: Job, limits: Limits) -> Advice {
 
   claim if result.kg > 0 { stays_dry_as_drawn(job.ship, landed(job, result.kg)) }
 
-  // Nor while the boat is taking the weight, when she keeps to the limits and the hook is clear.
+  // Nor while the boat is taking the weight, when she keeps to the limits and both clearances.
   claim every taken in 0..=result.kg {
     if result.kg > 0 {
       is_safe_to_hand_over(job, limits, handing_over(job, result.kg, taken))
     }
-  }
-
-  // From full reach on, the tip is never within a metre of the sea.
-  claim every taken in 0..=result.kg {
-    if result.kg > 0 { tip_clears_the_sea(job.ship, handing_over(job, result.kg, taken)) }
   }
 
   kg = heaviest_landing(job, limits, 1, heaviest_swing(job, limits)) else 0
@@ -206,13 +206,22 @@ fn heaviest_swing(job: Job, limits: Limits) -> Kilograms {
   prove every kg: Int {
     if kg > 0 { can_swing(job, limits, kg) == (kg <= allowed) }
   } by {
-    if kg <= allowed { swing.the_ends_are_worst(job, limits, allowed, kg) }
+    if kg <= allowed { a_lighter_load_swings(job, limits, allowed, kg) }
     if kg >= refused and can_swing(job, limits, kg) {
-      swing.the_ends_are_worst(job, limits, kg, refused)
+      a_lighter_load_swings(job, limits, kg, refused)
     }
   }
 
   allowed
+}
+
+proof fn a_lighter_load_swings(job: Job, limits: Limits, kg: Int, lighter: Int) {
+  require 0 <= lighter <= kg, can_swing(job, limits, kg)
+  claim can_swing(job, limits, lighter)
+
+  tip = job.ship.tip_offset()
+  swing.the_ends_are_worst(job, limits, kg, lighter)
+  clearance.tip_clears_if_easier(job.ship, hanging(job, kg, tip), hanging(job, lighter, tip))
 }
 
 // The most from `low` to `high` that can be landed. A heavy load may leave her better off than a

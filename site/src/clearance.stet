@@ -3,10 +3,12 @@
 import ./loading { Loading }
 import ./ship { Ship, cubic_metre, sea_density }
 import ./stability { Condition, condition_of, is_between, is_held_at, million }
-import ./stability { righting_moment, stiffness, waterplane_moment }
+import ./stability { immersion, righting_moment, stiffness, waterplane_moment }
 
 // What the crane has to keep clear of.
-pub type Clearance = side
+pub type Clearance = sea | side
+
+const least_tip_height = 100
 
 // At `slope` to starboard, the draught plus the tip's offset × t is a metre short of its height.
 spec fn has_tip_height(ship: Ship, kg: Int, slope: Int) -> Bool {
@@ -35,12 +37,13 @@ pub spec fn hook_clears_her_side(ship: Ship, condition: Condition) -> Bool {
 
 pub spec fn is_clear_of(ship: Ship, condition: Condition, clearance: Clearance) -> Bool {
   match clearance {
+    :sea => tip_clears_the_sea(ship, condition)
     :side => hook_clears_her_side(ship, condition)
   }
 }
 
 pub spec fn has_room(ship: Ship, condition: Condition) -> Bool {
-  hook_clears_her_side(ship, condition)
+  tip_clears_the_sea(ship, condition) and hook_clears_her_side(ship, condition)
 }
 
 // Whether she comes to rest at `steepest` or sooner, on whichever side she leans.
@@ -53,6 +56,21 @@ fn is_held_by(ship: Ship, loading: Loading, steepest: Int) -> Bool {
   walls = waterplane_moment(ship.hull) - loading.slosh
   loading.moment_across.abs()
     <= righting_moment(stiffness(ship.hull, loading), walls, min(steepest, million))
+}
+
+pub fn is_tip_clear(ship: Ship, loading: Loading) -> Bool {
+  require stiffness(ship.hull, loading) >= 0
+  claim result == tip_clears_the_sea(ship, condition_of(ship.hull, loading))
+
+  // How far the tip may come down from upright, in centimetres times the immersion.
+  sinks = i128(immersion(ship.hull))
+  spare = sinks * (ship.tip_height() - least_tip_height) - i128(loading.kg) * cubic_metre
+  steepest = Int((million * spare).floor_div(sinks * ship.tip_offset()))
+  prove every slope: Int {
+    (slope <= steepest) == has_tip_height(ship, loading.kg, slope)
+  }
+
+  steepest >= 0 and (loading.moment_across <= 0 or is_held_by(ship, loading, steepest))
 }
 
 pub fn is_hook_clear(ship: Ship, loading: Loading) -> Bool {
@@ -75,6 +93,7 @@ pub fn fouled(ship: Ship, loading: Loading) -> Clearance? {
     not is_clear_of(ship, condition_of(ship.hull, loading), found)
   }
 
+  if not is_tip_clear(ship, loading) { return :sea }
   if is_hook_clear(ship, loading) { none } else { :side }
 }
 
@@ -90,4 +109,11 @@ pub fn all_foul_between(ship: Ship, lighter: Loading, heavier: Loading) -> Bool 
   moment_across = max(lighter.moment_across, heavier.moment_across)
   best = Loading { ..lighter, kg: heavier.kg, moment_across }
   stiffness(ship.hull, best) >= 0 and not is_hook_clear(ship, best)
+}
+
+// Less weight, more stiffness and less heeling to starboard never bring the tip nearer the sea.
+pub proof fn tip_clears_if_easier(ship: Ship, hard: Condition, easy: Condition) {
+  require tip_clears_the_sea(ship, hard), easy.kg <= hard.kg, easy.slosh == hard.slosh
+  require easy.stiffness >= hard.stiffness, easy.heeling <= hard.heeling
+  claim tip_clears_the_sea(ship, easy)
 }

@@ -83,7 +83,7 @@ view CraneEditor() {
     />
   </div>
   <p class="hint">
-    "The crane works over the starboard side. Its own weight is part of the empty ship's. Swung right out, its hook has to clear her side. Nothing checks that it clears the sea."
+    "The crane works over the starboard side. Its own weight is part of the empty ship's. Swung right out, its tip has to stay a metre above the sea, and its hook has to clear her side."
   </p>
 }
 

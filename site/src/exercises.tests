@@ -35,3 +35,9 @@ test "the digger can go only with ballast to port" {
   tried.job.ship.tanks[1].fill = 65
   expect advice_for(tried) == Advice { kg: 22_000, obstacle: :no_more_cargo }
 }
+
+test "the exercises with loose cargo each suggest a lift" {
+  loose = [Exercise.island_call, :slack_tanks, :deep_laden, :top_heavy]
+  expect loose.map(exercise => Int(advice_for(exercise.plan()).kg))
+    == [13_390, 4_798, 10_710, 2_757]
+}

@@ -1,6 +1,6 @@
 // Shows that a lift which is safe before and after the boat takes its weight is safe while it does,
 // so the solver needn't look at those moments. Only proofs use this file.
-import ./clearance { hook_clears_her_side }
+import ./clearance { has_room, hook_clears_her_side, tip_clears_the_sea }
 import ./loading { Job, total_kg, total_moment_up, total_slosh }
 import ./ship { Hull, cubic_metre, sea_density }
 import ./stability { Condition, Limits, has_freeboard, has_wet_bilge, is_all_but_within }
@@ -13,14 +13,16 @@ pub proof fn the_ends_are_enough(job: Job, limits: Limits, kg: Int, taken: Int) 
   require is_within(job.ship.hull, hanging(job, kg, job.lot().offset.units), limits)
   require is_within(job.ship.hull, hanging(job, kg, job.ship.tip_offset()), limits)
   require is_within(job.ship.hull, landed(job, kg), limits)
+  require tip_clears_the_sea(job.ship, hanging(job, kg, job.ship.tip_offset()))
   require hook_clears_her_side(job.ship, landed(job, kg))
   claim is_all_but_within(job.ship.hull, handing_over(job, kg, taken), limits)
-  claim hook_clears_her_side(job.ship, handing_over(job, kg, taken))
+  claim has_room(job.ship, handing_over(job, kg, taken))
 
   (ship, hull, now) = (job.ship, job.ship.hull, handing_over(job, kg, taken))
   prove handing_over(job, kg, 0) == hanging(job, kg, ship.tip_offset())
   she_stiffens(job, kg, taken, hull.depth.units)
   prove now.stiffness >= limits.gm.units * now.kg
+  clearance.tip_clears_if_easier(ship, handing_over(job, kg, 0), now)
   if taken == kg {
     prove now == landed(job, kg)
   } else if now.heeling >= 0 {

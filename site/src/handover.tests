@@ -54,3 +54,30 @@ test "whatever the crane, it has room and she has her freeboard until the boat h
     expect rest.freeboard >= F64(plan.limits.freeboard)
   }
 }
+
+// These ships have no tanks, since the solver errs toward safety with those.
+test "a lift that a clearance stops is right at that clearance" {
+  var seas = 0, sides = 0
+  for seed in 0..400 {
+    var plan = cramped_plan(u32(seed))
+    plan.job.ship.tanks.clear()
+    found = heaviest_lift(plan.job, plan.limits)
+    :foul(stage, clearance) = found.obstacle else continue
+    kg = found.kg + 1
+    taken = if stage is :landing { kg } else { 0 }
+    rest = at_handover(plan.job, kg, taken) else panic("she capsizes")
+    match clearance {
+      :sea => {
+        // An odd beam puts the solver's tip half a centimetre further out, and so a little lower.
+        expect rest.tip_above_sea < 1.002
+        seas += 1
+      }
+      :side => {
+        expect rest.hook_past_bilge < 0.00004
+        sides += 1
+      }
+    }
+  }
+
+  expect seas >= 20 and sides >= 20
+}

@@ -113,7 +113,10 @@ table what_goes_wrong(limit: Breach) -> Str {
   :lever     => "she'd run out of righting lever and lurch over"
 }
 
-table what_is_fouled(clearance: Clearance) -> Str { :side => "the hook wouldn't clear her side" }
+table what_is_fouled(clearance: Clearance) -> Str {
+  :sea  => "the crane's tip would be too near the sea"
+  :side => "the hook wouldn't clear her side"
+}
 
 table when(stage: Stage) -> Str {
   :pick_up    => "as it leaves the stow"

@@ -103,6 +103,40 @@ fn open_with_crane(reach: Str, height: Str, degrees: Str) -> BrowserTab {
   tab
 }
 
+const too_near = "the crane's tip would be too near the sea at full reach."
+
+test "a long, low crane's lift is limited by the sea, and a heavier one is warned against" {
+  tab = open_with_crane("25", "2", "10")
+  expect suggestion(tab) == ["4,351 kg", "With any more, {too_near}"]
+  tab.click("Lift it")
+  expect angle_shown(tab) == ["6.0° to starboard"] and verdict(tab) == ["Within your limits"]
+
+  enter(tab, "Weight to lift", "7396")
+  expect cautions(tab) == ["Don't lift this: {too_near}"]
+  expect angle_shown(tab) == ["10.0° to starboard"] and verdict(tab) == ["Tip too near the sea"]
+  for (progress, expected) in [
+    ("199", "Within your limits"),
+    ("399", "Tip too near the sea"),
+    ("400", "Within your limits"),
+  ] {
+    tab.type("Stage of the lift", progress)
+    expect verdict(tab) == [expected]
+  }
+}
+
+test "the angle and the crane's rating are named ahead of the tip's nearness to the sea" {
+  tab = open_with_crane("15", "1", "15")
+  expect suggestion(tab) == ["6,918 kg", "With any more, {too_near}"]
+  enter(tab, "Weight to lift", "17849")
+  expect cautions(tab) == ["Don't lift this: she'd lean past your angle at full reach."]
+  expect verdict(tab) == ["Past your 15.0° limit"]
+  enter(tab, "Weight to lift", "17848")
+  expect verdict(tab) == ["Tip too near the sea"]
+  enter(tab, "Safe working load", "17000")
+  expect cautions(tab) == ["Don't lift this: it's more than the crane is rated for."]
+  expect verdict(tab) == ["Over the crane's rating"]
+}
+
 test "a list to port after landing mustn't bring the hook inside her side" {
   tab = open_with_crane("1", "12", "10")
   tab.type("Lift from", "Timber")

@@ -37,6 +37,7 @@ view Verdict() {
   } else if state.shown.foul is some(clearance) {
     <p class="verdict poor">
       match clearance {
+        :sea => "Tip too near the sea"
         :side => "Hook not clear of her side"
       }
     </p>

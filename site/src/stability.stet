@@ -26,7 +26,7 @@ pub fn Limits.slope(self) -> Int {
 }
 
 // The kilograms that sink the hull by a centimetre, in millionths.
-fn immersion(hull: Hull) -> Int {
+pub fn immersion(hull: Hull) -> Int {
   claim result > 0
 
   sea_density * hull.length.units * hull.beam.units
