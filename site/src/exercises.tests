@@ -29,6 +29,12 @@ test "the top heavy ship is stable until the timber is hoisted" {
   expect heel_of(tried.job.ship, tried.job.loading(tried.lift_kg(), :hanging(240))) == :unstable
 }
 
+test "no part of the digger is offered, or lifted" {
+  var tried = Exercise.counterweight.plan()
+  tried.asked_kg = 14_967
+  expect (advice_for(tried).kg, tried.lift_kg()) == (0, 22_000)
+}
+
 test "the digger can go only with ballast to port" {
   var tried = Exercise.counterweight.plan()
   expect obstacle(tried.job, tried.limits, 22_000) == some(:breach(:full_reach, :heel))
