@@ -94,7 +94,7 @@ fn top_heavy() -> Ship {
 
 fn with_digger() -> Ship {
   var loaded = trader
-  loaded.lots[2] = Lot { name: "Digger", kg: 22_000, height: 4.65, offset: 1.6 }
+  loaded.lots[2] = Lot { name: "Digger", kg: 22_000, height: 4.65, offset: 1.6, is_one_piece: true }
   loaded.lots[3] = Lot { ..loaded.lots[3], kg: 22_000, height: 4.65, offset: -1.6 }
   loaded
 }

@@ -29,6 +29,11 @@ test "the top heavy ship is stable until the timber is hoisted" {
   expect heel_of(tried.job.ship, tried.job.loading(tried.lift_kg(), :hanging(240))) == :unstable
 }
 
+test "only the digger starts as one piece" {
+  lots = Exercise.all.flat_map(exercise => exercise.plan().job.ship.lots)
+  expect lots.filter(lot => lot.is_one_piece).map(lot => lot.name) == ["Digger"]
+}
+
 test "no part of the digger is offered, or lifted" {
   var tried = Exercise.counterweight.plan()
   tried.asked_kg = 14_967

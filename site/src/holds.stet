@@ -54,6 +54,15 @@ view LotEditor(index: Int, lot: Lot) {
         on.change={change(it => it.offset = value)}
       />
     </div>
+    <label>
+      <input
+        type="checkbox"
+        aria-label="One piece: {lot.name}"
+        checked={lot.is_one_piece}
+        on.change={change(it => it.is_one_piece = checked)}
+      />
+      "One piece"
+    </label>
   </li>
 }
 

@@ -43,6 +43,16 @@ test "new cargo gets a name of its own, which can be changed but not blanked" {
   expect tab.value("Name of Cargo 6") == "Cargo 6" and figures(tab)[0] == "657,680 kg"
 }
 
+test "any lot can be marked as one piece, which changes no weight, and a new one isn't marked" {
+  tab = open_cargo()
+  tab.click("Add cargo")
+  (names, before) = (["Cement", "Rice", "Timber", "Roofing", "Cargo 5"], figures(tab))
+  expect names.filter(name => tab.is_checked("One piece: {name}")) == []
+  tab.click("One piece: Rice")
+  expect names.filter(name => tab.is_checked("One piece: {name}")) == ["Rice"]
+  expect figures(tab) == before
+}
+
 test "a refused entry doesn't pass to the next lot when its own is removed" {
   tab = open_cargo()
   enter(tab, "Weight of Cement", "heavy")

@@ -96,6 +96,34 @@ test "two tabs share one ship, and neither can undo the other's work" {
   expect first.is_disabled("Undo") and not second.is_disabled("Undo")
 }
 
+test "Undo brings back a One piece mark, and a reload keeps it or its absence" {
+  tab = open_tab("/")
+  tab.click("Counterweight")
+  tab.click(role(:tab, "Cargo"))
+  tab.click("One piece: Digger")
+  expect not tab.is_checked("One piece: Digger")
+  is_undone = each(true, false)
+  if is_undone { tab.click("Undo") }
+  expect tab.is_checked("One piece: Digger") == is_undone
+  tab.reload()
+  tab.click(role(:tab, "Cargo"))
+  expect tab.is_checked("One piece: Digger") == is_undone
+}
+
+// Counterweight, with 9,000 kg on the hook and the port tank at 40%, from before lots had marks.
+const unmarked_work = `{"exercise":"counterweight","plan":{"job":{"ship":{"hull":{"length":42.00,"beam":9.00,"depth":4.20,"kg":310000,"centre":3.30},"crane":{"reach":4.00,"height":6.50,"rating":30000},"lots":[{"name":"Cement","kg":180000,"height":1.90,"offset":1.60},{"name":"Rice","kg":180000,"height":1.90,"offset":-1.60},{"name":"Digger","kg":22000,"height":4.65,"offset":1.60},{"name":"Roofing","kg":22000,"height":4.65,"offset":-1.60}],"tanks":[{"name":"Drinking water","liquid":"fresh_water","fill":55,"length":10.00,"width":6.20,"height":1.00,"floor":0.00,"offset":0.00,"bays":1},{"name":"Port ballast","liquid":"sea_water","fill":40,"length":12.00,"width":1.30,"height":3.00,"floor":0.00,"offset":-3.85,"bays":1},{"name":"Starboard ballast","liquid":"sea_water","fill":35,"length":12.00,"width":1.30,"height":3.00,"floor":0.00,"offset":3.85,"bays":1}]},"chosen":2},"limits":{"heel":5.0,"freeboard":0.30,"gm":0.15},"asked_kg":9000},"set_aside":[]}`
+
+test "work that was saved without marks opens as it was, and is unmarked until Start over" {
+  tab = open_tab("/")
+  tab.store(:local, "work", unmarked_work)
+  tab.reload()
+  expect tab.value("Weight to lift") == "9000" and figures(tab)[0] == "784,078 kg"
+  tab.click(role(:tab, "Cargo"))
+  expect not tab.is_checked("One piece: Digger")
+  tab.click("Start over")
+  expect tab.is_checked("One piece: Digger")
+}
+
 test "saved work that breaks a rule gives way to the first exercise" {
   tab = open_tab("/")
   tab.click("Deep laden")

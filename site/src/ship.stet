@@ -37,8 +37,15 @@ pub const sea_density = 1025
 // above the keel that weight acts.
 pub data Hull is Json { length: Length, beam: Beam, depth: Depth, kg: HullWeight, centre: Height }
 
-// A lot of cargo, whose centre is `height` above the keel.
-pub data Lot is Json { name: Text, kg: Kilograms, height: Height, offset: Offset }
+// A lot of cargo, whose centre is `height` above the keel. It can be split to the kilogram, unless
+// it `is_one_piece`.
+pub data Lot is Json {
+  name: Text,
+  kg: Kilograms,
+  height: Height,
+  offset: Offset,
+  is_one_piece: Bool = false,
+}
 
 // A box whose `floor` is measured from the keel. Walls that run fore and aft divide it into bays.
 pub data Tank is Json {
