@@ -154,6 +154,9 @@ pub fn heaviest_lift(job: Job, limits: Limits) -> Advice {
     if heavier > result.kg { not is_allowed(job, limits, heavier) }
   }
 
+  // Part of a one-piece lot is never suggested.
+  claim not job.lot().is_broken_by(result.kg)
+
   // The harm: whatever the limits are, no suggested lift puts her deck edge under at any stage.
   claim every offset: Int {
     if result.kg > 0 and is_on_the_way(job, offset) {

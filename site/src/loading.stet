@@ -128,6 +128,8 @@ pub fn Job.loading(self, kg: Int, place: Place) -> Loading {
 // The boat leaves with `kg` of the chosen lot.
 pub fn Job.send_ashore(edit self, kg: Kilograms) {
   require kg <= @lot().kg
+  proved require not @lot().is_broken_by(kg)
+  claim @lot().kg == old @lot().kg - kg
   claim total_kg(@ship) == total_kg(old @ship) - kg
 
   // She's left just as she was when the load was landed, which is what the solver has checked.

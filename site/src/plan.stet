@@ -8,10 +8,18 @@ pub data Plan is Json { job: Job, limits: Limits, asked_kg: Kilograms }
 
 // The crane lifts what was asked for, as far as there's cargo under its tip to lift.
 pub fn Plan.lift_kg(self) -> Kilograms {
+  claim not @job.lot().is_broken_by(result)
   claim result <= @job.lot().kg and result <= @asked_kg
   claim if @job.can_reach() and @asked_kg <= @job.lot().kg { result == @asked_kg }
 
   if @job.can_reach() { min(@asked_kg, @job.lot().kg) } else { 0 }
+}
+
+// The boat leaves with what was lifted.
+pub fn Plan.send_ashore(edit self) {
+  claim @job.lot().kg == old @job.lot().kg - old @lift_kg()
+
+  @job.send_ashore(@lift_kg())
 }
 
 pub fn Plan.choose(edit self, lot: Int) {

@@ -131,6 +131,9 @@ pub fn Ship.tip_offset(self) -> Int {
   @hull.beam.units.ceil_div(2) + @crane.reach.units
 }
 
+// Whether taking `kg` would take part of a lot that's one piece.
+pub spec fn Lot.is_broken_by(self, kg: Int) -> Bool { @is_one_piece and 0 < kg < @kg }
+
 pub fn Lot.fits(self, hull: Hull) -> Bool { 2 * @offset.units.abs() <= hull.beam.units }
 
 pub fn Tank.fits(self, hull: Hull) -> Bool {

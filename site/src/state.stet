@@ -45,8 +45,7 @@ pub fn lift_the_heaviest() {
 // The landed cargo leaves for good, and the next lift starts from what remains.
 pub fn send_ashore() {
   if @place is not :landed { return }
-  kg = @lift_kg
-  saved.change(it => it.job.send_ashore(kg))
+  saved.change(it => it.send_ashore())
   jump_to(Step.stowed.progress)
 }
 
