@@ -22,7 +22,9 @@ pub type Obstacle =
   | foul(Stage, Clearance)
 
 // The heaviest lift, which is 0 if there's none, and what stands in the way of one kilogram more.
-pub data Advice { kg: Kilograms, obstacle: Obstacle }
+// For a one-piece lot that can't go, it's what stands in the way of all of it. If part of that
+// could have gone, `excess_kg` is the rest.
+pub data Advice { kg: Kilograms, obstacle: Obstacle, excess_kg: Kilograms? = none }
 
 spec fn can_swing(job: Job, limits: Limits, kg: Int) -> Bool {
   0 <= kg <= min(job.lot().kg, job.ship.crane.rating)
@@ -37,10 +39,14 @@ spec fn can_land(job: Job, limits: Limits, kg: Int) -> Bool {
     and hook_clears_her_side(job.ship, landed(job, kg))
 }
 
-pub spec fn is_allowed(job: Job, limits: Limits, kg: Int) -> Bool {
+spec fn is_allowed_unmarked(job: Job, limits: Limits, kg: Int) -> Bool {
   can_swing(job, limits, kg)
     and can_land(job, limits, kg)
     and every taken in 0..=kg { has_room(job.ship, handing_over(job, kg, taken)) }
+}
+
+pub spec fn is_allowed(job: Job, limits: Limits, kg: Int) -> Bool {
+  is_allowed_unmarked(job, limits, kg) and not job.lot().is_broken_by(kg)
 }
 
 spec fn is_safe_to_hand_over(job: Job, limits: Limits, condition: Condition) -> Bool {
@@ -52,7 +58,7 @@ spec fn is_safe_to_hand_over(job: Job, limits: Limits, condition: Condition) -> 
 // The solver looks only before and after the boat takes the weight, and that's enough.
 proof fn is_safe_in_between(job: Job, limits: Limits, kg: Int) {
   require can_swing(job, limits, kg), can_land(job, limits, kg)
-  claim is_allowed(job, limits, kg)
+  claim is_allowed_unmarked(job, limits, kg)
   claim every taken in 0..=kg {
     is_safe_to_hand_over(job, limits, handing_over(job, kg, taken))
   }
@@ -90,10 +96,11 @@ spec fn at_stage(job: Job, kg: Int, stage: Stage) -> Condition {
   }
 }
 
-// Returns the first thing that's wrong with lifting `kg`, if anything is.
+// Returns the first thing that's wrong with lifting `kg`, if anything is. It doesn't ask whether
+// the lot can be split.
 pub fn obstacle(job: Job, limits: Limits, kg: Int) -> Obstacle? {
   require kg >= 0
-  claim (result is none) == is_allowed(job, limits, kg)
+  claim (result is none) == is_allowed_unmarked(job, limits, kg)
   claim if result is some(found) { is_in_the_way(job, limits, kg, found) }
 
   if obstacle_to_swing(job, limits, kg) is some(found) { return found }
@@ -149,9 +156,20 @@ fn obstacle_to_land(job: Job, limits: Limits, kg: Int) -> Obstacle? {
 pub fn heaviest_lift(job: Job, limits: Limits) -> Advice {
   claim terminates
   claim result.kg == 0 or is_allowed(job, limits, result.kg)
-  claim obstacle(job, limits, result.kg + 1) == some(result.obstacle)
   claim every heavier: Int {
     if heavier > result.kg { not is_allowed(job, limits, heavier) }
+  }
+
+  spec is_held_back = job.lot().is_one_piece and result.kg < job.lot().kg
+  spec refused = if is_held_back { job.lot().kg } else { result.kg + 1 }
+  claim obstacle(job, limits, refused) == some(result.obstacle)
+
+  // A piece is too heavy by its weight less what would be suggested unmarked, if anything would.
+  claim match result.excess_kg {
+    some(excess) => is_held_back
+      and 0 < excess < job.lot().kg
+      and is_most_unmarked(job, limits, job.lot().kg - excess)
+    none => not is_held_back or is_most_unmarked(job, limits, 0)
   }
 
   // Part of a one-piece lot is never suggested.
@@ -182,12 +200,36 @@ pub fn heaviest_lift(job: Job, limits: Limits) -> Advice {
     }
   }
 
+  (lot, most) = (job.lot(), heaviest_unmarked(job, limits))
+  if lot.is_one_piece and most < lot.kg {
+    return Advice {
+      kg: 0,
+      obstacle: obstacle(job, limits, lot.kg) else panic("a heavier lift is allowed"),
+      excess_kg: if most > 0 { lot.kg - most } else { none },
+    }
+  }
+
+  proof if most > 0 { is_safe_in_between(job, limits, most) }
+  Advice {
+    kg: most,
+    obstacle: obstacle(job, limits, most + 1) else panic("a heavier lift is allowed"),
+  }
+}
+
+spec fn is_most_unmarked(job: Job, limits: Limits, kg: Int) -> Bool {
+  (kg == 0 or is_allowed_unmarked(job, limits, kg)) and every heavier: Int {
+    if heavier > kg { not is_allowed_unmarked(job, limits, heavier) }
+  }
+}
+
+// The heaviest lift if the lot could be split, or 0. Its claim shows that the panics above are
+// never reached.
+fn heaviest_unmarked(job: Job, limits: Limits) -> Kilograms {
+  claim is_most_unmarked(job, limits, result)
+
   kg = heaviest_landing(job, limits, 1, heaviest_swing(job, limits)) else 0
   proof if kg > 0 { is_safe_in_between(job, limits, kg) }
-
-  // This shows that the panic below is never reached.
-  prove not is_allowed(job, limits, kg + 1)
-  Advice { kg, obstacle: obstacle(job, limits, kg + 1) else panic("a heavier lift is allowed") }
+  kg
 }
 
 // The most that can be taken out to full reach, or 0. Anything lighter can be too, so it bisects.

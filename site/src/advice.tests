@@ -1,4 +1,6 @@
+import ./fleet { likely_plan }
 import ./samples { balanced, coaster, limits }
+import ./ship { Lot }
 
 // With everything stowed, her weight × GM is 1818.33 tonne-metres, and her weight × BM 3416.67.
 const timber = Job { ship: coaster, chosen: 1 }
@@ -89,4 +91,30 @@ test "a heavy lift is found though lighter ones can't be landed" {
   weak.ship.crane.rating = 100_000
   found = heaviest_lift(weak, wide)
   expect found.kg == heaviest_by_trying_all(weak, wide) and 68_202 <= found.kg < 68_300
+}
+
+test "a piece is suggested whole or not at all, and is too heavy by what would be left" (
+  seed: u32,
+) {
+  plan = likely_plan(seed)
+  var job = plan.job
+  job.ship.lots[job.chosen].kg /= each(1, 20)
+  (whole, unmarked) = (job.lot().kg, heaviest_lift(job, plan.limits))
+  job.ship.lots[job.chosen].is_one_piece = true
+  marked = heaviest_lift(job, plan.limits)
+  if unmarked.kg == whole {
+    expect marked == unmarked
+  } else {
+    expect marked.kg == 0 and some(marked.obstacle) == obstacle(job, plan.limits, whole)
+    expect marked.excess_kg == if unmarked.kg > 0 { some(whole - unmarked.kg) } else { none }
+  }
+}
+
+test "a piece may go whole though part of it couldn't be landed" {
+  var job = Job { ship: balanced, chosen: 0 }
+  job.ship.lots[0] = Lot { ..balanced.lots[0], kg: 170_000, is_one_piece: true }
+  job.ship.lots.push(Lot { ..balanced.lots[0], kg: balanced.lots[0].kg - 170_000 })
+  wide = Limits { ..limits, heel: 20 }
+  expect obstacle(job, wide, 110_000) is not none
+  expect heaviest_lift(job, wide) == Advice { kg: 170_000, obstacle: :no_more_cargo }
 }

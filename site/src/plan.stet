@@ -6,13 +6,16 @@ import ./stability { Limits }
 
 pub data Plan is Json { job: Job, limits: Limits, asked_kg: Kilograms }
 
-// The crane lifts what was asked for, as far as there's cargo under its tip to lift.
+// The crane lifts what was asked for, or all of a lot that's one piece, as far as there's cargo
+// under its tip to lift.
 pub fn Plan.lift_kg(self) -> Kilograms {
+  spec wanted = if @job.lot().is_one_piece { @job.lot().kg } else { @asked_kg }
   claim not @job.lot().is_broken_by(result)
-  claim result <= @job.lot().kg and result <= @asked_kg
-  claim if @job.can_reach() and @asked_kg <= @job.lot().kg { result == @asked_kg }
+  claim result <= @job.lot().kg and result <= wanted
+  claim if @job.can_reach() and wanted <= @job.lot().kg { result == wanted }
 
-  if @job.can_reach() { min(@asked_kg, @job.lot().kg) } else { 0 }
+  if not @job.can_reach() { return 0 }
+  if @job.lot().is_one_piece { @job.lot().kg } else { min(@asked_kg, @job.lot().kg) }
 }
 
 // The boat leaves with what was lifted.

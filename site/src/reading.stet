@@ -105,11 +105,15 @@ pub fn offer_for(job: Job, limits: Limits) -> Offer {
 // What "Lift it" does.
 pub fn take_the_offer(edit plan: Plan) {
   claim identical(plan, Plan { ..old plan, asked_kg: plan.asked_kg })
-  claim plan.lift_kg() == heaviest_lift(plan.job, plan.limits).kg
 
-  // At every moment that can then be shown, she's within the limits and her deck edge is dry.
+  // A piece that's refused stays on the hook, and there's no "Lift it" for it.
+  spec offered = heaviest_lift((old plan).job, (old plan).limits).kg
+  claim if offered > 0 or not plan.job.lot().is_one_piece { plan.lift_kg() == offered }
+
+  // At every moment that can then be shown, she's within the limits and her deck edge is dry. From
+  // full reach on, the crane has room.
   claim every progress: Progress {
-    if plan.lift_kg() > 0 { is_safe_at(plan.job, plan.limits, plan.lift_kg(), progress) }
+    if offered > 0 { is_safe_at(plan.job, plan.limits, plan.lift_kg(), progress) }
   }
 
   plan.asked_kg = heaviest_lift(plan.job, plan.limits).kg
@@ -122,7 +126,9 @@ pub fn take_the_offer(edit plan: Plan) {
 
 spec fn is_safe_at(job: Job, limits: Limits, kg: Int, progress: Progress) -> Bool {
   condition = condition_at(job, kg, progress)
-  is_within(job.ship.hull, condition, limits) and stays_dry_as_drawn(job.ship, condition)
+  is_within(job.ship.hull, condition, limits)
+    and stays_dry_as_drawn(job.ship, condition)
+    and (progress < Step.swung_out.progress or has_room(job.ship, condition))
 }
 
 proof fn is_safe_throughout(job: Job, limits: Limits, kg: Int, progress: Progress) {
@@ -130,5 +136,7 @@ proof fn is_safe_throughout(job: Job, limits: Limits, kg: Int, progress: Progres
   claim is_safe_at(job, limits, kg, progress)
 
   swing.the_ends_are_worst(job, limits, kg, 0)
+  prove swing.handing_over(job, kg, 0) == hanging(job, kg, job.ship.tip_offset())
+  prove swing.handing_over(job, kg, kg) == landed(job, kg)
   stability.any_limits_keep_the_deck_dry(job.ship.hull, condition_at(job, kg, progress), limits)
 }
