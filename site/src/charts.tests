@@ -96,7 +96,6 @@ test "neither chart gives an angle for an unstable lift" {
 test "there's no lean chart once the cargo has all gone" {
   tab = open_tab("/")
   tab.click("Counterweight")
-  enter(tab, "Weight to lift", "22000")
   tab.type("Stage of the lift", "400")
   tab.click("Send the boat ashore")
   expect tab.is_visible("There's no lift to chart.")

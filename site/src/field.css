@@ -5,6 +5,12 @@
     width: 100%;
     min-width: 0;
     font-variant-numeric: tabular-nums;
+
+    /* Its figure still counts, so it mustn't look like a placeholder. */
+    &:disabled {
+      color: var(--muted-foreground);
+      opacity: 1;
+    }
   }
 }
 

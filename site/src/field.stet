@@ -13,6 +13,7 @@ pub view NumberField<T: Fields + Shown + Copy + Owned>(
   on.change: T,
   owner: Str = "",
   is_signed: Bool = false,
+  is_disabled: Bool = false,
 ) {
   fn submit(typed: Str) {
     valid = read_number<T>(typed) catch misread {
@@ -29,6 +30,7 @@ pub view NumberField<T: Fields + Shown + Copy + Owned>(
         aria-label={if owner.is_empty() { "{label}" } else { "{label} of {owner}" }}
         autocomplete="off"
         inputmode={if is_signed { "text" } else { "decimal" }}
+        disabled={is_disabled}
         value="{number}"
         on.change={submit(value)}
       />

@@ -43,6 +43,16 @@
   }
 }
 
+/* It takes the place of "Lift it", so nothing moves as it comes and goes under a ballast slider. */
+.excess {
+  flex: 1;
+  line-height: 1.2;
+  text-align: end;
+  color: var(--poor);
+  font-variant-numeric: tabular-nums;
+  font-weight: 600;
+}
+
 .lift {
   display: grid;
   grid-template-columns: 1fr 1fr;

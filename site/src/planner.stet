@@ -30,14 +30,17 @@ view Suggestion() {
       <output>{state.offer.answer}</output>
       if best.kg > 0 {
         <button class="primary" on.click={state.lift_the_heaviest()}>"Lift it"</button>
+      } else if best.excess_kg is some(excess) {
+        <p class="excess">"{kilograms(excess)} too heavy"</p>
       }
     </div>
-    <p class="reason">{reason(best)}</p>
+    <p class="reason">{reason(best, state.job.lot().is_one_piece)}</p>
   </div>
 }
 
 view LiftControls() {
   lot = state.job.lot()
+  weight = if lot.is_one_piece { lot.kg } else { state.lift_kg }
 
   <div class="lift">
     <label>
@@ -51,7 +54,8 @@ view LiftControls() {
     <NumberField
       label="Weight to lift"
       unit="kg"
-      number={state.lift_kg}
+      number={weight}
+      is_disabled={lot.is_one_piece}
       on.change={saved.change(it => it.asked_kg = value)}
     />
     <input
@@ -59,11 +63,13 @@ view LiftControls() {
       aria-label="Slide the weight"
       min="0"
       max={min(lot.kg, state.job.ship.crane.rating)}
-      disabled={lot.kg == 0 or not state.job.can_reach()}
-      value={state.lift_kg}
+      disabled={lot.is_one_piece or lot.kg == 0 or not state.job.can_reach()}
+      value={weight}
       on.input={saved.change(it => it.asked_kg = value, slider: "weight")}
     />
-    if state.plan.asked_kg > lot.kg {
+    if lot.is_one_piece and lot.kg > 0 {
+      <p class="hint">"It's one piece, so all {kilograms(lot.kg)} goes at once."</p>
+    } else if not lot.is_one_piece and state.plan.asked_kg > lot.kg {
       <p class="caution">"There's only {kilograms(lot.kg)} of it aboard."</p>
     } else {
       <p class="hint">"There's {kilograms(lot.kg)} of it aboard."</p>
@@ -82,13 +88,15 @@ view LiftControls() {
   </div>
 }
 
-fn reason(best: advice.Advice) -> Text {
+fn reason(best: advice.Advice, is_one_piece: Bool) -> Text {
   match (best.kg, best.obstacle) {
     (0, :no_more_cargo) => "There's none of this cargo left to lift."
     (_, :no_more_cargo) => "That's all of it."
+    (0, :crane_rating) => "In one piece, it's more than the crane is rated for."
     (_, :crane_rating) => "That's as much as the crane is rated for."
     (0, :tip_too_low) => "The crane's tip is no higher than this cargo."
     (0, :stowed_outboard) => "This cargo is stowed outside her starboard side."
+    (0, other) if is_one_piece => "With all of it, {consequence(other)}."
     (0, other) => "Even with one kilogram, {consequence(other)}."
     (_, other) => "With any more, {consequence(other)}."
   }

@@ -1,4 +1,4 @@
-import test_tabs { BrowserTab, open_tab, role }
+import test_tabs { BrowserTab, css, open_tab, role }
 import ./loading { Job }
 import ./plan { Plan }
 import ./samples { balanced, loose_limits, short_reach, tanker }
@@ -225,4 +225,94 @@ test "a click isn't lost to the message that a half-entered field brings up" {
   tab.type(field, text)
   tab.click("Cargo")
   expect tab.is_visible("Add cargo") and tab.bounding_box("Cargo") == before
+}
+
+fn open_counterweight(port_fill: Str = "35", starboard_fill: Str = "35") -> BrowserTab {
+  tab = open_tab("/")
+  tab.click("Counterweight")
+  tab.type("Fill of Port ballast", port_fill)
+  tab.type("Fill of Starboard ballast", starboard_fill)
+  tab
+}
+
+const too_far_whole = "With all of it, she'd lean past your angle at full reach."
+
+test "the digger is too heavy in one piece, and part of it is offered only once it's unmarked" {
+  tab = open_counterweight()
+  expect suggestion(tab) == ["No safe lift", "7,033 kg too heavy", too_far_whole]
+  expect not tab.is_visible("Lift it") and tab.value("Weight to lift") == "22000"
+  expect tab.is_disabled("Weight to lift") and tab.is_disabled("Slide the weight")
+  expect angle_shown(tab) == ["7.5° to starboard"] and figures(tab)[0] == "781,680 kg"
+
+  tab.click(role(:tab, "Cargo"))
+  tab.click("One piece: Digger")
+  expect suggestion(tab) == ["14,967 kg", too_far]
+  tab.click("Lift it")
+  expect tab.value("Weight to lift") == "14967" and not tab.is_disabled("Weight to lift")
+
+  // What was asked for while it was unmarked doesn't count once it's marked again.
+  tab.click("One piece: Digger")
+  expect tab.value("Weight to lift") == "22000" and angle_shown(tab) == ["7.5° to starboard"]
+  expect tab.texts(css(".note")) == ["22,000 kg acts here"]
+  tab.type("Stage of the lift", "400")
+  tab.click("Send the boat ashore")
+  expect tab.value("Weight of Digger") == "0"
+}
+
+test "with the right ballast, the digger is lifted and sent ashore whole" {
+  tab = open_counterweight("50", "20")
+  expect suggestion(tab) == ["22,000 kg", "That's all of it."]
+  tab.click("Lift it")
+  expect angle_shown(tab) == ["4.9° to starboard"] and cautions(tab) == []
+  tab.type("Stage of the lift", "400")
+  expect angle_shown(tab) == ["3.9° to port"]
+  tab.click("Send the boat ashore")
+  expect figures(tab)[0] == "759,679 kg" and tab.value("Weight to lift") == "0"
+  expect suggestion(tab) == ["No safe lift", "There's none of this cargo left to lift."]
+}
+
+test "with too much ballast to port, the digger is too heavy to land" {
+  expect suggestion(open_counterweight("60", "10")) == [
+    "No safe lift",
+    "8,785 kg too heavy",
+    "With all of it, she'd lean past your angle once the boat has it.",
+  ]
+}
+
+test "a piece isn't called too heavy if no part of it could go" {
+  tab = open_counterweight("100", "0")
+  expect suggestion(tab)
+    == ["No safe lift", "With all of it, she'd lean past your angle as it leaves the stow."]
+  tab.click(role(:tab, "Cargo"))
+  enter(tab, "Height of Digger", "10.7")
+  expect suggestion(tab) == ["No safe lift", "The crane's tip is no higher than this cargo."]
+  expect tab.value("Weight to lift") == "22000" and tab.is_visible("Nothing is being lifted.")
+}
+
+test "a piece that's over the crane's rating says so" {
+  tab = open_counterweight("50", "20")
+  tab.click(role(:tab, "Crane"))
+  enter(tab, "Safe working load", "21999")
+  expect suggestion(tab)
+    == ["No safe lift", "1 kg too heavy", "In one piece, it's more than the crane is rated for."]
+}
+
+test "a piece that's lighter than what was last asked for brings no caution" {
+  tab = open_counterweight()
+  tab.click(role(:tab, "Cargo"))
+  enter(tab, "Weight of Digger", "9000")
+  expect tab.value("Weight to lift") == "9000" and cautions(tab) == []
+  expect tab.is_visible("It's one piece, so all 9,000 kg goes at once.")
+}
+
+test "the ballast's slider stays put as the digger's excess comes and goes" {
+  tab = open_counterweight("35", "20")
+  (width, height) = each((1280, 900), (360, 700))
+  tab.resize(width, height)
+  gaps = ["35", "50", "70", "100"].map(fill => {
+    tab.type("Fill of Port ballast", fill)
+    tab.bounding_box("Fill of Port ballast").y - tab.bounding_box(css(".planner")).y
+  })
+
+  expect gaps.all(gap => gap == gaps[0])
 }

@@ -40,6 +40,12 @@ test "each exercise keeps what was last entered in it, wherever the trainee goes
         current = exercise
       }
       :lift(tonnes) => {
+        // The digger is one piece, so its weight can't be entered until the mark is cleared.
+        if tab.is_disabled("Weight to lift") {
+          tab.click(role(:tab, "Cargo"))
+          tab.click("One piece: Digger")
+        }
+
         enter(tab, "Weight to lift", "{tonnes * 1000}")
         entered[current] = tonnes * 1000
       }

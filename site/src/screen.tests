@@ -20,8 +20,10 @@ pub fn numbers_in(tab: BrowserTab, selector: Str, name: Str) -> List<F64> {
 // SVG turns the other way, so this is minus the angle in the ship's transform.
 pub fn angle_drawn(tab: BrowserTab) -> F64 { -numbers_in(tab, ".ship", "transform")[0] }
 
-// The heaviest lift, and the reason that it's no heavier.
-pub fn suggestion(tab: BrowserTab) -> List<Text> { tab.texts(css(".answer output, .reason")) }
+// The heaviest lift, how much too heavy a piece is if it is, and the reason that it's no heavier.
+pub fn suggestion(tab: BrowserTab) -> List<Text> {
+  tab.texts(css(".answer output, .excess, .reason"))
+}
 
 pub fn cautions(tab: BrowserTab) -> List<Text> { tab.texts(css(".caution")) }
 
