@@ -251,6 +251,7 @@ fn heaviest_swing(job: Job, limits: Limits) -> Kilograms {
   prove every kg: Int {
     if kg > 0 { can_swing(job, limits, kg) == (kg <= allowed) }
   } by {
+    // Everything below what's allowed swings, and nothing above what's refused does.
     if kg <= allowed { a_lighter_load_swings(job, limits, allowed, kg) }
     if kg >= refused and can_swing(job, limits, kg) {
       a_lighter_load_swings(job, limits, kg, refused)

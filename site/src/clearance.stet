@@ -78,10 +78,6 @@ pub fn is_hook_clear(ship: Ship, loading: Loading) -> Bool {
   claim result == hook_clears_her_side(ship, condition_of(ship.hull, loading))
 
   steepest = million * ship.crane.reach.units / ship.tip_height()
-  prove every slope: Int {
-    (slope <= steepest) == (slope * ship.tip_height() <= million * ship.crane.reach.units)
-  }
-
   loading.moment_across >= 0 or is_held_by(ship, loading, steepest)
 }
 

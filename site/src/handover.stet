@@ -1,5 +1,8 @@
 // Shows that a lift which is safe before and after the boat takes its weight is safe while it does,
 // so the solver needn't look at those moments. Only proofs use this file.
+//
+// For each moment, it finds a slope that holds her and keeps to the limits. That's done one way if
+// she leans to starboard, and another if she leans to port.
 import ./clearance { has_room, hook_clears_her_side, tip_clears_the_sea }
 import ./loading { Job, total_kg, total_moment_up, total_slosh }
 import ./ship { Hull, cubic_metre, sea_density }
@@ -99,8 +102,6 @@ proof fn easing_costs_little(hull: Hull, now: Condition, slope: Int, less: Int, 
   rate = 2 * million * million * now.stiffness + walls * spread
   most = beam * (million * million + 3 * slope * slope)
   a_shallow_hull_is_tender(hull, now.kg, slope)
-  mul_monotonic(walls, waterplane_moment(hull), spread)
-  mul_monotonic(spread, 3 * slope * slope, waterplane_moment(hull))
   mul_monotonic(12 * million * waterplane_moment(hull), sinks * beam * beam, slope * slope)
   mul_monotonic(6 * million * rate, sinks * beam * most, less)
   mul_monotonic(sinks * beam * less, 2 * million * cubic_metre * taken, most)
@@ -115,10 +116,8 @@ proof fn a_shallow_hull_is_tender(hull: Hull, kg: Int, slope: Int) {
     <= sinks * beam * beam * (2 * million * million + 3 * slope * slope)
 
   (draught, rise) = (2 * million * cubic_metre * kg, sinks * beam * slope)
-  mul_monotonic(draught, rise, draught)
   mul_monotonic(draught, rise, rise)
   buoyancy = kg * kg * cubic_metre / (2 * sinks)
-  prove 2 * sinks * buoyancy <= kg * kg * cubic_metre
   prove 8 * million * million * million * buoyancy <= sinks * beam * beam * slope * slope
 }
 
@@ -179,12 +178,12 @@ proof fn easing_keeps_the_freeboard(
 
   (span, step) = (max(last - first, 0), sinkage(hull) * hull.beam.units)
   share = hung * span / kg
-  prove step * (slope_worth(hull, hung) + 1) > 2 * million * cubic_metre * hung
-  prove kg * (share + 1) > hung * span
   a_share_of_one_bound(step, span, 2 * million * cubic_metre, kg, hung, share + 1)
   mul_monotonic(last - span, first, step)
 }
 
+// Easing by a `share` of the `span` gains what the hanging weight has cost since the last slope, or
+// else what's left of the span costs no more than the boat has gained her since the first.
 proof fn a_share_of_one_bound(step: Int, span: Int, unit: Int, kg: Int, hung: Int, share: Int) {
   require step > 0, 0 <= hung <= kg, kg > 0, kg * share >= hung * span
   claim step * share >= unit * hung or step * (span - share) <= unit * (kg - hung)
@@ -221,29 +220,19 @@ proof fn the_sag_is_covered(
 
   (beam, sinks, plane) = (hull.beam.units, sinkage(hull), waterplane_moment(hull))
   mul_monotonic(less, slope_worth(hull, hung), sinks * beam)
-  prove sinks * beam * less <= 2 * million * million * hung
   mul_monotonic(sinks * beam * less, 2 * million * million * hung, sinks * beam * last)
   mul_monotonic(sinks * beam * last, 2 * million * million * light, hung)
   prove sinks * beam * beam * less * last < 4 * million * million * million * (gain + 1)
   mul_monotonic(12 * million * plane, sinks * beam * beam, less * last)
-  prove 3 * plane * less * last <= million * million * (gain + 1)
-  mul_nonnegative(more, less)
-  mul_nonnegative(more * less, span)
   mul_nonnegative(more * less * span, 2 * last - less + first)
-  mul_nonnegative(plane, more * less * span)
   mul_monotonic(walls, plane, more * less * span * (2 * last - less + first))
   mul_monotonic(2 * last - less + first, 3 * last, plane * more * less * span)
   mul_monotonic(span, last, 3 * plane * less * last * more)
   mul_monotonic(3 * plane * less * last, million * million * (gain + 1), more * last)
   if gain == 0 {
-    prove hung >= 1
     mul_monotonic(1, hung, light)
-    prove light * cubic_metre < sinks
     mul_monotonic(400, beam, sinks * last)
-    prove sinks * last <= sinks * 5000
     prove last <= 5000
-    prove more * last <= 5000 * 5000
-    prove less * hung >= 1
   } else {
     mul_monotonic(1, gain, more * last)
   }
@@ -290,6 +279,8 @@ proof fn rests_to_port(job: Job, limits: Limits, kg: Int, taken: Int, first: Int
   rests_by(hull, now, limits, last - less)
 }
 
+// She holds enough at two slopes, so she does between them. The lot was stowed no further out than
+// `half` her beam, which is where a lot outside her starboard side would break the proof.
 proof fn between_two_slopes(
   stiffness: Int,
   walls: Int,
@@ -325,12 +316,12 @@ proof fn between_two_slopes(
     resistance(stiffness, walls, first),
     less,
   )
-  mul_monotonic(less * kg, hung * span, half)
   mul_monotonic(100, reach, less * hung)
   prove span * resistance(stiffness, walls, last - less)
     >= span * 2 * million * million * million * (moment - hung * (half + reach))
 }
 
+// This hands the prover the slope that was found.
 proof fn rests_by(hull: Hull, condition: Condition, limits: Limits, slope: Int) {
   require condition.stiffness >= limits.gm.units * condition.kg, 0 <= slope <= limits.slope()
   require is_held_at(hull, condition, slope)
