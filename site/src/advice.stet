@@ -193,6 +193,13 @@ pub fn heaviest_lift(job: Job, limits: Limits) -> Advice {
 
   claim if result.kg > 0 { stays_dry_as_drawn(job.ship, landed(job, result.kg)) }
 
+  // Nor while the hook is taking the weight from the stow.
+  claim every borne in 0..=result.kg {
+    if result.kg > 0 {
+      stays_dry_as_drawn(job.ship, hanging(job, borne, job.lot().offset.units))
+    }
+  }
+
   // Nor while the boat is taking the weight, when she keeps to the limits and both clearances.
   claim every taken in 0..=result.kg {
     if result.kg > 0 {
@@ -210,6 +217,19 @@ pub fn heaviest_lift(job: Job, limits: Limits) -> Advice {
   }
 
   proof if most > 0 { is_safe_in_between(job, limits, most) }
+  prove every borne in 0..=most {
+    if most > 0 {
+      stays_dry_as_drawn(job.ship, hanging(job, borne, lot.offset.units))
+    }
+  } by {
+    a_lighter_load_swings(job, limits, most, borne)
+    stability.any_limits_keep_the_deck_dry(
+      job.ship.hull,
+      hanging(job, borne, lot.offset.units),
+      limits,
+    )
+  }
+
   Advice {
     kg: most,
     obstacle: obstacle(job, limits, most + 1) else panic("a heavier lift is allowed"),
