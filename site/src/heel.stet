@@ -33,11 +33,11 @@ pub data Trim {
 pub data SlackLiquid { bay: Section, share: F64 }
 
 pub fn bay_of(tank: Tank) -> Section {
-  height = F64(tank.height)
+  (height, share) = (F64(tank.height), tank.share())
   Section {
     width: F64(tank.width) / F64(tank.bays),
     height,
-    depth: height * (F64(tank.fill) / 100.0),
+    depth: height * (F64(share.part) / F64(share.whole)),
   }
 }
 

@@ -88,7 +88,7 @@ view TankRow(index: Int, tank: Tank) {
   <li>
     <div class="gauge">
       <b>{tank.name}</b>
-      <span>"{tank.fill}% · {kilograms(tank.kg())}"</span>
+      <span>"{tank.percent()}% · {kilograms(tank.kg())}"</span>
       <button
         class="ghost icon small"
         aria-label="Edit {tank.name}"
@@ -102,8 +102,11 @@ view TankRow(index: Int, tank: Tank) {
         aria-label="Fill of {tank.name}"
         min="0"
         max="100"
-        value={tank.fill}
-        on.input={saved.change(it => it.job.ship.tanks[index].fill = value, slider: "fill {index}")}
+        value={tank.percent()}
+        on.input={saved.change(
+          it => it.job.ship.tanks[index].fill_to(value),
+          slider: "fill {index}",
+        )}
       />
     </div>
     if @is_open {

@@ -47,7 +47,16 @@ pub data Lot is Json {
   is_one_piece: Bool = false,
 }
 
+// The largest tank that can be entered holds this much sea water.
+const largest_capacity = 60 * 60 * 60 * sea_density
+
+pub type Contents = Int where 0 <= it <= largest_capacity
+
+// How full a tank is, as a fraction.
+pub data Share is Json { part: Contents, whole: Contents } where part <= whole and whole > 0
+
 // A box whose `floor` is measured from the keel. Walls that run fore and aft divide it into bays.
+// The pump can leave it between two percents, and then `pumped` counts in place of `fill`.
 pub data Tank is Json {
   name: Text,
   liquid: Liquid,
@@ -58,6 +67,7 @@ pub data Tank is Json {
   floor: Height,
   offset: Offset,
   bays: Bays = 1,
+  pumped: Share? = none,
 }
 
 // The crane works over the starboard side. Its `reach` is measured from that side and its `height`
@@ -71,48 +81,108 @@ Liquid is Json
 // A cubic metre has this many cubic centimetres.
 pub const cubic_metre = 1_000_000
 
-// The liquid's weight, to the nearest kilogram.
-pub fn Tank.kg(self) -> Int {
+pub fn Tank.share(self) -> Share { @pumped else Share { part: @fill, whole: 100 } }
+
+// A slack tank is partly filled, so its liquid can run to the low side.
+pub fn Tank.is_slack(self) -> Bool { 0 < @share().part < @share().whole }
+
+// The nearest percent, except that a slack tank never reads as empty or full.
+pub fn Tank.percent(self) -> Percent {
+  spec part = @share().part
+  spec whole = @share().whole
+  claim (result == 0) == (part == 0) and (result == 100) == (part == whole)
+  claim result == 1 or 200 * part >= (2 * result - 1) * whole
+  claim result == 99 or 200 * part < (2 * result + 1) * whole
+
+  share = @share()
+  nearest = (200 * share.part + share.whole) / (2 * share.whole)
+  if @is_slack() { nearest.clamp(1, 99) } else { nearest }
+}
+
+// What the liquid would weigh at `fill`, to the nearest kilogram.
+fn Tank.kg_at(self, fill: Percent) -> Contents {
   // It's within half a kilogram of volume × density × the share that's filled.
-  spec exact = @length.units * @width.units * @height.units * @liquid.density * @fill
+  spec exact = @length.units * @width.units * @height.units * @liquid.density * fill
   spec kilogram = 100 * 100 * 100 * 100
   claim 2 * exact - kilogram < 2 * kilogram * result <= 2 * exact + kilogram
-  claim result >= 0
 
   volume = @length.units * @width.units * @height.units
-  (volume * @fill * @liquid.density + 50 * cubic_metre) / (100 * cubic_metre)
+  (volume * fill * @liquid.density + 50 * cubic_metre) / (100 * cubic_metre)
+}
+
+pub fn Tank.capacity(self) -> Contents {
+  claim result == @kg_at(100) and result > 0
+
+  @kg_at(100)
+}
+
+// The liquid's weight, to the nearest kilogram.
+pub fn Tank.kg(self) -> Int {
+  claim 0 <= result <= @capacity()
+  claim match @pumped {
+    some(share) =>
+      -share.whole < 2 * (result * share.whole - @capacity() * share.part) <= share.whole
+    none => result == @kg_at(@fill)
+  }
+
+  share = @pumped else return @kg_at(@fill)
+  (2 * @capacity() * share.part + share.whole) / (2 * share.whole)
+}
+
+// What its slider does.
+pub fn Tank.fill_to(edit self, fill: Percent) {
+  claim @percent() == fill and @kg() == @kg_at(fill)
+
+  (@fill, @pumped) = (fill, none)
+}
+
+// The same tank with just `kg` in it.
+pub fn Tank.holding(self, kg: Int) -> Tank {
+  require 0 <= kg <= @capacity()
+  claim result.kg() == kg and result.is_slack() == (0 < kg < @capacity())
+  claim result == Tank { ..self, fill: result.fill, pumped: result.pumped }
+
+  // A page from before there was a pump reads only `fill`, so that's kept as near as it can be.
+  tank = Tank { ..self, pumped: Share { part: kg, whole: @capacity() } }
+  Tank { ..tank, fill: tank.percent() }
 }
 
 // The centimetres from the keel to the middle of the liquid, rounded up.
 pub fn Tank.centre(self) -> Int {
   // Twice its height above the floor is the liquid's depth, and it's never put lower than that.
-  claim 100 * 2 * (result - 1 - @floor.units) < @height.units * @fill
-  claim 100 * 2 * (result - @floor.units) >= @height.units * @fill
+  spec part = @share().part
+  spec whole = @share().whole
+  claim whole * 2 * (result - 1 - @floor.units) < @height.units * part
+  claim whole * 2 * (result - @floor.units) >= @height.units * part
   claim @floor.units <= result <= @floor.units + @height.units
 
-  @floor.units + (@height.units * @fill).ceil_div(200)
+  share = @share()
+  @floor.units + (@height.units * share.part).ceil_div(2 * share.whole)
 }
 
-// A slack tank is partly filled, so its liquid can run to the low side.
-pub fn Tank.is_slack(self) -> Bool { 0 < @fill < 100 }
-
-// The free surface moment, density × length × width³ ÷ 12 for each bay, in kilogram-centimetres.
-// It's rounded up, which errs toward less stability.
-pub fn Tank.slosh(self) -> Int {
-  claim result >= 0
-  claim (result == 0) == (@fill == 0 or @fill == 100)
+// The free surface moment that it has whenever it's slack, which is density × length × width³ ÷ 12
+// for each bay, in kilogram-centimetres. It's rounded up, which errs toward less stability.
+pub fn Tank.slosh_if_slack(self) -> Int {
+  claim result > 0
 
   // Each bay has 1 ÷ bays of the width, so both sides are multiplied by bays³.
   spec cubed = @width.units * @width.units * @width.units
   spec exact = @bays * @liquid.density * @length.units * cubed
   spec unit = 12 * 100 * 100 * 100 * @bays * @bays * @bays
-  claim if 0 < @fill < 100 { (result - 1) * unit < exact <= result * unit }
+  claim (result - 1) * unit < exact <= result * unit
 
-  if not @is_slack() { return 0 }
   width = i128(@width.units)
   inertia = width * width * width * @length.units * @liquid.density
   divisor = 12 * cubic_metre * @bays * @bays
   Int((inertia + divisor - 1) / divisor)
+}
+
+pub fn Tank.slosh(self) -> Int {
+  claim result >= 0
+  claim (result == 0) == (@share().part == 0 or @share().part == @share().whole)
+  claim result == 0 or result == @slosh_if_slack()
+
+  if @is_slack() { @slosh_if_slack() } else { 0 }
 }
 
 // The centimetres from the keel to the crane's tip.

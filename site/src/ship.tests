@@ -13,7 +13,8 @@ test "a cubic metre of each liquid weighs what the tables say" {
 }
 
 // The claims count in centimetres and hundredths, so this checks their units.
-test "any tank's figures are those of the formulas in metres" (any_tank: Tank) {
+test "any tank's figures are those of the formulas in metres" (drawn: Tank) {
+  any_tank = Tank { ..drawn, pumped: none }
   (length, bays) = (F64(any_tank.length), F64(any_tank.bays))
   (bay, depth) = (F64(any_tank.width) / bays, F64(any_tank.height) * F64(any_tank.fill) / 100.0)
   density = F64(any_tank.liquid.density)
@@ -23,6 +24,33 @@ test "any tank's figures are those of the formulas in metres" (any_tank: Tank) {
   if 0 < any_tank.fill < 100 {
     expect -1e-4 < F64(any_tank.slosh()) / 100.0 - free_surface < 0.0101
   }
+}
+
+test "any tank can hold any whole weight, and its liquid is as deep as that makes it" (
+  any_tank: Tank,
+  dice: u32,
+) {
+  capacity = any_tank.capacity()
+  expect capacity == Tank { ..any_tank, fill: 100, pumped: none }.kg()
+  kg = each(0, 1, Int(dice) % capacity, capacity - 1, capacity)
+  held = any_tank.holding(kg)
+  expect held.kg() == kg and (held.slosh() > 0) == (0 < kg < capacity)
+  depth = F64(held.height) * F64(kg) / F64(capacity)
+  expect -1e-9 < F64(held.centre()) / 100.0 - (F64(held.floor) + depth / 2.0) < 0.01
+}
+
+test "a tank shows the nearest percent, but never 0 or 100 while it's slack" {
+  weights = [0, 1, 599, 600, 20_199, 20_200, 39_999, 40_000]
+  expect weights.map(kg => Int(tank.holding(kg).percent())) == [0, 1, 1, 2, 50, 51, 99, 100]
+}
+
+test "a pumped tank keeps its share when its size or liquid changes, until its slider moves" {
+  var held = tank.holding(12_345)
+  expect Tank { ..held, length: 10 }.kg() == 24_690
+    and Tank { ..held, liquid: :diesel }.kg() == 10_493
+  expect Tank { ..tank.holding(40_000), height: 3 }.slosh() == 0
+  held.fill_to(31)
+  expect held == Tank { ..tank, fill: 31 }
 }
 
 test "a slack tank sloshes just as much however little is in it" {

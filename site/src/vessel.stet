@@ -32,7 +32,7 @@ view TankSection(tank: Tank, tilt: F64) {
     middle = F64(tank.offset) - width / 2.0 + (F64(i) + 0.5) * bay.width
     <g transform="translate({middle} {tank.floor})">
       <rect class="tank" x={-bay.width / 2.0} width={bay.width} height={height}/>
-      if tank.fill > 0 {
+      if tank.percent() > 0 {
         <polygon
           class="liquid"
           data-liquid={tank.liquid.name}
