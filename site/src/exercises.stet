@@ -2,6 +2,7 @@
 import json { Json }
 import ./loading { Job }
 import ./plan { Plan }
+import ./pump { Pump }
 import ./ship { Crane, Hull, Lot, Ship, Tank }
 import ./stability { Limits }
 
@@ -49,6 +50,9 @@ const trader = Ship {
   tanks: [bottom_tank, wing_tank, Tank { ..wing_tank, name: "Starboard ballast", offset: 3.85 }],
 }
 
+// The crane works to starboard, so ballast usually has to go to port.
+const wing_tanks = Pump { from: 2, to: 1 }
+
 pub fn Exercise.plan(self) -> Plan {
   (loaded, chosen, asked_kg): (Ship, Int, Int) = match self {
     :island_call => (trader, 0, 10_000)
@@ -62,6 +66,7 @@ pub fn Exercise.plan(self) -> Plan {
     job: Job { ship: loaded, chosen },
     limits: Limits { heel: 5, freeboard: 0.3, gm: 0.15 },
     asked_kg,
+    pump: if self is :slack_tanks { Pump {} } else { wing_tanks },
   }
 }
 

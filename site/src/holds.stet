@@ -114,7 +114,7 @@ view TankRow(index: Int, tank: Tank) {
         name={tank.name}
         can_remove={true}
         on.rename={change(it => it.name = value)}
-        on.remove={saved.change(it => _ = it.job.ship.tanks.remove(index))}
+        on.remove={saved.change(it => it.remove_tank(index))}
       />
       <div class="fields thirds">
         <NumberField

@@ -57,7 +57,12 @@ fn pour(width: F64, height: F64, area: F64, radians: F64) -> (F64, Spot) {
 // The moment about the keel of a tank's liquid, in kilogram-metres. Its weight is counted in whole
 // kilograms, as the spec asks, and how far it runs is exact.
 fn liquid_moment(tank: Tank, radians: F64) -> F64 {
-  (part, whole) = if tank.pumped is some(share) { (share.part, share.whole) } else { (tank.fill, 100) }
+  (part, whole) = if tank.pumped is some(share) {
+    (share.part, share.whole)
+  } else {
+    (tank.fill, 100)
+  }
+
   depth = F64(tank.height) * F64(part) / F64(whole)
   upright = Spot { x: F64(tank.offset), y: F64(tank.floor) + depth / 2.0 }
   if part == 0 or part == whole { return F64(tank.kg()) * upright.across(radians) }

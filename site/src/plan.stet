@@ -1,10 +1,12 @@
 // Everything that the trainee has entered: the ship, the lift and its limits.
 import json { Json }
-import ./loading { Job }
+import ./loading { Job, total_kg }
+import ./pump { Pump, Refusal, Transfer, pumped }
 import ./ship { Kilograms, Lot, Tank }
 import ./stability { Limits }
 
-pub data Plan is Json { job: Job, limits: Limits, asked_kg: Kilograms }
+pub data Plan is Json { job: Job, limits: Limits, asked_kg: Kilograms, pump: Pump = Pump {} }
+  where pump.is_among(job.ship.tanks.size)
 
 // The crane lifts what was asked for, or all of a lot that's one piece, as far as there's cargo
 // under its tip to lift.
@@ -23,6 +25,21 @@ pub fn Plan.send_ashore(edit self) {
   claim @job.lot().kg == old @job.lot().kg - old @lift_kg()
 
   @job.send_ashore(@lift_kg())
+}
+
+// Pumps `kg` between the chosen tanks, whatever the limits are, or else says why it can't.
+pub fn Plan.pump_by_hand(edit self, kg: Int) -> Refusal? {
+  require kg >= 0
+  claim total_kg(@job.ship) == total_kg(old @job.ship)
+  claim result == (old @pump).refusal(old @job.ship, kg)
+  claim result is none or self == old self
+
+  refusal = @pump.refusal(@job.ship, kg)
+  if refusal is none and @pump.from is some(from) and @pump.to is some(to) {
+    @job.ship = pumped(@job.ship, Transfer { from, to, kg })
+  }
+
+  refusal
 }
 
 pub fn Plan.choose(edit self, lot: Int) {
@@ -57,6 +74,13 @@ pub fn Plan.add_tank(edit self) {
     floor: 0,
     offset: 0,
   })
+}
+
+pub fn Plan.remove_tank(edit self, index: Int) {
+  require 0 <= index < @job.ship.tanks.size
+
+  @pump = @pump.without(index)
+  _ = @job.ship.tanks.remove(index)
 }
 
 fn unused_name(kind: Str, names: [Text]) -> Text {
