@@ -2,6 +2,7 @@
 import icons { Icon }
 import unicode
 import ./field { NumberField }
+import ./pumping { PumpControls }
 import ./ship { Liquid, Lot, Tank }
 import ./saved
 import ./state
@@ -76,6 +77,7 @@ pub view TankEditor() {
   <button on.click={saved.change(it => it.add_tank())}>
     <Icon name={icons.plus}/>"Add a tank"
   </button>
+  <PumpControls/>
 }
 
 view TankRow(index: Int, tank: Tank) {

@@ -5,7 +5,7 @@ import ./pump { Pump, Refusal, Transfer, pumped }
 import ./ship { Kilograms, Lot, Tank }
 import ./stability { Limits }
 
-pub data Plan is Json { job: Job, limits: Limits, asked_kg: Kilograms, pump: Pump = Pump {} }
+pub data Plan is Json { job: Job, limits: Limits, asked_kg: Kilograms, pump: Pump = Pump {}, typed_for_pump: Text = "" }
   where pump.is_among(job.ship.tanks.size)
 
 // The crane lifts what was asked for, or all of a lot that's one piece, as far as there's cargo

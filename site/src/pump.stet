@@ -51,7 +51,7 @@ pub fn Pump.refusal(self, ship: Ship, kg: Int) -> Refusal? {
   if from == to { return :same_tank }
   if source.liquid != target.liquid { return :unlike_liquids }
   if kg > source.kg() { return :too_little(from) }
-  if kg > target.capacity() - target.kg() { :no_room(to) } else { none }
+  if kg > target.room() { :no_room(to) } else { none }
 }
 
 // The ship as the transfer leaves her.

@@ -30,6 +30,14 @@ pub fn change(make_change: fn(edit Plan), slider: Text? = none) {
   save(work, slider)
 }
 
+// Saves a change that isn't a step of its own. Undo takes it back along with the step before it.
+pub fn amend(make_change: fn(edit Plan)) {
+  var work = copy @store.value
+  make_change(edit work.plan)
+  @store.set(work)
+  @last_slider = none
+}
+
 fn save(work: Work, slider: Text?) {
   if work == @store.value { return }
   if slider is none or slider != @last_slider { @history.record(@store.value) }

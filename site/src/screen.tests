@@ -25,6 +25,9 @@ pub fn suggestion(tab: BrowserTab) -> List<Text> {
   tab.texts(css(".answer output, .excess, .reason"))
 }
 
+// Each tank's percent and weight.
+pub fn gauges(tab: BrowserTab) -> List<Text> { tab.texts(css(".gauge span")) }
+
 pub fn cautions(tab: BrowserTab) -> List<Text> { tab.texts(css(".caution")) }
 
 pub fn enter(tab: BrowserTab, field: Str, text: Str) {

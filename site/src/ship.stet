@@ -129,6 +129,8 @@ pub fn Tank.kg(self) -> Int {
   (2 * @capacity() * share.part + share.whole) / (2 * share.whole)
 }
 
+pub fn Tank.room(self) -> Int { @capacity() - @kg() }
+
 // What its slider does.
 pub fn Tank.fill_to(edit self, fill: Percent) {
   claim @percent() == fill and @kg() == @kg_at(fill)

@@ -1,0 +1,18 @@
+.pump {
+  display: grid;
+  grid-template-columns: repeat(2, minmax(0, 1fr));
+  gap: 0.5rem 0.6rem;
+  align-items: end;
+  margin: 0;
+  padding-top: 0.75rem;
+  border-top: 1px solid var(--border);
+
+  > * {
+    margin: 0;
+  }
+
+  input, select, button {
+    width: 100%;
+    min-width: 0;
+  }
+}
