@@ -55,7 +55,7 @@ const wing_tanks = Pump { from: 2, to: 1 }
 
 pub fn Exercise.plan(self) -> Plan {
   (loaded, chosen, asked_kg): (Ship, Int, Int) = match self {
-    :island_call => (trader, 0, 10_000)
+    :island_call => (with_an_order(), 0, 10_000)
     :slack_tanks => (with_slack_tanks(), 0, 4_000)
     :deep_laden => (deep_laden(), 0, 8_000)
     :top_heavy => (top_heavy(), 2, 28_000)
@@ -68,6 +68,13 @@ pub fn Exercise.plan(self) -> Plan {
     asked_kg,
     pump: if self is :slack_tanks { Pump {} } else { wing_tanks },
   }
+}
+
+fn with_an_order() -> Ship {
+  var loaded = trader
+  loaded.lots[0].ordered_kg = 100_000
+  loaded.lots[1].ordered_kg = 60_000
+  loaded
 }
 
 fn with_slack_tanks() -> Ship {

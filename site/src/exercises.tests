@@ -34,6 +34,13 @@ test "only the digger starts as one piece" {
   expect lots.filter(lot => lot.is_one_piece).map(lot => lot.name) == ["Digger"]
 }
 
+test "only Island call starts with an order" {
+  exercise = Exercise.all[each(0..Exercise.all.size)]
+  ordered = exercise.plan().job.ship.lots.filter(lot => lot.ordered_kg > 0)
+  expect ordered.map(lot => "{lot.ordered_kg} {lot.name}").join(", ")
+    == if exercise is :island_call { "100000 Cement, 60000 Rice" } else { "" }
+}
+
 test "no part of the digger is offered, or lifted" {
   var tried = Exercise.counterweight.plan()
   tried.asked_kg = 14_967

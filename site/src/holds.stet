@@ -17,6 +17,7 @@ pub view CargoEditor() {
   </ul>
   <button on.click={saved.change(it => it.add_lot())}><Icon name={icons.plus}/>"Add cargo"</button>
   <p class="hint">"Heights are to the middle of the cargo, from the keel. Port is minus."</p>
+  <p class="hint">"An order for more than is aboard, or for any of a piece, means all of it."</p>
 }
 
 view LotEditor(index: Int, lot: Lot) {
@@ -55,15 +56,24 @@ view LotEditor(index: Int, lot: Lot) {
         on.change={change(it => it.offset = value)}
       />
     </div>
-    <label>
-      <input
-        type="checkbox"
-        aria-label="One piece: {lot.name}"
-        checked={lot.is_one_piece}
-        on.change={change(it => it.is_one_piece = checked)}
+    <div class="fields order">
+      <NumberField
+        label="To go ashore"
+        owner={lot.name}
+        unit="kg"
+        number={lot.ordered_kg}
+        on.change={change(it => it.ordered_kg = value)}
       />
-      "One piece"
-    </label>
+      <label>
+        <input
+          type="checkbox"
+          aria-label="One piece: {lot.name}"
+          checked={lot.is_one_piece}
+          on.change={change(it => it.is_one_piece = checked)}
+        />
+        "One piece"
+      </label>
+    </div>
   </li>
 }
 

@@ -53,6 +53,19 @@ test "any lot can be marked as one piece, which changes no weight, and a new one
   expect figures(tab) == before
 }
 
+test "every boat takes its load off that lot's order, down to 0" {
+  tab = open_cargo()
+  enter(tab, "To go ashore of Cement", "12000")
+  for left in ["2000", "0"] {
+    tab.type("Stage of the lift", "400")
+    tab.click("Send the boat ashore")
+    expect (tab.value("To go ashore of Cement"), tab.value("To go ashore of Rice"))
+      == (left, "60000")
+  }
+
+  expect tab.value("Weight of Cement") == "160000"
+}
+
 test "a refused entry doesn't pass to the next lot when its own is removed" {
   tab = open_cargo()
   enter(tab, "Weight of Cement", "heavy")

@@ -125,11 +125,12 @@ pub fn Job.loading(self, kg: Int, place: Place) -> Loading {
   add_up(@weights(kg, place))
 }
 
-// The boat leaves with `kg` of the chosen lot.
+// The boat leaves with `kg` of the chosen lot, which comes off its order.
 pub fn Job.send_ashore(edit self, kg: Kilograms) {
   require kg <= @lot().kg
   proved require not @lot().is_broken_by(kg)
   claim @lot().kg == old @lot().kg - kg
+  claim @lot().ordered_kg == max(old @lot().ordered_kg - kg, 0)
   claim total_kg(@ship) == total_kg(old @ship) - kg
 
   // She's left just as she was when the load was landed, which is what the solver has checked.
@@ -138,5 +139,7 @@ pub fn Job.send_ashore(edit self, kg: Kilograms) {
     == total_moment_across(old @ship) + kg * (old self).shift(:landed).1
   claim identical(self, Job { ..old self, ship: Ship { ..old @ship, lots: @ship.lots } })
 
-  @ship.lots[@chosen].kg -= kg
+  edit lot = @ship.lots[@chosen]
+  lot.kg -= kg
+  lot.ordered_kg -= min(kg, lot.ordered_kg)
 }

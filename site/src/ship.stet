@@ -38,13 +38,14 @@ pub const sea_density = 1025
 pub data Hull is Json { length: Length, beam: Beam, depth: Depth, kg: HullWeight, centre: Height }
 
 // A lot of cargo, whose centre is `height` above the keel. It can be split to the kilogram, unless
-// it `is_one_piece`.
+// it `is_one_piece`. `ordered_kg` is the weight to go ashore, as it was entered.
 pub data Lot is Json {
   name: Text,
   kg: Kilograms,
   height: Height,
   offset: Offset,
   is_one_piece: Bool = false,
+  ordered_kg: Kilograms = 0,
 }
 
 // The largest tank that can be entered holds this much sea water.
@@ -205,6 +206,17 @@ pub fn Ship.tip_offset(self) -> Int {
 
 // Whether taking `kg` would take part of a lot that's one piece.
 pub spec fn Lot.is_broken_by(self, kg: Int) -> Bool { @is_one_piece and 0 < kg < @kg }
+
+// What its order comes to. More than is aboard counts as what's aboard, and any order for a piece
+// means all of it.
+pub fn Lot.to_go(self) -> Kilograms {
+  claim result <= @kg and not @is_broken_by(result)
+  claim (result == 0) == (@ordered_kg == 0 or @kg == 0)
+  claim @is_one_piece or result == @kg or result == @ordered_kg
+  claim @is_one_piece or result <= @ordered_kg
+
+  if @is_one_piece and @ordered_kg > 0 { @kg } else { min(@ordered_kg, @kg) }
+}
 
 pub fn Lot.fits(self, hull: Hull) -> Bool { 2 * @offset.units.abs() <= hull.beam.units }
 

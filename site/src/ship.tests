@@ -81,3 +81,11 @@ test "a lot fits if its centre is between the ship's sides" {
   expect Lot { ..coaster.lots[0], offset: -5 }.fits(hull)
   expect not Lot { ..coaster.lots[0], offset: -5.01 }.fits(hull)
 }
+
+test "an order is at most what's aboard, and any order for a piece is all of it" {
+  (loose, orders) = (coaster.lots[1], [0, 1, 100_000, 100_001])
+  piece = Lot { ..loose, is_one_piece: true }
+  expect orders.map(kg => Int(Lot { ..loose, ordered_kg: kg }.to_go())) == [0, 1, 100_000, 100_000]
+  expect orders.map(kg => Int(Lot { ..piece, ordered_kg: kg }.to_go()))
+    == [0, 100_000, 100_000, 100_000]
+}
