@@ -46,6 +46,14 @@ fn stowed_weights(ship: Ship) -> List<Weight> {
   [hull] + ship.lots.map(lot_weight) + ship.tanks.map(tank_weight)
 }
 
+pub fn stowed_loading(ship: Ship) -> Loading {
+  claim result.kg == total_kg(ship) and result.kg > 0 and result.slosh == total_slosh(ship)
+  claim result.moment_up == total_moment_up(ship)
+  claim result.moment_across == total_moment_across(ship)
+
+  add_up(stowed_weights(ship))
+}
+
 // Everything that the ship weighs before a lift begins.
 pub spec fn total_kg(ship: Ship) -> Int {
   ship.hull.kg + ship.lots.sum(lot => lot.kg) + ship.tanks.sum(tank => tank.kg())

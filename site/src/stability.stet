@@ -339,6 +339,16 @@ pub spec fn keeps_deck_dry(hull: Hull, condition: Condition) -> Bool {
   }
 }
 
+pub fn is_deck_dry(hull: Hull, loading: Loading) -> Bool {
+  claim result == keeps_deck_dry(hull, condition_of(hull, loading))
+
+  sunk = i128(loading.kg) * cubic_metre
+  to_deck = slope_for(hull, i128(immersion(hull)) * (hull.depth.units - 1) - sunk)
+  slope = min(min(to_deck, slope_for(hull, sunk)), million)
+  (stiff, walls) = (stiffness(hull, loading), waterplane_moment(hull) - loading.slosh)
+  slope >= 0 and stiff > 0 and loading.moment_across.abs() <= righting_moment(stiff, walls, slope)
+}
+
 // She's within the limits, but for a millionth of slope, which is at most 0.015 mm at her side.
 // Between two loadings that are right on a limit, a whole number of millionths may not fit.
 pub spec fn is_all_but_within(hull: Hull, condition: Condition, limits: Limits) -> Bool {

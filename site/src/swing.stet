@@ -1,11 +1,22 @@
 // What a lift does to the ship at every point of its swing. Only proofs use this file.
 import ./loading { Job, Loading, total_kg, total_moment_across, total_moment_up, total_slosh }
+import ./ship { Ship }
 import ./stability { Condition, Limits, condition_of, is_between, is_within, metacentre_moment }
 
 // Whether the hook passes over `offset` on its way from the stow to full reach.
 pub spec fn is_on_the_way(job: Job, offset: Int) -> Bool {
   (from, to) = (job.lot().offset.units, job.ship.tip_offset())
   min(from, to) <= offset <= max(from, to)
+}
+
+// Nothing is on the hook.
+pub spec fn stowed(ship: Ship) -> Condition {
+  Condition {
+    kg: total_kg(ship),
+    stiffness: metacentre_moment(ship.hull, total_kg(ship)) - total_moment_up(ship) - total_slosh(ship),
+    heeling: total_moment_across(ship),
+    slosh: total_slosh(ship),
+  }
 }
 
 // The ship weighs what she did, but the load has in effect been moved to the crane's tip.
