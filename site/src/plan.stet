@@ -1,12 +1,20 @@
-// Everything that the trainee has entered: the ship, the lift and its limits.
+// Everything that the trainee has entered: the ship, the lift, its limits, the boats and the pump.
 import json { Json }
 import ./loading { Job, total_kg }
 import ./pump { Pump, Refusal, Transfer, pumped }
 import ./ship { Kilograms, Lot, Tank }
 import ./stability { Limits }
 
-pub data Plan is Json { job: Job, limits: Limits, asked_kg: Kilograms, pump: Pump = Pump {}, typed_for_pump: Text = "" }
-  where pump.is_among(job.ship.tanks.size)
+pub type BoatLoad = Int where 100 <= it <= 500_000, "Enter 100 to 500,000 whole kilograms."
+
+pub data Plan is Json {
+  job: Job,
+  limits: Limits,
+  asked_kg: Kilograms,
+  boat_kg: BoatLoad = 15_000,
+  pump: Pump = Pump {},
+  typed_for_pump: Text = "",
+} where pump.is_among(job.ship.tanks.size)
 
 // The crane lifts what was asked for, or all of a lot that's one piece, as far as there's cargo
 // under its tip to lift.

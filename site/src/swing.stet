@@ -13,7 +13,9 @@ pub spec fn is_on_the_way(job: Job, offset: Int) -> Bool {
 pub spec fn stowed(ship: Ship) -> Condition {
   Condition {
     kg: total_kg(ship),
-    stiffness: metacentre_moment(ship.hull, total_kg(ship)) - total_moment_up(ship) - total_slosh(ship),
+    stiffness: metacentre_moment(ship.hull, total_kg(ship))
+      - total_moment_up(ship)
+      - total_slosh(ship),
     heeling: total_moment_across(ship),
     slosh: total_slosh(ship),
   }

@@ -1,0 +1,108 @@
+// Chooses the next lift of an order, and the pumping that it needs first.
+import ./advice { is_allowed, obstacle }
+import ./ballast { is_harmless, is_safe_to_pump, may_pump, transfers }
+import ./loading { Job }
+import ./plan { Plan }
+import ./pump { Transfer, can_pump, pumped }
+import ./ship { Kilograms, Ship }
+
+// `lot` is its place in the ship's list.
+pub data Lift { pumping: Transfer?, lot: Int, kg: Kilograms }
+
+pub fn Lift.pumped_kg(self) -> Int { @pumping?.kg else 0 }
+
+// A lot's next lift is a boat's load, or the rest of its order if that's less. A piece goes whole.
+pub fn next_kg(plan: Plan, index: Int) -> Kilograms {
+  require 0 <= index < plan.job.ship.lots.size
+
+  lot = plan.job.ship.lots[index]
+  if lot.is_one_piece { lot.to_go() } else { min(lot.to_go(), plan.boat_kg) }
+}
+
+fn after(ship: Ship, pumping: Transfer?) -> Ship {
+  proved require if pumping is some(transfer) { can_pump(ship, transfer) }
+
+  if pumping is some(transfer) { pumped(ship, transfer) } else { ship }
+}
+
+// It's a lot's next lift, and is allowed once its pumping is done.
+spec fn can_lift(plan: Plan, lift: Lift) -> Bool {
+  ship = plan.job.ship
+  0 <= lift.lot < ship.lots.size
+    and 0 < lift.kg == next_kg(plan, lift.lot)
+    and (if lift.pumping is some(transfer) { can_pump(ship, transfer) })
+    and is_allowed(Job { ship: after(ship, lift.pumping), chosen: lift.lot }, plan.limits, lift.kg)
+}
+
+// And that pumping is one that a row may use.
+pub spec fn is_possible(plan: Plan, lift: Lift) -> Bool {
+  ship = plan.job.ship
+  can_lift(plan, lift)
+    and if lift.pumping is some(transfer) {
+      transfers(ship, plan.pump).has(transfer) and may_pump(ship, plan.limits, transfer)
+    }
+}
+
+// The least pumping comes first, then the most still to go, the first lot and the first tank.
+fn rank(plan: Plan, lift: Lift) -> (Int, Int, Int, Int) {
+  require 0 <= lift.lot < plan.job.ship.lots.size
+
+  (lift.pumped_kg(), -plan.job.ship.lots[lift.lot].to_go(), lift.lot, lift.pumping?.from else 0)
+}
+
+fn beats(plan: Plan, lift: Lift, best: Lift?) -> Bool {
+  if best is some(other) { rank(plan, lift) < rank(plan, other) } else { true }
+}
+
+pub fn next_lift(plan: Plan) -> Lift? {
+  claim if result is some(lift) { is_possible(plan, lift) }
+  claim every other: Lift {
+    if is_possible(plan, other) { not beats(plan, other, result) }
+  }
+
+  // The harm: its pumping never leaves her unstable or her deck edge under, at any kilogram.
+  claim if result?.pumping is some(transfer) { is_harmless(plan.job.ship, transfer) }
+
+  if best_after(plan, none) is some(lift) { return lift }
+  var best: Lift? = none
+  for transfer in transfers(plan.job.ship, plan.pump) {
+    if best is some(found) and found.pumped_kg() < transfer.kg { continue }
+    lift = best_after(plan, transfer) else continue
+    if beats(plan, lift, best) and is_safe_to_pump(plan.job.ship, plan.limits, transfer) {
+      best = lift
+    }
+  }
+
+  best
+}
+
+fn best_after(plan: Plan, pumping: Transfer?) -> Lift? {
+  proved require if pumping is some(transfer) { can_pump(plan.job.ship, transfer) }
+  claim if result is some(lift) { lift.pumping == pumping and can_lift(plan, lift) }
+  claim every other: Lift {
+    if other.pumping == pumping and can_lift(plan, other) { not beats(plan, other, result) }
+  }
+
+  var job = Job { ship: after(plan.job.ship, pumping), chosen: 0 }, best: Lift? = none
+  for lot in 0..plan.job.ship.lots.size {
+    lift = Lift { pumping, lot, kg: next_kg(plan, lot) }
+    job.chosen = lot
+    if lift.kg > 0 and beats(plan, lift, best) and obstacle(job, plan.limits, lift.kg) is none {
+      best = lift
+    }
+  }
+
+  best
+}
+
+// Does the lift's pumping, and chooses its lot and weight.
+pub fn set_up(take plan: Plan, lift: Lift) -> Plan {
+  proved require is_possible(plan, lift)
+  claim result.lift_kg() == lift.kg and is_allowed(result.job, result.limits, lift.kg)
+
+  Plan {
+    ..plan,
+    job: Job { ship: after(plan.job.ship, lift.pumping), chosen: lift.lot },
+    asked_kg: lift.kg,
+  }
+}

@@ -1,0 +1,41 @@
+import ./exercises { Exercise }
+import ./pump { Pump }
+import ./ship { Lot }
+
+fn ordering(cement: Kilograms, rice: Kilograms) -> Plan {
+  var plan = Exercise.island_call.plan()
+  plan.job.ship.lots[0].ordered_kg = cement
+  plan.job.ship.lots[1].ordered_kg = rice
+  plan
+}
+
+test "a lift is a boat's load or the rest of the order, and a piece goes whole" {
+  var plan = ordering(15_001, 9_000)
+  plan.job.ship.lots[2] = Lot { ..plan.job.ship.lots[2], is_one_piece: true, ordered_kg: 1 }
+  expect [0, 1, 2, 3].map(lot => Int(next_kg(plan, lot))) == [15_000, 9_000, 40_000, 0]
+}
+
+test "less pumping comes before more to go, and that before the first lot" {
+  expect next_lift(ordering(100_000, 0))
+    == some(Lift { pumping: Transfer { from: 2, to: 1, kg: 1_920 }, lot: 0, kg: 15_000 })
+  expect next_lift(ordering(100_000, 5_000)) == some(Lift { pumping: none, lot: 1, kg: 5_000 })
+  expect next_lift(ordering(5_000, 5_001))?.lot == some(1)
+  expect next_lift(ordering(5_000, 5_000))?.lot == some(0)
+  expect next_lift(ordering(0, 0)) is none
+}
+
+test "it pumps either way, whichever way the tanks were chosen" {
+  plan = ordering(100_000, 0)
+  expect next_lift(Plan { ..plan, pump: Pump { from: 1, to: 2 } }) == next_lift(plan)
+  expect next_lift(Plan { ..plan, pump: Pump { from: 0, to: 2 } }) is none
+}
+
+test "if either way would do, it pumps from the tank that's listed first" {
+  var plan = Exercise.slack_tanks.plan()
+  plan.job.ship.tanks[1].liquid = :fresh_water
+  plan.job.ship.lots[0].ordered_kg = 10_000
+  plan.pump = each(Pump { from: 0, to: 1 }, Pump { from: 1, to: 0 })
+
+  // Emptying either tank into the other ends all the slosh.
+  expect next_lift(plan)?.pumping == some(Transfer { from: 0, to: 1, kg: 30_800 })
+}
