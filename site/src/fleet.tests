@@ -1,7 +1,9 @@
 // Makes ships that a trainee might enter. Those that Stet generates mostly sink or are unstable.
 import random
+import ./advice { heaviest_lift }
 import ./loading { Job }
 import ./plan { Plan }
+import ./pump { Pump }
 import ./ship { Crane, Hull, Liquid, Lot, Metres, Ship, Tank }
 import ./stability { HeelLimit, Limits, stiffness }
 
@@ -102,5 +104,30 @@ pub fn cramped_plan(seed: u32) -> Plan {
   ship.lots[0].offset = Metres.units(offset)
   ship.lots[1].offset = metres(edit dice, -offset - 100, -offset)
   plan.job.chosen = 0
+  plan
+}
+
+// The same ships, with an order of a few boats from each lot, and two wing tanks for the pump.
+pub fn ordered_plan(seed: u32) -> Plan {
+  var plan = likely_plan(seed), dice = random.new(seed)
+  plan.limits.heel = HeelLimit.units(between(edit dice, 20, 80))
+  plan.boat_kg = max(heaviest_lift(plan.job, plan.limits).kg * between(edit dice, 5, 11) / 10, 100)
+  edit ship = plan.job.ship
+  for side in [-1, 1] {
+    ship.tanks.insert(0, Tank {
+      name: "Wing {side}",
+      liquid: :sea_water,
+      fill: between(edit dice, -10, 110).clamp(0, 100),
+      length: metres(edit dice, 500, 1500),
+      width: 1,
+      height: metres(edit dice, 100, 300),
+      floor: metres(edit dice, 0, 50),
+      offset: Metres.units(side * (ship.hull.beam.units / 2 - 50)),
+    })
+  }
+
+  ship.lots.push(Lot { ..ship.lots[0], name: "Engine", kg: plan.boat_kg + 500, is_one_piece: true })
+  for edit lot in ship.lots { lot.ordered_kg = plan.boat_kg * between(edit dice, 0, 30) / 2 }
+  plan.pump = if dice.below(2) == 0 { Pump { from: 0, to: 1 } } else { Pump { from: 1, to: 0 } }
   plan
 }

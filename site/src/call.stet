@@ -1,0 +1,82 @@
+// Plans a whole call: the lifts that fill the order, each worked out as the earlier ones leave her.
+import ./advice { Obstacle, is_allowed, obstacle }
+import ./ballast { is_harmless }
+import ./choice { Lift, is_possible, next_kg, next_lift, set_up }
+import ./heel { Heel, heel_of }
+import ./loading { Job }
+import ./plan { Plan }
+import ./ship { Kilograms }
+
+pub const most_lifts = 100
+
+// `before` is how the earlier rows leave her. Only this file can make a row.
+pub type Row {
+  before: ProofOnly<Plan>,
+  pub readonly lift: Lift,
+  pub readonly at_full_reach: Heel,
+  pub readonly once_landed: Heel,
+}
+
+// What a lot still has to go. Unless the plan is full, the `obstacle` is what stands in the way of
+// its next lift without further pumping.
+pub data Leftover { kg: Kilograms, obstacle: Obstacle? }
+
+// There's a leftover for each lot, in the ship's order.
+pub data Call { rows: List<Row>, left: List<Leftover> }
+
+pub fn Call.landed_kg(self) -> Int { @rows.sum(row => row.lift.kg) }
+pub fn Call.pumped_kg(self) -> Int { @rows.sum(row => row.lift.pumped_kg()) }
+
+spec fn planned_kg(rows: [Row], lot: Int) -> Int {
+  rows.sum(row => if row.lift.lot == lot { row.lift.kg } else { 0 })
+}
+
+pub fn plan_call(start: Plan) -> Call {
+  // For each lot, the planned lifts and what's left add up to its order.
+  claim result.left.size == start.job.ship.lots.size
+  claim every i, lot in start.job.ship.lots {
+    planned_kg(result.rows, i) + result.left[i].kg == lot.to_go()
+  }
+
+  var plan = start, rows = List<Row>()
+  while rows.size < most_lifts {
+    lift = next_lift(plan) else break
+    rows.push(row_for(plan, lift))
+    plan = followed(plan, lift)
+  }
+
+  is_full = rows.size == most_lifts
+  Call { rows, left: List.filled_by(plan.job.ship.lots.size, lot => leftover(plan, lot, is_full)) }
+}
+
+fn row_for(plan: Plan, lift: Lift) -> Row {
+  proved require is_possible(plan, lift)
+
+  job = set_up(plan, lift).job
+  Row {
+    before: proof_only(plan),
+    lift,
+    at_full_reach: heel_of(job.ship, job.loading(lift.kg, :hanging(job.ship.tip_offset()))),
+    once_landed: heel_of(job.ship, job.loading(lift.kg, :landed)),
+  }
+}
+
+// The lift is set up and its boat sent ashore, by the same code as the page's buttons.
+fn followed(take plan: Plan, lift: Lift) -> Plan {
+  proved require is_possible(plan, lift)
+
+  var after = set_up(plan, lift)
+  after.send_ashore()
+  after
+}
+
+fn leftover(plan: Plan, lot: Int, is_full: Bool) -> Leftover {
+  require 0 <= lot < plan.job.ship.lots.size
+
+  kg = plan.job.ship.lots[lot].to_go()
+  if kg == 0 or is_full { return Leftover { kg, obstacle: none } }
+  Leftover {
+    kg,
+    obstacle: obstacle(Job { ..plan.job, chosen: lot }, plan.limits, next_kg(plan, lot)),
+  }
+}
