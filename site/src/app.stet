@@ -1,6 +1,7 @@
 // A ship stability calculator, which shows how far a small freighter leans under her own crane.
 import icons { Icon }
 import widgets/toasts
+import ./callsheet { CallSheet }
 import ./editor { Editor }
 import ./exercises { Exercise }
 import ./ledger { Ledger }
@@ -12,9 +13,15 @@ import ./saved
 import ./scene { Scene }
 import ./state
 
-// Only the trainee's entries, the exercises, Undo, Start over and the boat's leaving change the
-// saved ship. So nothing that plays a lift, steps through it or draws it can.
-claim never uses Storage.set except [Planner, Editor, Masthead, player.SendAshore]
+// Only the trainee's entries, the exercises, Undo, Start over, setting up a lift and the boat's
+// leaving change the saved ship. So nothing that plays a lift, steps through it or draws it can.
+claim never uses Storage.set except [
+  Planner,
+  Editor,
+  Masthead,
+  player.SendAshore,
+  callsheet.CallControls,
+]
 
 view Page() {
   <div class="page">
@@ -40,7 +47,7 @@ view Bridge() {
       <Player/>
       <Figures/>
     </section>
-    <aside><Planner/><Editor/></aside>
+    <aside><Planner/><Editor/><CallSheet/></aside>
   </div>
 }
 

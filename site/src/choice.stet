@@ -106,3 +106,15 @@ pub fn set_up(take plan: Plan, lift: Lift) -> Plan {
     asked_kg: lift.kg,
   }
 }
+
+// What "Set up the next lift" does.
+pub fn set_up_the_next(edit plan: Plan) {
+  claim match next_lift(old plan) {
+    some(lift) => plan.job.chosen == lift.lot
+      and plan.lift_kg() == lift.kg
+      and is_allowed(plan.job, plan.limits, lift.kg)
+    none => plan == old plan
+  }
+
+  if next_lift(plan) is some(lift) { plan = set_up(plan, lift) }
+}

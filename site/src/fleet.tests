@@ -127,7 +127,10 @@ pub fn ordered_plan(seed: u32) -> Plan {
   }
 
   ship.lots.push(Lot { ..ship.lots[0], name: "Engine", kg: plan.boat_kg + 500, is_one_piece: true })
-  for edit lot in ship.lots { lot.ordered_kg = plan.boat_kg * between(edit dice, 0, 30) / 2 }
+  for edit lot in ship.lots {
+    lot.ordered_kg = plan.boat_kg * between(edit dice, 0, 30) / 2
+  }
+
   plan.pump = if dice.below(2) == 0 { Pump { from: 0, to: 1 } } else { Pump { from: 1, to: 0 } }
   plan
 }

@@ -102,7 +102,7 @@ fn reason(best: advice.Advice, is_one_piece: Bool) -> Text {
   }
 }
 
-fn consequence(obstacle: Obstacle) -> Text {
+pub fn consequence(obstacle: Obstacle) -> Text {
   match obstacle {
     :no_more_cargo => "there isn't that much aboard"
     :tip_too_low => "the crane's tip is no higher than the cargo"

@@ -8,6 +8,7 @@
   border-top: 1px solid var(--border);
 
   > * {
+    align-self: end;
     margin: 0;
   }
 

@@ -19,6 +19,15 @@ pub table Peril | title: Str     | explanation: Str {
 
 pub type Headline = angle(figure: Text, side: Text) | warning(Peril)
 
+pub fn headline_for(rest: Heel) -> Headline {
+  match rest {
+    :leans(degrees) => :angle(angle(degrees), direction(degrees))
+    :unstable => :warning(:unstable)
+    :capsizes => :warning(:capsizes)
+    :sinks => :warning(:sinks)
+  }
+}
+
 // One moment of a lift. Only `reading_at` can make one.
 pub type Reading {
   pub readonly place: Place,
@@ -80,12 +89,7 @@ pub fn reading_at(plan: Plan, progress: Progress) -> Reading {
     rest,
     breach,
     foul: if is_out and breach is none { fouled(ship, loading) } else { none },
-    headline: match rest {
-      :leans(degrees) => :angle(angle(degrees), direction(degrees))
-      :unstable => :warning(:unstable)
-      :capsizes => :warning(:capsizes)
-      :sinks => :warning(:sinks)
-    },
+    headline: headline_for(rest),
     total_weight: kilograms(loading.kg),
   }
 }

@@ -1,5 +1,5 @@
 import test_tabs { css, open_tab, role }
-import ./screen { angle_shown, enter, figures }
+import ./screen { angle_shown, enter, figures, gauges, suggestion }
 
 with test_tabs
 
@@ -130,11 +130,22 @@ test "work that was saved without marks opens as it was, and is unmarked until S
   expect tab.is_checked("One piece: Digger")
 }
 
+test "work from before the pump opens with 15,000 kg per boat, no order and no tanks chosen" {
+  tab = open_tab("/")
+  tab.store(:local, "work", unmarked_work.replace("counterweight", "island_call"))
+  tab.reload()
+  expect suggestion(tab)[0] == "16,236 kg" and gauges(tab)[1] == "40% · 19,188 kg"
+  expect ["Load per boat", "Pump from", "Pump to"].map(field => tab.value(field))
+    == ["15000", "", ""]
+  expect tab.is_visible("There's nothing to go ashore.")
+}
+
 test "saved work that breaks a rule gives way to the first exercise" {
   tab = open_tab("/")
   tab.click("Deep laden")
   text = tab.stored(:local, "work") else panic("it was saved")
-  (good, bad) = each((`"chosen":0`, `"chosen":9`), (`"fill":55`, `"fill":155`))
+  (good, bad) =
+    each((`"chosen":0`, `"chosen":9`), (`"fill":55`, `"fill":155`), (`"from":2`, `"from":3`))
   tab.store(:local, "work", text.replace(good, bad))
   tab.reload()
   expect figures(tab)[0] == "817,680 kg"

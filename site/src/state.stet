@@ -1,5 +1,7 @@
 // What the page knows, and what follows from it.
 import ./advice { obstacle }
+import ./call { plan_call }
+import ./choice { set_up_the_next }
 import ./exercises { Exercise }
 import ./reading { offer_for, reading_at, take_the_offer }
 import ./saved
@@ -15,6 +17,8 @@ live limits = @plan.limits
 pub live offer = offer_for(@job, @limits)
 pub live best = @offer.advice
 pub live objection = obstacle(@job, @limits, @lift_kg)
+
+pub live call = plan_call(@plan)
 
 // These describe the moment of the lift that's being shown.
 pub live shown = reading_at(@plan, @progress)
@@ -40,6 +44,11 @@ pub fn start_over() {
 pub fn lift_the_heaviest() {
   saved.change(it => take_the_offer(edit it))
   jump_to(Step.swung_out.progress)
+}
+
+pub fn set_up_the_next_lift() {
+  saved.change(it => set_up_the_next(edit it))
+  jump_to(Step.stowed.progress)
 }
 
 // The landed cargo leaves for good, and the next lift starts from what remains.

@@ -1,0 +1,75 @@
+.call {
+  display: grid;
+  grid-template-columns: minmax(0, 1fr);
+  gap: 0.7rem;
+  padding: 0.9rem 1.1rem 1rem;
+  --background: var(--card);
+  border: 1px solid var(--border);
+  border-radius: 14px;
+  background: var(--card);
+  font-size: 0.875rem;
+
+  h2 {
+    margin: 0;
+    font: 700 1.2rem var(--font-heading);
+  }
+}
+
+.call-controls {
+  display: grid;
+  grid-template-columns: minmax(0, 1fr) auto;
+  gap: 0.6rem;
+  align-items: end;
+}
+
+.totals {
+  display: flex;
+  flex-wrap: wrap;
+  gap: 0.25rem 1.75rem;
+  margin: 0;
+
+  dt {
+    color: var(--muted-foreground);
+  }
+
+  dd {
+    margin: 0;
+    font-size: 1rem;
+    font-variant-numeric: tabular-nums;
+    font-weight: 600;
+  }
+}
+
+/* Each card has its lift on top, and her two angles side by side below. */
+.call :global(tbody tr) {
+  grid-template-columns: repeat(2, minmax(0, 1fr));
+  row-gap: 0.15rem;
+  padding-block: 0.5rem;
+}
+
+.entry, .pumping {
+  display: block;
+  overflow-wrap: anywhere;
+  white-space: normal;
+}
+
+.pumping {
+  color: var(--liquid);
+  font-weight: 400;
+}
+
+.ending {
+  margin: 0;
+  font-weight: 600;
+}
+
+.leftovers {
+  margin: -0.4rem 0 0;
+  padding: 0;
+  list-style: none;
+  overflow-wrap: anywhere;
+
+  b {
+    color: var(--poor);
+  }
+}

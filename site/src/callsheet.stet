@@ -1,0 +1,132 @@
+// The plan for the whole call: its lifts, their totals, and whatever it has to leave aboard.
+import fields { Fields }
+import extra/data_table
+import ./call { Call, Row, most_lifts }
+import ./field { NumberField }
+import ./heel { Heel }
+import ./planner { consequence }
+import ./reading { headline_for }
+import ./saved
+import ./ship { Ship }
+import ./state
+import ./words { kilograms }
+
+pub view CallSheet() {
+  <section class="call" aria-label="The plan">
+    <h2>"The plan for this call"</h2>
+    <CallControls/>
+    <Outcome call={state.call} ship={state.job.ship}/>
+  </section>
+}
+
+// They're apart from the plan itself, since they alone here may change what's saved.
+pub view CallControls() {
+  <div class="call-controls">
+    <NumberField
+      label="Load per boat"
+      unit="kg"
+      number={state.plan.boat_kg}
+      on.change={saved.change(it => it.boat_kg = value)}
+    />
+    <button disabled={state.call.rows.is_empty()} on.click={state.set_up_the_next_lift()}>
+      "Set up the next lift"
+    </button>
+  </div>
+}
+
+view Outcome(call: Call, ship: Ship) {
+  is_filled = call.left.all(left => left.kg == 0)
+
+  if is_filled and call.rows.is_empty() {
+    <p class="ending">"There's nothing to go ashore."</p>
+    <p class="hint">"To plan a call, give a lot a weight to go ashore, under Cargo."</p>
+    return
+  }
+
+  <dl class="totals">
+    <div><dt>"Lifts"</dt><dd>"{call.rows.size}"</dd></div>
+    <div><dt>"Landed"</dt><dd>{kilograms(call.landed_kg())}</dd></div>
+    <div><dt>"Pumped"</dt><dd>{kilograms(call.pumped_kg())}</dd></div>
+  </dl>
+  if is_filled {
+    <p class="ending">"The plan fills the order."</p>
+  } else {
+    <Leftovers call={call} ship={ship}/>
+  }
+  if not call.rows.is_empty() { <Lifts rows={call.rows} ship={ship}/> }
+}
+
+view Leftovers(call: Call, ship: Ship) {
+  <p class="ending">
+    if call.rows.size == most_lifts {
+      "The plan stops at {most_lifts} lifts."
+    } else {
+      "The plan stops, since no next lift can be made."
+    }
+  </p>
+  <ul class="leftovers">
+    for i, left in call.left key i {
+      if left.kg == 0 { continue }
+      <li>
+        <b>"{kilograms(left.kg)} of {ship.lots[i].name} is left."</b>
+        if left.obstacle is some(found) {
+          " On its next lift, without further pumping, {consequence(found)}."
+        }
+      </li>
+    }
+  </ul>
+}
+
+data Line is Fields {
+  number: Int,
+  pumping: Text,
+  load: Text,
+  at_full_reach: Text,
+  once_landed: Text,
+}
+
+const headings = [
+  ("load", "Lift"),
+  ("at_full_reach", "At full reach"),
+  ("once_landed", "Once landed"),
+]
+
+view Lifts(rows: List<Row>, ship: Ship) {
+  live columns = headings.map(
+    ((field, label)) => data_table.column(field, label, sortable: false, cell_class: "wrap")
+  )
+  live lines = List.filled_by(rows.size, i => line_for(i + 1, rows[i], ship))
+  live one_page = data_table.Query { page_size: most_lifts }
+  live table = data_table.table(@lines, line => "{line.number}", @columns, @one_page)
+
+  <data_table.Table table={@table} label="Planned lifts" class="in-pane">
+    view cell(line, field) {
+      <span class="entry">"{@table.cell_text(line, field)}"</span>
+      if field == "load" and not line.pumping.is_empty() {
+        <span class="pumping">{line.pumping}</span>
+      }
+    }
+  </data_table.Table>
+}
+
+fn line_for(number: Int, row: Row, ship: Ship) -> Line {
+  (lift, tanks) = (row.lift, ship.tanks)
+  Line {
+    number,
+    pumping: match lift.pumping {
+      some(first) =>
+        "First pump {kilograms(first.kg)} from {tanks[first.from].name} to {tanks[first.to].name}."
+      none => ""
+    },
+    load: "Lift {number}: {kilograms(lift.kg)} of {ship.lots[lift.lot].name}",
+    at_full_reach: lean(row.at_full_reach),
+    once_landed: lean(row.once_landed),
+  }
+}
+
+fn lean(rest: Heel) -> Text {
+  match headline_for(rest) {
+    :angle(figure, side) => "{figure} {side}"
+    :warning(peril) => peril.title
+  }
+}

@@ -1,0 +1,176 @@
+import test_tabs { BrowserTab, css, open_tab, role, wait }
+import ./screen { angle_shown, cautions, enter, figures, gauges, suggestion }
+
+with test_tabs
+
+fn totals(tab: BrowserTab) -> List<Text> { tab.texts(css(".totals dd")) }
+fn ending(tab: BrowserTab) -> List<Text> { tab.texts(css(".ending, .leftovers li")) }
+fn loads(tab: BrowserTab) -> List<Text> { tab.texts(css(".call td:first-child .entry")) }
+
+// Its lift, any pumping, and her angle at full reach and once landed.
+fn row(tab: BrowserTab, number: Int) -> List<Text> {
+  tab.texts(css(".call tbody tr:nth-of-type({number}) :is(.entry, .pumping)"))
+}
+
+fn order(tab: BrowserTab, lot: Str, kg: Str) {
+  tab.click(role(:tab, "Cargo"))
+  enter(tab, "To go ashore of {lot}", kg)
+  tab.click(role(:tab, "Tanks"))
+}
+
+fn send_the_boat(tab: BrowserTab) {
+  tab.type("Stage of the lift", "400")
+  tab.click("Send the boat ashore")
+}
+
+fn to_port(kg: Str) -> Text { "First pump {kg} kg from Starboard ballast to Port ballast." }
+fn to_starboard(kg: Str) -> Text { "First pump {kg} kg from Port ballast to Starboard ballast." }
+
+fn too_far(cement_kg: Str, when: Str) -> List<Text> {
+  [
+    "The plan stops, since no next lift can be made.",
+    "{cement_kg} kg of Cement is left. On its next lift, without further pumping, she'd lean past your angle {when}.",
+  ]
+}
+
+test "Island call's order takes eleven lifts and one pumping" {
+  tab = open_tab("/")
+  expect totals(tab) == ["11", "160,000 kg", "1,920 kg"]
+    and ending(tab) == ["The plan fills the order."]
+  expect row(tab, 1)
+    == ["Lift 1: 15,000 kg of Cement", to_port("1,920"), "4.9° to starboard", "1.9° to port"]
+  lots = [
+    "Cement", "Cement", "Cement", "Rice", "Cement", "Rice", "Cement", "Rice", "Cement", "Rice",
+  ]
+  expect loads(tab)
+    == List.filled_by(10, i => "Lift {i + 1}: 15,000 kg of {lots[i]}")
+      + ["Lift 11: 10,000 kg of Cement"]
+}
+
+test "setting up a lift does its pumping and shows it stowed, and is one step for Undo" {
+  tab = open_tab("/")
+  tab.type("Lift from", "Timber")
+  tab.click("Set up the next lift")
+  expect gauges(tab)[1..] == ["39% · 18,710 kg", "31% · 14,870 kg"]
+  expect ["Lift from", "Weight to lift", "Stage of the lift"].map(field => tab.value(field))
+    == ["0", "15000", "0"]
+  expect row(tab, 1) == ["Lift 1: 15,000 kg of Cement", "4.9° to starboard", "1.9° to port"]
+  tab.click("Undo")
+  expect gauges(tab)[1..] == ["35% · 16,790 kg", "35% · 16,790 kg"] and totals(tab)[2] == "1,920 kg"
+  expect (tab.value("Lift from"), tab.value("Weight to lift")) == ("2", "10000")
+}
+
+test "each lift goes as its row says, until there's nothing to go ashore" {
+  set_time_limit(2m)
+  tab = open_tab("/")
+  angles = tab.texts(css(".call td + td .entry"))
+  tab.click(role(:tab, "Cargo"))
+  for done in 0..11 {
+    expect tab.texts(css(".call td + td .entry")) == angles[2 * done..]
+    tab.click("Set up the next lift")
+    for i, progress in ["200", "400"] {
+      tab.type("Stage of the lift", progress)
+      expect angle_shown(tab) == [angles[2 * done + i]] and cautions(tab) == []
+    }
+
+    tab.click("Send the boat ashore")
+    if done == 0 {
+      expect tab.value("To go ashore of Cement") == "85000" and loads(tab).size == 10
+    }
+  }
+
+  expect figures(tab)[0] == "657,680 kg" and angle_shown(tab) == ["3.9° to port"]
+  expect ending(tab) == ["There's nothing to go ashore."]
+    and tab.is_disabled("Set up the next lift")
+}
+
+test "an order that can't be filled says what's left and why, and a reload keeps it" {
+  tab = open_tab("/")
+  order(tab, "Cement", "200000")
+  order(tab, "Rice", "0")
+  expect totals(tab) == ["9", "135,000 kg", "19,200 kg"]
+    and row(tab, 2).size + row(tab, 3).size == 6
+  expect tab.texts(css(".pumping"))
+    == [to_port("1,920")]
+      + ["1,440", "2,880", "3,360", "2,880", "3,360", "3,360"].map(kg => to_starboard(kg))
+  expect ending(tab) == too_far("45,000", "as it leaves the stow")
+
+  tab.type("Pump from", "No tank")
+  tab.type("Pump to", "No tank")
+  expect totals(tab) == ["0", "0 kg", "0 kg"] and ending(tab) == too_far("180,000", "at full reach")
+  expect tab.is_disabled("Set up the next lift")
+
+  enter(tab, "Load per boat", "10000")
+  tab.reload()
+  expect totals(tab) == ["6", "60,000 kg", "0 kg"]
+    and ending(tab)[1].starts_with("120,000 kg of Cement")
+}
+
+test "any order for the digger sends all of it, whatever the load per boat" {
+  tab = open_tab("/")
+  tab.click("Counterweight")
+  expect ending(tab) == ["There's nothing to go ashore."]
+  order(tab, "Digger", "1")
+  expect totals(tab) == ["1", "22,000 kg", "7,200 kg"]
+  expect row(tab, 1)
+    == ["Lift 1: 22,000 kg of Digger", to_port("7,200"), "4.9° to starboard", "3.9° to port"]
+  tab.click("Set up the next lift")
+  send_the_boat(tab)
+  expect figures(tab)[0] == "759,680 kg" and ending(tab) == ["There's nothing to go ashore."]
+}
+
+test "a whole tank is pumped across, unless she lacks the GM while both are slack" {
+  tab = open_tab("/")
+  tab.click("Slack tanks")
+  tab.click("Edit Coconut oil")
+  tab.type("Liquid in Coconut oil", "Fresh water")
+  tab.type("Fill of Coconut oil", "100")
+  tab.type("Fill of Drinking water", "0")
+  tab.type("Pump from", "Drinking water")
+  tab.type("Pump to", "Coconut oil")
+  order(tab, "Cement", "13500")
+  expect totals(tab) == ["1", "13,500 kg", "61,600 kg"]
+  expect row(tab, 1)[1] == "First pump 61,600 kg from Coconut oil to Drinking water."
+
+  tab.click(role(:tab, "Limits"))
+  enter(tab, "Least GM", "0.60")
+  expect totals(tab)[0] == "0" and ending(tab) == too_far("13,500", "at full reach")
+}
+
+test "the plan stops at a hundred lifts, and the suggestion takes no notice" {
+  tab = open_tab("/")
+  enter(tab, "Load per boat", "99")
+  expect tab.is_visible("Enter 100 to 500,000 whole kilograms. It's still 15000.")
+  enter(tab, "Load per boat", "100")
+  wait(1s)
+  expect loads(tab) == List.filled_by(100, i => "Lift {i + 1}: 100 kg of Cement")
+  expect ending(tab) == [
+    "The plan stops at 100 lifts.",
+    "90,000 kg of Cement is left.",
+    "60,000 kg of Rice is left.",
+  ]
+  expect suggestion(tab)[0] == "13,390 kg"
+}
+
+test "an order that takes just a hundred lifts is filled" {
+  tab = open_tab("/")
+  enter(tab, "Load per boat", "1600")
+  order(tab, "Cement", "80000")
+  order(tab, "Rice", "80000")
+  wait(1s)
+  expect totals(tab)[..2] == ["100", "160,000 kg"] and ending(tab) == ["The plan fills the order."]
+}
+
+test "the plan fits a phone, even with long names" {
+  tab = open_tab("/")
+  tab.resize(320, 700)
+  tab.click("Edit Port ballast")
+  enter(tab, "Name of Port ballast", "W".repeat(30))
+  tab.click(role(:tab, "Cargo"))
+  enter(tab, "To go ashore of Cement", "200000")
+  enter(tab, "Name of Cement", "M".repeat(30))
+  tab.click(role(:tab, "Tanks"))
+  for part in ["html", ".call", ".call .in-pane", ".pump"] {
+    expect not tab.overflows_horizontally(css(part))
+  }
+}
