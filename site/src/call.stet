@@ -27,6 +27,14 @@ pub data Call { rows: List<Row>, left: List<Leftover> }
 pub fn Call.landed_kg(self) -> Int { @rows.sum(row => row.lift.kg) }
 pub fn Call.pumped_kg(self) -> Int { @rows.sum(row => row.lift.pumped_kg()) }
 
+// Whether it can be planned and drawn within a frame or so. Each row may try every lot that's
+// ordered after each of a hundred pumpings.
+pub fn is_short(plan: Plan) -> Bool {
+  ordered = plan.job.ship.lots.filter(lot => lot.to_go() > 0)
+  boats = ordered.sum(lot => if lot.is_one_piece { 1 } else { lot.to_go().ceil_div(plan.boat_kg) })
+  boats <= 20 and boats * ordered.size <= 60
+}
+
 spec fn planned_kg(rows: [Row], lot: Int) -> Int {
   rows.sum(row => if row.lift.lot == lot { row.lift.kg } else { 0 })
 }

@@ -58,6 +58,11 @@
   font-weight: 400;
 }
 
+/* It holds the place of a long plan, so that the ship beside it doesn't jump up the page. */
+.waiting {
+  min-height: 40rem;
+}
+
 .ending {
   margin: 0;
   font-weight: 600;

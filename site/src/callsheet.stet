@@ -5,6 +5,7 @@ import ./call { Call, Row, most_lifts }
 import ./field { NumberField }
 import ./heel { Heel }
 import ./planner { consequence }
+import ./planning
 import ./reading { headline_for }
 import ./saved
 import ./ship { Ship }
@@ -15,7 +16,11 @@ pub view CallSheet() {
   <section class="call" aria-label="The plan">
     <h2>"The plan for this call"</h2>
     <CallControls/>
-    <Outcome call={state.call} ship={state.job.ship}/>
+    if planning.call is some(call) {
+      <Outcome call={call} ship={state.job.ship}/>
+    } else {
+      <p class="hint waiting" aria-busy="true">"Working out the plan…"</p>
+    }
   </section>
 }
 
@@ -28,7 +33,10 @@ pub view CallControls() {
       number={state.plan.boat_kg}
       on.change={saved.change(it => it.boat_kg = value)}
     />
-    <button disabled={state.call.rows.is_empty()} on.click={state.set_up_the_next_lift()}>
+    <button
+      disabled={planning.call is some(call) and call.rows.is_empty()}
+      on.click={state.set_up_the_next_lift()}
+    >
       "Set up the next lift"
     </button>
   </div>

@@ -161,7 +161,38 @@ test "an order that takes just a hundred lifts is filled" {
   expect totals(tab)[..2] == ["100", "160,000 kg"] and ending(tab) == ["The plan fills the order."]
 }
 
+test "a long plan is never shown for earlier figures, and waits for a slider to rest" {
+  tab = open_tab("/")
+  enter(tab, "Load per boat", "100")
+  wait(1s)
+  expect row(tab, 1) == ["Lift 1: 100 kg of Cement", "0.0° upright", "0.0° upright"]
+  tab.type("Slide the weight", "500")
+  expect totals(tab)[0] == "100"
+
+  // The next change comes before the worker has started, while it's busy, or after it has finished.
+  tab.type("Fill of Port ballast", "40")
+  wait(each(100ms, 155ms, 1s))
+  tab.type("Fill of Port ballast", "60")
+  wait(100ms)
+  expect tab.is_visible("Working out the plan…") and totals(tab) == [] and loads(tab) == []
+  wait(1s)
+  expect row(tab, 1) == ["Lift 1: 100 kg of Cement", "2.2° to port", "2.3° to port"]
+}
+
+test "a lift that's set up before a long plan is ready goes by the present figures" {
+  tab = open_tab("/")
+  enter(tab, "Load per boat", "100")
+  wait(1s)
+  tab.click(role(:tab, "Cargo"))
+  tab.click("Remove Timber")
+  tab.click("Remove Roofing")
+  enter(tab, "To go ashore of Rice", "150000")
+  tab.click("Set up the next lift")
+  expect (tab.value("Lift from"), tab.value("Weight to lift")) == ("1", "100")
+}
+
 test "the plan fits a phone, even with long names" {
+  set_time_limit(2m)
   tab = open_tab("/")
   tab.resize(320, 700)
   tab.click("Edit Port ballast")

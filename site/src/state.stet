@@ -1,6 +1,5 @@
 // What the page knows, and what follows from it.
 import ./advice { obstacle }
-import ./call { plan_call }
 import ./choice { set_up_the_next }
 import ./exercises { Exercise }
 import ./reading { offer_for, reading_at, take_the_offer }
@@ -17,8 +16,6 @@ live limits = @plan.limits
 pub live offer = offer_for(@job, @limits)
 pub live best = @offer.advice
 pub live objection = obstacle(@job, @limits, @lift_kg)
-
-pub live call = plan_call(@plan)
 
 // These describe the moment of the lift that's being shown.
 pub live shown = reading_at(@plan, @progress)

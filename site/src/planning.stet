@@ -1,0 +1,40 @@
+// Keeps the plan for the call in step with what's entered, without holding up a slider.
+import worker
+import ./call { Call, is_short, plan_call }
+import ./loading { Job }
+import ./plan { Plan }
+import ./saved
+
+// All that the call depends on, so that sliding the weight to lift doesn't plan it again.
+live given = Plan {
+  ..saved.plan,
+  job: Job { ..saved.plan.job, chosen: 0 },
+  asked_kg: 0,
+  typed_for_pump: "",
+}
+
+data WorkedOut { given: Plan, call: Call }
+
+var latest: WorkedOut? = none
+
+// It's none while a long one is being worked out, so it's never that of earlier figures.
+pub live call: Call? = if is_short(@given) {
+  plan_call(@given)
+} else if @latest is some(done) and done.given == @given {
+  done.call
+} else {
+  none
+}
+
+task work_out_a_long_call {
+  run while @call is none
+  restart on @given
+
+  // A slider that's still moving would only make it start again.
+  await sleep(150ms)
+  plan = @given
+
+  // If the worker can't be loaded, the page does the work itself.
+  found = await worker.run(() => plan_call(plan))
+  @latest = WorkedOut { given: plan, call: found else plan_call(plan) }
+}
