@@ -9,13 +9,20 @@ import ./ship { Kilograms }
 
 pub const most_lifts = 100
 
-// `before` is how the earlier rows leave her. Only this file can make a row.
+// One lift, with how she is `before` it and `after` it. Only this file can make a row.
 pub type Row {
   before: ProofOnly<Plan>,
+  after: ProofOnly<Plan>,
   pub readonly lift: Lift,
   pub readonly at_full_reach: Heel,
   pub readonly once_landed: Heel,
 }
+  // It's what "Set up the next lift" would do, and it's allowed once its pumping is done.
+  claim next_lift(@before) == some(@lift) and is_possible(@before, @lift)
+  claim is_allowed(set_up(@before, @lift).job, @before.limits, @lift.kg)
+  claim @after == followed(@before, @lift)
+  // The harm: no kilogram of that pumping leaves her unstable, or her deck edge under water.
+  claim if @lift.pumping is some(transfer) { is_harmless(@before.job.ship, transfer) }
 
 // What a lot still has to go. Unless the plan is full, the `obstacle` is what stands in the way of
 // its next lift without further pumping.
@@ -39,37 +46,70 @@ spec fn planned_kg(rows: [Row], lot: Int) -> Int {
   rows.sum(row => if row.lift.lot == lot { row.lift.kg } else { 0 })
 }
 
+// How these rows leave her.
+spec fn outcome(start: Plan, rows: [Row]) -> Plan {
+  if rows.last() is some(row) { row.after } else { start }
+}
+
 pub fn plan_call(start: Plan) -> Call {
+  // Each row starts from where the earlier ones leave her, so its own claims are about that ship.
+  claim every i, row in result.rows { row.before == outcome(start, result.rows[..i]) }
+
   // For each lot, the planned lifts and what's left add up to its order.
   claim result.left.size == start.job.ship.lots.size
   claim every i, lot in start.job.ship.lots {
     planned_kg(result.rows, i) + result.left[i].kg == lot.to_go()
   }
 
+  // It stops only when it's full, or no lift can be made.
+  claim result.rows.size <= 100
+  claim result.rows.size == 100
+    or every lift: Lift { not is_possible(outcome(start, result.rows), lift) }
+
   var plan = start, rows = List<Row>()
   while rows.size < most_lifts {
-    lift = next_lift(plan) else break
-    rows.push(row_for(plan, lift))
-    plan = followed(plan, lift)
+    invariant rows.size <= most_lifts and plan == outcome(start, rows)
+    invariant every i, row in rows { row.before == outcome(start, rows[..i]) }
+    invariant plan.job.ship.lots.size == start.job.ship.lots.size
+    invariant every i, lot in start.job.ship.lots {
+      planned_kg(rows, i) + plan.job.ship.lots[i].to_go() == lot.to_go()
+    }
+
+    row = take_a_turn(edit plan) else break
+    rows.push(row)
   }
 
   is_full = rows.size == most_lifts
   Call { rows, left: List.filled_by(plan.job.ship.lots.size, lot => leftover(plan, lot, is_full)) }
 }
 
-fn row_for(plan: Plan, lift: Lift) -> Row {
-  proved require is_possible(plan, lift)
+// Makes the next lift, if there is one, by the same code as the page's buttons.
+fn take_a_turn(edit plan: Plan) -> Row? {
+  claim plan.job.ship.lots.size == (old plan).job.ship.lots.size
+  claim match result {
+    some(row) => row.before == old plan
+      and row.after == plan
+      and every i, lot in (old plan).job.ship.lots {
+        plan.job.ship.lots[i].to_go()
+          == lot.to_go() - (if row.lift.lot == i { row.lift.kg } else { 0 })
+      }
+    none => plan == old plan and every lift: Lift { not is_possible(plan, lift) }
+  }
 
+  lift = try next_lift(plan)
+  spec before = plan
   job = set_up(plan, lift).job
+  plan = followed(plan, lift)
   Row {
-    before: proof_only(plan),
+    before: proof_only(before),
+    after: proof_only(plan),
     lift,
     at_full_reach: heel_of(job.ship, job.loading(lift.kg, :hanging(job.ship.tip_offset()))),
     once_landed: heel_of(job.ship, job.loading(lift.kg, :landed)),
   }
 }
 
-// The lift is set up and its boat sent ashore, by the same code as the page's buttons.
+// The lift is set up, and its boat is sent ashore.
 fn followed(take plan: Plan, lift: Lift) -> Plan {
   proved require is_possible(plan, lift)
 
@@ -80,6 +120,7 @@ fn followed(take plan: Plan, lift: Lift) -> Plan {
 
 fn leftover(plan: Plan, lot: Int, is_full: Bool) -> Leftover {
   require 0 <= lot < plan.job.ship.lots.size
+  claim result.kg == plan.job.ship.lots[lot].to_go()
 
   kg = plan.job.ship.lots[lot].to_go()
   if kg == 0 or is_full { return Leftover { kg, obstacle: none } }

@@ -1,7 +1,7 @@
 // Chooses the next lift of an order, and the pumping that it needs first.
 import ./advice { is_allowed, obstacle }
 import ./ballast { is_harmless, is_safe_to_pump, may_pump, transfers }
-import ./loading { Job }
+import ./loading { Job, total_kg }
 import ./plan { Plan }
 import ./pump { Transfer, can_pump, pumped }
 import ./ship { Kilograms, Ship }
@@ -65,7 +65,16 @@ pub fn next_lift(plan: Plan) -> Lift? {
 
   if best_after(plan, none) is some(lift) { return lift }
   var best: Lift? = none
-  for transfer in transfers(plan.job.ship, plan.pump) {
+  choices = transfers(plan.job.ship, plan.pump)
+  for at, transfer in choices {
+    invariant if best is some(found) { is_possible(plan, found) }
+    invariant if best?.pumping is some(first) { is_harmless(plan.job.ship, first) }
+    invariant every other: Lift {
+      if is_possible(plan, other) and other.pumping is some(first) and choices[..at].has(first) {
+        not beats(plan, other, best)
+      }
+    }
+
     if best is some(found) and found.pumped_kg() < transfer.kg { continue }
     lift = best_after(plan, transfer) else continue
     if beats(plan, lift, best) and is_safe_to_pump(plan.job.ship, plan.limits, transfer) {
@@ -85,6 +94,14 @@ fn best_after(plan: Plan, pumping: Transfer?) -> Lift? {
 
   var job = Job { ship: after(plan.job.ship, pumping), chosen: 0 }, best: Lift? = none
   for lot in 0..plan.job.ship.lots.size {
+    invariant job.ship == after(plan.job.ship, pumping)
+    invariant if best is some(found) { found.pumping == pumping and can_lift(plan, found) }
+    invariant every other: Lift {
+      if other.lot < lot and other.pumping == pumping and can_lift(plan, other) {
+        not beats(plan, other, best)
+      }
+    }
+
     lift = Lift { pumping, lot, kg: next_kg(plan, lot) }
     job.chosen = lot
     if lift.kg > 0 and beats(plan, lift, best) and obstacle(job, plan.limits, lift.kg) is none {
@@ -109,6 +126,7 @@ pub fn set_up(take plan: Plan, lift: Lift) -> Plan {
 
 // What "Set up the next lift" does.
 pub fn set_up_the_next(edit plan: Plan) {
+  claim total_kg(plan.job.ship) == total_kg((old plan).job.ship)
   claim match next_lift(old plan) {
     some(lift) => plan.job.chosen == lift.lot
       and plan.lift_kg() == lift.kg

@@ -349,6 +349,14 @@ pub fn is_deck_dry(hull: Hull, loading: Loading) -> Bool {
   slope >= 0 and stiff > 0 and loading.moment_across.abs() <= righting_moment(stiff, walls, slope)
 }
 
+// At the same weight, more stiffness, less free surface and a smaller heeling moment keep it dry.
+pub proof fn is_dry_if_easier(hull: Hull, hard: Condition, easy: Condition) {
+  require keeps_deck_dry(hull, hard), easy.kg == hard.kg, easy.slosh <= hard.slosh
+  require easy.stiffness >= hard.stiffness
+  require max(easy.heeling, -easy.heeling) <= max(hard.heeling, -hard.heeling)
+  claim keeps_deck_dry(hull, easy)
+}
+
 // She's within the limits, but for a millionth of slope, which is at most 0.015 mm at her side.
 // Between two loadings that are right on a limit, a whole number of millionths may not fit.
 pub spec fn is_all_but_within(hull: Hull, condition: Condition, limits: Limits) -> Bool {
