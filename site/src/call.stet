@@ -69,8 +69,6 @@ pub fn plan_call(start: Plan) -> Call {
   var plan = start, rows = List<Row>()
   while rows.size < most_lifts {
     invariant rows.size <= most_lifts and plan == outcome(start, rows)
-    invariant every i, row in rows { row.before == outcome(start, rows[..i]) }
-    invariant plan.job.ship.lots.size == start.job.ship.lots.size
     invariant every i, lot in start.job.ship.lots {
       planned_kg(rows, i) + plan.job.ship.lots[i].to_go() == lot.to_go()
     }

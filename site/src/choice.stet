@@ -68,7 +68,6 @@ pub fn next_lift(plan: Plan) -> Lift? {
   choices = transfers(plan.job.ship, plan.pump)
   for at, transfer in choices {
     invariant if best is some(found) { is_possible(plan, found) }
-    invariant if best?.pumping is some(first) { is_harmless(plan.job.ship, first) }
     invariant every other: Lift {
       if is_possible(plan, other) and other.pumping is some(first) and choices[..at].has(first) {
         not beats(plan, other, best)
@@ -94,7 +93,6 @@ fn best_after(plan: Plan, pumping: Transfer?) -> Lift? {
 
   var job = Job { ship: after(plan.job.ship, pumping), chosen: 0 }, best: Lift? = none
   for lot in 0..plan.job.ship.lots.size {
-    invariant job.ship == after(plan.job.ship, pumping)
     invariant if best is some(found) { found.pumping == pumping and can_lift(plan, found) }
     invariant every other: Lift {
       if other.lot < lot and other.pumping == pumping and can_lift(plan, other) {

@@ -138,6 +138,9 @@ proof fn rests_to_starboard(job: Job, limits: Limits, kg: Int, taken: Int, slope
     rests_by(hull, now, limits, slope)
   } else {
     less = min(slope_worth(hull, taken), slope)
+
+    // Nothing aboard is below her keel.
+    prove total_moment_up(job.ship) >= job.lot().kg * job.lot().height.units
     easing_costs_little(hull, now, slope, less, taken)
 
     // What the boat has taken makes up for that, both by stiffening her and by heeling her less.
