@@ -113,6 +113,7 @@ fn best_after(plan: Plan, pumping: Transfer?) -> Lift? {
 // Does the lift's pumping, and chooses its lot and weight.
 pub fn set_up(take plan: Plan, lift: Lift) -> Plan {
   proved require is_possible(plan, lift)
+  claim result.job == Job { ship: after(plan.job.ship, lift.pumping), chosen: lift.lot }
   claim result.lift_kg() == lift.kg and is_allowed(result.job, result.limits, lift.kg)
 
   Plan {
@@ -126,7 +127,7 @@ pub fn set_up(take plan: Plan, lift: Lift) -> Plan {
 pub fn set_up_the_next(edit plan: Plan) {
   claim total_kg(plan.job.ship) == total_kg((old plan).job.ship)
   claim match next_lift(old plan) {
-    some(lift) => plan.job.chosen == lift.lot
+    some(lift) => plan == set_up(old plan, lift)
       and plan.lift_kg() == lift.kg
       and is_allowed(plan.job, plan.limits, lift.kg)
     none => plan == old plan

@@ -41,6 +41,9 @@ pub fn Plan.pump_by_hand(edit self, kg: Int) -> Refusal? {
   claim total_kg(@job.ship) == total_kg(old @job.ship)
   claim result == (old @pump).refusal(old @job.ship, kg)
   claim result is none or self == old self
+  claim if result is none and old @pump.from is some(from) and old @pump.to is some(to) {
+    @job.ship == pumped(old @job.ship, Transfer { from, to, kg })
+  }
 
   refusal = @pump.refusal(@job.ship, kg)
   if refusal is none and @pump.from is some(from) and @pump.to is some(to) {
