@@ -56,8 +56,3 @@
 .fields.weighed {
   grid-template-columns: 1.35fr 1fr 1fr;
 }
-
-.order > label:last-child {
-  align-self: end;
-  margin-bottom: 0.5rem;
-}

@@ -18,6 +18,7 @@ pub view CargoEditor() {
   <button on.click={saved.change(it => it.add_lot())}><Icon name={icons.plus}/>"Add cargo"</button>
   <p class="hint">"Heights are to the middle of the cargo, from the keel. Port is minus."</p>
   <p class="hint">"An order for more than is aboard, or for any of a piece, means all of it."</p>
+  <p class="hint">"At 1 kg per pack, a lot is loose. A piece ignores its weight per pack."</p>
 }
 
 view LotEditor(index: Int, lot: Lot) {
@@ -56,13 +57,20 @@ view LotEditor(index: Int, lot: Lot) {
         on.change={change(it => it.offset = value)}
       />
     </div>
-    <div class="fields order">
+    <div class="fields">
       <NumberField
         label="To go ashore"
         owner={lot.name}
         unit="kg"
         number={lot.ordered_kg}
         on.change={change(it => it.ordered_kg = value)}
+      />
+      <NumberField
+        label="Weight per pack"
+        owner={lot.name}
+        unit="kg"
+        number={lot.pack_kg}
+        on.change={change(it => it.pack_kg = value)}
       />
       <label>
         <input

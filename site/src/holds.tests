@@ -1,4 +1,5 @@
 import test_tabs { BrowserTab, css, open_tab, role }
+import ./exercises { Exercise }
 import ./screen { angle_shown, cautions, enter, figures, suggestion }
 
 with test_tabs
@@ -51,6 +52,30 @@ test "any lot can be marked as one piece, which changes no weight, and a new one
   tab.click("One piece: Rice")
   expect names.filter(name => tab.is_checked("One piece: {name}")) == ["Rice"]
   expect figures(tab) == before
+}
+
+test "every exercise's lots start loose, and so does a new one" {
+  exercise = Exercise.all[each(0..Exercise.all.size)]
+  tab = open_cargo()
+  tab.click(exercise.title)
+  tab.click("Add cargo")
+  expect tab.texts(css(".lift option")).map(name => tab.value("Weight per pack of {name}"))
+    == List.filled(exercise.plan().job.ship.lots.size + 1, Text("1"))
+}
+
+test "a weight per pack is from 1 to 500,000 whole kilograms, and any other changes nothing" {
+  tab = open_cargo()
+  (typed, why) = each(
+    ("0", "Enter 1 to 500,000 whole kilograms."),
+    ("1.5", "Enter a whole number."),
+    ("500,001", "Enter 1 to 500,000 whole kilograms."),
+  )
+  enter(tab, "Weight per pack of Cement", typed)
+  expect tab.is_visible("{why} It's still 1.") and tab.is_disabled("Undo")
+  expect suggestion(tab)
+    == ["13,390 kg", "With any more, she'd lean past your angle at full reach."]
+  enter(tab, "Weight per pack of Cement", "500,000")
+  expect ["Cement", "Rice"].map(name => tab.value("Weight per pack of {name}")) == ["500000", "1"]
 }
 
 test "every boat takes its load off that lot's order, down to 0" {

@@ -140,12 +140,35 @@ test "work from before the pump opens with 15,000 kg per boat, no order and no t
   expect tab.is_visible("There's nothing to go ashore.")
 }
 
+// Island call, with 16,000 kg per boat and the port tank at 37%, from before lots had packs. The
+// figures below are what that page showed for it.
+const unpacked_work = `{"exercise":"island_call","plan":{"job":{"ship":{"hull":{"length":42.00,"beam":9.00,"depth":4.20,"kg":310000,"centre":3.30},"crane":{"reach":4.00,"height":6.50,"rating":30000},"lots":[{"name":"Cement","kg":180000,"height":1.90,"offset":1.60,"is_one_piece":false,"ordered_kg":100000},{"name":"Rice","kg":180000,"height":1.90,"offset":-1.60,"is_one_piece":false,"ordered_kg":60000},{"name":"Timber","kg":40000,"height":4.70,"offset":2.90,"is_one_piece":false,"ordered_kg":0},{"name":"Roofing","kg":40000,"height":4.70,"offset":-2.90,"is_one_piece":false,"ordered_kg":0}],"tanks":[{"name":"Drinking water","liquid":"fresh_water","fill":55,"length":10.00,"width":6.20,"height":1.00,"floor":0.00,"offset":0.00,"bays":1},{"name":"Port ballast","liquid":"sea_water","fill":37,"length":12.00,"width":1.30,"height":3.00,"floor":0.00,"offset":-3.85,"bays":1},{"name":"Starboard ballast","liquid":"sea_water","fill":35,"length":12.00,"width":1.30,"height":3.00,"floor":0.00,"offset":3.85,"bays":1}]},"chosen":0},"limits":{"heel":5.0,"freeboard":0.30,"gm":0.15},"asked_kg":10000,"boat_kg":16000,"pump":{"from":2,"to":1},"typed_for_pump":""},"set_aside":[]}`
+
+test "work from before packs opens loose, with the suggestion and the plan that it had" {
+  tab = open_tab("/")
+  tab.store(:local, "work", unpacked_work)
+  tab.reload()
+  expect suggestion(tab)
+    == ["13,882 kg", "With any more, she'd lean past your angle at full reach."]
+  expect tab.texts(css(".totals dd")) == ["11", "160,000 kg", "3,840 kg"]
+  lots = ["Cement", "Cement", "Cement", "Rice", "Cement", "Rice", "Cement", "Rice", "Cement"]
+  expect tab.texts(css(".call td:first-child .entry"))
+    == List.filled_by(9, i => "Lift {i + 1}: 16,000 kg of {lots[i]}")
+      + ["Lift 10: 12,000 kg of Rice", "Lift 11: 4,000 kg of Cement"]
+  tab.click(role(:tab, "Cargo"))
+  expect tab.value("Weight per pack of Cement") == "1"
+}
+
 test "saved work that breaks a rule gives way to the first exercise" {
   tab = open_tab("/")
   tab.click("Deep laden")
   text = tab.stored(:local, "work") else panic("it was saved")
-  (good, bad) =
-    each((`"chosen":0`, `"chosen":9`), (`"fill":55`, `"fill":155`), (`"from":2`, `"from":3`))
+  (good, bad) = each(
+    (`"chosen":0`, `"chosen":9`),
+    (`"fill":55`, `"fill":155`),
+    (`"from":2`, `"from":3`),
+    (`"pack_kg":1`, `"pack_kg":0`),
+  )
   tab.store(:local, "work", text.replace(good, bad))
   tab.reload()
   expect figures(tab)[0] == "817,680 kg"

@@ -20,6 +20,7 @@ pub type HullWeight = Int
   where 1000 <= it <= 50_000_000, "Enter 1,000 to 50,000,000 whole kilograms."
 
 pub type Rating = Int where 100 <= it <= 500_000, "Enter 100 to 500,000 whole kilograms."
+pub type PackWeight = Int where 1 <= it <= 500_000, "Enter 1 to 500,000 whole kilograms."
 pub type Percent = Int where 0 <= it <= 100, "Enter 0 to 100 percent."
 pub type Bays = Int where 1 <= it <= 4, "Enter 1 to 4 bays."
 
@@ -38,7 +39,8 @@ pub const sea_density = 1025
 pub data Hull is Json { length: Length, beam: Beam, depth: Depth, kg: HullWeight, centre: Height }
 
 // A lot of cargo, whose centre is `height` above the keel. It can be split to the kilogram, unless
-// it `is_one_piece`. `ordered_kg` is the weight to go ashore, as it was entered.
+// it `is_one_piece`. `ordered_kg` is the weight to go ashore, as it was entered. `pack_kg` is the
+// weight of one bag or pallet, and is 1 if the lot is loose.
 pub data Lot is Json {
   name: Text,
   kg: Kilograms,
@@ -46,6 +48,7 @@ pub data Lot is Json {
   offset: Offset,
   is_one_piece: Bool = false,
   ordered_kg: Kilograms = 0,
+  pack_kg: PackWeight = 1,
 }
 
 // The largest tank that can be entered holds this much sea water.
