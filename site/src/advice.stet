@@ -21,9 +21,9 @@ pub type Obstacle =
   | breach(Stage, Breach)
   | foul(Stage, Clearance)
 
-// The heaviest lift, which is 0 if there's none, and what stands in the way of one kilogram more.
-// For a one-piece lot that can't go, it's what stands in the way of all of it. If part of that
-// could have gone, `excess_kg` is the rest.
+// The heaviest lift that splits no pack, which is 0 if there's none, and what stands in the way of
+// one pack more, or of all of the lot if that's less. For a one-piece lot that can't go, it's what
+// stands in the way of all of it. If part of that could have gone, `excess_kg` is the rest.
 pub data Advice { kg: Kilograms, obstacle: Obstacle, excess_kg: Kilograms? = none }
 
 spec fn can_swing(job: Job, limits: Limits, kg: Int) -> Bool {
@@ -157,14 +157,38 @@ pub fn heaviest_lift(job: Job, limits: Limits) -> Advice {
   claim terminates
   claim result.kg == 0 or is_allowed(job, limits, result.kg)
   claim every heavier: Int {
-    if heavier > result.kg { not is_allowed(job, limits, heavier) }
+    if heavier > result.kg and not job.lot().splits_a_pack(heavier) {
+      not is_allowed(job, limits, heavier)
+    }
   }
 
+  // It's a whole number of packs, or all of the lot.
+  claim result.kg % job.lot().pack_kg == 0 or result.kg == job.lot().kg
+
   spec is_held_back = job.lot().is_one_piece and result.kg < job.lot().kg
-  spec refused = if is_held_back { job.lot().kg } else { result.kg + 1 }
+  spec refused = if result.kg == job.lot().kg {
+    result.kg + 1
+  } else if is_held_back {
+    job.lot().kg
+  } else {
+    min(result.kg + job.lot().pack_kg, job.lot().kg)
+  }
+
   claim obstacle(job, limits, refused) == some(result.obstacle)
 
-  // A piece is too heavy by its weight less what would be suggested unmarked, if anything would.
+  // A loose lot or a piece loses nothing to packs, and a loose lot is refused one kilogram more.
+  claim if job.lot().pack_kg == 1 or job.lot().is_one_piece {
+    every heavier: Int {
+      if heavier > result.kg { not is_allowed(job, limits, heavier) }
+    }
+  }
+
+  claim if job.lot().pack_kg == 1 and not is_held_back {
+    obstacle(job, limits, result.kg + 1) == some(result.obstacle)
+  }
+
+  // A piece is too heavy by its weight less what would be suggested unmarked and loose, if anything
+  // would.
   claim match result.excess_kg {
     some(excess) => is_held_back
       and 0 < excess < job.lot().kg
@@ -207,7 +231,7 @@ pub fn heaviest_lift(job: Job, limits: Limits) -> Advice {
     }
   }
 
-  (lot, most) = (job.lot(), heaviest_unmarked(job, limits))
+  (lot, most) = (job.lot(), heaviest_in_packs(job, limits))
   if lot.is_one_piece and most < lot.kg {
     return Advice {
       kg: 0,
@@ -230,10 +254,8 @@ pub fn heaviest_lift(job: Job, limits: Limits) -> Advice {
     )
   }
 
-  Advice {
-    kg: most,
-    obstacle: obstacle(job, limits, most + 1) else panic("a heavier lift is allowed"),
-  }
+  more = if most == lot.kg { most + 1 } else { min(most + lot.pack(), lot.kg) }
+  Advice { kg: most, obstacle: obstacle(job, limits, more) else panic("a heavier lift is allowed") }
 }
 
 spec fn is_most_unmarked(job: Job, limits: Limits, kg: Int) -> Bool {
@@ -242,14 +264,30 @@ spec fn is_most_unmarked(job: Job, limits: Limits, kg: Int) -> Bool {
   }
 }
 
-// The heaviest lift if the lot could be split, or 0. Its claim shows that the panics above are
-// never reached.
-fn heaviest_unmarked(job: Job, limits: Limits) -> Kilograms {
-  claim is_most_unmarked(job, limits, result)
+// The heaviest lift that splits no pack, or 0. A piece is treated as if it were unmarked and loose.
+// These claims show that the panics above are never reached.
+fn heaviest_in_packs(job: Job, limits: Limits) -> Kilograms {
+  claim result == 0 or is_allowed_unmarked(job, limits, result)
+  claim not job.lot().splits_a_pack(result)
+  claim every heavier: Int {
+    if heavier > result and not job.lot().splits_a_pack(heavier) {
+      not is_allowed_unmarked(job, limits, heavier)
+    }
+  }
 
-  kg = heaviest_landing(job, limits, 1, heaviest_swing(job, limits)) else 0
-  proof if kg > 0 { is_safe_in_between(job, limits, kg) }
-  kg
+  // Rounding down isn't enough, since a lighter load may not be one that can be landed. So the
+  // search goes on from there.
+  var most = heaviest_swing(job, limits)
+  loop {
+    kg = heaviest_landing(job, limits, 1, most) else return 0
+    odd_kg = kg % job.lot().pack()
+    if odd_kg == 0 or kg == job.lot().kg {
+      proof is_safe_in_between(job, limits, kg)
+      return kg
+    }
+
+    most = kg - odd_kg
+  }
 }
 
 // The most that can be taken out to full reach, or 0. Anything lighter can be too, so it bisects.

@@ -1,6 +1,6 @@
-import ./fleet { likely_plan }
+import ./fleet { cramped_plan, likely_plan }
 import ./samples { balanced, coaster, limits }
-import ./ship { Lot }
+import ./ship { Lot, PackWeight }
 
 // With everything stowed, her weight × GM is 1818.33 tonne-metres, and her weight × BM 3416.67.
 const timber = Job { ship: coaster, chosen: 1 }
@@ -117,4 +117,81 @@ test "a piece may go whole though part of it couldn't be landed" {
   wide = Limits { ..limits, heel: 20 }
   expect obstacle(job, wide, 110_000) is not none
   expect heaviest_lift(job, wide) == Advice { kg: 170_000, obstacle: :no_more_cargo }
+}
+
+fn in_packs(take job: Job, pack_kg: PackWeight) -> Job {
+  var packed = job
+  packed.ship.lots[packed.chosen].pack_kg = pack_kg
+  packed
+}
+
+test "a suggestion comes down to whole packs, with the reason against a pack more" {
+  too_far = Obstacle.breach(:full_reach, :heel)
+  for (pack_kg, kg) in [(2, 15_090), (1_000, 15_000), (15_091, 15_091), (15_092, 0)] {
+    expect heaviest_lift(in_packs(timber, pack_kg), limits) == Advice { kg, obstacle: too_far }
+  }
+
+  // It's the angle that stops a kilogram more, but the rating that stops a pack more.
+  var job = in_packs(timber, 7_000)
+  job.ship.crane.rating = 20_999
+  expect heaviest_lift(job, limits) == Advice { kg: 14_000, obstacle: :crane_rating }
+
+  // With less than that pack aboard, it's all of the lot that's asked about.
+  job.ship.lots[1].kg = 20_999
+  expect heaviest_lift(job, limits) == Advice { kg: 14_000, obstacle: too_far }
+  expect heaviest_lift(in_packs(job, 500_000), limits) == Advice { kg: 0, obstacle: too_far }
+}
+
+test "all of a lot is suggested with its odd kilograms, even if it's less than a pack" {
+  var job = in_packs(timber, each(7_000, 500_000))
+  kg = each(0, 1, 7_000, 7_001, 15_000)
+  job.ship.lots[1].kg = kg
+  expect heaviest_lift(job, limits) == Advice { kg, obstacle: :no_more_cargo }
+}
+
+test "packs that can't be landed are passed over, though the loose answer would hold them" {
+  (job, wide) = (Job { ship: balanced, chosen: 0 }, Limits { ..limits, heel: 20 })
+  expect heaviest_lift(job, wide).kg == 176_266
+  expect obstacle(job, wide, 120_000) is not none and obstacle(job, wide, 100_000) is not none
+  expect heaviest_lift(in_packs(job, 60_000), wide)
+    == Advice { kg: 60_000, obstacle: :breach(:landing, :deck_edge) }
+  expect heaviest_lift(in_packs(job, 100_000), wide)
+    == Advice { kg: 0, obstacle: :breach(:landing, :deck_edge) }
+}
+
+// Lists every load that the crew could hook on, and tries them from the top down.
+fn advise_by_trying_all(job: Job, allowed: Limits) -> Advice {
+  lot = job.lot()
+  var loads = List<Int>(), against = Obstacle.no_more_cargo
+  for kg in 0..lot.kg by lot.pack_kg { loads.push(kg) }
+  loads.push(lot.kg)
+  for kg in reverse loads[1..] {
+    against = obstacle(job, allowed, kg) else return Advice { kg, obstacle: against }
+  }
+
+  Advice { kg: 0, obstacle: against }
+}
+
+type Pallet = Int where 200 <= it <= 90_000
+
+test "the suggestion in packs is the one that trying every load finds" (seed: u32, pallet: Pallet) {
+  set_time_limit(2m)
+  plan = if seed % 2 == 0 { likely_plan(seed / 2) } else { cramped_plan(seed / 2) }
+  var job = in_packs(plan.job, pallet / each(1, 10))
+  job.ship.lots[job.chosen].kg /= each(1, 20)
+  expect heaviest_lift(job, plan.limits) == advise_by_trying_all(job, plan.limits)
+}
+
+test "so it is on a ship that can land light and heavy loads, but none between" (pallet: Pallet) {
+  job = in_packs(Job { ship: balanced, chosen: 0 }, pallet * each(1, 2))
+  wide = Limits { ..limits, heel: 20 }
+  expect heaviest_lift(job, wide) == advise_by_trying_all(job, wide)
+}
+
+test "a piece ignores its weight per pack" (seed: u32, pack_kg: PackWeight) {
+  plan = likely_plan(seed)
+  var job = plan.job
+  job.ship.lots[job.chosen].kg /= each(1, 20)
+  job.ship.lots[job.chosen].is_one_piece = true
+  expect heaviest_lift(in_packs(job, pack_kg), plan.limits) == heaviest_lift(job, plan.limits)
 }

@@ -210,6 +210,14 @@ pub fn Ship.tip_offset(self) -> Int {
 // Whether taking `kg` would take part of a lot that's one piece.
 pub spec fn Lot.is_broken_by(self, kg: Int) -> Bool { @is_one_piece and 0 < kg < @kg }
 
+// Whether taking `kg` would take part of a pack. All of the lot may have odd kilograms over.
+pub spec fn Lot.splits_a_pack(self, kg: Int) -> Bool {
+  not @is_one_piece and kg != @kg and kg % @pack_kg != 0
+}
+
+// The weight per pack that counts, since a piece ignores its own.
+pub fn Lot.pack(self) -> PackWeight { if @is_one_piece { 1 } else { @pack_kg } }
+
 // What its order comes to. More than is aboard counts as what's aboard, and any order for a piece
 // means all of it.
 pub fn Lot.to_go(self) -> Kilograms {
