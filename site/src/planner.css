@@ -43,6 +43,20 @@
   }
 }
 
+/* The two lines are as tall as the one, so nothing moves as the packs come and go. */
+.packed {
+  output {
+    display: block;
+    font-size: 1.5rem;
+    line-height: 1.5rem;
+  }
+
+  .packs {
+    line-height: 1rem;
+    font-weight: 600;
+  }
+}
+
 /* It takes the place of "Lift it", so nothing moves as it comes and goes under a ballast slider. */
 .excess {
   flex: 1;

@@ -2,7 +2,9 @@
 import ./advice { Obstacle, Stage }
 import ./clearance { Clearance }
 import ./field { NumberField }
+import ./reading { Packs }
 import ./saved
+import ./ship { Lot }
 import ./stability { Breach }
 import ./state
 import ./words { kilograms }
@@ -27,14 +29,17 @@ view Suggestion() {
       />
     </div>
     <div class="answer">
-      <output>{state.offer.answer}</output>
+      <div class.packed={state.offer.packs is not none}>
+        <output>{state.offer.answer}</output>
+        if state.offer.packs is some(packs) { <p class="packs">{counted(packs)}</p> }
+      </div>
       if best.kg > 0 {
         <button class="primary" on.click={state.lift_the_heaviest()}>"Lift it"</button>
       } else if best.excess_kg is some(excess) {
         <p class="excess">"{kilograms(excess)} too heavy"</p>
       }
     </div>
-    <p class="reason">{reason(best, state.job.lot().is_one_piece)}</p>
+    <p class="reason">{reason(best, state.job.lot())}</p>
   </div>
 }
 
@@ -88,18 +93,30 @@ view LiftControls() {
   </div>
 }
 
-fn reason(best: advice.Advice, is_one_piece: Bool) -> Text {
+fn counted(packs: Packs) -> Text {
+  whole = packs.count.with_noun("pack")
+  if packs.odd_kg > 0 { "{whole} and {kilograms(packs.odd_kg)}" } else { whole }
+}
+
+fn reason(best: advice.Advice, lot: Lot) -> Text {
   match (best.kg, best.obstacle) {
     (0, :no_more_cargo) => "There's none of this cargo left to lift."
     (_, :no_more_cargo) => "That's all of it."
-    (0, :crane_rating) => "In one piece, it's more than the crane is rated for."
-    (_, :crane_rating) => "That's as much as the crane is rated for."
     (0, :tip_too_low) => "The crane's tip is no higher than this cargo."
     (0, :stowed_outboard) => "This cargo is stowed outside her starboard side."
-    (0, other) if is_one_piece => "With all of it, {consequence(other)}."
+    (_, other) if lot.pack() > 1 => "With {next_in_packs(best.kg, lot)}, {consequence(other)}."
+    (0, :crane_rating) => "In one piece, it's more than the crane is rated for."
+    (_, :crane_rating) => "That's as much as the crane is rated for."
+    (0, other) if lot.is_one_piece => "With all of it, {consequence(other)}."
     (0, other) => "Even with one kilogram, {consequence(other)}."
     (_, other) => "With any more, {consequence(other)}."
   }
+}
+
+// The load that the solver's reason is against, when it suggests `kg`.
+fn next_in_packs(kg: Int, lot: Lot) -> Str {
+  if kg + lot.pack() > lot.kg { return "all of it" }
+  if kg > 0 { "a pack more" } else { "one pack" }
 }
 
 pub fn consequence(obstacle: Obstacle) -> Text {

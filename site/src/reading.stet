@@ -94,16 +94,37 @@ pub fn reading_at(plan: Plan, progress: Progress) -> Reading {
   }
 }
 
+// A weight as the crew would count it.
+pub data Packs { count: Int, odd_kg: Int }
+
 // The solver's advice, and the answer that the page gives for it.
-pub type Offer { pub readonly advice: Advice, pub readonly answer: Text }
+pub type Offer {
+  pub readonly advice: Advice,
+  pub readonly answer: Text,
+  pub readonly packs: Packs?,
+}
 
 pub fn offer_for(job: Job, limits: Limits) -> Offer {
   claim result.advice == heaviest_lift(job, limits)
   claim if result.advice.kg == 0 { result.answer == "No safe lift" }
   claim if result.advice.kg > 0 { result.answer == "{result.advice.kg.with_commas()} kg" }
 
+  // The packs make up just that weight, and only all of the lot has odd kilograms.
+  claim (result.packs is none)
+    == (result.advice.kg == 0 or job.lot().pack_kg == 1 or job.lot().is_one_piece)
+  claim if result.packs is some(packs) {
+    packs.count * job.lot().pack_kg + packs.odd_kg == result.advice.kg
+      and 0 <= packs.odd_kg < job.lot().pack_kg
+      and (packs.odd_kg == 0 or result.advice.kg == job.lot().kg)
+  }
+
   advice = heaviest_lift(job, limits)
-  Offer { advice, answer: if advice.kg > 0 { kilograms(advice.kg) } else { "No safe lift" } }
+  (kg, pack) = (advice.kg, job.lot().pack())
+  Offer {
+    advice,
+    answer: if kg > 0 { kilograms(kg) } else { "No safe lift" },
+    packs: if kg > 0 and pack > 1 { Packs { count: kg / pack, odd_kg: kg % pack } } else { none },
+  }
 }
 
 // What "Lift it" does.

@@ -1,7 +1,7 @@
 // Ways to read the page, for the page tests. The figures that those expect were worked out apart
 // from this program, by clipping the hull's outline as a polygon.
 import json
-import test_tabs { BrowserTab, css, open_tab, wait }
+import test_tabs { BrowserTab, css, open_tab, role, wait }
 import ./plan { Plan }
 
 pub fn angle_shown(tab: BrowserTab) -> List<Text> { tab.texts(css(".angle")) }
@@ -20,9 +20,9 @@ pub fn numbers_in(tab: BrowserTab, selector: Str, name: Str) -> List<F64> {
 // SVG turns the other way, so this is minus the angle in the ship's transform.
 pub fn angle_drawn(tab: BrowserTab) -> F64 { -numbers_in(tab, ".ship", "transform")[0] }
 
-// The heaviest lift, how much too heavy a piece is if it is, and the reason that it's no heavier.
+// The heaviest lift, its packs or how much too heavy a piece is, and why it's no heavier.
 pub fn suggestion(tab: BrowserTab) -> List<Text> {
-  tab.texts(css(".answer output, .excess, .reason"))
+  tab.texts(css(".answer output, .packs, .excess, .reason"))
 }
 
 // Each tank's percent and weight.
@@ -33,6 +33,11 @@ pub fn cautions(tab: BrowserTab) -> List<Text> { tab.texts(css(".caution")) }
 pub fn enter(tab: BrowserTab, field: Str, text: Str) {
   tab.type(field, text)
   tab.press_in(field, "enter")
+}
+
+pub fn pack(tab: BrowserTab, lot: Str, kg: Str) {
+  tab.click(role(:tab, "Cargo"))
+  enter(tab, "Weight per pack of {lot}", kg)
 }
 
 // Waits for the crane to stop and the ship to come to rest.
