@@ -37,9 +37,14 @@ pub fn Call.pumped_kg(self) -> Int { @rows.sum(row => row.lift.pumped_kg()) }
 // Whether it can be planned and drawn within a frame or so. Each row may try every lot that's
 // ordered after each of a hundred pumpings.
 pub fn is_short(plan: Plan) -> Bool {
-  ordered = plan.job.ship.lots.filter(lot => lot.to_go() > 0)
-  boats = ordered.sum(lot => if lot.is_one_piece { 1 } else { lot.to_go().ceil_div(plan.boat_kg) })
-  boats <= 20 and boats * ordered.size <= 60
+  var boats = 0, ordered = 0
+  for i, lot in plan.job.ship.lots {
+    if lot.to_go() == 0 { continue }
+    boats += lot.to_go().ceil_div(next_kg(plan, i))
+    ordered += 1
+  }
+
+  boats <= 20 and boats * ordered <= 60
 }
 
 spec fn planned_kg(rows: [Row], lot: Int) -> Int {

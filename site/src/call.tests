@@ -1,5 +1,6 @@
 // Compares the plan with a slow one that's written from the ticket's words.
-import ./fleet { ordered_plan }
+import ./exercises { Exercise }
+import ./fleet { ordered_plan, packed_plan }
 import ./loading { Place }
 import ./model { at_rest }
 import ./pump { Transfer }
@@ -62,7 +63,9 @@ fn plan_slowly(start: Plan) -> (List<Lift>, List<Int>) {
     var allowed = List<(Lift, Ship)>()
     ways = beginnings(plan)
     for i, lot in plan.job.ship.lots {
-      kg = if lot.is_one_piece or orders[i] < plan.boat_kg { orders[i] } else { plan.boat_kg }
+      var load = plan.boat_kg - plan.boat_kg % lot.pack_kg
+      if load == 0 { load = lot.pack_kg }
+      kg = if lot.is_one_piece or orders[i] < load { orders[i] } else { load }
       for (pumping, ship) in ways {
         if kg > 0 and obstacle(Job { ship, chosen: i }, plan.limits, kg) is none {
           allowed.push((Lift { pumping, lot: i, kg }, ship))
@@ -96,7 +99,8 @@ test "the ships that are compared include every kind of call" {
 
 test "the plan is the slow one's" {
   set_time_limit(2m)
-  plan = ordered_plan(u32(each(0..fleet_size)))
+  seed = u32(each(0..fleet_size))
+  plan = if each(false, true) { packed_plan(seed) } else { ordered_plan(seed) }
   call = plan_call(plan)
   expect (call.rows.map(row => row.lift), call.left.map(left => Int(left.kg))) == plan_slowly(plan)
   expect call.left.all(left => (left.obstacle is none) == (left.kg == 0))
@@ -132,4 +136,12 @@ test "a row that's set up no longer pumps, and its boat leaves the other rows" (
   expect plan_call(set_up(plan, first)).rows.map(row => row.lift)
     == [Lift { ..first, pumping: none }] + lifts[1..]
   expect plan_call(followed(plan, first)).rows.map(row => row.lift) == lifts[1..]
+}
+
+test "a call is long if its packs take it past twenty boats" {
+  var plan = Exercise.island_call.plan()
+  plan.job.ship.lots[0].pack_kg = 7_501
+  expect is_short(plan)
+  plan.job.ship.lots[1].pack_kg = 7_501
+  expect not is_short(plan)
 }

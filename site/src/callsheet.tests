@@ -1,5 +1,5 @@
 import test_tabs { BrowserTab, css, open_tab, role, wait }
-import ./screen { angle_shown, cautions, enter, figures, gauges, suggestion }
+import ./screen { angle_shown, cautions, enter, figures, gauges, pack, suggestion }
 
 with test_tabs
 
@@ -117,6 +117,42 @@ test "any order for the digger sends all of it, whatever the load per boat" {
   tab.click("Set up the next lift")
   send_the_boat(tab)
   expect figures(tab)[0] == "759,680 kg" and ending(tab) == ["There's nothing to go ashore."]
+}
+
+test "each boat takes whole packs, and the last of an order takes what's left" {
+  tab = open_tab("/")
+  pack(tab, "Cement", "1200")
+  pack(tab, "Rice", "2000")
+  expect totals(tab) == ["12", "160,000 kg", "1,440 kg"]
+  expect tab.texts(css(".pumping")) == [to_port("1,440")] and row(tab, 1)[1] == to_port("1,440")
+  (cement, rice) = ("14,400 kg of Cement", "14,000 kg of Rice")
+  lifts = [
+    cement, cement, cement, rice, cement, rice, cement, rice, cement, rice,
+    "13,600 kg of Cement", "4,000 kg of Rice",
+  ]
+  expect loads(tab) == List.filled_by(12, i => "Lift {i + 1}: {lifts[i]}")
+  tab.click("Set up the next lift")
+  expect tab.value("Weight to lift") == "14400" and cautions(tab) == []
+}
+
+test "a boat takes one pack, even if that's more than its load" {
+  tab = open_tab("/")
+  pack(tab, "Cement", "10000")
+  enter(tab, "Load per boat", "8000")
+  expect totals(tab) == ["18", "160,000 kg", "0 kg"]
+  lifts = loads(tab)
+  expect lifts.count(lift => lift.ends_with(": 10,000 kg of Cement")) == 10
+  expect lifts.count(lift => lift.ends_with(": 8,000 kg of Rice")) == 7
+  expect lifts[17] == "Lift 18: 4,000 kg of Rice"
+}
+
+test "a plan stops at a pack that can't be lifted, with the reason against that pack" {
+  tab = open_tab("/")
+  pack(tab, "Cement", "30001")
+  order(tab, "Rice", "0")
+  expect ending(tab)[1..] == [
+    "100,000 kg of Cement is left. On its next lift, without further pumping, it's more than the crane is rated for.",
+  ]
 }
 
 test "a whole tank is pumped across, unless she lacks the GM while both are slack" {

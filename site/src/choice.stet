@@ -11,12 +11,26 @@ pub data Lift { pumping: Transfer?, lot: Int, kg: Kilograms }
 
 pub fn Lift.pumped_kg(self) -> Int { @pumping?.kg else 0 }
 
-// A lot's next lift is a boat's load, or the rest of its order if that's less. A piece goes whole.
+// A lot's next lift is a boat's load in whole packs, or the rest of its order if that's less. A
+// boat takes at least one pack, and a piece goes whole.
 pub fn next_kg(plan: Plan, index: Int) -> Kilograms {
   require 0 <= index < plan.job.ship.lots.size
+  spec to_go = plan.job.ship.lots[index].to_go()
+  spec pack = plan.job.ship.lots[index].pack_kg
+  spec is_piece = plan.job.ship.lots[index].is_one_piece
+  claim result <= to_go and (result > 0) == (to_go > 0)
+  claim if is_piece { result == to_go }
+
+  // A boat gets more than its load only if that's less than one pack.
+  claim is_piece or result.ceil_div(pack) * pack <= max(plan.boat_kg, pack)
+
+  // Only the last of an order may split a pack, and until then the boat has no room for another.
+  claim result == to_go or (result % pack == 0 and result + pack > plan.boat_kg)
+  claim if pack == 1 and not is_piece { result == min(to_go, plan.boat_kg) }
 
   lot = plan.job.ship.lots[index]
-  if lot.is_one_piece { lot.to_go() } else { min(lot.to_go(), plan.boat_kg) }
+  if lot.is_one_piece { return lot.to_go() }
+  min(lot.to_go(), max(plan.boat_kg / lot.pack_kg, 1) * lot.pack_kg)
 }
 
 fn after(ship: Ship, pumping: Transfer?) -> Ship {

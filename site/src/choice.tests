@@ -15,6 +15,20 @@ test "a lift is a boat's load or the rest of the order, and a piece goes whole" 
   expect [0, 1, 2, 3].map(lot => Int(next_kg(plan, lot))) == [15_000, 9_000, 40_000, 0]
 }
 
+test "a boat's load comes down to whole packs, but never below one" {
+  for (pack_kg, ordered_kg, kg) in [
+    (1_200, 100_000, 14_400), (5_000, 100_000, 15_000), (7_501, 100_000, 7_501),
+    (15_001, 100_000, 15_001), (1_200, 14_401, 14_400), (1_200, 14_399, 14_399),
+    (500_000, 200_000, 180_000), (1_200, 0, 0),
+  ] {
+    var plan = ordering(ordered_kg, 100_000)
+    plan.job.ship.lots[0].pack_kg = pack_kg
+    expect next_kg(plan, 0) == kg and next_kg(plan, 1) == 15_000
+    plan.job.ship.lots[0].is_one_piece = true
+    expect next_kg(plan, 0) == if ordered_kg > 0 { 180_000 } else { 0 }
+  }
+}
+
 test "less pumping comes before more to go, and that before the first lot" {
   expect next_lift(ordering(100_000, 0))
     == some(Lift { pumping: Transfer { from: 2, to: 1, kg: 1_920 }, lot: 0, kg: 15_000 })

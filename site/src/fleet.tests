@@ -134,3 +134,13 @@ pub fn ordered_plan(seed: u32) -> Plan {
   plan.pump = if dice.below(2) == 0 { Pump { from: 0, to: 1 } } else { Pump { from: 1, to: 0 } }
   plan
 }
+
+// The same calls, with most lots in packs of up to a little more than a boat's load.
+pub fn packed_plan(seed: u32) -> Plan {
+  var plan = ordered_plan(seed), dice = random.new(seed)
+  for edit lot in plan.job.ship.lots {
+    lot.pack_kg = max(plan.boat_kg * between(edit dice, -20, 130) / 100, 1)
+  }
+
+  plan
+}
