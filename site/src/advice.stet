@@ -279,6 +279,13 @@ fn heaviest_in_packs(job: Job, limits: Limits) -> Kilograms {
   // search goes on from there.
   var most = heaviest_swing(job, limits)
   loop {
+    invariant most <= job.lot().kg and (most == 0 or can_swing(job, limits, most))
+    invariant every heavier: Int {
+      if heavier > most and not job.lot().splits_a_pack(heavier) {
+        not is_allowed_unmarked(job, limits, heavier)
+      }
+    }
+
     kg = heaviest_landing(job, limits, 1, most) else return 0
     odd_kg = kg % job.lot().pack()
     if odd_kg == 0 or kg == job.lot().kg {
