@@ -216,7 +216,9 @@ pub spec fn Lot.splits_a_pack(self, kg: Int) -> Bool {
 }
 
 // The weight per pack that counts, since a piece ignores its own.
-pub fn Lot.pack(self) -> PackWeight { if @is_one_piece { 1 } else { @pack_kg } }
+pub fn Lot.pack(self) -> PackWeight {
+  if @is_one_piece { 1 } else { @pack_kg }
+}
 
 // What its order comes to. More than is aboard counts as what's aboard, and any order for a piece
 // means all of it.
