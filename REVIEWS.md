@@ -51,3 +51,64 @@ These are gaps that are already known, and could hurt a user. The worst are firs
 These were tried too, and seem harmless. A lighter lift that can't be landed is warned against, and
 the packs pass over it. A lot outside the hull is pointed out. A plan that stops says why. After
 part of a pack is landed, the rest is counted afresh.
+
+## 2027-01-09, a second look (37584c1)
+
+**One bug, in the layout.** No figure was found wrong.
+
+### The bug
+
+**On a laptop, Send the boat ashore stays off the screen until you've scrolled past the whole plan.**
+
+- **Input.** Use a window of 1,366 × 625 px inside, which is about what a browser leaves of a
+  1,366 × 768 screen. In a fresh Island call, press **Set up the next lift** and play it. Then
+  scroll down to send the boat ashore.
+- **The right answer.** A little scrolling shows the button, and the total weight, draught, GM and
+  freeboard under it. README.md says to set up, play, send the boat ashore and repeat, so every lift
+  needs that button. At 1,366 × 600, a smaller window, 150 px of scrolling does show it.
+- **What it did.** The plan scrolls, but the picture stays put, with **Play the lift** cut off by
+  the window's edge and nothing below it in view. The button first shows 1,370 px down, by the
+  plan's last row, when **Set up the next lift** is off the top. With 2,000 kg per boat, which is 80
+  lifts, it's 7,440 px down, and you go back up for each lift. Tabbing to the button didn't bring it
+  into view. The four figures can't be seen while you move a tank's slider, either.
+- **Other sizes.** It's the same at 1,536 × 695. At 1,366 × 657 and 1,536 × 730, only the top of the
+  button shows. It's fine at 1,440 × 790 and 1,920 × 950.
+
+### What was tried
+
+It was all on the released page, in Chromium, and on what the first review didn't cover.
+
+- 1,855 generated ships, including ones that are awash, unstable, capsized or sunk, against a
+  separate model that clips the hull and tanks as polygons. The angle or warning, verdict,
+  freeboard, drawn lean and table of moments agreed at four stages. So did the lessons' GM and
+  frozen lean, and points on both charts.
+- 815 planned lifts, 71 with pumping, were set up and sent ashore. Each showed its row's angles, and
+  left the rest of the plan as it was.
+- 2,200 random clicks, keys and entries, with Undo among them. After every eighth, the words and
+  controls matched those of a newly opened page.
+- Decimal commas, other minus signs, and names with emoji or control characters, through a reload.
+  Storage that's blocked or cut short. A table of 1,200 lots, and a plan of 100 lifts from 150 lots,
+  which took under half a second.
+- Short windows, the keyboard, touch, dark mode and reduced motion.
+
+### For the owner to decide
+
+The first review's seven still stand. These are new, and the worst are first.
+
+1. **On a phone, scrolling can fill a tank.** In a fresh Island call at 390 × 844, swipe straight up
+   from the right end of Drinking water's slider. The page scrolls, but the tank also goes from 55%
+   to 100%, and that's saved. The suggestion rises from 13,390 kg to 16,102 kg, which is too much
+   for the ship that was meant. Undo is off the screen. Chromium's plain slider does the same, but
+   these span the column that you scroll by. The touch was emulated.
+2. **Undo may not take back a pumping in one step after a refusal,** though README.md says "whatever
+   has been refused since". In Island call, pump 5,000 kg. Set Pump to to Drinking water, have that
+   refused, and set it back. Undo then chooses Drinking water again, and the pumping stays until a
+   second Undo. It also stays after a refusal with "No tank" chosen. See the first review's item 5.
+3. **Two uses of one slider are one step of Undo, even with a lift between them.** Slide Port ballast
+   from 35% to 60%, step to Landed, and slide it to 8%. Undo gives 35%, and can't give 60%.
+4. **Saved work that can't be read gives way to a fresh Island call without a word.** The browser
+   keeps the old text, but the page doesn't say so. It took cutting the stored text short by hand,
+   since nothing that was entered caused it.
+5. **The lean chart can say "There's no lift to chart" beside a lift that has an angle.** In Island
+   call, put Cement at −1 m and Rice at −4.5 m, make the reach 25 m, and lift 30,000 kg of Roofing.
+   She's shown at 1.0° to port, with no chart. The page does rightly say not to lift it.
