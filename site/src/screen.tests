@@ -40,6 +40,11 @@ pub fn pack(tab: BrowserTab, lot: Str, kg: Str) {
   enter(tab, "Weight per pack of {lot}", kg)
 }
 
+// Scrolls until the target's top is `y` down the window, or as near as the page allows.
+pub fn scroll_to(tab: BrowserTab, target: Str, y: F64) {
+  tab.scroll_by(css("html"), 0.0, tab.bounding_box(target).y - y)
+}
+
 // Waits for the crane to stop and the ship to come to rest.
 pub fn settle() { wait(10s) }
 

@@ -1,5 +1,6 @@
+import random
 import test_tabs { BrowserTab, css, open_blank_tab, role }
-import ./screen { enter, gauges, suggestion }
+import ./screen { enter, gauges, scroll_to, suggestion }
 
 with test_tabs
 
@@ -97,4 +98,68 @@ test "a tap, a click and a key each still set a slider after a swipe" {
   expect gauges(tab)[0] == gauge
   tab.click("Undo")
   expect gauges(tab)[0] == "55% · 34,100 kg" and tab.is_disabled("Undo")
+}
+
+// Every slider that shows with this part of the ship. One that's added has to be listed here.
+fn sliders_with(tab: BrowserTab, part: Str) -> List<Text> {
+  tab.click(role(:tab, part))
+  own: List<Text> = match part {
+    "Tanks" => [water, "Fill of Port ballast", "Fill of Starboard ballast"]
+    "Crane" => ["Slide the reach", "Slide the tip's height"]
+    else => []
+  }
+
+  sliders = own + ["Slide the weight", "Stage of the lift"]
+  expect tab.count(css(`input[type="range"]`)) == sliders.size
+  sliders
+}
+
+fn work_and_figures(tab: BrowserTab, sliders: [Text]) -> (Text?, Bool, List<Text>) {
+  (tab.stored(:local, "work"), tab.is_disabled("Undo"), sliders.map(slider => tab.value(slider)))
+}
+
+// The browser alone decides which of these touches scroll.
+test "no touch that scrolls the page changes anything, wherever it starts and however it wanders" {
+  set_time_limit(3m)
+  tab = open_phone()
+  (seed, part) = each((1, "Tanks"), (2, "Cargo"), (3, "Crane"), (4, "Hull"), (5, "Limits"))
+  sliders = sliders_with(tab, part)
+  var dice = random.new(u32(seed)), scrolls = 0
+  for slider in sliders {
+    for _ in 0..5 {
+      before = work_and_figures(tab, sliders)
+      scroll_to(tab, slider, 500.0)
+      (x, y) = along(tab, slider, dice.float())
+      tab.finger_down(slider, x, y)
+      top = page_top(tab)
+
+      // It wobbles, sets off up or down at a slant, and may then turn along the slider.
+      rise = if dice.below(2) == 0 { -60.0 } else { 60.0 }
+      tab.finger_move(slider, x + 28.0 * dice.float() - 14.0, y)
+      tab.finger_move(slider, x + 140.0 * dice.float() - 70.0, y + rise)
+      tab.finger_move(slider, along(tab, slider, dice.float()).0, y + rise / 4.0)
+      tab.finger_up()
+      if page_top(tab) != top {
+        scrolls += 1
+        expect work_and_figures(tab, sliders) == before
+      }
+    }
+  }
+
+  expect scrolls >= sliders.size
+}
+
+test "nor does a second finger that lands on a slider while the first is scrolling" {
+  set_time_limit(2m)
+  tab = open_phone()
+  sliders = sliders_with(tab, "Tanks")
+  before = work_and_figures(tab, sliders)
+  tab.finger_down("Add a tank", 20.0, 20.0)
+  tab.finger_move("Add a tank", 20.0, -40.0)
+  (x, y) = along(tab, water, 1.0)
+  tab.finger_down(water, x, y, finger: 2)
+  tab.finger_move(water, x - 60.0, y, finger: 2)
+  tab.finger_up(finger: 2)
+  tab.finger_up()
+  expect work_and_figures(tab, sliders) == before
 }
