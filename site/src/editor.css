@@ -14,7 +14,7 @@
 }
 
 /* Each field has its slider beside it. */
-.slid > input {
+.slid > :global(input) {
   align-self: end;
   width: 100%;
   margin-bottom: 0.35rem;

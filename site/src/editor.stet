@@ -3,6 +3,7 @@ import widgets/tabs
 import ./field { NumberField }
 import ./holds { CargoEditor, TankEditor }
 import ./saved
+import ./slider { Slider }
 import ./state
 
 table Part | title: Str {
@@ -51,14 +52,13 @@ view CraneEditor() {
       number={crane.reach}
       on.change={saved.change(it => it.job.ship.crane.reach = value)}
     />
-    <input
-      type="range"
+    <Slider
       aria-label="Slide the reach"
       min="1"
       max="25"
       step="0.05"
-      value={crane.reach}
-      on.input={saved.change(it => it.job.ship.crane.reach = value, slider: "reach")}
+      number={crane.reach}
+      on.slide={saved.change(it => it.job.ship.crane.reach = value, slider: "reach")}
     />
     <NumberField
       label="Tip above the deck"
@@ -66,14 +66,13 @@ view CraneEditor() {
       number={crane.height}
       on.change={saved.change(it => it.job.ship.crane.height = value)}
     />
-    <input
-      type="range"
+    <Slider
       aria-label="Slide the tip's height"
       min="1"
       max="25"
       step="0.05"
-      value={crane.height}
-      on.input={saved.change(it => it.job.ship.crane.height = value, slider: "height")}
+      number={crane.height}
+      on.slide={saved.change(it => it.job.ship.crane.height = value, slider: "height")}
     />
     <NumberField
       label="Safe working load"

@@ -47,7 +47,7 @@
     font-variant-numeric: tabular-nums;
   }
 
-  input {
+  :global(input) {
     grid-column: 1 / -1;
     width: 100%;
   }

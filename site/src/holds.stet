@@ -5,6 +5,7 @@ import ./field { NumberField }
 import ./pumping { PumpControls }
 import ./ship { Liquid, Lot, Tank }
 import ./saved
+import ./slider { Slider }
 import ./state
 import ./words { kilograms }
 
@@ -117,13 +118,12 @@ view TankRow(index: Int, tank: Tank) {
       >
         <Icon name={if @is_open { icons.chevron_up } else { icons.pencil }}/>
       </button>
-      <input
-        type="range"
+      <Slider
         aria-label="Fill of {tank.name}"
         min="0"
         max="100"
-        value={tank.percent()}
-        on.input={saved.change(
+        number={tank.percent()}
+        on.slide={saved.change(
           it => it.job.ship.tanks[index].fill_to(value),
           slider: "fill {index}",
         )}

@@ -74,7 +74,7 @@
   gap: 0.6rem 0.75rem;
   padding: 0.9rem 1.1rem 0.6rem;
 
-  > input, > p, > .check {
+  > :global(input), > p, > .check {
     grid-column: 1 / -1;
   }
 

@@ -5,6 +5,7 @@ import ./field { NumberField }
 import ./reading { Packs }
 import ./saved
 import ./ship { Lot }
+import ./slider { Slider }
 import ./stability { Breach }
 import ./state
 import ./words { kilograms }
@@ -63,14 +64,13 @@ view LiftControls() {
       is_disabled={lot.is_one_piece}
       on.change={saved.change(it => it.asked_kg = value)}
     />
-    <input
-      type="range"
+    <Slider
       aria-label="Slide the weight"
       min="0"
       max={min(lot.kg, state.job.ship.crane.rating)}
       disabled={lot.is_one_piece or lot.kg == 0 or not state.job.can_reach()}
-      value={weight}
-      on.input={saved.change(it => it.asked_kg = value, slider: "weight")}
+      number={weight}
+      on.slide={saved.change(it => it.asked_kg = value, slider: "weight")}
     />
     if lot.is_one_piece and lot.kg > 0 {
       <p class="hint">"It's one piece, so all {kilograms(lot.kg)} goes at once."</p>

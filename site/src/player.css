@@ -11,7 +11,7 @@
 }
 
 /* The slider's ends line up with the middles of the first and last steps. */
-.track input {
+.track :global(input) {
   display: block;
   width: calc(80% + 1rem);
   margin-inline: auto;

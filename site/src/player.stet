@@ -1,5 +1,6 @@
 // The controls that play a lift or step through it, and what's happening at each step.
 import icons { Icon }
+import ./slider { Slider }
 import ./state
 import ./timeline { Step, step_at }
 import ./words { kilograms }
@@ -30,14 +31,13 @@ view Controls(step: Step) {
     }
   </button>
   <div class="track">
-    <input
-      type="range"
+    <Slider
       aria-label="Stage of the lift"
       aria-valuetext={step.title}
       min="0"
       max={Step.landed.progress}
-      value={state.progress}
-      on.input={state.jump_to(value)}
+      number={state.progress}
+      on.slide={state.jump_to(value)}
     />
     <div class="steps">
       for each_step in Step.all {

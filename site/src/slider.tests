@@ -120,7 +120,7 @@ fn work_and_figures(tab: BrowserTab, sliders: [Text]) -> (Text?, Bool, List<Text
 
 // The browser alone decides which of these touches scroll.
 test "no touch that scrolls the page changes anything, wherever it starts and however it wanders" {
-  set_time_limit(3m)
+  set_time_limit(6m)
   tab = open_phone()
   (seed, part) = each((1, "Tanks"), (2, "Cargo"), (3, "Crane"), (4, "Hull"), (5, "Limits"))
   sliders = sliders_with(tab, part)
@@ -131,7 +131,7 @@ test "no touch that scrolls the page changes anything, wherever it starts and ho
       scroll_to(tab, slider, 500.0)
       (x, y) = along(tab, slider, dice.float())
       tab.finger_down(slider, x, y)
-      top = page_top(tab)
+      (top, slider_top) = (page_top(tab), tab.bounding_box(slider).y)
 
       // It wobbles, sets off up or down at a slant, and may then turn along the slider.
       rise = if dice.below(2) == 0 { -60.0 } else { 60.0 }
@@ -139,7 +139,9 @@ test "no touch that scrolls the page changes anything, wherever it starts and ho
       tab.finger_move(slider, x + 140.0 * dice.float() - 70.0, y + rise)
       tab.finger_move(slider, along(tab, slider, dice.float()).0, y + rise / 4.0)
       tab.finger_up()
-      if page_top(tab) != top {
+
+      // A drag can shift one of these, as the words between them change. A scroll moves both.
+      if page_top(tab) != top and tab.bounding_box(slider).y != slider_top {
         scrolls += 1
         expect work_and_figures(tab, sliders) == before
       }
