@@ -1,5 +1,7 @@
 // What has to be seen whole, in windows of every size. They all need a real layout.
-import test_tabs { BoundingBox, BrowserTab, css, open_tab, wait }
+import random
+import test_tabs { BoundingBox, BrowserTab, css, open_tab, role, wait }
+import ./exercises { Exercise }
 import ./screen { angle_shown, enter, figures, scroll_to }
 
 with test_tabs
@@ -70,4 +72,35 @@ test "on a laptop, one lift follows another without scrolling" {
   land_the_load(tab)
   scroll_to(tab, set_up, 300.0)
   expect tab.texts(css(".totals dd"))[0] == "80" and out_of_view(tab, width, height, set_up) == []
+}
+
+// The exercises have tasks of different lengths, a warning in place of an angle, and no plan.
+test "any window from 1,000 by 600 shows all that a lift needs, beside its button or any tank" {
+  set_time_limit(5m)
+  exercise = Exercise.all[each(0..Exercise.all.size)]
+  var dice = random.new(u32(Int(exercise)))
+  var sizes: List<(Int, Int)> = [(1000, 600), (2560, 600), (1000, 1400)]
+  for _ in 0..4 { sizes.push((1000 + dice.below(600), 600 + dice.below(250))) }
+
+  tab = open_sized(1000, 600)
+  tab.click(exercise.title)
+  if exercise is :top_heavy {
+    tab.click(role(:tab, "Hull"))
+    enter(tab, "Its centre above keel", "5")
+    tab.click(role(:tab, "Tanks"))
+  }
+
+  land_the_load(tab)
+  expect tab.is_visible(css(".peril")) == (exercise is :top_heavy)
+  tanks = tab.texts(css(".gauge b"))
+  for (width, height) in sizes {
+    tab.resize(width, height)
+    for control in [Text(set_up)] + tanks.map(tank => "Fill of {tank}") {
+      scroll_to(tab, control, if control == set_up { F64(height) - 60.0 } else { 250.0 })
+      expect (width, height, out_of_view(tab, width, height, control)) == (width, height, [])
+    }
+
+    // It's no use fitting if the picture is too small to read.
+    expect tab.bounding_box(css(".scene")).height >= 200.0
+  }
 }
