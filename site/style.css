@@ -113,11 +113,18 @@ aside {
   }
 }
 
-/* The ship stays in view while a long list of cargo is edited beside her. */
-@media (width >= 62rem) and (height >= 38rem) {
+/* The whole stage stays in view beside a long plan or list of cargo. Only the picture gives way. */
+@media (width >= 62rem) and (height >= 37rem) {
   .stage {
     position: sticky;
     top: 0.75rem;
+    display: flex;
+    flex-direction: column;
+    max-height: calc(100dvh - 1.5rem);
+  }
+
+  .window {
+    min-height: 0;
   }
 }
 

@@ -63,6 +63,14 @@
   min-height: 40rem;
 }
 
+/* The ship leaves the window with the plan's end, so that keeps its distance as the rows run out. */
+@media (width >= 62rem) and (height >= 37rem) {
+  .call:has(.totals, .waiting) {
+    align-content: start;
+    min-height: calc(min(100dvh, 52rem) + 4rem);
+  }
+}
+
 .ending {
   margin: 0;
   font-weight: 600;

@@ -74,6 +74,20 @@ test "on a laptop, one lift follows another without scrolling" {
   expect tab.texts(css(".totals dd"))[0] == "80" and out_of_view(tab, width, height, set_up) == []
 }
 
+test "the ship stays put to the last lift of a call, with its button at the top of the window" {
+  set_time_limit(2m)
+  tab = open_sized(1366, 625)
+  scroll_to(tab, set_up, 5.0)
+  for _ in 0..11 {
+    tab.click(set_up)
+    land_the_load(tab)
+    expect out_of_view(tab, 1366, 625, set_up) == [] and tab.bounding_box(set_up).y < 6.0
+    tab.click("Send the boat ashore")
+  }
+
+  expect tab.is_visible("There's nothing to go ashore.")
+}
+
 // The exercises have tasks of different lengths, a warning in place of an angle, and no plan.
 test "any window from 1,000 by 600 shows all that a lift needs, beside its button or any tank" {
   set_time_limit(5m)
@@ -96,7 +110,7 @@ test "any window from 1,000 by 600 shows all that a lift needs, beside its butto
   for (width, height) in sizes {
     tab.resize(width, height)
     for control in [Text(set_up)] + tanks.map(tank => "Fill of {tank}") {
-      scroll_to(tab, control, if control == set_up { F64(height) - 60.0 } else { 250.0 })
+      scroll_to(tab, control, if control == set_up { F64(height) - 60.0 } else { 400.0 })
       expect (width, height, out_of_view(tab, width, height, control)) == (width, height, [])
     }
 

@@ -11,7 +11,7 @@ pub const picture_width = 900.0
 pub const picture_height = 540.0
 
 // This much at the left is kept for the readout, and is cut off on a phone.
-const readout_width = 200.0
+pub const readout_width = 200.0
 
 // The pixels to a metre, and where the world's origin is in the picture.
 pub data Camera { scale: F64, origin: Point }

@@ -51,6 +51,23 @@
   }
 }
 
+/* The story keeps its height as the button comes and goes, or the controls above it would move. */
+@media (width >= 62rem) {
+  .story {
+    flex-wrap: nowrap;
+
+    button {
+      flex: none;
+    }
+  }
+}
+
+@media (62rem <= width < 72rem) {
+  .story {
+    min-height: 2.9rem;
+  }
+}
+
 @media (width < 36rem) {
   .player {
     grid-template-columns: minmax(0, 1fr);

@@ -72,6 +72,12 @@
   }
 }
 
+@media (width >= 62rem) {
+  .figures {
+    grid-template-columns: repeat(4, 1fr);
+  }
+}
+
 /* On a phone it's one line, under the picture. */
 @container (width < 36rem) {
   .readout {

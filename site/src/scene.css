@@ -1,6 +1,7 @@
 .scene {
   display: block;
   width: 100%;
+  min-height: 0;
   aspect-ratio: 900 / 540;
 }
 

@@ -1,5 +1,5 @@
 // The picture of the ship leaning, with her load and the boat.
-import ./layout { camera_for, picture_height, picture_width, svg_points }
+import ./layout { camera_for, picture_height, picture_width, readout_width, svg_points }
 import ./markers { Centres, DeckEdge, Legend, LoadPoint }
 import ./motion
 import ./scenery { Backdrop, Boat }
@@ -15,10 +15,11 @@ pub view Scene() {
   live load = layout.load_at(state.job, state.lift_kg, state.progress, @pose, @boat)
   live lifted = if state.place is :stowed { 0 } else { state.lift_kg }
 
+  // The ship's part of the picture is never cut. Any width to spare shows more of the shore.
   <svg
     class="scene"
-    viewBox="0 0 {picture_width} {picture_height}"
-    preserveAspectRatio="xMaxYMid slice"
+    viewBox="{readout_width} 0 {picture_width - readout_width} {picture_height}"
+    preserveAspectRatio="xMaxYMid meet"
     role="img"
     aria-label="The ship's cross-section, seen from astern"
   >

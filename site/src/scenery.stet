@@ -2,9 +2,12 @@
 import ./layout { picture_height, picture_width }
 import ./section { Point }
 
+// A short window makes the picture wider for its height, so the backdrop starts well to its left.
+const left = -picture_width
+
 // `horizon` is the sea's level in the picture.
 pub view Backdrop(horizon: F64) {
-  ripples = "q15-3 30 0t30 0".repeat(16)
+  ripples = "q15-3 30 0t30 0".repeat(31)
 
   <defs>
     <linearGradient id="sky" x2="0" y2="1">
@@ -16,7 +19,7 @@ pub view Backdrop(horizon: F64) {
       <stop class="depths" offset="1"/>
     </linearGradient>
   </defs>
-  <rect width={picture_width} height={horizon + 1.0} fill="url(#sky)"/>
+  <rect x={left} width={picture_width - left} height={horizon + 1.0} fill="url(#sky)"/>
   <path
     class="cloud"
     d="M270 120h128a15 15 0 0 0-24-17a27 27 0 0 0-50-9a19 19 0 0 0-31 11a15 15 0 0 0-23 15z"
@@ -27,17 +30,26 @@ pub view Backdrop(horizon: F64) {
   />
   <g transform="translate(0 {horizon})">
     <circle class="sun" cx="128" cy="-112" r="30"/>
-    <path class="far-land" d="M0 0V-78q30-12 52-52q12-16 26-2q34 62 92 88q60 28 130 44z"/>
+    <path
+      class="far-land"
+      d="M-330 0q90-14 150-52q30-18 60-10q60 14 120-16q30-12 52-52q12-16 26-2q34 62 92 88q60 28 130 44z"
+    />
     <path class="far-land" d="M780 0q50-10 74-34q20-14 46-12V0z"/>
-    <path class="land" d="M0 0V-44q46-16 88 6q40 22 96 30V0z"/>
-    <path class="beach" d="M0 0V-7q130-8 226 7z"/>
+    <path class="land" d="M-170 0q90-13 170-44q46-16 88 6q40 22 96 30V0z"/>
+    <path class="beach" d="M-220 0q90-1 220-7q130-8 226 7z"/>
     <path class="hut" d="M96-8v-11h18v11z"/>
     <path class="thatch" d="M91-18l14-11l14 11z"/>
     <Palm x={140.0} scale={1.0}/>
     <Palm x={164.0} scale={0.75}/>
   </g>
-  <rect y={horizon} width={picture_width} height={picture_height - horizon} fill="url(#sea)"/>
-  <path class="ripples" d="M0 {horizon}{ripples}"/>
+  <rect
+    x={left}
+    y={horizon}
+    width={picture_width - left}
+    height={picture_height - horizon}
+    fill="url(#sea)"
+  />
+  <path class="ripples" d="M{left} {horizon}{ripples}"/>
 }
 
 view Palm(x: F64, scale: F64) {
