@@ -146,6 +146,66 @@ test "a boat takes one pack, even if that's more than its load" {
   expect lifts[17] == "Lift 18: 4,000 kg of Rice"
 }
 
+// The plan's own warning, and then each row's with its number.
+fn warnings(tab: BrowserTab) -> List<Text> {
+  var found = tab.texts(css(".call > .overload"))
+  for number in 1..=loads(tab).size {
+    for warning in tab.texts(css(".call tbody tr:nth-of-type({number}) .overload")) {
+      found.push("{number}: {warning}")
+    }
+  }
+
+  found
+}
+
+fn over_by(number: Int, kg: Str) -> Text { "{number}: {kg} kg over the load per boat." }
+
+test "each pack that overloads a boat says by how much, and the plan counts them" {
+  tab = open_tab("/")
+  expect warnings(tab) == []
+  pack(tab, "Cement", "14000")
+  enter(tab, "Load per boat", "2000")
+  wait(1s)
+  expect totals(tab) == ["38", "160,000 kg", "22,080 kg"]
+  expect warnings(tab)
+    == [Text("7 lifts are over the load per boat.")]
+      + List.filled_by(7, i => over_by(31 + i, "12,000"))
+
+  pack(tab, "Cement", "10000")
+  enter(tab, "Load per boat", "8000")
+  found = warnings(tab)
+  expect totals(tab)[0] == "18" and found[0] == "10 lifts are over the load per boat."
+  expect found.size == 11
+    and found[1..].all(row => row.ends_with(": 2,000 kg over the load per boat."))
+
+  enter(tab, "Load per boat", "10000")
+  expect totals(tab)[0] == "16" and warnings(tab) == []
+}
+
+test "a piece is over by as little as a kilogram, but not at just the load per boat" {
+  tab = open_tab("/")
+  tab.click("Counterweight")
+  order(tab, "Digger", "1")
+  one_is_over = Text("1 lift is over the load per boat.")
+  expect warnings(tab) == [one_is_over, over_by(1, "7,000")]
+  enter(tab, "Load per boat", "21999")
+  expect warnings(tab) == [one_is_over, over_by(1, "1")]
+  enter(tab, "Load per boat", "22000")
+  expect warnings(tab) == [] and totals(tab) == ["1", "22,000 kg", "7,200 kg"]
+}
+
+test "a plan that stops short still counts the lifts that are over" {
+  tab = open_tab("/")
+  pack(tab, "Cement", "15000")
+  order(tab, "Cement", "200000")
+  order(tab, "Rice", "0")
+  enter(tab, "Load per boat", "14000")
+  expect ending(tab) == too_far("45,000", "as it leaves the stow")
+  expect warnings(tab)
+    == [Text("9 lifts are over the load per boat.")]
+      + List.filled_by(9, i => over_by(i + 1, "1,000"))
+}
+
 test "a plan stops at a pack that can't be lifted, with the reason against that pack" {
   tab = open_tab("/")
   pack(tab, "Cement", "30001")
