@@ -9,11 +9,13 @@ import ./ship { Kilograms }
 
 pub const most_lifts = 100
 
-// One lift, with how she is `before` it and `after` it. Only this file can make a row.
+// One lift, with how she is `before` it and `after` it. `over_kg` is how much heavier it is than
+// the load per boat, or else 0. Only this file can make a row.
 pub type Row {
   before: ProofOnly<Plan>,
   after: ProofOnly<Plan>,
   pub readonly lift: Lift,
+  pub readonly over_kg: Int,
   pub readonly at_full_reach: Heel,
   pub readonly once_landed: Heel,
 }
@@ -21,6 +23,7 @@ pub type Row {
   claim next_lift(@before) == some(@lift) and is_possible(@before, @lift)
   claim is_allowed(set_up(@before, @lift).job, @before.limits, @lift.kg)
   claim @after == followed(@before, @lift)
+  claim @over_kg == max(@lift.kg - @before.boat_kg, 0)
   // The harm: no kilogram of that pumping leaves her unstable, or her deck edge under water.
   claim if @lift.pumping is some(transfer) { is_harmless(@before.job.ship, transfer) }
 
@@ -66,6 +69,16 @@ pub fn plan_call(start: Plan) -> Call {
     planned_kg(result.rows, i) + result.left[i].kg == lot.to_go()
   }
 
+  // The harm: no boat gets more than the load that was entered, unless its row is marked as over.
+  // And no other row is marked.
+  claim every row in result.rows {
+    if row.over_kg > 0 {
+      row.lift.kg == start.boat_kg + row.over_kg
+    } else {
+      row.lift.kg <= start.boat_kg
+    }
+  }
+
   // It stops only when it's full, or no lift can be made.
   claim result.rows.size <= 100
   claim result.rows.size == 100
@@ -107,6 +120,7 @@ fn take_a_turn(edit plan: Plan) -> Row? {
     before: proof_only(before),
     after: proof_only(plan),
     lift,
+    over_kg: 0,
     at_full_reach: heel_of(job.ship, job.loading(lift.kg, :hanging(job.ship.tip_offset()))),
     once_landed: heel_of(job.ship, job.loading(lift.kg, :landed)),
   }
