@@ -36,6 +36,7 @@ pub data Call { rows: List<Row>, left: List<Leftover> }
 
 pub fn Call.landed_kg(self) -> Int { @rows.sum(row => row.lift.kg) }
 pub fn Call.pumped_kg(self) -> Int { @rows.sum(row => row.lift.pumped_kg()) }
+pub fn Call.lifts_over(self) -> Int { @rows.count(row => row.over_kg > 0) }
 
 // Whether it can be planned and drawn within a frame or so. Each row may try every lot that's
 // ordered after each of a hundred pumpings.
@@ -87,6 +88,7 @@ pub fn plan_call(start: Plan) -> Call {
   var plan = start, rows = List<Row>()
   while rows.size < most_lifts {
     invariant rows.size <= most_lifts and plan == outcome(start, rows)
+    invariant plan.boat_kg == start.boat_kg
     invariant every i, lot in start.job.ship.lots {
       planned_kg(rows, i) + plan.job.ship.lots[i].to_go() == lot.to_go()
     }
@@ -102,6 +104,7 @@ pub fn plan_call(start: Plan) -> Call {
 // Makes the next lift, if there is one, by the same code as the page's buttons.
 fn take_a_turn(edit plan: Plan) -> Row? {
   claim plan.job.ship.lots.size == (old plan).job.ship.lots.size
+  claim plan.boat_kg == (old plan).boat_kg
   claim match result {
     some(row) => row.before == old plan
       and row.after == plan
@@ -115,12 +118,13 @@ fn take_a_turn(edit plan: Plan) -> Row? {
   lift = try next_lift(plan)
   spec before = plan
   job = set_up(plan, lift).job
+  over_kg = max(lift.kg - plan.boat_kg, 0)
   plan = followed(plan, lift)
   Row {
     before: proof_only(before),
     after: proof_only(plan),
     lift,
-    over_kg: 0,
+    over_kg,
     at_full_reach: heel_of(job.ship, job.loading(lift.kg, :hanging(job.ship.tip_offset()))),
     once_landed: heel_of(job.ship, job.loading(lift.kg, :landed)),
   }

@@ -93,6 +93,7 @@ test "the ships that are compared include every kind of call" {
     expect calls.count(call => call.rows.any(row => row.lift.pumping?.from == some(from))) >= 20
   }
 
+  expect calls.count(call => 0 < call.lifts_over() < call.rows.size) >= 20
   expect calls.count(call => call.rows.size > 1 and call.left.all(left => left.kg == 0)) >= 20
   expect calls.count(call => call.rows.size > 1 and call.left.any(left => left.kg > 0)) >= 20
 }
@@ -103,6 +104,7 @@ test "the plan is the slow one's" {
   plan = if each(false, true) { packed_plan(seed) } else { ordered_plan(seed) }
   call = plan_call(plan)
   expect (call.rows.map(row => row.lift), call.left.map(left => Int(left.kg))) == plan_slowly(plan)
+  expect call.lifts_over() == call.rows.count(row => row.lift.kg > plan.boat_kg)
   expect call.left.all(left => (left.obstacle is none) == (left.kg == 0))
 }
 

@@ -47,7 +47,7 @@
   padding-block: 0.5rem;
 }
 
-.entry, .pumping {
+.entry, .pumping, .overload {
   display: block;
   overflow-wrap: anywhere;
   white-space: normal;
@@ -56,6 +56,12 @@
 .pumping {
   color: var(--liquid);
   font-weight: 400;
+}
+
+.overload {
+  margin: 0;
+  color: var(--bad);
+  font-weight: 600;
 }
 
 /* It holds the place of a long plan, so that the ship beside it doesn't jump up the page. */

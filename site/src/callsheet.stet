@@ -61,6 +61,12 @@ view Outcome(call: Call, ship: Ship) {
   } else {
     <Leftovers call={call} ship={ship}/>
   }
+
+  over = call.lifts_over()
+
+  if over > 0 {
+    <p class="overload">"{over.with_noun("lift is", "lifts are")} over the load per boat."</p>
+  }
   if not call.rows.is_empty() { <Lifts rows={call.rows} ship={ship}/> }
 }
 
@@ -89,6 +95,7 @@ data Line is Fields {
   number: Int,
   pumping: Text,
   load: Text,
+  over_kg: Int,
   at_full_reach: Text,
   once_landed: Text,
 }
@@ -110,6 +117,9 @@ view Lifts(rows: List<Row>, ship: Ship) {
   <data_table.Table table={@table} label="Planned lifts" class="in-pane">
     view cell(line, field) {
       <span class="entry">"{@table.cell_text(line, field)}"</span>
+      if field == "load" and line.over_kg > 0 {
+        <span class="overload">"{kilograms(line.over_kg)} over the load per boat."</span>
+      }
       if field == "load" and not line.pumping.is_empty() {
         <span class="pumping">{line.pumping}</span>
       }
@@ -127,6 +137,7 @@ fn line_for(number: Int, row: Row, ship: Ship) -> Line {
       none => ""
     },
     load: "Lift {number}: {kilograms(lift.kg)} of {ship.lots[lift.lot].name}",
+    over_kg: row.over_kg,
     at_full_reach: lean(row.at_full_reach),
     once_landed: lean(row.once_landed),
   }
