@@ -99,3 +99,29 @@ test "a tank that's removed or let go is unchosen, until Undo" {
   tab.click("Undo")
   expect choices(tab) == ("2", "1")
 }
+
+test "one Undo takes back reversing the pump" {
+  tab = open_tab("/")
+  tab.type("Pump from", "Port ballast")
+  tab.type("Pump to", "Starboard ballast")
+  tab.click("Undo")
+  expect choices(tab) == ("2", "1") and tab.is_disabled("Undo")
+  expect tab.texts(css(".totals dd"))[0] == "11"
+}
+
+test "Undo goes past a refused tank to the pumping, but No tank is a step" {
+  tab = open_tab("/")
+  enter(tab, "Weight to pump", "5000")
+  tab.type("Pump to", "Drinking water")
+  tab.click("Pump")
+  expect was_refused(tab, "Those tanks hold different liquids.")
+  left_chosen = each("Port ballast", "Drinking water", "No tank")
+  tab.type("Pump to", left_chosen)
+  if left_chosen == "No tank" {
+    tab.click("Undo")
+    expect choices(tab) == ("2", "1") and gauges(tab)[1] == "45% · 21,790 kg"
+  }
+
+  tab.click("Undo")
+  expect gauges(tab) == untouched and choices(tab) == ("2", "1") and tab.is_disabled("Undo")
+}
