@@ -1,3 +1,4 @@
+import random
 import test_tabs { BrowserTab, css, open_tab }
 import ./screen { angle_shown, enter, figures, gauges, suggestion }
 
@@ -124,4 +125,67 @@ test "Undo goes past a refused tank to the pumping, but No tank is a step" {
 
   tab.click("Undo")
   expect gauges(tab) == untouched and choices(tab) == ("2", "1") and tab.is_disabled("Undo")
+}
+
+// Island call's pump and what it can move. Tank 0 has fresh water, and the others sea water.
+data Seen { from: Text, to: Text, gauges: List<Text> }
+
+fn seen(tab: BrowserTab) -> Seen {
+  (from, to) = choices(tab)
+  Seen { from, to, gauges: gauges(tab) }
+}
+
+fn Seen.is_refused(self) -> Bool {
+  @from != "" and @to != "" and (@from == @to or @from == "0" or @to == "0")
+}
+
+// The model keeps each place where the trainee stopped, which is before any refused pairs. Another
+// kind of change that's made with one chosen is taken back alone, so Undo then shows that pair.
+test "Undo goes back through just the places where the trainee stopped, whatever the pump was set to" {
+  set_time_limit(2m)
+  var dice = random.new(u32(each(0..40)))
+  tab = open_tab("/")
+  tanks = ["No tank", "Drinking water", "Port ballast", "Starboard ballast"]
+  var stop = seen(tab), steps = List<(Seen, Seen)>()
+  for turn in 0..24 {
+    before = seen(tab)
+    match dice.below(10) {
+      0..=5 => {
+        tab.type(["Pump from", "Pump to"][dice.below(2)], tanks[dice.below(4)])
+        now = seen(tab)
+        if not now.is_refused() and now != stop {
+          steps.push((stop, stop))
+          stop = now
+        }
+      }
+      6 | 7 => {
+        // It's pumped or refused, or a tank's slider is moved.
+        tab.type("Weight to pump", "{100 + turn}")
+        if dice.below(3) > 0 {
+          tab.click("Pump")
+        } else {
+          tab.type("Fill of Drinking water", "{turn}")
+        }
+
+        if seen(tab) != before {
+          steps.push((before, stop))
+          stop = seen(tab)
+        }
+      }
+      else => if steps.pop() is some((shown, earlier_stop)) {
+        tab.click("Undo")
+        expect seen(tab) == shown
+        stop = earlier_stop
+      }
+    }
+
+    expect tab.is_disabled("Undo") == steps.is_empty()
+  }
+
+  for (shown, _) in steps.reversed() {
+    tab.click("Undo")
+    expect seen(tab) == shown
+  }
+
+  expect tab.is_disabled("Undo")
 }
