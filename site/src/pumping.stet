@@ -16,12 +16,12 @@ pub view PumpControls() {
     <TankChoice
       label="Pump from"
       chosen={chosen.from}
-      on.choose={choose(Pump { ..chosen, from: value })}
+      on.choose={saved.choose_tanks(Pump { ..chosen, from: value })}
     />
     <TankChoice
       label="Pump to"
       chosen={chosen.to}
-      on.choose={choose(Pump { ..chosen, to: value })}
+      on.choose={saved.choose_tanks(Pump { ..chosen, to: value })}
     />
     <label>
       "Weight to pump"
@@ -48,15 +48,6 @@ view TankChoice(label: Str, chosen: Int?, on.choose: Int?) {
       for i, tank in state.job.ship.tanks key i { <option value="{i}">{tank.name}</option> }
     </select>
   </label>
-}
-
-// Undo goes past an attempt that's refused, and so past the choice that was made for it.
-fn choose(chosen: Pump) {
-  if chosen.refusal(state.job.ship, 0) is some(:same_tank | :unlike_liquids) {
-    saved.amend(it => it.pump = chosen)
-  } else {
-    saved.change(it => it.pump = chosen)
-  }
 }
 
 fn run_the_pump() {

@@ -189,3 +189,12 @@ test "Undo goes back through just the places where the trainee stopped, whatever
 
   expect tab.is_disabled("Undo")
 }
+
+test "a pair from before another tab's change isn't brought back" {
+  tab = open_tab("/")
+  tab.type("Pump to", "Drinking water")
+  open_tab("/").type("Pump from", "No tank")
+  tab.type("Pump to", "Port ballast")
+  tab.click("Undo")
+  expect choices(tab) == ("", "0") and tab.is_disabled("Undo")
+}

@@ -3,12 +3,19 @@ import storage
 import extra/undo
 import ./exercises { Exercise }
 import ./plan { Plan }
+import ./pump { Pump }
 import ./work { Work }
 
 // Undoing past another tab's change would erase it.
 live store = storage.slot("work", Work(:island_call), on.outside_change: forget_history())
 
-var history = undo.History<Work>.new(max_steps: 200)
+// While the pump's tanks are only being passed through, this is the pair that it had before.
+var earlier_pair: Pump? = none
+
+// What Undo brings back.
+data Snapshot { work: Work, earlier_pair: Pump? }
+
+var history = undo.History<Snapshot>.new(max_steps: 200)
 
 // The slider that made the latest change, if one did.
 var last_slider: Text? = none
@@ -38,20 +45,36 @@ pub fn amend(make_change: fn(edit Plan)) {
   @last_slider = none
 }
 
+// A pair that the pump refuses is only passed through, so the next pair counts from the one before.
+pub fn choose_tanks(pair: Pump) {
+  if pair.refusal(@plan.job.ship, 0) is some(:same_tank | :unlike_liquids) {
+    if @earlier_pair is none { @earlier_pair = @plan.pump }
+    amend(it => it.pump = pair)
+  } else {
+    if @earlier_pair.take() is some(earlier) { amend(it => it.pump = earlier) }
+    change(it => it.pump = pair)
+  }
+}
+
 fn save(work: Work, slider: Text?) {
   if work == @store.value { return }
-  if slider is none or slider != @last_slider { @history.record(@store.value) }
+  if slider is none or slider != @last_slider { @history.record(snapshot()) }
+  @earlier_pair = none
   @last_slider = slider
   @store.set(work)
 }
 
+fn snapshot() -> Snapshot { Snapshot { work: @store.value, earlier_pair: @earlier_pair } }
+
 pub fn take_back() {
-  var work = copy @store.value
-  if @history.undo(edit work) { @store.set(work) }
+  var shown = snapshot()
+  if @history.undo(edit shown) { @store.set(shown.work) }
+  @earlier_pair = shown.earlier_pair
   @last_slider = none
 }
 
 fn forget_history() {
   @history.clear()
+  @earlier_pair = none
   @last_slider = none
 }
