@@ -118,3 +118,26 @@ test "any window from 1,000 by 600 shows all that a lift needs, beside its butto
     expect tab.bounding_box(css(".scene")).height >= 200.0
   }
 }
+
+fn cut_off(tab: BrowserTab, fields: [Str]) -> List<Text> {
+  fields.filter(field => tab.overflows_horizontally(field)).map(field => Text(field))
+}
+
+test "on a narrow phone, a lot, the hull and a tank show all of their figures" {
+  set_time_limit(2m)
+  tab = open_sized(320, 700)
+  tab.click("Edit Port ballast")
+  expect cut_off(tab, ["Length of Port ballast"]) == []
+
+  tab.click(role(:tab, "Cargo"))
+  rice = ["Weight of Rice", "Height of Rice", "Off centre of Rice"]
+  expect rice.map(field => tab.value(field)) == ["180000", "1.90", "-1.60"]
+  expect cut_off(tab, rice) == []
+  for i, figure in ["50000000", "40", "-15"] { enter(tab, rice[i], figure) }
+  expect cut_off(tab, rice) == []
+
+  tab.click(role(:tab, "Hull"))
+  expect cut_off(tab, ["Length"]) == []
+  enter(tab, "Length", "200")
+  expect cut_off(tab, ["Length"]) == []
+}
