@@ -1,6 +1,6 @@
 // What has to be seen whole, in windows of every size. They all need a real layout.
 import random
-import test_tabs { BoundingBox, BrowserTab, css, open_tab, role, wait }
+import test_tabs { BoundingBox, BrowserTab, css, open_blank_tab, open_tab, role, wait }
 import ./exercises { Exercise }
 import ./screen { angle_shown, enter, figures, scroll_to }
 
@@ -140,4 +140,70 @@ test "on a narrow phone, a lot, the hull and a tank show all of their figures" {
   expect cut_off(tab, ["Length"]) == []
   enter(tab, "Length", "200")
   expect cut_off(tab, ["Length"]) == []
+}
+
+// The longest figure that each field takes, with each part of the ship. The pump's field keeps its
+// commas, and takes up to what the largest tank holds. A lot has to be below the tip to be lifted.
+fn longest_figures(part: Str) -> List<(Str, Str)> {
+  match part {
+    "Tanks" => [
+      ("Length of Port ballast", "60.00"),
+      ("Width of Port ballast", "60.00"),
+      ("Height of Port ballast", "60.00"),
+      ("Floor above keel of Port ballast", "40.00"),
+      ("Off centre of Port ballast", "-15.00"),
+      ("Weight to pump", "221,400,000"),
+    ]
+    "Cargo" => [
+      ("Weight of Cement", "50000000"),
+      ("Height of Cement", "10.00"),
+      ("Weight to lift", "50000000"),
+      ("Off centre of Cement", "-15.00"),
+      ("To go ashore of Cement", "50000000"),
+      ("Weight per pack of Cement", "500000"),
+    ]
+    "Crane" => [
+      ("Reach past the side", "25.00"),
+      ("Tip above the deck", "25.00"),
+      ("Safe working load", "500000"),
+    ]
+    "Hull" => [
+      ("Length", "200.00"),
+      ("Beam", "30.00"),
+      ("Depth", "20.00"),
+      ("Empty weight", "50000000"),
+      ("Its centre above keel", "40.00"),
+    ]
+    else => [("Least freeboard", "5.00"), ("Least GM", "5.00")]
+  }
+}
+
+test "from 320 px up, every field shows all of the longest figure that it takes" {
+  set_time_limit(5m)
+  tab = open_blank_tab()
+  if each(true, false) { tab.add_touch_screen() }
+  tab.visit("/")
+  tab.set_reduced_motion(true)
+  tab.click("Edit Port ballast")
+  part = each("Tanks", "Cargo", "Crane", "Hull", "Limits")
+  tab.click(role(:tab, part))
+  if part == "Cargo" {
+    for lot in ["Rice", "Timber", "Roofing"] { tab.click("Remove {lot}") }
+  }
+
+  // A field that's added has to be listed too.
+  entries = longest_figures(part) + [("Heaviest lift within", "20.0"), ("Load per boat", "500000")]
+  fields = Set.of(entries.map(entry => entry.0) + ["Weight to lift"])
+  expect tab.count(css("input[inputmode]")) == fields.size
+
+  for (field, figure) in entries {
+    enter(tab, field, figure)
+    expect tab.value(field) == figure
+  }
+
+  for width in [320, 335, 350, 360, 375, 390, 412, 440, 480, 575, 576, 991, 992, 1920] {
+    tab.resize(width, 700)
+    expect (width, cut_off(tab, entries.map(entry => entry.0))) == (width, [])
+    expect not tab.overflows_horizontally(css(`html, [role="tablist"]`))
+  }
 }
