@@ -128,14 +128,24 @@ aside {
   }
 }
 
+/* A figure needs no room between it and its unit. */
+.input > input {
+  padding-inline-end: 0;
+
+  + span {
+    margin-inline-start: 0;
+  }
+}
+
+/* Two or three to a row, or fewer if that's too narrow for the longest weight or length. */
 .fields {
   display: grid;
-  grid-template-columns: repeat(2, minmax(0, 1fr));
+  grid-template-columns: repeat(auto-fill, minmax(max(8.25rem, 40%), 1fr));
   gap: 0.5rem 0.6rem;
   align-items: start;
 
   &.thirds {
-    grid-template-columns: repeat(3, minmax(0, 1fr));
+    grid-template-columns: repeat(auto-fill, minmax(max(6.25rem, 30%), 1fr));
   }
 }
 

@@ -16,10 +16,14 @@
 }
 
 .call-controls {
-  display: grid;
-  grid-template-columns: minmax(0, 1fr) auto;
+  display: flex;
+  flex-wrap: wrap;
   gap: 0.6rem;
   align-items: end;
+
+  > :global(.field) {
+    flex: 1 1 7rem;
+  }
 }
 
 .totals {

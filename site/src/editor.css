@@ -4,6 +4,10 @@
   border-radius: 14px;
   background: var(--card);
 
+  :global([role="tablist"]) {
+    gap: min(1.25rem, 4vw);
+  }
+
   :global([role="tabpanel"]) {
     display: grid;
     grid-template-columns: minmax(0, 1fr);

@@ -56,3 +56,13 @@
 .fields.weighed {
   grid-template-columns: 1.35fr 1fr 1fr;
 }
+
+@media (width < 26rem) {
+  .fields.weighed {
+    grid-template-columns: 1fr 1fr;
+
+    > :global(:first-child) {
+      grid-column: 1 / -1;
+    }
+  }
+}

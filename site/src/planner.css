@@ -69,7 +69,7 @@
 
 .lift {
   display: grid;
-  grid-template-columns: 1fr 1fr;
+  grid-template-columns: repeat(auto-fill, minmax(max(8.25rem, 40%), 1fr));
   align-items: start;
   gap: 0.6rem 0.75rem;
   padding: 0.9rem 1.1rem 0.6rem;

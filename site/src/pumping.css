@@ -1,6 +1,6 @@
 .pump {
   display: grid;
-  grid-template-columns: repeat(2, minmax(0, 1fr));
+  grid-template-columns: repeat(auto-fill, minmax(max(9.25rem, 40%), 1fr));
   gap: 0.5rem 0.6rem;
   align-items: end;
   margin: 0;
