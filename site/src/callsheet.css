@@ -73,7 +73,7 @@
   min-height: 40rem;
 }
 
-/* The ship leaves the window with the plan's end, so that keeps its distance as the rows run out. */
+/* The ship scrolls away with the plan's end, so a plan keeps its height as its rows run out. */
 @media (width >= 62rem) and (height >= 37rem) {
   .call:has(.totals, .waiting) {
     align-content: start;
