@@ -1,7 +1,6 @@
-import json
 import test_tabs { css, open_tab, role }
 import ./plan { Plan }
-import ./screen { angle_shown, figures, verdict }
+import ./screen { angle_shown, figures, open_with, verdict }
 import ./timeline { Progress }
 
 with test_tabs
@@ -38,8 +37,7 @@ test "any ship at any stage is shown with an angle or a warning, and real number
   progress: Progress,
 ) {
   set_time_limit(3m)
-  tab = open_tab("/")
-  tab.store(:local, "work", json.fill(`{"exercise": "top_heavy", "plan": ?}`, any_plan))
+  tab = open_with(any_plan)
   tab.type("Stage of the lift", "{progress}")
   expect tab.texts(css(".task b")) == ["Top heavy."]
   expect tab.count(css(".angle, .peril")) == 1 and tab.count(css(".scene, .cards > article")) == 6

@@ -1,11 +1,12 @@
 import test_tabs { BrowserTab, css, open_tab, role, wait }
-import ./screen { angle_shown, cautions, enter, figures, gauges, pack, suggestion }
+import ./screen {
+  angle_shown, cautions, enter, figures, gauges, loads, pack, send_the_boat, suggestion, too_far,
+  too_far_at_pick_up, totals,
+}
 
 with test_tabs
 
-fn totals(tab: BrowserTab) -> List<Text> { tab.texts(css(".totals dd")) }
 fn ending(tab: BrowserTab) -> List<Text> { tab.texts(css(".ending, .leftovers li")) }
-fn loads(tab: BrowserTab) -> List<Text> { tab.texts(css(".call td:first-child .entry")) }
 
 // Its lift, any pumping, and her angle at full reach and once landed.
 fn row(tab: BrowserTab, number: Int) -> List<Text> {
@@ -18,18 +19,13 @@ fn order(tab: BrowserTab, lot: Str, kg: Str) {
   tab.click(role(:tab, "Tanks"))
 }
 
-fn send_the_boat(tab: BrowserTab) {
-  tab.type("Stage of the lift", "400")
-  tab.click("Send the boat ashore")
-}
-
 fn to_port(kg: Str) -> Text { "First pump {kg} kg from Starboard ballast to Port ballast." }
 fn to_starboard(kg: Str) -> Text { "First pump {kg} kg from Port ballast to Starboard ballast." }
 
-fn too_far(cement_kg: Str, when: Str) -> List<Text> {
+fn stops_with_cement_left(kg: Str, why: Str) -> List<Text> {
   [
     "The plan stops, since no next lift can be made.",
-    "{cement_kg} kg of Cement is left. On its next lift, without further pumping, she'd lean past your angle {when}.",
+    "{kg} kg of Cement is left. On its next lift, without further pumping, {why}",
   ]
 }
 
@@ -93,11 +89,12 @@ test "an order that can't be filled says what's left and why, and a reload keeps
   expect tab.texts(css(".pumping"))
     == [to_port("1,920")]
       + ["1,440", "2,880", "3,360", "2,880", "3,360", "3,360"].map(kg => to_starboard(kg))
-  expect ending(tab) == too_far("45,000", "as it leaves the stow")
+  expect ending(tab) == stops_with_cement_left("45,000", too_far_at_pick_up)
 
   tab.type("Pump from", "No tank")
   tab.type("Pump to", "No tank")
-  expect totals(tab) == ["0", "0 kg", "0 kg"] and ending(tab) == too_far("180,000", "at full reach")
+  expect totals(tab) == ["0", "0 kg", "0 kg"]
+    and ending(tab) == stops_with_cement_left("180,000", too_far)
   expect tab.is_disabled("Set up the next lift")
 
   enter(tab, "Load per boat", "10000")
@@ -200,7 +197,7 @@ test "a plan that stops short still counts the lifts that are over" {
   order(tab, "Cement", "200000")
   order(tab, "Rice", "0")
   enter(tab, "Load per boat", "14000")
-  expect ending(tab) == too_far("45,000", "as it leaves the stow")
+  expect ending(tab) == stops_with_cement_left("45,000", too_far_at_pick_up)
   expect warnings(tab)
     == [Text("9 lifts are over the load per boat.")]
       + List.filled_by(9, i => over_by(i + 1, "1,000"))
@@ -230,7 +227,7 @@ test "a whole tank is pumped across, unless she lacks the GM while both are slac
 
   tab.click(role(:tab, "Limits"))
   enter(tab, "Least GM", "0.60")
-  expect totals(tab)[0] == "0" and ending(tab) == too_far("13,500", "at full reach")
+  expect totals(tab)[0] == "0" and ending(tab) == stops_with_cement_left("13,500", too_far)
 }
 
 test "the plan stops at a hundred lifts, and the suggestion takes no notice" {

@@ -1,5 +1,5 @@
 import test_tabs { BrowserTab, css, open_tab, role }
-import ./screen { enter, numbers_in, suggestion, verdict }
+import ./screen { enter, numbers_in, send_the_boat, suggestion, verdict }
 
 with test_tabs
 
@@ -96,7 +96,6 @@ test "neither chart gives an angle for an unstable lift" {
 test "there's no lean chart once the cargo has all gone" {
   tab = open_tab("/")
   tab.click("Counterweight")
-  tab.type("Stage of the lift", "400")
-  tab.click("Send the boat ashore")
+  send_the_boat(tab)
   expect tab.is_visible("There's no lift to chart.")
 }

@@ -1,8 +1,8 @@
 // What has to be seen whole, in windows of every size. They all need a real layout.
 import random
-import test_tabs { BoundingBox, BrowserTab, css, open_blank_tab, open_tab, role, wait }
+import test_tabs { BoundingBox, BrowserTab, css, open_tab, role, wait }
 import ./exercises { Exercise }
-import ./screen { angle_shown, enter, figures, scroll_to }
+import ./screen { angle_shown, enter, figures, land_the_load, open_phone, scroll_to, totals }
 
 with test_tabs
 
@@ -44,17 +44,13 @@ fn open_sized(width: Int, height: Int) -> BrowserTab {
   tab
 }
 
-fn land_the_load(tab: BrowserTab) {
-  tab.type("Stage of the lift", "400")
-  wait(1s)
-}
-
 test "on a laptop, one lift follows another without scrolling" {
   set_time_limit(2m)
   (width, height) = each((1000, 600), (1366, 625), (1366, 657), (1536, 695), (1536, 730))
   tab = open_sized(width, height)
   tab.click(set_up)
   land_the_load(tab)
+  wait(1s)
   scroll_to(tab, set_up, 300.0)
   expect out_of_view(tab, width, height, set_up) == []
   expect angle_shown(tab) == ["1.9° to port"] and figures(tab)[0] == "802,680 kg"
@@ -65,13 +61,14 @@ test "on a laptop, one lift follows another without scrolling" {
     expect tab.bounding_box(set_up) == place
   }
 
-  expect tab.texts(css(".totals dd"))[0] == "10"
+  expect totals(tab)[0] == "10"
 
   tab.click("Start over")
   enter(tab, "Load per boat", "2000")
   land_the_load(tab)
+  wait(1s)
   scroll_to(tab, set_up, 300.0)
-  expect tab.texts(css(".totals dd"))[0] == "80" and out_of_view(tab, width, height, set_up) == []
+  expect totals(tab)[0] == "80" and out_of_view(tab, width, height, set_up) == []
 }
 
 test "the ship stays put to the last lift of a call, with its button at the top of the window" {
@@ -81,6 +78,7 @@ test "the ship stays put to the last lift of a call, with its button at the top 
   for _ in 0..11 {
     tab.click(set_up)
     land_the_load(tab)
+    wait(1s)
     expect out_of_view(tab, 1366, 625, set_up) == [] and tab.bounding_box(set_up).y < 6.0
     tab.click("Send the boat ashore")
   }
@@ -105,6 +103,7 @@ test "any window from 1,000 by 600 shows all that a lift needs, beside its butto
   }
 
   land_the_load(tab)
+  wait(1s)
   expect tab.is_visible(css(".peril")) == (exercise is :top_heavy)
   tanks = tab.texts(css(".gauge b"))
   for (width, height) in sizes {
@@ -180,9 +179,7 @@ fn longest_figures(part: Str) -> List<(Str, Str)> {
 
 test "from 320 px up, every field shows all of the longest figure that it takes" {
   set_time_limit(5m)
-  tab = open_blank_tab()
-  if each(true, false) { tab.add_touch_screen() }
-  tab.visit("/")
+  tab = if each(true, false) { open_phone() } else { open_tab("/") }
   tab.set_reduced_motion(true)
   tab.click("Edit Port ballast")
   part = each("Tanks", "Cargo", "Crane", "Hull", "Limits")

@@ -1,6 +1,8 @@
 import test_tabs { BrowserTab, css, open_tab, role }
 import ./exercises { Exercise }
-import ./screen { angle_shown, cautions, enter, figures, suggestion }
+import ./screen {
+  angle_shown, cautions, enter, figures, gauges, send_the_boat, suggestion, too_far,
+}
 
 with test_tabs
 
@@ -72,8 +74,7 @@ test "a weight per pack is from 1 to 500,000 whole kilograms, and any other chan
   )
   enter(tab, "Weight per pack of Cement", typed)
   expect tab.is_visible("{why} It's still 1.") and tab.is_disabled("Undo")
-  expect suggestion(tab)
-    == ["13,390 kg", "With any more, she'd lean past your angle at full reach."]
+  expect suggestion(tab) == ["13,390 kg", "With any more, {too_far}"]
   enter(tab, "Weight per pack of Cement", "500,000")
   expect ["Cement", "Rice"].map(name => tab.value("Weight per pack of {name}")) == ["500000", "1"]
 }
@@ -82,8 +83,7 @@ test "every boat takes its load off that lot's order, down to 0" {
   tab = open_cargo()
   enter(tab, "To go ashore of Cement", "12000")
   for left in ["2000", "0"] {
-    tab.type("Stage of the lift", "400")
-    tab.click("Send the boat ashore")
+    send_the_boat(tab)
     expect (tab.value("To go ashore of Cement"), tab.value("To go ashore of Rice"))
       == (left, "60000")
   }
@@ -126,7 +126,7 @@ test "cargo that's outside her starboard side isn't offered, but cargo outside h
 test "filling a tank right up stops its slosh" {
   tab = open_tab("/")
   tab.type("Fill of Drinking water", "100")
-  expect tab.texts(css(".gauge span"))[0] == "100% · 62,000 kg"
+  expect gauges(tab)[0] == "100% · 62,000 kg"
   expect angle_shown(tab) == ["3.0° to starboard"] and figures(tab)[2] == "1.55 m"
 }
 

@@ -2,22 +2,23 @@ import test_tabs { BrowserTab, css, open_tab, role }
 import ./loading { Job }
 import ./plan { Plan }
 import ./samples { balanced, loose_limits, short_reach, tanker }
-import ./screen { angle_shown, cautions, enter, figures, open_with, pack, suggestion, verdict }
+import ./screen {
+  angle_shown, cautions, enter, figures, land_the_load, open_with, pack, send_the_boat, suggestion,
+  too_far, too_far_at_pick_up, too_far_once_landed, verdict,
+}
 import ./stability { Limits }
 
 with test_tabs
 
-const too_far = "With any more, she'd lean past your angle at full reach."
-
 test "the heaviest lift follows the chosen angle and the chosen cargo" {
   tab = open_tab("/")
-  expect suggestion(tab) == ["13,390 kg", too_far]
+  expect suggestion(tab) == ["13,390 kg", "With any more, {too_far}"]
   tab.type("Lift from", "Rice")
-  expect suggestion(tab) == ["9,448 kg", too_far]
+  expect suggestion(tab) == ["9,448 kg", "With any more, {too_far}"]
   expect angle_shown(tab) == ["5.3° to starboard"]
   tab.type("Lift from", "Cement")
   enter(tab, "Heaviest lift within", "3")
-  expect suggestion(tab) == ["8,315 kg", too_far]
+  expect suggestion(tab) == ["8,315 kg", "With any more, {too_far}"]
 }
 
 test "lifting the suggestion takes her to the angle, and a kilogram more is refused" {
@@ -28,7 +29,7 @@ test "lifting the suggestion takes her to the angle, and a kilogram more is refu
   expect tab.is_visible("This lift stays within your limits all the way from the stow to the boat.")
   enter(tab, "Weight to lift", "13391")
   expect verdict(tab) == ["Past your 5.0° limit"]
-  expect cautions(tab) == ["Don't lift this: she'd lean past your angle at full reach."]
+  expect cautions(tab) == ["Don't lift this: {too_far}"]
 }
 
 test "the total weight is the same whatever is on the hook" {
@@ -89,8 +90,7 @@ test "her deck edge is called under water from the first kilogram that puts it t
 test "with too much ballast to port, it's the landing that limits the lift" {
   tab = open_tab("/")
   tab.type("Fill of Port ballast", "80")
-  expect suggestion(tab)
-    == ["12,567 kg", "With any more, she'd lean past your angle once the boat has it."]
+  expect suggestion(tab) == ["12,567 kg", "With any more, {too_far_once_landed}"]
 }
 
 // Island call, with another crane and another limit.
@@ -128,7 +128,7 @@ test "the angle and the crane's rating are named ahead of the tip's nearness to 
   tab = open_with_crane("15", "1", "15")
   expect suggestion(tab) == ["6,918 kg", "With any more, {too_near}"]
   enter(tab, "Weight to lift", "17849")
-  expect cautions(tab) == ["Don't lift this: she'd lean past your angle at full reach."]
+  expect cautions(tab) == ["Don't lift this: {too_far}"]
   expect verdict(tab) == ["Past your 15.0° limit"]
   enter(tab, "Weight to lift", "17848")
   expect verdict(tab) == ["Tip too near the sea"]
@@ -143,7 +143,7 @@ test "a list to port after landing mustn't bring the hook inside her side" {
   expect suggestion(tab)
     == ["26,360 kg", "With any more, the hook wouldn't clear her side once the boat has it."]
   tab.click("Lift it")
-  tab.type("Stage of the lift", "400")
+  land_the_load(tab)
   expect angle_shown(tab) == ["3.5° to port"] and verdict(tab) == ["Within your limits"]
 
   enter(tab, "Weight to lift", "26361")
@@ -157,8 +157,8 @@ test "a list to port after landing mustn't bring the hook inside her side" {
   enter(tab, "Heaviest lift within", "4")
   tab.click(role(:tab, "Tanks"))
   tab.type("Fill of Port ballast", "50")
-  tab.type("Stage of the lift", "400")
-  expect cautions(tab) == ["Don't lift this: she'd lean past your angle once the boat has it."]
+  land_the_load(tab)
+  expect cautions(tab) == ["Don't lift this: {too_far_once_landed}"]
   expect verdict(tab) == ["Past your 4.0° limit"]
 }
 
@@ -211,7 +211,8 @@ test "an angle that's out of range is turned down, with the reason" {
   tab = open_tab("/")
   enter(tab, "Heaviest lift within", "45")
   expect tab.is_visible("Enter 0.5 to 20 degrees. It's still 5.0.")
-  expect tab.value("Heaviest lift within") == "5.0" and suggestion(tab) == ["13,390 kg", too_far]
+  expect tab.value("Heaviest lift within") == "5.0"
+    and suggestion(tab) == ["13,390 kg", "With any more, {too_far}"]
 }
 
 test "a click isn't lost to the message that a half-entered field brings up" {
@@ -235,18 +236,16 @@ fn open_counterweight(port_fill: Str = "35", starboard_fill: Str = "35") -> Brow
   tab
 }
 
-const too_far_whole = "With all of it, she'd lean past your angle at full reach."
-
 test "the digger is too heavy in one piece, and part of it is offered only once it's unmarked" {
   tab = open_counterweight()
-  expect suggestion(tab) == ["No safe lift", "7,033 kg too heavy", too_far_whole]
+  expect suggestion(tab) == ["No safe lift", "7,033 kg too heavy", "With all of it, {too_far}"]
   expect not tab.is_visible("Lift it") and tab.value("Weight to lift") == "22000"
   expect tab.is_disabled("Weight to lift") and tab.is_disabled("Slide the weight")
   expect angle_shown(tab) == ["7.5° to starboard"] and figures(tab)[0] == "781,680 kg"
 
   tab.click(role(:tab, "Cargo"))
   tab.click("One piece: Digger")
-  expect suggestion(tab) == ["14,967 kg", too_far]
+  expect suggestion(tab) == ["14,967 kg", "With any more, {too_far}"]
   tab.click("Lift it")
   expect tab.value("Weight to lift") == "14967" and not tab.is_disabled("Weight to lift")
 
@@ -254,8 +253,7 @@ test "the digger is too heavy in one piece, and part of it is offered only once 
   tab.click("One piece: Digger")
   expect tab.value("Weight to lift") == "22000" and angle_shown(tab) == ["7.5° to starboard"]
   expect tab.texts(css(".note")) == ["22,000 kg acts here"]
-  tab.type("Stage of the lift", "400")
-  tab.click("Send the boat ashore")
+  send_the_boat(tab)
   expect tab.value("Weight of Digger") == "0"
 }
 
@@ -264,7 +262,7 @@ test "with the right ballast, the digger is lifted and sent ashore whole" {
   expect suggestion(tab) == ["22,000 kg", "That's all of it."]
   tab.click("Lift it")
   expect angle_shown(tab) == ["4.9° to starboard"] and cautions(tab) == []
-  tab.type("Stage of the lift", "400")
+  land_the_load(tab)
   expect angle_shown(tab) == ["3.9° to port"]
   tab.click("Send the boat ashore")
   expect figures(tab)[0] == "759,679 kg" and tab.value("Weight to lift") == "0"
@@ -272,17 +270,13 @@ test "with the right ballast, the digger is lifted and sent ashore whole" {
 }
 
 test "with too much ballast to port, the digger is too heavy to land" {
-  expect suggestion(open_counterweight("60", "10")) == [
-    "No safe lift",
-    "8,785 kg too heavy",
-    "With all of it, she'd lean past your angle once the boat has it.",
-  ]
+  expect suggestion(open_counterweight("60", "10"))
+    == ["No safe lift", "8,785 kg too heavy", "With all of it, {too_far_once_landed}"]
 }
 
 test "a piece isn't called too heavy if no part of it could go" {
   tab = open_counterweight("100", "0")
-  expect suggestion(tab)
-    == ["No safe lift", "With all of it, she'd lean past your angle as it leaves the stow."]
+  expect suggestion(tab) == ["No safe lift", "With all of it, {too_far_at_pick_up}"]
   tab.click(role(:tab, "Cargo"))
   enter(tab, "Height of Digger", "10.7")
   expect suggestion(tab) == ["No safe lift", "The crane's tip is no higher than this cargo."]
@@ -317,36 +311,34 @@ test "the ballast's slider stays put as the digger's excess comes and goes" {
   expect gaps.all(gap => gap == gaps[0])
 }
 
-const leans = "she'd lean past your angle at full reach."
-
 test "cement is suggested in whole packs, which Undo and a reload keep track of" {
   tab = open_tab("/")
   pack(tab, "Cement", "1,000")
-  thirteen: List<Text> = ["13,000 kg", "13 packs", "With a pack more, {leans}"]
+  thirteen: List<Text> = ["13,000 kg", "13 packs", "With a pack more, {too_far}"]
   expect suggestion(tab) == thirteen
   tab.click("Lift it")
   expect tab.value("Weight to lift") == "13000"
   expect angle_shown(tab) == ["4.8° to starboard"] and figures(tab)[0] == "817,680 kg"
 
   pack(tab, "Cement", "50")
-  expect suggestion(tab) == ["13,350 kg", "267 packs", "With a pack more, {leans}"]
+  expect suggestion(tab) == ["13,350 kg", "267 packs", "With a pack more, {too_far}"]
   tab.click("Undo")
   expect suggestion(tab) == thirteen
   tab.reload()
   expect suggestion(tab) == thirteen
   tab.type("Lift from", "Rice")
-  expect suggestion(tab) == ["9,448 kg", too_far]
+  expect suggestion(tab) == ["9,448 kg", "With any more, {too_far}"]
 }
 
 test "there's no safe lift of a heavy pack until ballast is pumped" {
   tab = open_tab("/")
   pack(tab, "Cement", "14000")
-  expect suggestion(tab) == ["No safe lift", "With one pack, {leans}"]
+  expect suggestion(tab) == ["No safe lift", "With one pack, {too_far}"]
   expect not tab.is_visible("Lift it")
   tab.click(role(:tab, "Tanks"))
   tab.type("Weight to pump", "5000")
   tab.click("Pump")
-  expect suggestion(tab) == ["14,000 kg", "1 pack", "With a pack more, {leans}"]
+  expect suggestion(tab) == ["14,000 kg", "1 pack", "With a pack more, {too_far}"]
 }
 
 const over_rating = "it's more than the crane is rated for."
@@ -379,13 +371,13 @@ test "the reason is against all of the lot only if that's less than a pack more"
   tab.click(role(:tab, "Cargo"))
   tab.click("One piece: Digger")
   pack(tab, "Digger", "11000")
-  expect suggestion(tab) == ["11,000 kg", "1 pack", "With a pack more, {leans}"]
+  expect suggestion(tab) == ["11,000 kg", "1 pack", "With a pack more, {too_far}"]
   pack(tab, "Digger", "11001")
-  expect suggestion(tab) == ["11,001 kg", "1 pack", too_far_whole]
+  expect suggestion(tab) == ["11,001 kg", "1 pack", "With all of it, {too_far}"]
   pack(tab, "Digger", "22000")
-  expect suggestion(tab) == ["No safe lift", "With one pack, {leans}"]
+  expect suggestion(tab) == ["No safe lift", "With one pack, {too_far}"]
   pack(tab, "Digger", "22001")
-  expect suggestion(tab) == ["No safe lift", too_far_whole]
+  expect suggestion(tab) == ["No safe lift", "With all of it, {too_far}"]
 }
 
 test "a weight that's entered is lifted as it is, whole packs or not" {
@@ -396,17 +388,16 @@ test "a weight that's entered is lifted as it is, whole packs or not" {
     == ["9,600 kg", "8 packs", "With a pack more, her deck edge would be too low at full reach."]
   enter(tab, "Weight to lift", "10000")
   expect cautions(tab) == []
-  tab.type("Stage of the lift", "400")
-  tab.click("Send the boat ashore")
+  send_the_boat(tab)
   expect tab.value("Weight of Cement") == "470000"
 }
 
 test "the digger ignores its weight per pack until it's unmarked" {
   tab = open_counterweight()
   pack(tab, "Digger", "1000")
-  expect suggestion(tab) == ["No safe lift", "7,033 kg too heavy", too_far_whole]
+  expect suggestion(tab) == ["No safe lift", "7,033 kg too heavy", "With all of it, {too_far}"]
   tab.click("One piece: Digger")
-  expect suggestion(tab) == ["14,000 kg", "14 packs", "With a pack more, {leans}"]
+  expect suggestion(tab) == ["14,000 kg", "14 packs", "With a pack more, {too_far}"]
 
   tab.click("One piece: Digger")
   tab.click(role(:tab, "Tanks"))

@@ -1,5 +1,7 @@
 import test_tabs { css, open_tab, wait }
-import ./screen { angle_drawn, angle_shown, figures, numbers_in, open_settled, settle, verdict }
+import ./screen {
+  angle_drawn, angle_shown, figures, land_the_load, numbers_in, open_settled, settle, verdict,
+}
 
 with test_tabs
 
@@ -150,7 +152,7 @@ test "the load comes down in the boat, and stays there as the ship rolls back" {
 test "sending the boat ashore takes off one load, however often it's pressed" {
   tab = open_tab("/")
   expect not tab.is_visible("Send the boat ashore")
-  tab.type("Stage of the lift", "400")
+  land_the_load(tab)
   tab.double_click("Send the boat ashore")
   expect figures(tab)[0] == "807,680 kg" and tab.value("Stage of the lift") == "0"
   expect angle_shown(tab) == ["0.8° to port"]

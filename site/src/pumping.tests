@@ -1,6 +1,6 @@
 import random
 import test_tabs { BrowserTab, css, open_tab }
-import ./screen { angle_shown, enter, figures, gauges, suggestion }
+import ./screen { angle_shown, enter, figures, gauges, suggestion, totals }
 
 with test_tabs
 
@@ -107,7 +107,7 @@ test "one Undo takes back reversing the pump" {
   tab.type("Pump to", "Starboard ballast")
   tab.click("Undo")
   expect choices(tab) == ("2", "1") and tab.is_disabled("Undo")
-  expect tab.texts(css(".totals dd"))[0] == "11"
+  expect totals(tab)[0] == "11"
 }
 
 test "Undo goes past a refused tank to the pumping, but No tank is a step" {

@@ -1,5 +1,5 @@
 import test_tabs { css, open_tab, role }
-import ./screen { angle_shown, enter, figures, gauges, suggestion }
+import ./screen { angle_shown, enter, figures, gauges, loads, suggestion, too_far, totals }
 
 with test_tabs
 
@@ -148,11 +148,10 @@ test "work from before packs opens loose, with the suggestion and the plan that 
   tab = open_tab("/")
   tab.store(:local, "work", unpacked_work)
   tab.reload()
-  expect suggestion(tab)
-    == ["13,882 kg", "With any more, she'd lean past your angle at full reach."]
-  expect tab.texts(css(".totals dd")) == ["11", "160,000 kg", "3,840 kg"]
+  expect suggestion(tab) == ["13,882 kg", "With any more, {too_far}"]
+  expect totals(tab) == ["11", "160,000 kg", "3,840 kg"]
   lots = ["Cement", "Cement", "Cement", "Rice", "Cement", "Rice", "Cement", "Rice", "Cement"]
-  expect tab.texts(css(".call td:first-child .entry"))
+  expect loads(tab)
     == List.filled_by(9, i => "Lift {i + 1}: 16,000 kg of {lots[i]}")
       + ["Lift 10: 12,000 kg of Rice", "Lift 11: 4,000 kg of Cement"]
   tab.click(role(:tab, "Cargo"))

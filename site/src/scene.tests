@@ -1,5 +1,5 @@
 import test_tabs { BrowserTab, css }
-import ./screen { angle_drawn, enter, numbers_in, open_settled, settle, verdict }
+import ./screen { angle_drawn, enter, land_the_load, numbers_in, open_settled, settle, verdict }
 
 with test_tabs
 
@@ -89,7 +89,7 @@ test "the load is marked at the tip for as long as it hangs, however low" {
   settle()
   expect tab.texts(css(".note")) == ["10,000 kg acts here"]
   expect numbers_in(tab, ".load-point circle", "cy") == at_tip
-  tab.type("Stage of the lift", "400")
+  land_the_load(tab)
   expect tab.texts(css(".note")) == []
 }
 

@@ -1,8 +1,15 @@
-// Ways to read the page, for the page tests. The figures that those expect were worked out apart
-// from this program, by clipping the hull's outline as a polygon.
+// Ways to open, read and work the page, for any helper that two files of page tests need. The
+// figures that those expect were worked out apart from this program, by clipping the hull's outline
+// as a polygon.
 import json
-import test_tabs { BrowserTab, css, open_tab, role, wait }
+import test_tabs { BrowserTab, css, open_blank_tab, open_tab, role, wait }
 import ./plan { Plan }
+import ./timeline { Step }
+
+// How the page ends a sentence against a lift that takes her past the angle, at each stage.
+pub const too_far = "she'd lean past your angle at full reach."
+pub const too_far_at_pick_up = "she'd lean past your angle as it leaves the stow."
+pub const too_far_once_landed = "she'd lean past your angle once the boat has it."
 
 pub fn angle_shown(tab: BrowserTab) -> List<Text> { tab.texts(css(".angle")) }
 pub fn verdict(tab: BrowserTab) -> List<Text> { tab.texts(css(".verdict, .peril h2")) }
@@ -30,6 +37,12 @@ pub fn gauges(tab: BrowserTab) -> List<Text> { tab.texts(css(".gauge span")) }
 
 pub fn cautions(tab: BrowserTab) -> List<Text> { tab.texts(css(".caution")) }
 
+// The plan's number of lifts, and the weights that it lands and pumps.
+pub fn totals(tab: BrowserTab) -> List<Text> { tab.texts(css(".totals dd")) }
+
+// What each row of the plan lifts.
+pub fn loads(tab: BrowserTab) -> List<Text> { tab.texts(css(".call td:first-child .entry")) }
+
 pub fn enter(tab: BrowserTab, field: Str, text: Str) {
   tab.type(field, text)
   tab.press_in(field, "enter")
@@ -38,6 +51,13 @@ pub fn enter(tab: BrowserTab, field: Str, text: Str) {
 pub fn pack(tab: BrowserTab, lot: Str, kg: Str) {
   tab.click(role(:tab, "Cargo"))
   enter(tab, "Weight per pack of {lot}", kg)
+}
+
+pub fn land_the_load(tab: BrowserTab) { tab.type("Stage of the lift", "{Step.landed.progress}") }
+
+pub fn send_the_boat(tab: BrowserTab) {
+  land_the_load(tab)
+  tab.click("Send the boat ashore")
 }
 
 // Scrolls until the target's top is `y` down the window, or as near as the page allows.
@@ -51,6 +71,14 @@ pub fn settle() { wait(10s) }
 pub fn open_settled() -> BrowserTab {
   tab = open_tab("/")
   settle()
+  tab
+}
+
+pub fn open_phone() -> BrowserTab {
+  tab = open_blank_tab()
+  tab.add_touch_screen()
+  tab.resize(390, 844)
+  tab.visit("/")
   tab
 }
 

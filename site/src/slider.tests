@@ -1,16 +1,8 @@
 import random
-import test_tabs { BrowserTab, css, open_blank_tab, role }
-import ./screen { enter, gauges, scroll_to, suggestion }
+import test_tabs { BrowserTab, css, role }
+import ./screen { enter, gauges, open_phone, scroll_to, suggestion }
 
 with test_tabs
-
-fn open_phone() -> BrowserTab {
-  tab = open_blank_tab()
-  tab.add_touch_screen()
-  tab.resize(390, 844)
-  tab.visit("/")
-  tab
-}
 
 // The point of a slider where its knob is at this `share` of its range.
 fn along(tab: BrowserTab, slider: Str, share: F64) -> (F64, F64) {
