@@ -1,4 +1,4 @@
-import test_tabs { css, open_tab, role }
+import test_tabs { css, open_tab }
 import ./plan { Plan }
 import ./screen { angle_shown, figures, open_with, verdict }
 import ./timeline { Progress }
@@ -17,18 +17,6 @@ test "an unstable ship gets a warning in place of an angle" {
   tab.click("Top heavy")
   expect angle_shown(tab) == [] and verdict(tab) == ["Unstable"]
   expect figures(tab) == ["977,680 kg", "2.52 m", "−0.02 m", "—"]
-}
-
-test "it fits a phone, and the angle stays in view while a tank is filled" {
-  tab = open_tab("/")
-  tab.resize(360, 700)
-  for part in ["Cargo", "Crane", "Hull", "Limits", "Tanks"] {
-    tab.click(role(:tab, part))
-    expect not tab.overflows_horizontally(css("html"))
-  }
-
-  tab.click("Edit Starboard ballast")
-  expect 0.0 < tab.bounding_box(css(".angle")).y < 350.0
 }
 
 // Most of these ships are absurd, but every one of them can be entered.

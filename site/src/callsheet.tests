@@ -283,18 +283,3 @@ test "a lift that's set up before a long plan is ready goes by the present figur
   tab.click("Set up the next lift")
   expect (tab.value("Lift from"), tab.value("Weight to lift")) == ("1", "100")
 }
-
-test "the plan fits a phone, even with long names" {
-  set_time_limit(2m)
-  tab = open_tab("/")
-  tab.resize(320, 700)
-  tab.click("Edit Port ballast")
-  enter(tab, "Name of Port ballast", "W".repeat(30))
-  tab.click(role(:tab, "Cargo"))
-  enter(tab, "To go ashore of Cement", "200000")
-  enter(tab, "Name of Cement", "M".repeat(30))
-  tab.click(role(:tab, "Tanks"))
-  for part in ["html", ".call", ".call .in-pane", ".pump"] {
-    expect not tab.overflows_horizontally(css(part))
-  }
-}

@@ -1,8 +1,11 @@
-// What has to be seen whole, in windows of every size. They all need a real layout.
+// What has to be seen whole, or stay put, in windows of every size. They all need a real layout.
 import random
 import test_tabs { BoundingBox, BrowserTab, css, open_tab, role, wait }
 import ./exercises { Exercise }
-import ./screen { angle_shown, enter, figures, land_the_load, open_phone, scroll_to, totals }
+import ./screen {
+  angle_shown, enter, figures, land_the_load, open_counterweight, open_phone, pack, scroll_to,
+  totals,
+}
 
 with test_tabs
 
@@ -203,4 +206,68 @@ test "from 320 px up, every field shows all of the longest figure that it takes"
     expect (width, cut_off(tab, entries.map(entry => entry.0))) == (width, [])
     expect not tab.overflows_horizontally(css(`html, [role="tablist"]`))
   }
+}
+
+test "it fits a phone, and the angle stays in view while a tank is filled" {
+  tab = open_tab("/")
+  tab.resize(360, 700)
+  for part in ["Cargo", "Crane", "Hull", "Limits", "Tanks"] {
+    tab.click(role(:tab, part))
+    expect not tab.overflows_horizontally(css("html"))
+  }
+
+  tab.click("Edit Starboard ballast")
+  expect 0.0 < tab.bounding_box(css(".angle")).y < 350.0
+}
+
+test "the plan fits a phone, even with long names" {
+  set_time_limit(2m)
+  tab = open_tab("/")
+  tab.resize(320, 700)
+  tab.click("Edit Port ballast")
+  enter(tab, "Name of Port ballast", "W".repeat(30))
+  tab.click(role(:tab, "Cargo"))
+  enter(tab, "To go ashore of Cement", "200000")
+  enter(tab, "Name of Cement", "M".repeat(30))
+  tab.click(role(:tab, "Tanks"))
+  for part in ["html", ".call", ".call .in-pane", ".pump"] {
+    expect not tab.overflows_horizontally(css(part))
+  }
+}
+
+test "a click isn't lost to the message that a half-entered field brings up" {
+  (field, text) = each(
+    ("Heaviest lift within", "0"),
+    ("Heaviest lift within", "20"),
+    ("Weight to lift", "200000"),
+  )
+  tab = open_tab("/")
+  before = tab.bounding_box("Cargo")
+  tab.type(field, text)
+  tab.click("Cargo")
+  expect tab.is_visible("Add cargo") and tab.bounding_box("Cargo") == before
+}
+
+test "the ballast's slider stays put as the digger's excess comes and goes" {
+  tab = open_counterweight("35", "20")
+  (width, height) = each((1280, 900), (360, 700))
+  tab.resize(width, height)
+  gaps = ["35", "50", "70", "100"].map(fill => {
+    tab.type("Fill of Port ballast", fill)
+    tab.bounding_box("Fill of Port ballast").y - tab.bounding_box(css(".planner")).y
+  })
+
+  expect gaps.all(gap => gap == gaps[0])
+}
+
+test "the controls stay put as the packs come and go" {
+  tab = open_tab("/")
+  (width, height) = each((1280, 900), (360, 700))
+  tab.resize(width, height)
+  gaps = ["1", "2", "1000", "14000"].map(kg => {
+    pack(tab, "Cement", kg)
+    tab.bounding_box("Weight of Cement").y - tab.bounding_box(css(".planner")).y
+  })
+
+  expect gaps.all(gap => gap == gaps[0])
 }

@@ -82,6 +82,14 @@ pub fn open_phone() -> BrowserTab {
   tab
 }
 
+pub fn open_counterweight(port_fill: Str = "35", starboard_fill: Str = "35") -> BrowserTab {
+  tab = open_tab("/")
+  tab.click("Counterweight")
+  tab.type("Fill of Port ballast", port_fill)
+  tab.type("Fill of Starboard ballast", starboard_fill)
+  tab
+}
+
 pub fn open_with(plan: Plan) -> BrowserTab {
   tab = open_tab("/")
   tab.store(:local, "work", json.fill(`{"exercise": "top_heavy", "plan": ?}`, plan))
