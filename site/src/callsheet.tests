@@ -1,7 +1,7 @@
 import test_tabs { BrowserTab, css, open_tab, role, wait }
 import ./screen {
-  angle_shown, cautions, enter, figures, gauges, loads, pack, send_the_boat, suggestion, too_far,
-  too_far_at_pick_up, totals,
+  angle_shown, cautions, enter, figures, gauges, loads, pack, send_the_boat, settle, suggestion,
+  too_far, too_far_at_pick_up, totals,
 }
 
 with test_tabs
@@ -56,6 +56,20 @@ test "setting up a lift does its pumping and shows it stowed, and is one step fo
   expect (tab.value("Lift from"), tab.value("Weight to lift")) == ("2", "10000")
 }
 
+test "a landed load is aboard until its boat is sent, so setting up again gives the same lift" {
+  tab = open_tab("/")
+  tab.click("Set up the next lift")
+  tab.click("Landed")
+  settle()
+  expect figures(tab)[0] == "802,680 kg"
+
+  tab.click("Set up the next lift")
+  expect tab.value("Stage of the lift") == "0" and figures(tab)[0] == "817,680 kg"
+  expect totals(tab)[0] == "11" and gauges(tab)[1] == "39% · 18,710 kg"
+  tab.click("Undo")
+  expect gauges(tab)[1..] == ["35% · 16,790 kg", "35% · 16,790 kg"] and tab.is_disabled("Undo")
+}
+
 test "each lift goes as its row says, until there's nothing to go ashore" {
   set_time_limit(2m)
   tab = open_tab("/")
@@ -101,6 +115,24 @@ test "an order that can't be filled says what's left and why, and a reload keeps
   tab.reload()
   expect totals(tab) == ["6", "60,000 kg", "0 kg"]
     and ending(tab)[1].starts_with("120,000 kg of Cement")
+}
+
+test "lots that are outside her side or as high as the tip are left, each with its own reason" {
+  tab = open_tab("/")
+  for (lot, kg) in [("Cement", "0"), ("Rice", "0"), ("Timber", "5000"), ("Roofing", "5000")] {
+    order(tab, lot, kg)
+  }
+
+  tab.click(role(:tab, "Cargo"))
+  for lot in ["Timber", "Roofing"] { enter(tab, "Weight of {lot}", "5000") }
+  enter(tab, "Off centre of Timber", "4.51")
+  enter(tab, "Height of Roofing", "10.70")
+  expect loads(tab) == [] and tab.is_disabled("Set up the next lift")
+  expect ending(tab) == [
+    "The plan stops, since no next lift can be made.",
+    "5,000 kg of Timber is left. On its next lift, without further pumping, it's stowed outside her starboard side.",
+    "5,000 kg of Roofing is left. On its next lift, without further pumping, the crane's tip is no higher than the cargo.",
+  ]
 }
 
 test "any order for the digger sends all of it, whatever the load per boat" {

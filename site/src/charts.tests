@@ -1,5 +1,7 @@
 import test_tabs { BrowserTab, css, open_tab, role }
-import ./screen { enter, numbers_in, send_the_boat, suggestion, verdict }
+import ./screen {
+  angle_shown, cautions, enter, numbers_in, send_the_boat, suggestion, too_far_at_pick_up, verdict,
+}
 
 with test_tabs
 
@@ -98,4 +100,18 @@ test "there's no lean chart once the cargo has all gone" {
   tab.click("Counterweight")
   send_the_boat(tab)
   expect tab.is_visible("There's no lift to chart.")
+}
+
+test "there's no lean chart if she has no angle with an empty hook, though she has with the load" {
+  tab = open_tab("/")
+  tab.click(role(:tab, "Cargo"))
+  enter(tab, "Off centre of Cement", "-1")
+  enter(tab, "Off centre of Rice", "-4.5")
+  tab.click(role(:tab, "Crane"))
+  enter(tab, "Reach past the side", "25")
+  tab.type("Lift from", "Roofing")
+  enter(tab, "Weight to lift", "30000")
+  expect angle_shown(tab) == ["1.0° to port"]
+  expect cautions(tab) == ["Don't lift this: {too_far_at_pick_up}"]
+  expect tab.texts(css(".lean-chart .no-chart")) == ["There's no lift to chart."]
 }

@@ -123,6 +123,15 @@ test "cargo that's outside her starboard side isn't offered, but cargo outside h
   expect suggestion(tab) == ["5,000 kg", "That's all of it."]
 }
 
+test "a lot is pointed out from the first centimetre that's outside the hull, and still counts" {
+  tab = open_cargo()
+  enter(tab, "Off centre of Roofing", "-4.50")
+  expect cautions(tab) == [] and suggestion(tab)[0] == "21,734 kg"
+  enter(tab, "Off centre of Roofing", "-4.51")
+  expect suggestion(tab)[0] == "21,786 kg"
+  expect cautions(tab) == ["Roofing is outside the hull, but is counted as you entered it."]
+}
+
 test "filling a tank right up stops its slosh" {
   tab = open_tab("/")
   tab.type("Fill of Drinking water", "100")

@@ -1,5 +1,5 @@
 import test_tabs { BrowserTab, css, open_tab, role }
-import ./screen { enter }
+import ./screen { enter, verdict }
 
 with test_tabs
 
@@ -56,6 +56,17 @@ test "the lessons give no angle for an unstable ship either" {
     "No GM is left, so there's no angle to work out.",
   ]
   expect tab.texts(css(".slosh .hint")) == ["If it were all frozen, she'd stay up."]
+}
+
+test "a ship that capsizes has some GM, and may or may not stay up with her liquids frozen" {
+  tab = open_tab("/")
+  tab.click("Deep laden")
+  enter(tab, "Weight to lift", "30000")
+  expect verdict(tab) == ["She capsizes"]
+  expect tab.texts(css(".slosh .hint")) == ["If it were all frozen, she'd stay up."]
+  expect budget(tab)[4] == "She has some GM, but G is too far out for her to come to rest."
+  enter(tab, "Weight to lift", "40000")
+  expect tab.texts(css(".slosh .hint")) == ["Even if it were all frozen, she wouldn't stay up."]
 }
 
 test "a sunk ship has no GM to account for" {

@@ -88,6 +88,19 @@ test "a weight that's entered is lifted as it is, whole packs or not" {
   expect tab.value("Weight of Cement") == "470000"
 }
 
+test "once part of a pack has gone ashore, what's left is counted afresh" {
+  tab = open_tab("/")
+  tab.type("Lift from", "Timber")
+  enter(tab, "Heaviest lift within", "15")
+  pack(tab, "Timber", "7000")
+  tab.click(role(:tab, "Crane"))
+  enter(tab, "Safe working load", "50000")
+  enter(tab, "Weight to lift", "3000")
+  send_the_boat(tab)
+  expect figures(tab)[0] == "814,680 kg"
+  expect suggestion(tab) == ["37,000 kg", "5 packs and 2,000 kg", "That's all of it."]
+}
+
 test "the digger ignores its weight per pack until it's unmarked" {
   tab = open_counterweight()
   pack(tab, "Digger", "1000")

@@ -1,5 +1,5 @@
 import test_tabs { css, open_tab, role }
-import ./screen { angle_shown, enter, figures, gauges, loads, suggestion, too_far, totals }
+import ./screen { angle_shown, enter, figures, gauges, loads, settle, suggestion, too_far, totals }
 
 with test_tabs
 
@@ -92,6 +92,32 @@ test "a drag is undone in one step, but two sliders' drags are two" {
   expect (tab.value("Fill of Port ballast"), tab.value("Fill of Starboard ballast")) == ("60", "35")
   tab.click("Undo")
   expect tab.value("Fill of Port ballast") == "35" and tab.is_disabled("Undo")
+}
+
+test "two uses of one slider are one step, unless something else was changed between them" {
+  tab = open_tab("/")
+  is_parted = each(false, true)
+  tab.type("Fill of Port ballast", "60")
+  tab.click("Landed")
+  settle()
+  if is_parted { enter(tab, "Weight to lift", "5,000") }
+  tab.type("Fill of Port ballast", "8")
+  tab.click("Undo")
+  if is_parted {
+    expect gauges(tab)[1] == "60% · 28,782 kg" and tab.value("Weight to lift") == "5000"
+  } else {
+    expect gauges(tab)[1] == "35% · 16,790 kg" and tab.is_disabled("Undo")
+  }
+}
+
+test "Undo keeps the latest two hundred steps" {
+  set_time_limit(3m)
+  tab = open_tab("/")
+  for kg in 1..=201 { enter(tab, "Weight to lift", "{kg}") }
+  for _ in 0..199 { tab.click("Undo") }
+  expect tab.value("Weight to lift") == "2" and not tab.is_disabled("Undo")
+  tab.click("Undo")
+  expect tab.value("Weight to lift") == "1" and tab.is_disabled("Undo")
 }
 
 test "two tabs share one ship, and neither can undo the other's work" {
