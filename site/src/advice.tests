@@ -1,4 +1,4 @@
-import ./fleet { cramped_plan, likely_plan }
+import ./fleet { cramped_situation, likely_situation }
 import ./samples { balanced, coaster, limits }
 import ./ship { Lot, PackWeight }
 
@@ -96,16 +96,16 @@ test "a heavy lift is found though lighter ones can't be landed" {
 test "a piece is suggested whole or not at all, and is too heavy by what would be left" (
   seed: u32,
 ) {
-  plan = likely_plan(seed)
-  var job = plan.job
+  situation = likely_situation(seed)
+  var job = situation.job
   job.ship.lots[job.chosen].kg /= each(1, 20)
-  (whole, unmarked) = (job.lot().kg, heaviest_lift(job, plan.limits))
+  (whole, unmarked) = (job.lot().kg, heaviest_lift(job, situation.limits))
   job.ship.lots[job.chosen].is_one_piece = true
-  marked = heaviest_lift(job, plan.limits)
+  marked = heaviest_lift(job, situation.limits)
   if unmarked.kg == whole {
     expect marked == unmarked
   } else {
-    expect marked.kg == 0 and some(marked.obstacle) == obstacle(job, plan.limits, whole)
+    expect marked.kg == 0 and some(marked.obstacle) == obstacle(job, situation.limits, whole)
     expect marked.excess_kg == if unmarked.kg > 0 { some(whole - unmarked.kg) } else { none }
   }
 }
@@ -176,10 +176,10 @@ type Pallet = Int where 200 <= it <= 90_000
 
 test "the suggestion in packs is the one that trying every load finds" (seed: u32, pallet: Pallet) {
   set_time_limit(2m)
-  plan = if seed % 2 == 0 { likely_plan(seed / 2) } else { cramped_plan(seed / 2) }
-  var job = in_packs(plan.job, pallet / each(1, 10))
+  situation = if seed % 2 == 0 { likely_situation(seed / 2) } else { cramped_situation(seed / 2) }
+  var job = in_packs(situation.job, pallet / each(1, 10))
   job.ship.lots[job.chosen].kg /= each(1, 20)
-  expect heaviest_lift(job, plan.limits) == advise_by_trying_all(job, plan.limits)
+  expect heaviest_lift(job, situation.limits) == advise_by_trying_all(job, situation.limits)
 }
 
 test "so it is on a ship that can land light and heavy loads, but none between" (pallet: Pallet) {
@@ -189,9 +189,10 @@ test "so it is on a ship that can land light and heavy loads, but none between" 
 }
 
 test "a piece ignores its weight per pack" (seed: u32, pack_kg: PackWeight) {
-  plan = likely_plan(seed)
-  var job = plan.job
+  situation = likely_situation(seed)
+  var job = situation.job
   job.ship.lots[job.chosen].kg /= each(1, 20)
   job.ship.lots[job.chosen].is_one_piece = true
-  expect heaviest_lift(in_packs(job, pack_kg), plan.limits) == heaviest_lift(job, plan.limits)
+  expect heaviest_lift(in_packs(job, pack_kg), situation.limits)
+    == heaviest_lift(job, situation.limits)
 }

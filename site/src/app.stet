@@ -74,7 +74,7 @@ view Masthead() {
       </button>
       <button
         class="small ghost"
-        disabled={saved.plan == saved.exercise.plan()}
+        disabled={saved.situation == saved.exercise.situation()}
         on.click={state.start_over()}
       >
         <Icon name={icons.rotate_ccw}/>"Start over"

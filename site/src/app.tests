@@ -1,6 +1,6 @@
 import test_tabs { css, open_tab }
-import ./plan { Plan }
 import ./screen { angle_shown, figures, open_with, verdict }
+import ./situation { Situation }
 import ./timeline { Progress }
 
 with test_tabs
@@ -21,11 +21,11 @@ test "an unstable ship gets a warning in place of an angle" {
 
 // Most of these ships are absurd, but every one of them can be entered.
 test "any ship at any stage is shown with an angle or a warning, and real numbers" (
-  any_plan: Plan,
+  any_situation: Situation,
   progress: Progress,
 ) {
   set_time_limit(3m)
-  tab = open_with(any_plan)
+  tab = open_with(any_situation)
   tab.type("Stage of the lift", "{progress}")
   expect tab.texts(css(".task b")) == ["Top heavy."]
   expect tab.count(css(".angle, .peril")) == 1 and tab.count(css(".scene, .cards > article")) == 6

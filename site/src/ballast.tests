@@ -14,7 +14,7 @@ test "a row may pump each multiple of the step, or as much as will go, either wa
 }
 
 test "pumping may take her past your angle, but not past 20° or your freeboard" {
-  var ship = Exercise.island_call.plan().job.ship
+  var ship = Exercise.island_call.situation().job.ship
   to_port = Transfer { from: 2, to: 1, kg: 16_790 }
   expect is_safe_to_pump(ship, limits, to_port)
 

@@ -4,16 +4,16 @@ import ./ballast { is_harmless }
 import ./choice { Lift, is_possible, next_kg, next_lift, set_up }
 import ./heel { Heel, heel_of }
 import ./loading { Job }
-import ./plan { Plan }
 import ./ship { Kilograms }
+import ./situation { Situation }
 
 pub const most_lifts = 100
 
 // One lift, with how she is `before` it and `after` it. `over_kg` is how much heavier it is than
 // the load per boat, or else 0. Only this file can make a row.
 pub type Row {
-  before: ProofOnly<Plan>,
-  after: ProofOnly<Plan>,
+  before: ProofOnly<Situation>,
+  after: ProofOnly<Situation>,
   pub readonly lift: Lift,
   pub readonly over_kg: Int,
   pub readonly at_full_reach: Heel,
@@ -40,11 +40,11 @@ pub fn Call.lifts_over(self) -> Int { @rows.count(row => row.over_kg > 0) }
 
 // Whether it can be planned and drawn within a frame or so. Each row may try every lot that's
 // ordered after each of a hundred pumpings.
-pub fn is_short(plan: Plan) -> Bool {
+pub fn is_short(situation: Situation) -> Bool {
   var boats = 0, ordered = 0
-  for i, lot in plan.job.ship.lots {
+  for i, lot in situation.job.ship.lots {
     if lot.to_go() == 0 { continue }
-    boats += lot.to_go().ceil_div(next_kg(plan, i))
+    boats += lot.to_go().ceil_div(next_kg(situation, i))
     ordered += 1
   }
 
@@ -56,11 +56,11 @@ spec fn planned_kg(rows: [Row], lot: Int) -> Int {
 }
 
 // How these rows leave her.
-spec fn outcome(start: Plan, rows: [Row]) -> Plan {
+spec fn outcome(start: Situation, rows: [Row]) -> Situation {
   if rows.last() is some(row) { row.after } else { start }
 }
 
-pub fn plan_call(start: Plan) -> Call {
+pub fn plan_call(start: Situation) -> Call {
   // Each row starts from where the earlier ones leave her, so its own claims are about that ship.
   claim every i, row in result.rows { row.before == outcome(start, result.rows[..i]) }
 
@@ -85,44 +85,47 @@ pub fn plan_call(start: Plan) -> Call {
   claim result.rows.size == 100
     or every lift: Lift { not is_possible(outcome(start, result.rows), lift) }
 
-  var plan = start, rows = List<Row>()
+  var situation = start, rows = List<Row>()
   while rows.size < most_lifts {
-    invariant rows.size <= most_lifts and plan == outcome(start, rows)
-    invariant plan.boat_kg == start.boat_kg
+    invariant rows.size <= most_lifts and situation == outcome(start, rows)
+    invariant situation.boat_kg == start.boat_kg
     invariant every i, lot in start.job.ship.lots {
-      planned_kg(rows, i) + plan.job.ship.lots[i].to_go() == lot.to_go()
+      planned_kg(rows, i) + situation.job.ship.lots[i].to_go() == lot.to_go()
     }
 
-    row = take_a_turn(edit plan) else break
+    row = take_a_turn(edit situation) else break
     rows.push(row)
   }
 
   is_full = rows.size == most_lifts
-  Call { rows, left: List.filled_by(plan.job.ship.lots.size, lot => leftover(plan, lot, is_full)) }
+  Call {
+    rows,
+    left: List.filled_by(situation.job.ship.lots.size, lot => leftover(situation, lot, is_full)),
+  }
 }
 
 // Makes the next lift, if there is one, by the same code as the page's buttons.
-fn take_a_turn(edit plan: Plan) -> Row? {
-  claim plan.job.ship.lots.size == (old plan).job.ship.lots.size
-  claim plan.boat_kg == (old plan).boat_kg
+fn take_a_turn(edit situation: Situation) -> Row? {
+  claim situation.job.ship.lots.size == (old situation).job.ship.lots.size
+  claim situation.boat_kg == (old situation).boat_kg
   claim match result {
-    some(row) => row.before == old plan
-      and row.after == plan
-      and every i, lot in (old plan).job.ship.lots {
-        plan.job.ship.lots[i].to_go()
+    some(row) => row.before == old situation
+      and row.after == situation
+      and every i, lot in (old situation).job.ship.lots {
+        situation.job.ship.lots[i].to_go()
           == lot.to_go() - (if row.lift.lot == i { row.lift.kg } else { 0 })
       }
-    none => plan == old plan and every lift: Lift { not is_possible(plan, lift) }
+    none => situation == old situation and every lift: Lift { not is_possible(situation, lift) }
   }
 
-  lift = try next_lift(plan)
-  spec before = plan
-  job = set_up(plan, lift).job
-  over_kg = max(lift.kg - plan.boat_kg, 0)
-  plan = followed(plan, lift)
+  lift = try next_lift(situation)
+  spec before = situation
+  job = set_up(situation, lift).job
+  over_kg = max(lift.kg - situation.boat_kg, 0)
+  situation = followed(situation, lift)
   Row {
     before: proof_only(before),
-    after: proof_only(plan),
+    after: proof_only(situation),
     lift,
     over_kg,
     at_full_reach: heel_of(job.ship, job.loading(lift.kg, :hanging(job.ship.tip_offset()))),
@@ -131,22 +134,26 @@ fn take_a_turn(edit plan: Plan) -> Row? {
 }
 
 // The lift is set up, and its boat is sent ashore.
-fn followed(take plan: Plan, lift: Lift) -> Plan {
-  proved require is_possible(plan, lift)
+fn followed(take situation: Situation, lift: Lift) -> Situation {
+  proved require is_possible(situation, lift)
 
-  var after = set_up(plan, lift)
+  var after = set_up(situation, lift)
   after.send_ashore()
   after
 }
 
-fn leftover(plan: Plan, lot: Int, is_full: Bool) -> Leftover {
-  require 0 <= lot < plan.job.ship.lots.size
-  claim result.kg == plan.job.ship.lots[lot].to_go()
+fn leftover(situation: Situation, lot: Int, is_full: Bool) -> Leftover {
+  require 0 <= lot < situation.job.ship.lots.size
+  claim result.kg == situation.job.ship.lots[lot].to_go()
 
-  kg = plan.job.ship.lots[lot].to_go()
+  kg = situation.job.ship.lots[lot].to_go()
   if kg == 0 or is_full { return Leftover { kg, obstacle: none } }
   Leftover {
     kg,
-    obstacle: obstacle(Job { ..plan.job, chosen: lot }, plan.limits, next_kg(plan, lot)),
+    obstacle: obstacle(
+      Job { ..situation.job, chosen: lot },
+      situation.limits,
+      next_kg(situation, lot),
+    ),
   }
 }

@@ -1,6 +1,6 @@
 // Compares the plan with a slow one that's written from the ticket's words.
 import ./exercises { Exercise }
-import ./fleet { ordered_plan, packed_plan }
+import ./fleet { ordered_situation, packed_situation }
 import ./loading { Place }
 import ./model { at_rest }
 import ./pump { Transfer }
@@ -27,10 +27,10 @@ fn is_within_while_slack(ship: Ship, from: Int, to: Int, limits: Limits) -> Bool
 
 // Each way that a row may begin, and the ship that it leaves. It looks only at a pumping's ends,
 // so it also shows that the stricter test turns nothing down on ordinary ships.
-fn beginnings(plan: Plan) -> List<(Transfer?, Ship)> {
-  (ship, tanks) = (plan.job.ship, plan.job.ship.tanks)
+fn beginnings(situation: Situation) -> List<(Transfer?, Ship)> {
+  (ship, tanks) = (situation.job.ship, situation.job.ship.tanks)
   var found: List<(Transfer?, Ship)> = [(none, ship)]
-  (some(one), some(other)) = (plan.pump.from, plan.pump.to) else return found
+  (some(one), some(other)) = (situation.pump.from, situation.pump.to) else return found
   if one == other or tanks[one].liquid != tanks[other].liquid { return found }
 
   step = (min(tanks[one].capacity(), tanks[other].capacity()) + 99) / 100
@@ -39,7 +39,7 @@ fn beginnings(plan: Plan) -> List<(Transfer?, Ship)> {
     for kg in 1..=most {
       if kg % step != 0 and kg != most { continue }
       after = moved(ship, from, to, kg)
-      if [ship, after].all(end => is_within_while_slack(end, from, to, plan.limits)) {
+      if [ship, after].all(end => is_within_while_slack(end, from, to, situation.limits)) {
         found.push((Transfer { from, to, kg }, after))
       }
     }
@@ -49,8 +49,8 @@ fn beginnings(plan: Plan) -> List<(Transfer?, Ship)> {
 }
 
 // The lifts, and what's left of each lot.
-fn plan_slowly(start: Plan) -> (List<Lift>, List<Int>) {
-  var plan = start, lifts = List<Lift>()
+fn plan_slowly(start: Situation) -> (List<Lift>, List<Int>) {
+  var situation = start, lifts = List<Lift>()
   var orders: List<Int> = start.job.ship.lots.map(lot => {
     if lot.ordered_kg > lot.kg or (lot.is_one_piece and lot.ordered_kg > 0) {
       lot.kg
@@ -61,13 +61,13 @@ fn plan_slowly(start: Plan) -> (List<Lift>, List<Int>) {
 
   for _ in 0..100 {
     var allowed = List<(Lift, Ship)>()
-    ways = beginnings(plan)
-    for i, lot in plan.job.ship.lots {
-      var load = plan.boat_kg - plan.boat_kg % lot.pack_kg
+    ways = beginnings(situation)
+    for i, lot in situation.job.ship.lots {
+      var load = situation.boat_kg - situation.boat_kg % lot.pack_kg
       if load == 0 { load = lot.pack_kg }
       kg = if lot.is_one_piece or orders[i] < load { orders[i] } else { load }
       for (pumping, ship) in ways {
-        if kg > 0 and obstacle(Job { ship, chosen: i }, plan.limits, kg) is none {
+        if kg > 0 and obstacle(Job { ship, chosen: i }, situation.limits, kg) is none {
           allowed.push((Lift { pumping, lot: i, kg }, ship))
         }
       }
@@ -76,8 +76,8 @@ fn plan_slowly(start: Plan) -> (List<Lift>, List<Int>) {
     // The sort is stable, and they're already in order of lot and then of tank.
     allowed.sort_by(((lift, _)) => (lift.pumping?.kg else 0, -orders[lift.lot]))
     (lift, ship) = allowed.first() else break
-    plan.job.ship = ship
-    plan.job.ship.lots[lift.lot].kg -= lift.kg
+    situation.job.ship = ship
+    situation.job.ship.lots[lift.lot].kg -= lift.kg
     orders[lift.lot] -= lift.kg
     lifts.push(lift)
   }
@@ -88,7 +88,7 @@ fn plan_slowly(start: Plan) -> (List<Lift>, List<Int>) {
 const fleet_size = 300
 
 test "the ships that are compared include every kind of call" {
-  calls = List.filled_by(fleet_size, seed => plan_call(ordered_plan(u32(seed))))
+  calls = List.filled_by(fleet_size, seed => plan_call(ordered_situation(u32(seed))))
   for from in [0, 1] {
     expect calls.count(call => call.rows.any(row => row.lift.pumping?.from == some(from))) >= 20
   }
@@ -101,49 +101,54 @@ test "the ships that are compared include every kind of call" {
 test "the plan is the slow one's" {
   set_time_limit(2m)
   seed = u32(each(0..fleet_size))
-  plan = if each(false, true) { packed_plan(seed) } else { ordered_plan(seed) }
-  call = plan_call(plan)
-  expect (call.rows.map(row => row.lift), call.left.map(left => Int(left.kg))) == plan_slowly(plan)
-  expect call.lifts_over() == call.rows.count(row => row.lift.kg > plan.boat_kg)
+  situation = if each(false, true) { packed_situation(seed) } else { ordered_situation(seed) }
+  call = plan_call(situation)
+  expect (call.rows.map(row => row.lift), call.left.map(left => Int(left.kg)))
+    == plan_slowly(situation)
+  expect call.lifts_over() == call.rows.count(row => row.lift.kg > situation.boat_kg)
   expect call.left.all(left => (left.obstacle is none) == (left.kg == 0))
 }
 
 test "with her liquids level, she's dry as she's pumped, and leans no more than a row says" {
   set_time_limit(2m)
-  var plan = ordered_plan(u32(each(0..100)))
-  for row in plan_call(plan).rows {
+  var situation = ordered_situation(u32(each(0..100)))
+  for row in plan_call(situation).rows {
     if row.lift.pumping is some(transfer) {
       for kg in [0, 1, transfer.kg / 2, transfer.kg] {
-        job = Job { ..plan.job, ship: moved(plan.job.ship, transfer.from, transfer.to, kg) }
+        job = Job {
+          ..situation.job,
+          ship: moved(situation.job.ship, transfer.from, transfer.to, kg),
+        }
+
         expect at_rest(job, 0, :stowed) is some(rest) and rest.freeboard > 0.0
       }
     }
 
-    job = set_up(plan, row.lift).job
+    job = set_up(situation, row.lift).job
     swung_out = Place.hanging(job.ship.tip_offset())
     for (place, heel) in [(swung_out, row.at_full_reach), (Place.landed, row.once_landed)] {
       rest = at_rest(job, row.lift.kg, place) else panic("she capsizes")
       expect heel is :leans(degrees)
-        and rest.degrees.abs() - 1e-6 <= degrees.abs() <= F64(plan.limits.heel)
+        and rest.degrees.abs() - 1e-6 <= degrees.abs() <= F64(situation.limits.heel)
     }
 
-    plan = followed(plan, row.lift)
+    situation = followed(situation, row.lift)
   }
 }
 
 test "a row that's set up no longer pumps, and its boat leaves the other rows" (seed: u32) {
-  plan = ordered_plan(seed)
-  lifts = plan_call(plan).rows.map(row => row.lift)
+  situation = ordered_situation(seed)
+  lifts = plan_call(situation).rows.map(row => row.lift)
   first = lifts.first() else return
-  expect plan_call(set_up(plan, first)).rows.map(row => row.lift)
+  expect plan_call(set_up(situation, first)).rows.map(row => row.lift)
     == [Lift { ..first, pumping: none }] + lifts[1..]
-  expect plan_call(followed(plan, first)).rows.map(row => row.lift) == lifts[1..]
+  expect plan_call(followed(situation, first)).rows.map(row => row.lift) == lifts[1..]
 }
 
 test "a call is long if its packs take it past twenty boats" {
-  var plan = Exercise.island_call.plan()
-  plan.job.ship.lots[0].pack_kg = 7_501
-  expect is_short(plan)
-  plan.job.ship.lots[1].pack_kg = 7_501
-  expect not is_short(plan)
+  var situation = Exercise.island_call.situation()
+  situation.job.ship.lots[0].pack_kg = 7_501
+  expect is_short(situation)
+  situation.job.ship.lots[1].pack_kg = 7_501
+  expect not is_short(situation)
 }

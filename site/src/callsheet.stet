@@ -30,7 +30,7 @@ pub view CallControls() {
     <NumberField
       label="Load per boat"
       unit="kg"
-      number={state.plan.boat_kg}
+      number={state.situation.boat_kg}
       on.change={saved.change(it => it.boat_kg = value)}
     />
     <button

@@ -29,7 +29,7 @@ view LeanChart() {
     return
   }
 
-  limit = F64(state.plan.limits.heel)
+  limit = F64(state.situation.limits.heel)
   points = @curve.leans.map(lean => Point { x: tonnes(lean.kg), y: lean.degrees })
   frame = Frame {
     across: axis_over([tonnes(@most_kg)]),

@@ -2,9 +2,9 @@
 import ./advice { is_allowed, obstacle }
 import ./ballast { is_harmless, is_safe_to_pump, may_pump, transfers }
 import ./loading { Job, total_kg }
-import ./plan { Plan }
 import ./pump { Transfer, can_pump, pumped }
 import ./ship { Kilograms, Ship }
+import ./situation { Situation }
 
 // `lot` is its place in the ship's list.
 pub data Lift { pumping: Transfer?, lot: Int, kg: Kilograms }
@@ -13,24 +13,24 @@ pub fn Lift.pumped_kg(self) -> Int { @pumping?.kg else 0 }
 
 // A lot's next lift is a boat's load in whole packs, or the rest of its order if that's less. A
 // boat takes at least one pack, and a piece goes whole.
-pub fn next_kg(plan: Plan, index: Int) -> Kilograms {
-  require 0 <= index < plan.job.ship.lots.size
-  spec to_go = plan.job.ship.lots[index].to_go()
-  spec pack = plan.job.ship.lots[index].pack_kg
-  spec is_piece = plan.job.ship.lots[index].is_one_piece
+pub fn next_kg(situation: Situation, index: Int) -> Kilograms {
+  require 0 <= index < situation.job.ship.lots.size
+  spec to_go = situation.job.ship.lots[index].to_go()
+  spec pack = situation.job.ship.lots[index].pack_kg
+  spec is_piece = situation.job.ship.lots[index].is_one_piece
   claim result <= to_go and (result > 0) == (to_go > 0)
   claim if is_piece { result == to_go }
 
   // A boat gets more than its load only if that's less than one pack.
-  claim is_piece or result.ceil_div(pack) * pack <= max(plan.boat_kg, pack)
+  claim is_piece or result.ceil_div(pack) * pack <= max(situation.boat_kg, pack)
 
   // Only the last of an order may split a pack, and until then the boat has no room for another.
-  claim result == to_go or (result % pack == 0 and result + pack > plan.boat_kg)
-  claim if pack == 1 and not is_piece { result == min(to_go, plan.boat_kg) }
+  claim result == to_go or (result % pack == 0 and result + pack > situation.boat_kg)
+  claim if pack == 1 and not is_piece { result == min(to_go, situation.boat_kg) }
 
-  lot = plan.job.ship.lots[index]
+  lot = situation.job.ship.lots[index]
   if lot.is_one_piece { return lot.to_go() }
-  min(lot.to_go(), max(plan.boat_kg / lot.pack_kg, 1) * lot.pack_kg)
+  min(lot.to_go(), max(situation.boat_kg / lot.pack_kg, 1) * lot.pack_kg)
 }
 
 fn after(ship: Ship, pumping: Transfer?) -> Ship {
@@ -40,57 +40,69 @@ fn after(ship: Ship, pumping: Transfer?) -> Ship {
 }
 
 // It's a lot's next lift, and is allowed once its pumping is done.
-spec fn can_lift(plan: Plan, lift: Lift) -> Bool {
-  ship = plan.job.ship
+spec fn can_lift(situation: Situation, lift: Lift) -> Bool {
+  ship = situation.job.ship
   0 <= lift.lot < ship.lots.size
-    and 0 < lift.kg == next_kg(plan, lift.lot)
+    and 0 < lift.kg == next_kg(situation, lift.lot)
     and (if lift.pumping is some(transfer) { can_pump(ship, transfer) })
-    and is_allowed(Job { ship: after(ship, lift.pumping), chosen: lift.lot }, plan.limits, lift.kg)
+    and is_allowed(
+      Job { ship: after(ship, lift.pumping), chosen: lift.lot },
+      situation.limits,
+      lift.kg,
+    )
 }
 
 // And that pumping is one that a row may use.
-pub spec fn is_possible(plan: Plan, lift: Lift) -> Bool {
-  ship = plan.job.ship
-  can_lift(plan, lift)
+pub spec fn is_possible(situation: Situation, lift: Lift) -> Bool {
+  ship = situation.job.ship
+  can_lift(situation, lift)
     and if lift.pumping is some(transfer) {
-      transfers(ship, plan.pump).has(transfer) and may_pump(ship, plan.limits, transfer)
+      transfers(ship, situation.pump).has(transfer) and may_pump(ship, situation.limits, transfer)
     }
 }
 
 // The least pumping comes first, then the most still to go, the first lot and the first tank.
-fn rank(plan: Plan, lift: Lift) -> (Int, Int, Int, Int) {
-  require 0 <= lift.lot < plan.job.ship.lots.size
+fn rank(situation: Situation, lift: Lift) -> (Int, Int, Int, Int) {
+  require 0 <= lift.lot < situation.job.ship.lots.size
 
-  (lift.pumped_kg(), -plan.job.ship.lots[lift.lot].to_go(), lift.lot, lift.pumping?.from else 0)
+  (
+    lift.pumped_kg(),
+    -situation.job.ship.lots[lift.lot].to_go(),
+    lift.lot,
+    lift.pumping?.from else 0,
+  )
 }
 
-fn beats(plan: Plan, lift: Lift, best: Lift?) -> Bool {
-  if best is some(other) { rank(plan, lift) < rank(plan, other) } else { true }
+fn beats(situation: Situation, lift: Lift, best: Lift?) -> Bool {
+  if best is some(other) { rank(situation, lift) < rank(situation, other) } else { true }
 }
 
-pub fn next_lift(plan: Plan) -> Lift? {
-  claim if result is some(lift) { is_possible(plan, lift) }
+pub fn next_lift(situation: Situation) -> Lift? {
+  claim if result is some(lift) { is_possible(situation, lift) }
   claim every other: Lift {
-    if is_possible(plan, other) { not beats(plan, other, result) }
+    if is_possible(situation, other) { not beats(situation, other, result) }
   }
 
   // The harm: its pumping never leaves her unstable or her deck edge under, at any kilogram.
-  claim if result?.pumping is some(transfer) { is_harmless(plan.job.ship, transfer) }
+  claim if result?.pumping is some(transfer) { is_harmless(situation.job.ship, transfer) }
 
-  if best_after(plan, none) is some(lift) { return lift }
+  if best_after(situation, none) is some(lift) { return lift }
   var best: Lift? = none
-  choices = transfers(plan.job.ship, plan.pump)
+  choices = transfers(situation.job.ship, situation.pump)
   for at, transfer in choices {
-    invariant if best is some(found) { is_possible(plan, found) }
+    invariant if best is some(found) { is_possible(situation, found) }
     invariant every other: Lift {
-      if is_possible(plan, other) and other.pumping is some(first) and choices[..at].has(first) {
-        not beats(plan, other, best)
+      if is_possible(situation, other)
+          and other.pumping is some(first)
+          and choices[..at].has(first) {
+        not beats(situation, other, best)
       }
     }
 
     if best is some(found) and found.pumped_kg() < transfer.kg { continue }
-    lift = best_after(plan, transfer) else continue
-    if beats(plan, lift, best) and is_safe_to_pump(plan.job.ship, plan.limits, transfer) {
+    lift = best_after(situation, transfer) else continue
+    if beats(situation, lift, best)
+        and is_safe_to_pump(situation.job.ship, situation.limits, transfer) {
       best = lift
     }
   }
@@ -98,25 +110,29 @@ pub fn next_lift(plan: Plan) -> Lift? {
   best
 }
 
-fn best_after(plan: Plan, pumping: Transfer?) -> Lift? {
-  proved require if pumping is some(transfer) { can_pump(plan.job.ship, transfer) }
-  claim if result is some(lift) { lift.pumping == pumping and can_lift(plan, lift) }
+fn best_after(situation: Situation, pumping: Transfer?) -> Lift? {
+  proved require if pumping is some(transfer) { can_pump(situation.job.ship, transfer) }
+  claim if result is some(lift) { lift.pumping == pumping and can_lift(situation, lift) }
   claim every other: Lift {
-    if other.pumping == pumping and can_lift(plan, other) { not beats(plan, other, result) }
+    if other.pumping == pumping and can_lift(situation, other) {
+      not beats(situation, other, result)
+    }
   }
 
-  var job = Job { ship: after(plan.job.ship, pumping), chosen: 0 }, best: Lift? = none
-  for lot in 0..plan.job.ship.lots.size {
-    invariant if best is some(found) { found.pumping == pumping and can_lift(plan, found) }
+  var job = Job { ship: after(situation.job.ship, pumping), chosen: 0 }, best: Lift? = none
+  for lot in 0..situation.job.ship.lots.size {
+    invariant if best is some(found) { found.pumping == pumping and can_lift(situation, found) }
     invariant every other: Lift {
-      if other.lot < lot and other.pumping == pumping and can_lift(plan, other) {
-        not beats(plan, other, best)
+      if other.lot < lot and other.pumping == pumping and can_lift(situation, other) {
+        not beats(situation, other, best)
       }
     }
 
-    lift = Lift { pumping, lot, kg: next_kg(plan, lot) }
+    lift = Lift { pumping, lot, kg: next_kg(situation, lot) }
     job.chosen = lot
-    if lift.kg > 0 and beats(plan, lift, best) and obstacle(job, plan.limits, lift.kg) is none {
+    if lift.kg > 0
+        and beats(situation, lift, best)
+        and obstacle(job, situation.limits, lift.kg) is none {
       best = lift
     }
   }
@@ -125,27 +141,27 @@ fn best_after(plan: Plan, pumping: Transfer?) -> Lift? {
 }
 
 // Does the lift's pumping, and chooses its lot and weight.
-pub fn set_up(take plan: Plan, lift: Lift) -> Plan {
-  proved require is_possible(plan, lift)
-  claim result.job == Job { ship: after(plan.job.ship, lift.pumping), chosen: lift.lot }
+pub fn set_up(take situation: Situation, lift: Lift) -> Situation {
+  proved require is_possible(situation, lift)
+  claim result.job == Job { ship: after(situation.job.ship, lift.pumping), chosen: lift.lot }
   claim result.lift_kg() == lift.kg and is_allowed(result.job, result.limits, lift.kg)
 
-  Plan {
-    ..plan,
-    job: Job { ship: after(plan.job.ship, lift.pumping), chosen: lift.lot },
+  Situation {
+    ..situation,
+    job: Job { ship: after(situation.job.ship, lift.pumping), chosen: lift.lot },
     asked_kg: lift.kg,
   }
 }
 
 // What "Set up the next lift" does.
-pub fn set_up_the_next(edit plan: Plan) {
-  claim total_kg(plan.job.ship) == total_kg((old plan).job.ship)
-  claim match next_lift(old plan) {
-    some(lift) => plan == set_up(old plan, lift)
-      and plan.lift_kg() == lift.kg
-      and is_allowed(plan.job, plan.limits, lift.kg)
-    none => plan == old plan
+pub fn set_up_the_next(edit situation: Situation) {
+  claim total_kg(situation.job.ship) == total_kg((old situation).job.ship)
+  claim match next_lift(old situation) {
+    some(lift) => situation == set_up(old situation, lift)
+      and situation.lift_kg() == lift.kg
+      and is_allowed(situation.job, situation.limits, lift.kg)
+    none => situation == old situation
   }
 
-  if next_lift(plan) is some(lift) { plan = set_up(plan, lift) }
+  if next_lift(situation) is some(lift) { situation = set_up(situation, lift) }
 }

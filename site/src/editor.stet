@@ -127,7 +127,7 @@ view HullEditor() {
 }
 
 view LimitsEditor() {
-  limits = state.plan.limits
+  limits = state.situation.limits
 
   <div class="fields">
     <NumberField

@@ -1,9 +1,9 @@
 // Ready-made situations to learn from. Each loads the same island trader in a different way.
 import json { Json }
 import ./loading { Job }
-import ./plan { Plan }
 import ./pump { Pump }
 import ./ship { Crane, Hull, Lot, Ship, Tank }
+import ./situation { Situation }
 import ./stability { Limits }
 
 pub table Exercise | title: Str      | task: Str {
@@ -53,7 +53,7 @@ const trader = Ship {
 // The crane works to starboard, so ballast usually has to go to port.
 const wing_tanks = Pump { from: 2, to: 1 }
 
-pub fn Exercise.plan(self) -> Plan {
+pub fn Exercise.situation(self) -> Situation {
   (loaded, chosen, asked_kg): (Ship, Int, Int) = match self {
     :island_call => (with_an_order(), 0, 10_000)
     :slack_tanks => (with_slack_tanks(), 0, 4_000)
@@ -62,7 +62,7 @@ pub fn Exercise.plan(self) -> Plan {
     :counterweight => (with_digger(), 2, 22_000)
   }
 
-  Plan {
+  Situation {
     job: Job { ship: loaded, chosen },
     limits: Limits { heel: 5, freeboard: 0.3, gm: 0.15 },
     asked_kg,

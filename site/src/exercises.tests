@@ -2,10 +2,10 @@
 import ./advice { Advice, heaviest_lift, obstacle }
 import ./heel { heel_of }
 
-fn advice_for(tried: Plan) -> Advice { heaviest_lift(tried.job, tried.limits) }
+fn advice_for(tried: Situation) -> Advice { heaviest_lift(tried.job, tried.limits) }
 
 test "every exercise starts upright, with everything inside the hull" {
-  start = Exercise.all[each(0..Exercise.all.size)].plan().job
+  start = Exercise.all[each(0..Exercise.all.size)].situation().job
   hull = start.ship.hull
   expect heel_of(start.ship, start.stowed()) == :leans(0.0)
   expect start.ship.lots.all(lot => lot.fits(hull))
@@ -13,7 +13,7 @@ test "every exercise starts upright, with everything inside the hull" {
 }
 
 test "filling, emptying or dividing the slack tanks allows a heavier lift" {
-  var tried = Exercise.slack_tanks.plan()
+  var tried = Exercise.slack_tanks.situation()
   before = advice_for(tried).kg
   (fill, bays) = each((100, 1), (0, 1), (50, 2))
   for edit tank in tried.job.ship.tanks { tank = Tank { ..tank, fill, bays } }
@@ -21,34 +21,34 @@ test "filling, emptying or dividing the slack tanks allows a heavier lift" {
 }
 
 test "the deck edge stops the deep laden ship" {
-  expect advice_for(Exercise.deep_laden.plan()).obstacle == :breach(:full_reach, :deck_edge)
+  expect advice_for(Exercise.deep_laden.situation()).obstacle == :breach(:full_reach, :deck_edge)
 }
 
 test "the top heavy ship is stable until the timber is hoisted" {
-  tried = Exercise.top_heavy.plan()
+  tried = Exercise.top_heavy.situation()
   expect heel_of(tried.job.ship, tried.job.loading(tried.lift_kg(), :hanging(240))) == :unstable
 }
 
 test "only the digger starts as one piece" {
-  lots = Exercise.all.flat_map(exercise => exercise.plan().job.ship.lots)
+  lots = Exercise.all.flat_map(exercise => exercise.situation().job.ship.lots)
   expect lots.filter(lot => lot.is_one_piece).map(lot => lot.name) == ["Digger"]
 }
 
 test "only Island call starts with an order" {
   exercise = Exercise.all[each(0..Exercise.all.size)]
-  ordered = exercise.plan().job.ship.lots.filter(lot => lot.ordered_kg > 0)
+  ordered = exercise.situation().job.ship.lots.filter(lot => lot.ordered_kg > 0)
   expect ordered.map(lot => "{lot.ordered_kg} {lot.name}").join(", ")
     == if exercise is :island_call { "100000 Cement, 60000 Rice" } else { "" }
 }
 
 test "no part of the digger is offered, or lifted" {
-  var tried = Exercise.counterweight.plan()
+  var tried = Exercise.counterweight.situation()
   tried.asked_kg = 14_967
   expect (advice_for(tried).kg, tried.lift_kg()) == (0, 22_000)
 }
 
 test "the digger can go only with ballast to port" {
-  var tried = Exercise.counterweight.plan()
+  var tried = Exercise.counterweight.situation()
   expect obstacle(tried.job, tried.limits, 22_000) == some(:breach(:full_reach, :heel))
   tried.job.ship.tanks[1].fill = 65
   expect advice_for(tried) == Advice { kg: 22_000, obstacle: :no_more_cargo }
@@ -56,6 +56,6 @@ test "the digger can go only with ballast to port" {
 
 test "the exercises with loose cargo each suggest a lift" {
   loose = [Exercise.island_call, :slack_tanks, :deep_laden, :top_heavy]
-  expect loose.map(exercise => Int(advice_for(exercise.plan()).kg))
+  expect loose.map(exercise => Int(advice_for(exercise.situation()).kg))
     == [13_390, 4_798, 10_710, 2_757]
 }

@@ -2,9 +2,9 @@
 import random
 import ./advice { heaviest_lift }
 import ./loading { Job }
-import ./plan { Plan }
 import ./pump { Pump }
 import ./ship { Crane, Hull, Liquid, Lot, Metres, Ship, Tank }
+import ./situation { Situation }
 import ./stability { HeelLimit, Limits, stiffness }
 
 // A number from `low` to `high`, inclusive.
@@ -15,7 +15,7 @@ fn metres(edit dice: random.Rng, low_cm: Int, high_cm: Int) -> Metres {
 }
 
 // Most of these float upright enough to lift something, and have wide slack tanks.
-pub fn likely_plan(seed: u32) -> Plan {
+pub fn likely_situation(seed: u32) -> Situation {
   var dice = random.new(seed)
   (length, beam) = (between(edit dice, 2500, 6000), between(edit dice, 700, 1400))
   depth = between(edit dice, beam / 4, beam / 2)
@@ -76,7 +76,7 @@ pub fn likely_plan(seed: u32) -> Plan {
     job.ship.hull.centre = Metres.units((hull.centre.units + spare / hull.kg).clamp(0, 4000))
   }
 
-  Plan {
+  Situation {
     job,
     limits: Limits {
       heel: HeelLimit.units(min(between(edit dice, 20, 250), 200)),
@@ -89,9 +89,9 @@ pub fn likely_plan(seed: u32) -> Plan {
 
 // The same ships, with a crane that's long and low or tall and short, a list to port that lifting
 // may cure or landing may worsen, and a lot that may be outside the hull.
-pub fn cramped_plan(seed: u32) -> Plan {
-  var plan = likely_plan(seed), dice = random.new(seed)
-  edit ship = plan.job.ship
+pub fn cramped_situation(seed: u32) -> Situation {
+  var situation = likely_situation(seed), dice = random.new(seed)
+  edit ship = situation.job.ship
   if dice.below(2) == 0 {
     ship.crane.reach = metres(edit dice, 1000, 2500)
     ship.crane.height = metres(edit dice, 100, 300)
@@ -103,16 +103,17 @@ pub fn cramped_plan(seed: u32) -> Plan {
   offset = between(edit dice, 0, ship.hull.beam.units * 6 / 10)
   ship.lots[0].offset = Metres.units(offset)
   ship.lots[1].offset = metres(edit dice, -offset - 100, -offset)
-  plan.job.chosen = 0
-  plan
+  situation.job.chosen = 0
+  situation
 }
 
 // The same ships, with an order of a few boats from each lot, and two wing tanks for the pump.
-pub fn ordered_plan(seed: u32) -> Plan {
-  var plan = likely_plan(seed), dice = random.new(seed)
-  plan.limits.heel = HeelLimit.units(between(edit dice, 20, 80))
-  plan.boat_kg = max(heaviest_lift(plan.job, plan.limits).kg * between(edit dice, 5, 11) / 10, 100)
-  edit ship = plan.job.ship
+pub fn ordered_situation(seed: u32) -> Situation {
+  var situation = likely_situation(seed), dice = random.new(seed)
+  situation.limits.heel = HeelLimit.units(between(edit dice, 20, 80))
+  situation.boat_kg =
+    max(heaviest_lift(situation.job, situation.limits).kg * between(edit dice, 5, 11) / 10, 100)
+  edit ship = situation.job.ship
   for side in [-1, 1] {
     ship.tanks.insert(0, Tank {
       name: "Wing {side}",
@@ -126,21 +127,32 @@ pub fn ordered_plan(seed: u32) -> Plan {
     })
   }
 
-  ship.lots.push(Lot { ..ship.lots[0], name: "Engine", kg: plan.boat_kg + 500, is_one_piece: true })
+  ship.lots.push(Lot {
+    ..ship.lots[0],
+    name: "Engine",
+    kg: situation.boat_kg + 500,
+    is_one_piece: true,
+  })
+
   for edit lot in ship.lots {
-    lot.ordered_kg = plan.boat_kg * between(edit dice, 0, 30) / 2
+    lot.ordered_kg = situation.boat_kg * between(edit dice, 0, 30) / 2
   }
 
-  plan.pump = if dice.below(2) == 0 { Pump { from: 0, to: 1 } } else { Pump { from: 1, to: 0 } }
-  plan
+  situation.pump = if dice.below(2) == 0 {
+    Pump { from: 0, to: 1 }
+  } else {
+    Pump { from: 1, to: 0 }
+  }
+
+  situation
 }
 
 // The same calls, with most lots in packs of up to a little more than a boat's load.
-pub fn packed_plan(seed: u32) -> Plan {
-  var plan = ordered_plan(seed), dice = random.new(seed)
-  for edit lot in plan.job.ship.lots {
-    lot.pack_kg = max(plan.boat_kg * between(edit dice, -20, 130) / 100, 1)
+pub fn packed_situation(seed: u32) -> Situation {
+  var situation = ordered_situation(seed), dice = random.new(seed)
+  for edit lot in situation.job.ship.lots {
+    lot.pack_kg = max(situation.boat_kg * between(edit dice, -20, 130) / 100, 1)
   }
 
-  plan
+  situation
 }

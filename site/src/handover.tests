@@ -1,7 +1,7 @@
 // Follows suggested lifts from full reach until the boat has all of the load, by the slow model.
 import ./advice { heaviest_lift }
 import ./exercises { Exercise }
-import ./fleet { cramped_plan }
+import ./fleet { cramped_situation }
 import ./loading { Job }
 import ./model { Attitude, at_handover }
 import ./samples { loose_limits, outrigged, short_reach }
@@ -31,7 +31,7 @@ test "nor is a ship whose cargo is outside her starboard side, though her hook i
 }
 
 test "landing the timber from a tall, short crane leaves the hook just clear of her side" {
-  var job = Job { ..Exercise.island_call.plan().job, chosen: 2 }
+  var job = Job { ..Exercise.island_call.situation().job, chosen: 2 }
   job.ship.crane = Crane { ..job.ship.crane, reach: 1, height: 12 }
   expect moments(job, Limits { ..samples.limits, heel: 10 }).last() is some(landed)
     and 0.0 <= landed.hook_past_bilge < 0.001
@@ -39,7 +39,7 @@ test "landing the timber from a tall, short crane leaves the hook just clear of 
 
 test "a long, low crane's tip is left just a metre above the sea" {
   (reach, height, heel): (Boom, Boom, HeelLimit) = each((25, 2, 10), (15, 1, 15))
-  var job = Exercise.island_call.plan().job
+  var job = Exercise.island_call.situation().job
   job.ship.crane = Crane { ..job.ship.crane, reach, height }
   expect moments(job, Limits { ..samples.limits, heel }).map(rest => rest.tip_above_sea).min()
       is some(least)
@@ -48,10 +48,10 @@ test "a long, low crane's tip is left just a metre above the sea" {
 
 test "whatever the crane, it has room and she has her freeboard until the boat has it" (seed: u32) {
   set_time_limit(2m)
-  plan = cramped_plan(seed)
-  for rest in moments(plan.job, plan.limits) {
+  situation = cramped_situation(seed)
+  for rest in moments(situation.job, situation.limits) {
     expect rest.tip_above_sea >= 1.0 and rest.hook_past_bilge >= 0.0
-    expect rest.freeboard >= F64(plan.limits.freeboard)
+    expect rest.freeboard >= F64(situation.limits.freeboard)
   }
 }
 
@@ -59,13 +59,13 @@ test "whatever the crane, it has room and she has her freeboard until the boat h
 test "a lift that a clearance stops is right at that clearance" {
   var seas = 0, sides = 0
   for seed in 0..400 {
-    var plan = cramped_plan(u32(seed))
-    plan.job.ship.tanks.clear()
-    found = heaviest_lift(plan.job, plan.limits)
+    var situation = cramped_situation(u32(seed))
+    situation.job.ship.tanks.clear()
+    found = heaviest_lift(situation.job, situation.limits)
     :foul(stage, clearance) = found.obstacle else continue
     kg = found.kg + 1
     taken = if stage is :landing { kg } else { 0 }
-    rest = at_handover(plan.job, kg, taken) else panic("she capsizes")
+    rest = at_handover(situation.job, kg, taken) else panic("she capsizes")
     match clearance {
       :sea => {
         // An odd beam puts the solver's tip half a centimetre further out, and so a little lower.

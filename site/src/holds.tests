@@ -62,7 +62,7 @@ test "every exercise's lots start loose, and so does a new one" {
   tab.click(exercise.title)
   tab.click("Add cargo")
   expect tab.texts(css(".lift option")).map(name => tab.value("Weight per pack of {name}"))
-    == List.filled(exercise.plan().job.ship.lots.size + 1, Text("1"))
+    == List.filled(exercise.situation().job.ship.lots.size + 1, Text("1"))
 }
 
 test "a weight per pack is from 1 to 500,000 whole kilograms, and any other changes nothing" {

@@ -1,7 +1,7 @@
 // Compares the solver and the angle that's shown with a model whose liquids run level.
 import ./advice { heaviest_lift }
 import ./exercises { Exercise }
-import ./fleet { likely_plan }
+import ./fleet { likely_situation }
 import ./heel { heel_of, trim_of }
 import ./loading { Job, Place }
 import ./model { at_rest, held_at }
@@ -37,7 +37,7 @@ test "a surface's moments are those of the liquid that's drawn" (
 }
 
 test "a deep, half-full tank doesn't take a suggested lift's deck edge under" {
-  var job = Exercise.island_call.plan().job
+  var job = Exercise.island_call.situation().job
   job.ship.tanks[0] = Tank { ..job.ship.tanks[0], length: 25, width: 8, height: 3, fill: 50 }
 
   // This is what the textbook correction alone would suggest.
@@ -51,44 +51,44 @@ test "a deep, half-full tank doesn't take a suggested lift's deck edge under" {
 
 test "with her liquids level, a suggested lift keeps to the angle and the freeboard" (seed: u32) {
   set_time_limit(2m)
-  plan = likely_plan(seed)
-  (job, kg) = (plan.job, heaviest_lift(plan.job, plan.limits).kg)
+  situation = likely_situation(seed)
+  (job, kg) = (situation.job, heaviest_lift(situation.job, situation.limits).kg)
   if kg == 0 { return }
 
   (stow, tip) = (job.lot().offset.units, job.ship.tip_offset())
   for place in [Place.stowed, :hanging(stow), :hanging((stow + tip) / 2), :hanging(tip), :landed] {
     rest = at_rest(job, kg, place) else panic("she capsizes")
-    expect rest.degrees.abs() <= F64(plan.limits.heel)
-    expect rest.freeboard >= F64(plan.limits.freeboard)
+    expect rest.degrees.abs() <= F64(situation.limits.heel)
+    expect rest.freeboard >= F64(situation.limits.freeboard)
   }
 }
 
 test "a suggested lift keeps to the limits while the boat is taking its weight" {
   set_time_limit(2m)
-  plan = likely_plan(u32(each(0..100)))
-  kg = heaviest_lift(plan.job, plan.limits).kg
+  situation = likely_situation(u32(each(0..100)))
+  kg = heaviest_lift(situation.job, situation.limits).kg
   if kg == 0 { return }
 
   for quarters in 1..=3 {
-    var job = copy plan.job
+    var job = copy situation.job
     taken = kg * quarters / 4
     job.send_ashore(taken)
     rest = at_rest(job, kg - taken, full_reach(job)) else panic("she capsizes")
-    expect rest.degrees.abs() <= F64(plan.limits.heel)
-    expect rest.freeboard >= F64(plan.limits.freeboard)
+    expect rest.degrees.abs() <= F64(situation.limits.heel)
+    expect rest.freeboard >= F64(situation.limits.freeboard)
   }
 }
 
 test "a top heavy ship whose bilge is about to lift is held, if only just" {
-  plan = likely_plan(9_895_636)
-  (job, kg) = (plan.job, heaviest_lift(plan.job, plan.limits).kg)
+  situation = likely_situation(9_895_636)
+  (job, kg) = (situation.job, heaviest_lift(situation.job, situation.limits).kg)
   expect at_rest(job, kg, full_reach(job)) is some(rest) and rest.degrees.is_near(8.27, 0.01)
   expect held_at(job, kg, full_reach(job), 9.0).lever < 0.0
 }
 
 test "at no angle is she shown with more righting lever than level liquid leaves her" (seed: u32) {
-  plan = likely_plan(seed)
-  (job, kg) = (plan.job, plan.lift_kg())
+  situation = likely_situation(seed)
+  (job, kg) = (situation.job, situation.lift_kg())
   trim = trim_of(job.ship, job.loading(kg, full_reach(job)))
   if trim.draught >= trim.depth { return }
 
@@ -121,10 +121,10 @@ test "a ship that weakens as she heels may lift what she can hold at her stronge
 }
 
 test "tanks that are all but empty cost her as much as half-full ones" {
-  var plan = Exercise.slack_tanks.plan()
-  for edit slack in plan.job.ship.tanks { slack.fill = 1 }
-  (job, place) = (plan.job, full_reach(plan.job))
-  expect heaviest_lift(job, plan.limits).kg == 4_096
+  var situation = Exercise.slack_tanks.situation()
+  for edit slack in situation.job.ship.tanks { slack.fill = 1 }
+  (job, place) = (situation.job, full_reach(situation.job))
+  expect heaviest_lift(job, situation.limits).kg == 4_096
   expect at_rest(job, 12_329, place) is some(rest) and rest.degrees.is_near(5.0, 0.001)
   expect heel_of(job.ship, job.loading(30_000, place)) == :capsizes
   expect at_rest(job, 30_000, place) is some(rest) and rest.degrees.is_near(12.65, 0.01)

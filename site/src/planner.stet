@@ -25,7 +25,7 @@ view Suggestion() {
       <NumberField
         label="Heaviest lift within"
         unit="°"
-        number={state.plan.limits.heel}
+        number={state.situation.limits.heel}
         on.change={saved.change(it => it.limits.heel = value)}
       />
     </div>
@@ -74,7 +74,7 @@ view LiftControls() {
     />
     if lot.is_one_piece and lot.kg > 0 {
       <p class="hint">"It's one piece, so all {kilograms(lot.kg)} goes at once."</p>
-    } else if not lot.is_one_piece and state.plan.asked_kg > lot.kg {
+    } else if not lot.is_one_piece and state.situation.asked_kg > lot.kg {
       <p class="caution">"There's only {kilograms(lot.kg)} of it aboard."</p>
     } else {
       <p class="hint">"There's {kilograms(lot.kg)} of it aboard."</p>

@@ -1,12 +1,12 @@
 // What the lift's panel says of a loose lot, and how it takes what's entered.
 import test_tabs { open_tab }
 import ./loading { Job }
-import ./plan { Plan }
 import ./samples { balanced, tanker }
 import ./screen {
   angle_shown, cautions, enter, figures, open_with, suggestion, too_far, too_far_once_landed,
   verdict,
 }
+import ./situation { Situation }
 import ./stability { Limits }
 
 with test_tabs
@@ -62,7 +62,7 @@ test "heavier lifts on a deep ship wet her deck and then capsize her" {
 
 test "a lift that takes the last of her righting lever says so, and doesn't blame the angle" {
   limits = Limits { heel: 20, freeboard: 0.3, gm: 0.01 }
-  tab = open_with(Plan { job: Job { ship: tanker, chosen: 1 }, limits, asked_kg: 9_323 })
+  tab = open_with(Situation { job: Job { ship: tanker, chosen: 1 }, limits, asked_kg: 9_323 })
   expect angle_shown(tab) == ["13.5° to starboard"]
   expect suggestion(tab)
     == ["9,323 kg", "With any more, she'd run out of righting lever and lurch over at full reach."]
@@ -72,7 +72,7 @@ test "a lift that takes the last of her righting lever says so, and doesn't blam
 
 test "a lift that's lighter than the suggestion is warned against if it can't be landed" {
   limits = Limits { heel: 20, freeboard: 0.3, gm: 0.15 }
-  tab = open_with(Plan { job: Job { ship: balanced, chosen: 0 }, limits, asked_kg: 110_000 })
+  tab = open_with(Situation { job: Job { ship: balanced, chosen: 0 }, limits, asked_kg: 110_000 })
   expect suggestion(tab)[0] == "176,266 kg"
   expect cautions(tab) == ["Don't lift this: her deck edge would be too low once the boat has it."]
   enter(tab, "Weight to lift", each("60000", "170000"))

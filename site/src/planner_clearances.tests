@@ -1,12 +1,12 @@
 // What the lift's panel and the verdict say when the crane is short of room.
 import test_tabs { BrowserTab, open_tab, role }
 import ./loading { Job }
-import ./plan { Plan }
 import ./samples { loose_limits, short_reach }
 import ./screen {
   angle_shown, cautions, enter, land_the_load, open_with, suggestion, too_far, too_far_once_landed,
   verdict,
 }
+import ./situation { Situation }
 
 with test_tabs
 
@@ -81,7 +81,7 @@ test "a list to port after landing mustn't bring the hook inside her side" {
 
 test "there's no safe lift if the hook is over her own deck, which matters from full reach on" {
   job = Job { ship: short_reach, chosen: 0 }
-  tab = open_with(Plan { job, limits: loose_limits, asked_kg: 1_000 })
+  tab = open_with(Situation { job, limits: loose_limits, asked_kg: 1_000 })
   expect suggestion(tab)
     == ["No safe lift", "Even with one kilogram, the hook wouldn't clear her side at full reach."]
   expect cautions(tab) == ["Don't lift this: the hook wouldn't clear her side at full reach."]

@@ -2,18 +2,18 @@
 import worker
 import ./call { Call, is_short, plan_call }
 import ./loading { Job }
-import ./plan { Plan }
 import ./saved
+import ./situation { Situation }
 
 // All that the call depends on, so that sliding the weight to lift doesn't plan it again.
-live given = Plan {
-  ..saved.plan,
-  job: Job { ..saved.plan.job, chosen: 0 },
+live given = Situation {
+  ..saved.situation,
+  job: Job { ..saved.situation.job, chosen: 0 },
   asked_kg: 0,
   typed_for_pump: "",
 }
 
-data WorkedOut { given: Plan, call: Call }
+data WorkedOut { given: Situation, call: Call }
 
 var latest: WorkedOut? = none
 
@@ -32,9 +32,9 @@ task work_out_a_long_call {
 
   // A slider that's still moving would only make it start again.
   await sleep(150ms)
-  plan = @given
+  situation = @given
 
   // If the worker can't be loaded, the page does the work itself.
-  found = await worker.run(() => plan_call(plan))
-  @latest = WorkedOut { given: plan, call: found else plan_call(plan) }
+  found = await worker.run(() => plan_call(situation))
+  @latest = WorkedOut { given: situation, call: found else plan_call(situation) }
 }

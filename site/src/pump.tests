@@ -39,15 +39,17 @@ test "pumping between any two tanks keeps her weight, and a tank that's emptied 
 }
 
 test "removing a tank unchooses it, and the other stays chosen" {
-  var plan = Exercise.island_call.plan()
+  var situation = Exercise.island_call.situation()
   (removed, left) = each((0, Pump { from: 1, to: 0 }), (1, Pump { from: 1 }), (2, Pump { to: 1 }))
-  plan.remove_tank(removed)
-  expect plan.pump == left
+  situation.remove_tank(removed)
+  expect situation.pump == left
 }
 
 test "the exercises start with their wing tanks chosen, if they have them" {
-  plan = Exercise.all[each(0..Exercise.all.size)].plan()
-  names = [plan.pump.from, plan.pump.to].filter_map(choice => plan.job.ship.tanks[try choice].name)
-  has_wings = plan != Exercise.slack_tanks.plan()
+  situation = Exercise.all[each(0..Exercise.all.size)].situation()
+  names = [situation.pump.from, situation.pump.to].filter_map(
+    choice => situation.job.ship.tanks[try choice].name
+  )
+  has_wings = situation != Exercise.slack_tanks.situation()
   expect names.join(" to ") == if has_wings { "Starboard ballast to Port ballast" } else { "" }
 }

@@ -10,7 +10,7 @@ import ./words { kilograms }
 type Amount = Int where it >= 1, "Enter 1 or more whole kilograms."
 
 pub view PumpControls() {
-  chosen = state.plan.pump
+  chosen = state.situation.pump
 
   <form class="pump" aria-label="The pump" on.submit={run_the_pump()}>
     <TankChoice
@@ -30,7 +30,7 @@ pub view PumpControls() {
           aria-label="Weight to pump"
           autocomplete="off"
           inputmode="decimal"
-          value={state.plan.typed_for_pump}
+          value={state.situation.typed_for_pump}
           on.input={saved.amend(it => it.typed_for_pump = copy value)}
         />
         <span class="muted">"kg"</span>
@@ -51,7 +51,7 @@ view TankChoice(label: Str, chosen: Int?, on.choose: Int?) {
 }
 
 fn run_the_pump() {
-  kg = read_number<Amount>(state.plan.typed_for_pump) catch misread {
+  kg = read_number<Amount>(state.situation.typed_for_pump) catch misread {
     return toasts.show("{misread.why} Nothing was pumped.", kind: :error)
   }
 

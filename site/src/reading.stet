@@ -1,11 +1,11 @@
-// What the page says about a plan, down to its words. No claim can say what a view draws, so the
-// brief's rules are claimed here, and the views only copy these answers out.
+// What the page says about a situation, down to its words. No claim can say what a view draws, so
+// SPEC.md's rules are claimed here, and the views only copy these answers out.
 import ./advice { Advice, heaviest_lift, is_allowed }
 import ./clearance { Clearance, fouled, has_room, is_clear_of }
 import ./heel { Heel, Trim, heel_of, trim_of }
 import ./level { stays_dry_as_drawn }
 import ./loading { Job, Loading, Place, total_kg }
-import ./plan { Plan }
+import ./situation { Situation }
 import ./stability { Breach, Condition, Limits, condition_of, floats, is_within }
 import ./swing { hanging, landed }
 import ./timeline { Progress, Step, hook_offset, place_at }
@@ -47,23 +47,24 @@ spec fn condition_at(job: Job, kg: Int, progress: Progress) -> Condition {
   hanging(job, kg, hook_offset(job, progress))
 }
 
-pub fn reading_at(plan: Plan, progress: Progress) -> Reading {
-  spec hull = plan.job.ship.hull
-  spec condition = condition_at(plan.job, plan.lift_kg(), progress)
+pub fn reading_at(situation: Situation, progress: Progress) -> Reading {
+  spec hull = situation.job.ship.hull
+  spec condition = condition_at(situation.job, situation.lift_kg(), progress)
   claim condition_of(hull, result.loading) == condition
-  claim (result.breach is none) == is_within(hull, condition, plan.limits)
+  claim (result.breach is none) == is_within(hull, condition, situation.limits)
 
   // A clearance is pointed out just when it's broken from full reach on, and no limit is.
   claim (result.foul is not none)
     == (progress >= Step.swung_out.progress
       and result.breach is none
-      and not has_room(plan.job.ship, condition))
-  claim if result.foul is some(found) { not is_clear_of(plan.job.ship, condition, found) }
+      and not has_room(situation.job.ship, condition))
+  claim if result.foul is some(found) { not is_clear_of(situation.job.ship, condition, found) }
 
   // The total that's shown is all that was aboard, until the boat has the load.
   claim result.total_weight == "{result.loading.kg.with_commas()} kg"
   claim result.loading.kg
-    == total_kg(plan.job.ship) - (if progress == Step.landed.progress { plan.lift_kg() } else { 0 })
+    == total_kg(situation.job.ship)
+      - (if progress == Step.landed.progress { situation.lift_kg() } else { 0 })
 
   // An unstable ship gets a warning in place of an angle, and has none to be drawn at either.
   claim if condition.stiffness <= 0 {
@@ -77,10 +78,10 @@ pub fn reading_at(plan: Plan, progress: Progress) -> Reading {
     result.headline is :angle(figure, _) and figure == angle(degrees)
   }
 
-  (ship, place) = (plan.job.ship, place_at(plan.job, progress))
-  loading = plan.job.loading(plan.lift_kg(), place)
+  (ship, place) = (situation.job.ship, place_at(situation.job, progress))
+  loading = situation.job.loading(situation.lift_kg(), place)
   rest = heel_of(ship, loading)
-  breach = stability.breach(ship.hull, loading, plan.limits)
+  breach = stability.breach(ship.hull, loading, situation.limits)
   is_out = progress >= Step.swung_out.progress
   Reading {
     place,
@@ -128,24 +129,28 @@ pub fn offer_for(job: Job, limits: Limits) -> Offer {
 }
 
 // What "Lift it" does.
-pub fn take_the_offer(edit plan: Plan) {
-  claim identical(plan, Plan { ..old plan, asked_kg: plan.asked_kg })
+pub fn take_the_offer(edit situation: Situation) {
+  claim identical(situation, Situation { ..old situation, asked_kg: situation.asked_kg })
 
   // A piece that's refused stays on the hook, and there's no "Lift it" for it.
-  spec offered = heaviest_lift((old plan).job, (old plan).limits).kg
-  claim if offered > 0 or not plan.job.lot().is_one_piece { plan.lift_kg() == offered }
+  spec offered = heaviest_lift((old situation).job, (old situation).limits).kg
+  claim if offered > 0 or not situation.job.lot().is_one_piece { situation.lift_kg() == offered }
 
   // At every moment that can then be shown, she's within the limits and her deck edge is dry. From
   // full reach on, the crane has room.
   claim every progress: Progress {
-    if offered > 0 { is_safe_at(plan.job, plan.limits, plan.lift_kg(), progress) }
+    if offered > 0 {
+      is_safe_at(situation.job, situation.limits, situation.lift_kg(), progress)
+    }
   }
 
-  plan.asked_kg = heaviest_lift(plan.job, plan.limits).kg
+  situation.asked_kg = heaviest_lift(situation.job, situation.limits).kg
   prove every progress: Progress {
-    if plan.asked_kg > 0 { is_safe_at(plan.job, plan.limits, plan.asked_kg, progress) }
+    if situation.asked_kg > 0 {
+      is_safe_at(situation.job, situation.limits, situation.asked_kg, progress)
+    }
   } by {
-    is_safe_throughout(plan.job, plan.limits, plan.asked_kg, progress)
+    is_safe_throughout(situation.job, situation.limits, situation.asked_kg, progress)
   }
 }
 

@@ -1,6 +1,6 @@
 // Reads the page back on many ships, since no claim can say that a view draws what it's given.
 import test_tabs { css }
-import ./fleet { likely_plan }
+import ./fleet { likely_situation }
 import ./model { at_rest, held_at }
 import ./screen { angle_shown, figures, open_with, suggestion, verdict }
 
@@ -16,10 +16,10 @@ fn number_in(text: Str) -> F64 {
 }
 
 test "the ships that are read back include every kind that matters" {
-  plans = List.filled_by(fleet_size, seed => likely_plan(u32(seed)))
-  expect plans.count(plan => reading_at(plan, 200).rest is :unstable) >= 3
-  expect plans.count(plan => reading_at(plan, 200).rest is :leans(_)) >= 20
-  advice = plans.map(plan => heaviest_lift(plan.job, plan.limits))
+  situations = List.filled_by(fleet_size, seed => likely_situation(u32(seed)))
+  expect situations.count(situation => reading_at(situation, 200).rest is :unstable) >= 3
+  expect situations.count(situation => reading_at(situation, 200).rest is :leans(_)) >= 20
+  advice = situations.map(situation => heaviest_lift(situation.job, situation.limits))
   expect advice.count(found => found.kg == 0) >= 3
   expect advice.count(found => found.kg > 0 and found.obstacle is :breach(_, :deck_edge)) >= 3
   expect advice.count(found => found.kg > 0 and found.obstacle is :breach(_, :heel)) >= 3
@@ -27,8 +27,8 @@ test "the ships that are read back include every kind that matters" {
 
 test "each stage shows her total weight, and an angle only if she's stable" with test_tabs {
   set_time_limit(3m)
-  plan = likely_plan(u32(each(0..fleet_size)))
-  (tab, ship, kg) = (open_with(plan), plan.job.ship, plan.lift_kg())
+  situation = likely_situation(u32(each(0..fleet_size)))
+  (tab, ship, kg) = (open_with(situation), situation.job.ship, situation.lift_kg())
   aboard = ship.hull.kg + ship.lots.sum(lot => lot.kg) + ship.tanks.sum(tank => tank.kg())
   for progress in [0, 1, 150, 399, 400] {
     tab.type("Stage of the lift", "{progress}")
@@ -37,8 +37,8 @@ test "each stage shows her total weight, and an angle only if she's stable" with
     expect tab.texts(css(".ledger tr:last-child td"))[..2] == ["Total", total]
 
     expect (verdict(tab) == ["Unstable"])
-      == not is_stable(plan.job, kg, place_at(plan.job, progress))
-    match reading_at(plan, progress).headline {
+      == not is_stable(situation.job, kg, place_at(situation.job, progress))
+    match reading_at(situation, progress).headline {
       :angle(figure, side) => expect angle_shown(tab) == ["{figure} {side}"]
       :warning(peril) => expect angle_shown(tab) == [] and verdict(tab) == [peril.title]
     }
@@ -47,8 +47,8 @@ test "each stage shows her total weight, and an angle only if she's stable" with
 
 test "the page offers the solver's lift, and shows her dry all through it" with test_tabs {
   set_time_limit(3m)
-  plan = likely_plan(u32(each(0..fleet_size)))
-  (tab, kg) = (open_with(plan), heaviest_lift(plan.job, plan.limits).kg)
+  situation = likely_situation(u32(each(0..fleet_size)))
+  (tab, kg) = (open_with(situation), heaviest_lift(situation.job, situation.limits).kg)
   expect suggestion(tab)[0] == if kg == 0 { "No safe lift" } else { "{kg.with_commas()} kg" }
   expect tab.is_visible("Lift it") == (kg > 0)
   if kg == 0 { return }
@@ -60,8 +60,13 @@ test "the page offers the solver's lift, and shows her dry all through it" with 
     expect verdict(tab) == ["Within your limits"]
 
     // What's shown is no better than the model has it, apart from its rounding.
-    modelled = at_rest(plan.job, kg, place_at(plan.job, progress)) else panic("she capsizes")
-    expect modelled.degrees.abs() - 0.05 <= number_in(angle_shown(tab)[0]) <= F64(plan.limits.heel)
-    expect F64(plan.limits.freeboard) <= number_in(figures(tab)[3]) <= modelled.freeboard + 0.005
+    modelled =
+      at_rest(situation.job, kg, place_at(situation.job, progress)) else panic("she capsizes")
+    expect modelled.degrees.abs() - 0.05
+      <= number_in(angle_shown(tab)[0])
+      <= F64(situation.limits.heel)
+    expect F64(situation.limits.freeboard)
+      <= number_in(figures(tab)[3])
+      <= modelled.freeboard + 0.005
   }
 }

@@ -19,7 +19,7 @@ pub view Readout() {
 }
 
 view Verdict() {
-  limits = state.plan.limits
+  limits = state.situation.limits
 
   if state.is_awash {
     <p class="verdict bad" role="alert">"Deck edge under water"</p>

@@ -2,8 +2,8 @@
 import storage
 import extra/undo
 import ./exercises { Exercise }
-import ./plan { Plan }
 import ./pump { Pump }
+import ./situation { Situation }
 import ./work { Work }
 
 // Undoing past another tab's change would erase it.
@@ -20,7 +20,7 @@ var history = undo.History<Snapshot>.new(max_steps: 200)
 // The slider that made the latest change, if one did.
 var last_slider: Text? = none
 
-pub live plan = @store.value.plan
+pub live situation = @store.value.situation
 pub live exercise = @store.value.exercise
 pub live can_undo = @history.can_undo()
 
@@ -31,24 +31,24 @@ pub fn turn_to(chosen: Exercise) {
 }
 
 // A run of changes from one `slider` is undone as one step.
-pub fn change(make_change: fn(edit Plan), slider: Text? = none) {
+pub fn change(make_change: fn(edit Situation), slider: Text? = none) {
   var work = copy @store.value
-  make_change(edit work.plan)
+  make_change(edit work.situation)
   save(work, slider)
 }
 
 // Saves a change that isn't a step of its own. Undo takes it back along with the step before it.
-pub fn amend(make_change: fn(edit Plan)) {
+pub fn amend(make_change: fn(edit Situation)) {
   var work = copy @store.value
-  make_change(edit work.plan)
+  make_change(edit work.situation)
   @store.set(work)
   @last_slider = none
 }
 
 // A pair that the pump refuses is only passed through, so the next pair counts from the one before.
 pub fn choose_tanks(pair: Pump) {
-  if pair.refusal(@plan.job.ship, 0) is some(:same_tank | :unlike_liquids) {
-    if @earlier_pair is none { @earlier_pair = @plan.pump }
+  if pair.refusal(@situation.job.ship, 0) is some(:same_tank | :unlike_liquids) {
+    if @earlier_pair is none { @earlier_pair = @situation.pump }
     amend(it => it.pump = pair)
   } else {
     if @earlier_pair.take() is some(earlier) { amend(it => it.pump = earlier) }

@@ -32,7 +32,7 @@ test "each exercise keeps what was last entered in it, wherever the trainee goes
   set_time_limit(5m)
   tab = open_tab("/")
   var current = Exercise.island_call
-  var entered = Map.of(Exercise.all, exercise => (exercise, exercise.plan().asked_kg))
+  var entered = Map.of(Exercise.all, exercise => (exercise, exercise.situation().asked_kg))
   for move in moves + [Move.choose(:island_call)] {
     match move {
       :choose(exercise) => {

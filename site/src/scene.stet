@@ -42,7 +42,7 @@ pub view Scene() {
     if state.rest is not :sinks {
       <Centres trim={state.trim} pose={@pose} camera={@camera}/>
     }
-    if state.freeboard is some(metres) and metres < F64(state.plan.limits.freeboard) {
+    if state.freeboard is some(metres) and metres < F64(state.situation.limits.freeboard) {
       <DeckEdge trim={state.trim} pose={@pose} camera={@camera}/>
     }
     if state.place is :hanging(_) and @lifted > 0 {

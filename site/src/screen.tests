@@ -3,7 +3,7 @@
 // as a polygon.
 import json
 import test_tabs { BrowserTab, css, open_blank_tab, open_tab, role, wait }
-import ./plan { Plan }
+import ./situation { Situation }
 import ./timeline { Step }
 
 // How the page ends a sentence against a lift that takes her past the angle, at each stage.
@@ -90,8 +90,8 @@ pub fn open_counterweight(port_fill: Str = "35", starboard_fill: Str = "35") -> 
   tab
 }
 
-pub fn open_with(plan: Plan) -> BrowserTab {
+pub fn open_with(situation: Situation) -> BrowserTab {
   tab = open_tab("/")
-  tab.store(:local, "work", json.fill(`{"exercise": "top_heavy", "plan": ?}`, plan))
+  tab.store(:local, "work", json.fill(`{"exercise": "top_heavy", "plan": ?}`, situation))
   tab
 }

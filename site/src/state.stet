@@ -8,17 +8,17 @@ import ./timeline { Progress, Step }
 
 pub var progress: Progress = Step.swung_out.progress
 
-pub live plan = saved.plan
-pub live job = @plan.job
+pub live situation = saved.situation
+pub live job = @situation.job
 pub live hull = @job.ship.hull
-pub live lift_kg = @plan.lift_kg()
-live limits = @plan.limits
+pub live lift_kg = @situation.lift_kg()
+live limits = @situation.limits
 pub live offer = offer_for(@job, @limits)
 pub live best = @offer.advice
 pub live objection = obstacle(@job, @limits, @lift_kg)
 
 // These describe the moment of the lift that's being shown.
-pub live shown = reading_at(@plan, @progress)
+pub live shown = reading_at(@situation, @progress)
 pub live place = @shown.place
 pub live loading = @shown.loading
 pub live trim = @shown.trim
@@ -33,7 +33,7 @@ pub fn turn_to(exercise: Exercise) {
 
 // Puts the open exercise back as it was set.
 pub fn start_over() {
-  fresh = saved.exercise.plan()
+  fresh = saved.exercise.situation()
   saved.change(it => it = fresh)
   jump_to(Step.swung_out.progress)
 }

@@ -1,27 +1,38 @@
-// All that the trainee has entered, which is a plan for each exercise.
+// All that the trainee has entered, which is a situation for each exercise.
 import json { Json }
 import ./exercises { Exercise }
-import ./plan { Plan }
+import ./situation { Situation }
 
-// The `plan` is that of the open `exercise`. The others' plans are `set_aside` as they were left.
-pub data Work is Json { exercise: Exercise, plan: Plan, set_aside: Map<Exercise, Plan> = Map() }
+// The `situation` is that of the open `exercise`. The others are `set_aside` as they were left.
+pub data Work {
+  exercise: Exercise,
+  situation: Situation,
+  set_aside: Map<Exercise, Situation> = Map(),
+}
 
-pub fn Work.new(exercise: Exercise) -> Work { Work { exercise, plan: exercise.plan() } }
+// Browsers already hold it under this key.
+pub Work is Json { situation as "plan" }
 
-fn Work.plan_for(self, exercise: Exercise) -> Plan {
-  if exercise == @exercise { @plan } else { @set_aside.get(exercise) else exercise.plan() }
+pub fn Work.new(exercise: Exercise) -> Work { Work { exercise, situation: exercise.situation() } }
+
+fn Work.situation_in(self, exercise: Exercise) -> Situation {
+  if exercise == @exercise {
+    @situation
+  } else {
+    @set_aside.get(exercise) else exercise.situation()
+  }
 }
 
 pub fn Work.turn_to(edit self, chosen: Exercise) {
   // Nothing that was entered in any exercise is lost.
-  claim every exercise: Exercise { @plan_for(exercise) == (old self).plan_for(exercise) }
-  claim @plan_for(old @exercise) == old @plan
-  claim @exercise == chosen and @plan == (old self).plan_for(chosen)
+  claim every exercise: Exercise { @situation_in(exercise) == (old self).situation_in(exercise) }
+  claim @situation_in(old @exercise) == old @situation
+  claim @exercise == chosen and @situation == (old self).situation_in(chosen)
 
   if chosen == @exercise { return }
-  plan = @plan_for(chosen)
-  @set_aside[@exercise] = @plan
+  situation = @situation_in(chosen)
+  @set_aside[@exercise] = @situation
   _ = @set_aside.swap_remove(chosen)
   @exercise = chosen
-  @plan = plan
+  @situation = situation
 }

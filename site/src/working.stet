@@ -23,7 +23,7 @@ pub data Working {
 }
 
 pub fn work_out(job: Job, kg: Int) -> Working {
-  // The lessons and the charts keep the brief's rules too.
+  // The lessons and the charts keep SPEC.md's rules too.
   claim result.total_kg == loading.total_kg(job.ship)
   claim if result.rest is :leans(_) { swing.hanging(job, kg, job.ship.tip_offset()).stiffness > 0 }
 

@@ -1,4 +1,5 @@
-// Everything that the trainee has entered: the ship, the lift, its limits, the boats and the pump.
+// Everything that the trainee has entered in one exercise: the ship, the lift, its limits, the
+// boats and the pump.
 import json { Json }
 import ./loading { Job, total_kg }
 import ./pump { Pump, Refusal, Transfer, pumped }
@@ -7,7 +8,7 @@ import ./stability { Limits }
 
 pub type BoatLoad = Int where 100 <= it <= 500_000, "Enter 100 to 500,000 whole kilograms."
 
-pub data Plan is Json {
+pub data Situation is Json {
   job: Job,
   limits: Limits,
   asked_kg: Kilograms,
@@ -18,7 +19,7 @@ pub data Plan is Json {
 
 // The crane lifts what was asked for, or all of a lot that's one piece, as far as there's cargo
 // under its tip to lift.
-pub fn Plan.lift_kg(self) -> Kilograms {
+pub fn Situation.lift_kg(self) -> Kilograms {
   spec wanted = if @job.lot().is_one_piece { @job.lot().kg } else { @asked_kg }
   claim not @job.lot().is_broken_by(result)
   claim result <= @job.lot().kg and result <= wanted
@@ -29,14 +30,14 @@ pub fn Plan.lift_kg(self) -> Kilograms {
 }
 
 // The boat leaves with what was lifted.
-pub fn Plan.send_ashore(edit self) {
+pub fn Situation.send_ashore(edit self) {
   claim @job.lot().kg == old @job.lot().kg - old @lift_kg()
 
   @job.send_ashore(@lift_kg())
 }
 
 // Pumps `kg` between the chosen tanks, whatever the limits are, or else says why it can't.
-pub fn Plan.pump_by_hand(edit self, kg: Int) -> Refusal? {
+pub fn Situation.pump_by_hand(edit self, kg: Int) -> Refusal? {
   require kg >= 0
   claim total_kg(@job.ship) == total_kg(old @job.ship)
   claim result == (old @pump).refusal(old @job.ship, kg)
@@ -53,19 +54,19 @@ pub fn Plan.pump_by_hand(edit self, kg: Int) -> Refusal? {
   refusal
 }
 
-pub fn Plan.choose(edit self, lot: Int) {
+pub fn Situation.choose(edit self, lot: Int) {
   require 0 <= lot < @job.ship.lots.size
 
   @job.chosen = lot
 }
 
-pub fn Plan.add_lot(edit self) {
+pub fn Situation.add_lot(edit self) {
   name = unused_name("Cargo", @job.ship.lots.map(lot => lot.name))
   @job.ship.lots.push(Lot { name, kg: 10_000, height: @job.ship.hull.depth, offset: 0 })
 }
 
 // The crane keeps to its lot, unless that's the one that goes. There's always a lot to choose.
-pub fn Plan.remove_lot(edit self, index: Int) {
+pub fn Situation.remove_lot(edit self, index: Int) {
   require 0 <= index < @job.ship.lots.size, @job.ship.lots.size > 1
   claim if index != old @job.chosen { @job.lot() == old @job.lot() }
 
@@ -74,7 +75,7 @@ pub fn Plan.remove_lot(edit self, index: Int) {
 }
 
 // A new tank fits in the smallest hull that can be entered.
-pub fn Plan.add_tank(edit self) {
+pub fn Situation.add_tank(edit self) {
   @job.ship.tanks.push(Tank {
     name: unused_name("Tank", @job.ship.tanks.map(tank => tank.name)),
     liquid: :diesel,
@@ -87,7 +88,7 @@ pub fn Plan.add_tank(edit self) {
   })
 }
 
-pub fn Plan.remove_tank(edit self, index: Int) {
+pub fn Situation.remove_tank(edit self, index: Int) {
   require 0 <= index < @job.ship.tanks.size
 
   @pump = @pump.without(index)
