@@ -1,12 +1,12 @@
 // A ship stability calculator, which shows how far a small freighter leans under her own crane.
 import icons { Icon }
 import widgets/toasts
-import ./callsheet { CallSheet }
 import ./editor { Editor }
 import ./exercises { Exercise }
 import ./ledger { Ledger }
 import ./lessons { Lessons }
-import ./planner { Planner }
+import ./lift_panel { LiftPanel }
+import ./plan_panel { PlanPanel }
 import ./player { Player }
 import ./readout { Figures, Readout }
 import ./saved
@@ -16,11 +16,11 @@ import ./state
 // Only the trainee's entries, the exercises, Undo, Start over, setting up a lift and the boat's
 // leaving change the saved ship. So nothing that plays a lift, steps through it or draws it can.
 claim never uses Storage.set except [
-  Planner,
+  LiftPanel,
   Editor,
   Masthead,
   player.SendAshore,
-  callsheet.CallControls,
+  plan_panel.PlanControls,
 ]
 
 view Page() {
@@ -47,7 +47,7 @@ view Bridge() {
       <Player/>
       <Figures/>
     </section>
-    <aside><Planner/><Editor/><CallSheet/></aside>
+    <aside><LiftPanel/><Editor/><PlanPanel/></aside>
   </div>
 }
 

@@ -230,7 +230,7 @@ test "the plan fits a phone, even with long names" {
   enter(tab, "To go ashore of Cement", "200000")
   enter(tab, "Name of Cement", "M".repeat(30))
   tab.click(role(:tab, "Tanks"))
-  for part in ["html", ".call", ".call .in-pane", ".pump"] {
+  for part in ["html", ".plan", ".plan .in-pane", ".pump"] {
     expect not tab.overflows_horizontally(css(part))
   }
 }
@@ -254,7 +254,7 @@ test "the ballast's slider stays put as the digger's excess comes and goes" {
   tab.resize(width, height)
   gaps = ["35", "50", "70", "100"].map(fill => {
     tab.type("Fill of Port ballast", fill)
-    tab.bounding_box("Fill of Port ballast").y - tab.bounding_box(css(".planner")).y
+    tab.bounding_box("Fill of Port ballast").y - tab.bounding_box(css(".lift-panel")).y
   })
 
   expect gaps.all(gap => gap == gaps[0])
@@ -266,7 +266,7 @@ test "the controls stay put as the packs come and go" {
   tab.resize(width, height)
   gaps = ["1", "2", "1000", "14000"].map(kg => {
     pack(tab, "Cement", kg)
-    tab.bounding_box("Weight of Cement").y - tab.bounding_box(css(".planner")).y
+    tab.bounding_box("Weight of Cement").y - tab.bounding_box(css(".lift-panel")).y
   })
 
   expect gaps.all(gap => gap == gaps[0])

@@ -3,8 +3,8 @@ import icons { Icon }
 import unicode
 import ./field { NumberField }
 import ./pumping { PumpControls }
-import ./ship { Liquid, Lot, Tank }
 import ./saved
+import ./ship { Liquid, Lot, Tank }
 import ./slider { Slider }
 import ./state
 import ./words { kilograms }

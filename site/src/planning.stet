@@ -1,11 +1,11 @@
 // Keeps the plan for the call in step with what's entered, without holding up a slider.
 import worker
-import ./call { Call, is_short, plan_call }
 import ./loading { Job }
+import ./plan { Plan, is_short, plan_for }
 import ./saved
 import ./situation { Situation }
 
-// All that the call depends on, so that sliding the weight to lift doesn't plan it again.
+// All that the plan depends on, so that sliding the weight to lift doesn't plan it again.
 live given = Situation {
   ..saved.situation,
   job: Job { ..saved.situation.job, chosen: 0 },
@@ -13,21 +13,21 @@ live given = Situation {
   typed_for_pump: "",
 }
 
-data WorkedOut { given: Situation, call: Call }
+data WorkedOut { given: Situation, plan: Plan }
 
 var latest: WorkedOut? = none
 
 // It's none while a long one is being worked out, so it's never that of earlier figures.
-pub live call: Call? = if is_short(@given) {
-  plan_call(@given)
+pub live plan: Plan? = if is_short(@given) {
+  plan_for(@given)
 } else if @latest is some(done) and done.given == @given {
-  done.call
+  done.plan
 } else {
   none
 }
 
-task work_out_a_long_call {
-  run while @call is none
+task work_out_a_long_plan {
+  run while @plan is none
   restart on @given
 
   // A slider that's still moving would only make it start again.
@@ -35,6 +35,6 @@ task work_out_a_long_call {
   situation = @given
 
   // If the worker can't be loaded, the page does the work itself.
-  found = await worker.run(() => plan_call(situation))
-  @latest = WorkedOut { given: situation, call: found else plan_call(situation) }
+  found = await worker.run(() => plan_for(situation))
+  @latest = WorkedOut { given: situation, plan: found else plan_for(situation) }
 }

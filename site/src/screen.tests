@@ -41,7 +41,7 @@ pub fn cautions(tab: BrowserTab) -> List<Text> { tab.texts(css(".caution")) }
 pub fn totals(tab: BrowserTab) -> List<Text> { tab.texts(css(".totals dd")) }
 
 // What each row of the plan lifts.
-pub fn loads(tab: BrowserTab) -> List<Text> { tab.texts(css(".call td:first-child .entry")) }
+pub fn loads(tab: BrowserTab) -> List<Text> { tab.texts(css(".plan td:first-child .entry")) }
 
 pub fn enter(tab: BrowserTab, field: Str, text: Str) {
   tab.type(field, text)

@@ -1,4 +1,4 @@
-.planner {
+.lift-panel {
   border: 1px solid var(--border);
   border-radius: 14px;
   background: var(--card);

@@ -1,4 +1,4 @@
-.call {
+.plan {
   display: grid;
   grid-template-columns: minmax(0, 1fr);
   gap: 0.7rem;
@@ -15,7 +15,7 @@
   }
 }
 
-.call-controls {
+.plan-controls {
   display: flex;
   flex-wrap: wrap;
   gap: 0.6rem;
@@ -45,7 +45,7 @@
 }
 
 /* Each card has its lift on top, and her two angles side by side below. */
-.call :global(tbody tr) {
+.plan :global(tbody tr) {
   grid-template-columns: repeat(2, minmax(0, 1fr));
   row-gap: 0.15rem;
   padding-block: 0.5rem;
@@ -75,7 +75,7 @@
 
 /* The ship scrolls away with the plan's end, so a plan keeps its height as its rows run out. */
 @media (width >= 62rem) and (height >= 37rem) {
-  .call:has(.totals, .waiting) {
+  .plan:has(.totals, .waiting) {
     align-content: start;
     min-height: calc(min(100dvh, 52rem) + 4rem);
   }

@@ -1,10 +1,10 @@
-// The plan for the whole call: its lifts, their totals, and whatever it has to leave aboard.
+// The panel for the call's plan: its lifts, their totals, and whatever it has to leave aboard.
 import fields { Fields }
 import extra/data_table
-import ./call { Call, Row, most_lifts }
 import ./field { NumberField }
 import ./heel { Heel }
-import ./planner { consequence }
+import ./lift_panel { consequence }
+import ./plan { Plan, Row, most_lifts }
 import ./planning
 import ./reading { headline_for }
 import ./saved
@@ -12,12 +12,12 @@ import ./ship { Ship }
 import ./state
 import ./words { kilograms }
 
-pub view CallSheet() {
-  <section class="call" aria-label="The plan">
+pub view PlanPanel() {
+  <section class="plan" aria-label="The plan">
     <h2>"The plan for this call"</h2>
-    <CallControls/>
-    if planning.call is some(call) {
-      <Outcome call={call} ship={state.job.ship}/>
+    <PlanControls/>
+    if planning.plan is some(plan) {
+      <Outcome plan={plan} ship={state.job.ship}/>
     } else {
       <p class="hint waiting" aria-busy="true">"Working out the plan…"</p>
     }
@@ -25,8 +25,8 @@ pub view CallSheet() {
 }
 
 // They're apart from the plan itself, since they alone here may change what's saved.
-pub view CallControls() {
-  <div class="call-controls">
+pub view PlanControls() {
+  <div class="plan-controls">
     <NumberField
       label="Load per boat"
       unit="kg"
@@ -34,7 +34,7 @@ pub view CallControls() {
       on.change={saved.change(it => it.boat_kg = value)}
     />
     <button
-      disabled={planning.call is some(call) and call.rows.is_empty()}
+      disabled={planning.plan is some(plan) and plan.rows.is_empty()}
       on.click={state.set_up_the_next_lift()}
     >
       "Set up the next lift"
@@ -42,44 +42,44 @@ pub view CallControls() {
   </div>
 }
 
-view Outcome(call: Call, ship: Ship) {
-  is_filled = call.left.all(left => left.kg == 0)
+view Outcome(plan: Plan, ship: Ship) {
+  is_filled = plan.left.all(left => left.kg == 0)
 
-  if is_filled and call.rows.is_empty() {
+  if is_filled and plan.rows.is_empty() {
     <p class="ending">"There's nothing to go ashore."</p>
     <p class="hint">"To plan a call, give a lot a weight to go ashore, under Cargo."</p>
     return
   }
 
   <dl class="totals">
-    <div><dt>"Lifts"</dt><dd>"{call.rows.size}"</dd></div>
-    <div><dt>"Landed"</dt><dd>{kilograms(call.landed_kg())}</dd></div>
-    <div><dt>"Pumped"</dt><dd>{kilograms(call.pumped_kg())}</dd></div>
+    <div><dt>"Lifts"</dt><dd>"{plan.rows.size}"</dd></div>
+    <div><dt>"Landed"</dt><dd>{kilograms(plan.landed_kg())}</dd></div>
+    <div><dt>"Pumped"</dt><dd>{kilograms(plan.pumped_kg())}</dd></div>
   </dl>
   if is_filled {
     <p class="ending">"The plan fills the order."</p>
   } else {
-    <Leftovers call={call} ship={ship}/>
+    <Leftovers plan={plan} ship={ship}/>
   }
 
-  over = call.lifts_over()
+  over = plan.lifts_over()
 
   if over > 0 {
     <p class="overload">"{over.with_noun("lift is", "lifts are")} over the load per boat."</p>
   }
-  if not call.rows.is_empty() { <Lifts rows={call.rows} ship={ship}/> }
+  if not plan.rows.is_empty() { <Lifts rows={plan.rows} ship={ship}/> }
 }
 
-view Leftovers(call: Call, ship: Ship) {
+view Leftovers(plan: Plan, ship: Ship) {
   <p class="ending">
-    if call.rows.size == most_lifts {
+    if plan.rows.size == most_lifts {
       "The plan stops at {most_lifts} lifts."
     } else {
       "The plan stops, since no next lift can be made."
     }
   </p>
   <ul class="leftovers">
-    for i, left in call.left key i {
+    for i, left in plan.left key i {
       if left.kg == 0 { continue }
       <li>
         <b>"{kilograms(left.kg)} of {ship.lots[i].name} is left."</b>

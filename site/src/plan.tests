@@ -1,4 +1,4 @@
-// Compares the plan with a slow one that's written from the ticket's words.
+// Compares the plan with a slow one that's written from the rules in README.md.
 import ./exercises { Exercise }
 import ./fleet { ordered_situation, packed_situation }
 import ./loading { Place }
@@ -88,31 +88,31 @@ fn plan_slowly(start: Situation) -> (List<Lift>, List<Int>) {
 const fleet_size = 300
 
 test "the ships that are compared include every kind of call" {
-  calls = List.filled_by(fleet_size, seed => plan_call(ordered_situation(u32(seed))))
+  plans = List.filled_by(fleet_size, seed => plan_for(ordered_situation(u32(seed))))
   for from in [0, 1] {
-    expect calls.count(call => call.rows.any(row => row.lift.pumping?.from == some(from))) >= 20
+    expect plans.count(plan => plan.rows.any(row => row.lift.pumping?.from == some(from))) >= 20
   }
 
-  expect calls.count(call => 0 < call.lifts_over() < call.rows.size) >= 20
-  expect calls.count(call => call.rows.size > 1 and call.left.all(left => left.kg == 0)) >= 20
-  expect calls.count(call => call.rows.size > 1 and call.left.any(left => left.kg > 0)) >= 20
+  expect plans.count(plan => 0 < plan.lifts_over() < plan.rows.size) >= 20
+  expect plans.count(plan => plan.rows.size > 1 and plan.left.all(left => left.kg == 0)) >= 20
+  expect plans.count(plan => plan.rows.size > 1 and plan.left.any(left => left.kg > 0)) >= 20
 }
 
 test "the plan is the slow one's" {
   set_time_limit(2m)
   seed = u32(each(0..fleet_size))
   situation = if each(false, true) { packed_situation(seed) } else { ordered_situation(seed) }
-  call = plan_call(situation)
-  expect (call.rows.map(row => row.lift), call.left.map(left => Int(left.kg)))
+  plan = plan_for(situation)
+  expect (plan.rows.map(row => row.lift), plan.left.map(left => Int(left.kg)))
     == plan_slowly(situation)
-  expect call.lifts_over() == call.rows.count(row => row.lift.kg > situation.boat_kg)
-  expect call.left.all(left => (left.obstacle is none) == (left.kg == 0))
+  expect plan.lifts_over() == plan.rows.count(row => row.lift.kg > situation.boat_kg)
+  expect plan.left.all(left => (left.obstacle is none) == (left.kg == 0))
 }
 
 test "with her liquids level, she's dry as she's pumped, and leans no more than a row says" {
   set_time_limit(2m)
   var situation = ordered_situation(u32(each(0..100)))
-  for row in plan_call(situation).rows {
+  for row in plan_for(situation).rows {
     if row.lift.pumping is some(transfer) {
       for kg in [0, 1, transfer.kg / 2, transfer.kg] {
         job = Job {
@@ -138,14 +138,14 @@ test "with her liquids level, she's dry as she's pumped, and leans no more than 
 
 test "a row that's set up no longer pumps, and its boat leaves the other rows" (seed: u32) {
   situation = ordered_situation(seed)
-  lifts = plan_call(situation).rows.map(row => row.lift)
+  lifts = plan_for(situation).rows.map(row => row.lift)
   first = lifts.first() else return
-  expect plan_call(set_up(situation, first)).rows.map(row => row.lift)
+  expect plan_for(set_up(situation, first)).rows.map(row => row.lift)
     == [Lift { ..first, pumping: none }] + lifts[1..]
-  expect plan_call(followed(situation, first)).rows.map(row => row.lift) == lifts[1..]
+  expect plan_for(followed(situation, first)).rows.map(row => row.lift) == lifts[1..]
 }
 
-test "a call is long if its packs take it past twenty boats" {
+test "a plan is long if its packs take it past twenty boats" {
   var situation = Exercise.island_call.situation()
   situation.job.ship.lots[0].pack_kg = 7_501
   expect is_short(situation)

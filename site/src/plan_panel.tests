@@ -10,7 +10,7 @@ fn ending(tab: BrowserTab) -> List<Text> { tab.texts(css(".ending, .leftovers li
 
 // Its lift, any pumping, and her angle at full reach and once landed.
 fn row(tab: BrowserTab, number: Int) -> List<Text> {
-  tab.texts(css(".call tbody tr:nth-of-type({number}) :is(.entry, .pumping)"))
+  tab.texts(css(".plan tbody tr:nth-of-type({number}) :is(.entry, .pumping)"))
 }
 
 fn order(tab: BrowserTab, lot: Str, kg: Str) {
@@ -73,10 +73,10 @@ test "a landed load is aboard until its boat is sent, so setting up again gives 
 test "each lift goes as its row says, until there's nothing to go ashore" {
   set_time_limit(2m)
   tab = open_tab("/")
-  angles = tab.texts(css(".call td + td .entry"))
+  angles = tab.texts(css(".plan td + td .entry"))
   tab.click(role(:tab, "Cargo"))
   for done in 0..11 {
-    expect tab.texts(css(".call td + td .entry")) == angles[2 * done..]
+    expect tab.texts(css(".plan td + td .entry")) == angles[2 * done..]
     tab.click("Set up the next lift")
     for i, progress in ["200", "400"] {
       tab.type("Stage of the lift", progress)
@@ -177,9 +177,9 @@ test "a boat takes one pack, even if that's more than its load" {
 
 // The plan's own warning, and then each row's with its number.
 fn warnings(tab: BrowserTab) -> List<Text> {
-  var found = tab.texts(css(".call > .overload"))
+  var found = tab.texts(css(".plan > .overload"))
   for number in 1..=loads(tab).size {
-    for warning in tab.texts(css(".call tbody tr:nth-of-type({number}) .overload")) {
+    for warning in tab.texts(css(".plan tbody tr:nth-of-type({number}) .overload")) {
       found.push("{number}: {warning}")
     }
   }

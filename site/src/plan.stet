@@ -32,11 +32,11 @@ pub type Row {
 pub data Leftover { kg: Kilograms, obstacle: Obstacle? }
 
 // There's a leftover for each lot, in the ship's order.
-pub data Call { rows: List<Row>, left: List<Leftover> }
+pub data Plan { rows: List<Row>, left: List<Leftover> }
 
-pub fn Call.landed_kg(self) -> Int { @rows.sum(row => row.lift.kg) }
-pub fn Call.pumped_kg(self) -> Int { @rows.sum(row => row.lift.pumped_kg()) }
-pub fn Call.lifts_over(self) -> Int { @rows.count(row => row.over_kg > 0) }
+pub fn Plan.landed_kg(self) -> Int { @rows.sum(row => row.lift.kg) }
+pub fn Plan.pumped_kg(self) -> Int { @rows.sum(row => row.lift.pumped_kg()) }
+pub fn Plan.lifts_over(self) -> Int { @rows.count(row => row.over_kg > 0) }
 
 // Whether it can be planned and drawn within a frame or so. Each row may try every lot that's
 // ordered after each of a hundred pumpings.
@@ -60,7 +60,7 @@ spec fn outcome(start: Situation, rows: [Row]) -> Situation {
   if rows.last() is some(row) { row.after } else { start }
 }
 
-pub fn plan_call(start: Situation) -> Call {
+pub fn plan_for(start: Situation) -> Plan {
   // Each row starts from where the earlier ones leave her, so its own claims are about that ship.
   claim every i, row in result.rows { row.before == outcome(start, result.rows[..i]) }
 
@@ -98,7 +98,7 @@ pub fn plan_call(start: Situation) -> Call {
   }
 
   is_full = rows.size == most_lifts
-  Call {
+  Plan {
     rows,
     left: List.filled_by(situation.job.ship.lots.size, lot => leftover(situation, lot, is_full)),
   }

@@ -1,4 +1,4 @@
-// The controls for the lift, and the solver's answer.
+// The panel for one lift: the solver's suggestion, and the controls that choose what's lifted.
 import ./advice { Obstacle, Stage }
 import ./clearance { Clearance }
 import ./field { NumberField }
@@ -10,8 +10,8 @@ import ./stability { Breach }
 import ./state
 import ./words { kilograms }
 
-pub view Planner() {
-  <section class="planner" aria-label="The lift">
+pub view LiftPanel() {
+  <section class="lift-panel" aria-label="The lift">
     <Suggestion/>
     <LiftControls/>
   </section>
