@@ -42,9 +42,9 @@ view LeanChart() {
       frame={frame}
       at={limit}
       label="Your limit"
-      is_label_left={frame.across.share(tonnes(state.best.kg)) > 0.5}
+      is_label_left={frame.across.share(tonnes(state.suggestion.kg)) > 0.5}
     />
-    if state.best.kg > 0 and point_for(state.best.kg) is some(point) {
+    if state.suggestion.kg > 0 and point_for(state.suggestion.kg) is some(point) {
       <Dot frame={frame} at={point} label="Heaviest" kind="heaviest" is_label_above={true}/>
     }
     if point_for(state.lift_kg) is some(point) {

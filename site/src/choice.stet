@@ -1,10 +1,10 @@
 // Chooses the next lift of an order, and the pumping that it needs first.
-import ./advice { is_allowed, obstacle }
 import ./ballast { is_harmless, is_safe_to_pump, may_pump, transfers }
 import ./loading { Job, total_kg }
 import ./pump { Transfer, can_pump, pumped }
 import ./ship { Kilograms, Ship }
 import ./situation { Situation }
+import ./solver { is_allowed, obstacle }
 
 // `lot` is its place in the ship's list.
 pub data Lift { pumping: Transfer?, lot: Int, kg: Kilograms }

@@ -1,8 +1,8 @@
 // Each exercise has to teach what its words say that it does.
-import ./advice { Advice, heaviest_lift, obstacle }
 import ./heel { heel_of }
+import ./solver { Suggestion, heaviest_lift, obstacle }
 
-fn advice_for(tried: Situation) -> Advice { heaviest_lift(tried.job, tried.limits) }
+fn suggestion_for(tried: Situation) -> Suggestion { heaviest_lift(tried.job, tried.limits) }
 
 test "every exercise starts upright, with everything inside the hull" {
   start = Exercise.all[each(0..Exercise.all.size)].situation().job
@@ -14,14 +14,15 @@ test "every exercise starts upright, with everything inside the hull" {
 
 test "filling, emptying or dividing the slack tanks allows a heavier lift" {
   var tried = Exercise.slack_tanks.situation()
-  before = advice_for(tried).kg
+  before = suggestion_for(tried).kg
   (fill, bays) = each((100, 1), (0, 1), (50, 2))
   for edit tank in tried.job.ship.tanks { tank = Tank { ..tank, fill, bays } }
-  expect advice_for(tried).kg > before * 3 / 2
+  expect suggestion_for(tried).kg > before * 3 / 2
 }
 
 test "the deck edge stops the deep laden ship" {
-  expect advice_for(Exercise.deep_laden.situation()).obstacle == :breach(:full_reach, :deck_edge)
+  expect suggestion_for(Exercise.deep_laden.situation()).obstacle
+    == :breach(:full_reach, :deck_edge)
 }
 
 test "the top heavy ship is stable until the timber is hoisted" {
@@ -41,21 +42,21 @@ test "only Island call starts with an order" {
     == if exercise is :island_call { "100000 Cement, 60000 Rice" } else { "" }
 }
 
-test "no part of the digger is offered, or lifted" {
+test "no part of the digger is suggested, or lifted" {
   var tried = Exercise.counterweight.situation()
   tried.asked_kg = 14_967
-  expect (advice_for(tried).kg, tried.lift_kg()) == (0, 22_000)
+  expect (suggestion_for(tried).kg, tried.lift_kg()) == (0, 22_000)
 }
 
 test "the digger can go only with ballast to port" {
   var tried = Exercise.counterweight.situation()
   expect obstacle(tried.job, tried.limits, 22_000) == some(:breach(:full_reach, :heel))
   tried.job.ship.tanks[1].fill = 65
-  expect advice_for(tried) == Advice { kg: 22_000, obstacle: :no_more_cargo }
+  expect suggestion_for(tried) == Suggestion { kg: 22_000, obstacle: :no_more_cargo }
 }
 
 test "the exercises with loose cargo each suggest a lift" {
   loose = [Exercise.island_call, :slack_tanks, :deep_laden, :top_heavy]
-  expect loose.map(exercise => Int(advice_for(exercise.situation()).kg))
+  expect loose.map(exercise => Int(suggestion_for(exercise.situation()).kg))
     == [13_390, 4_798, 10_710, 2_757]
 }

@@ -1,10 +1,10 @@
 // Makes ships that a trainee might enter. Those that Stet generates mostly sink or are unstable.
 import random
-import ./advice { heaviest_lift }
 import ./loading { Job }
 import ./pump { Pump }
 import ./ship { Crane, Hull, Liquid, Lot, Metres, Ship, Tank }
 import ./situation { Situation }
+import ./solver { heaviest_lift }
 import ./stability { HeelLimit, Limits, stiffness }
 
 // A number from `low` to `high`, inclusive.

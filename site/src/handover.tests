@@ -1,11 +1,11 @@
 // Follows suggested lifts from full reach until the boat has all of the load, by the slow model.
-import ./advice { heaviest_lift }
 import ./exercises { Exercise }
 import ./fleet { cramped_situation }
 import ./loading { Job }
 import ./model { Attitude, at_handover }
 import ./samples { loose_limits, outrigged, short_reach }
 import ./ship { Boom, Crane }
+import ./solver { heaviest_lift }
 import ./stability { HeelLimit }
 import ./stability { Limits }
 
@@ -16,7 +16,7 @@ fn moments(job: Job, limits: Limits) -> List<Attitude> {
   List.filled_by(5, quarters => at_handover(job, kg, kg * quarters / 4) else panic("she capsizes"))
 }
 
-test "a ship whose hook is over her own deck isn't offered a lift that wets its edge" {
+test "a ship whose hook is over her own deck gets no suggestion that wets its edge" {
   job = Job { ship: short_reach, chosen: 0 }
   expect at_handover(job, 499_648, 374_736) is some(rest) and rest.freeboard.is_near(-0.023, 0.001)
   expect moments(job, loose_limits).all(rest => rest.freeboard > 0.0)

@@ -1,7 +1,7 @@
-import ./advice { heaviest_lift }
 import ./loading { Job, Place }
 import ./samples { coaster, loaded }
 import ./ship { Metres, Ship }
+import ./solver { heaviest_lift }
 import ./stability { Limits }
 
 const tankless = Ship { ..coaster, tanks: [] }

@@ -106,7 +106,7 @@ test "cargo that's above the crane's tip can't be lifted" {
   expect tab.is_visible("There's nothing on the hook.")
 }
 
-test "cargo that's outside her starboard side isn't offered, but cargo outside her port side is" {
+test "cargo that's outside her starboard side isn't suggested, but cargo outside her port side is" {
   tab = open_cargo()
   enter(tab, "Weight of Timber", "5000")
   enter(tab, "Weight of Roofing", "5000")

@@ -1,5 +1,4 @@
 // Compares the solver and the angle that's shown with a model whose liquids run level.
-import ./advice { heaviest_lift }
 import ./exercises { Exercise }
 import ./fleet { likely_situation }
 import ./heel { heel_of, trim_of }
@@ -8,6 +7,7 @@ import ./model { at_rest, held_at }
 import ./samples { coaster, tank, tanker }
 import ./section { Section }
 import ./ship { Tank }
+import ./solver { heaviest_lift }
 import ./stability { HeelLimit, Limits }
 
 fn full_reach(job: Job) -> Place { :hanging(job.ship.tip_offset()) }

@@ -1,24 +1,24 @@
 // The panel for one lift: the solver's suggestion, and the controls that choose what's lifted.
-import ./advice { Obstacle, Stage }
 import ./clearance { Clearance }
 import ./field { NumberField }
 import ./reading { Packs }
 import ./saved
 import ./ship { Lot }
 import ./slider { Slider }
+import ./solver { Obstacle, Stage, Suggestion }
 import ./stability { Breach }
 import ./state
 import ./words { kilograms }
 
 pub view LiftPanel() {
   <section class="lift-panel" aria-label="The lift">
-    <Suggestion/>
+    <SuggestionBox/>
     <LiftControls/>
   </section>
 }
 
-view Suggestion() {
-  best = state.best
+view SuggestionBox() {
+  suggestion = state.suggestion
 
   <div class="suggestion">
     <div class="question">
@@ -30,17 +30,17 @@ view Suggestion() {
       />
     </div>
     <div class="answer">
-      <div class.packed={state.offer.packs is not none}>
-        <output>{state.offer.answer}</output>
-        if state.offer.packs is some(packs) { <p class="packs">{counted(packs)}</p> }
+      <div class.packed={state.worded.packs is not none}>
+        <output>{state.worded.weight}</output>
+        if state.worded.packs is some(packs) { <p class="packs">{counted(packs)}</p> }
       </div>
-      if best.kg > 0 {
-        <button class="primary" on.click={state.lift_the_heaviest()}>"Lift it"</button>
-      } else if best.excess_kg is some(excess) {
+      if suggestion.kg > 0 {
+        <button class="primary" on.click={state.lift_the_suggestion()}>"Lift it"</button>
+      } else if suggestion.excess_kg is some(excess) {
         <p class="excess">"{kilograms(excess)} too heavy"</p>
       }
     </div>
-    <p class="reason">{reason(best, state.job.lot())}</p>
+    <p class="reason">{reason(suggestion, state.job.lot())}</p>
   </div>
 }
 
@@ -98,13 +98,14 @@ fn counted(packs: Packs) -> Text {
   if packs.odd_kg > 0 { "{whole} and {kilograms(packs.odd_kg)}" } else { whole }
 }
 
-fn reason(best: advice.Advice, lot: Lot) -> Text {
-  match (best.kg, best.obstacle) {
+fn reason(suggestion: Suggestion, lot: Lot) -> Text {
+  match (suggestion.kg, suggestion.obstacle) {
     (0, :no_more_cargo) => "There's none of this cargo left to lift."
     (_, :no_more_cargo) => "That's all of it."
     (0, :tip_too_low) => "The crane's tip is no higher than this cargo."
     (0, :stowed_outboard) => "This cargo is stowed outside her starboard side."
-    (_, other) if lot.pack() > 1 => "With {next_in_packs(best.kg, lot)}, {consequence(other)}."
+    (_, other) if lot.pack() > 1 =>
+      "With {next_in_packs(suggestion.kg, lot)}, {consequence(other)}."
     (0, :crane_rating) => "In one piece, it's more than the crane is rated for."
     (_, :crane_rating) => "That's as much as the crane is rated for."
     (0, other) if lot.is_one_piece => "With all of it, {consequence(other)}."

@@ -7,7 +7,7 @@ import ./screen {
 
 with test_tabs
 
-test "the digger is too heavy in one piece, and part of it is offered only once it's unmarked" {
+test "the digger is too heavy in one piece, and part of it is suggested only once it's unmarked" {
   tab = open_counterweight()
   expect suggestion(tab) == ["No safe lift", "7,033 kg too heavy", "With all of it, {too_far}"]
   expect not tab.is_visible("Lift it") and tab.value("Weight to lift") == "22000"

@@ -1,11 +1,11 @@
 // Plans a whole call: the lifts that fill the order, each worked out as the earlier ones leave her.
-import ./advice { Obstacle, is_allowed, obstacle }
 import ./ballast { is_harmless }
 import ./choice { Lift, is_possible, next_kg, next_lift, set_up }
 import ./heel { Heel, heel_of }
 import ./loading { Job }
 import ./ship { Kilograms }
 import ./situation { Situation }
+import ./solver { Obstacle, is_allowed, obstacle }
 
 pub const most_lifts = 100
 

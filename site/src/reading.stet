@@ -1,11 +1,11 @@
 // What the page says about a situation, down to its words. No claim can say what a view draws, so
 // SPEC.md's rules are claimed here, and the views only copy these answers out.
-import ./advice { Advice, heaviest_lift, is_allowed }
 import ./clearance { Clearance, fouled, has_room, is_clear_of }
 import ./heel { Heel, Trim, heel_of, trim_of }
 import ./level { stays_dry_as_drawn }
 import ./loading { Job, Loading, Place, total_kg }
 import ./situation { Situation }
+import ./solver { Suggestion, heaviest_lift, is_allowed }
 import ./stability { Breach, Condition, Limits, condition_of, floats, is_within }
 import ./swing { hanging, landed }
 import ./timeline { Progress, Step, hook_offset, place_at }
@@ -98,48 +98,50 @@ pub fn reading_at(situation: Situation, progress: Progress) -> Reading {
 // A weight as the crew would count it.
 pub data Packs { count: Int, odd_kg: Int }
 
-// The solver's advice, and the answer that the page gives for it.
-pub type Offer {
-  pub readonly advice: Advice,
-  pub readonly answer: Text,
+// The solver's suggestion, and how the page gives its weight.
+pub type WordedSuggestion {
+  pub readonly suggestion: Suggestion,
+  pub readonly weight: Text,
   pub readonly packs: Packs?,
 }
 
-pub fn offer_for(job: Job, limits: Limits) -> Offer {
-  claim result.advice == heaviest_lift(job, limits)
-  claim if result.advice.kg == 0 { result.answer == "No safe lift" }
-  claim if result.advice.kg > 0 { result.answer == "{result.advice.kg.with_commas()} kg" }
+pub fn worded_suggestion(job: Job, limits: Limits) -> WordedSuggestion {
+  claim result.suggestion == heaviest_lift(job, limits)
+  claim if result.suggestion.kg == 0 { result.weight == "No safe lift" }
+  claim if result.suggestion.kg > 0 { result.weight == "{result.suggestion.kg.with_commas()} kg" }
 
   // The packs make up just that weight, and only all of the lot has odd kilograms.
   claim (result.packs is none)
-    == (result.advice.kg == 0 or job.lot().pack_kg == 1 or job.lot().is_one_piece)
+    == (result.suggestion.kg == 0 or job.lot().pack_kg == 1 or job.lot().is_one_piece)
   claim if result.packs is some(packs) {
-    packs.count * job.lot().pack_kg + packs.odd_kg == result.advice.kg
+    packs.count * job.lot().pack_kg + packs.odd_kg == result.suggestion.kg
       and 0 <= packs.odd_kg < job.lot().pack_kg
-      and (packs.odd_kg == 0 or result.advice.kg == job.lot().kg)
+      and (packs.odd_kg == 0 or result.suggestion.kg == job.lot().kg)
   }
 
-  advice = heaviest_lift(job, limits)
-  (kg, pack) = (advice.kg, job.lot().pack())
-  Offer {
-    advice,
-    answer: if kg > 0 { kilograms(kg) } else { "No safe lift" },
+  suggestion = heaviest_lift(job, limits)
+  (kg, pack) = (suggestion.kg, job.lot().pack())
+  WordedSuggestion {
+    suggestion,
+    weight: if kg > 0 { kilograms(kg) } else { "No safe lift" },
     packs: if kg > 0 and pack > 1 { Packs { count: kg / pack, odd_kg: kg % pack } } else { none },
   }
 }
 
 // What "Lift it" does.
-pub fn take_the_offer(edit situation: Situation) {
+pub fn take_the_suggestion(edit situation: Situation) {
   claim identical(situation, Situation { ..old situation, asked_kg: situation.asked_kg })
 
   // A piece that's refused stays on the hook, and there's no "Lift it" for it.
-  spec offered = heaviest_lift((old situation).job, (old situation).limits).kg
-  claim if offered > 0 or not situation.job.lot().is_one_piece { situation.lift_kg() == offered }
+  spec suggested_kg = heaviest_lift((old situation).job, (old situation).limits).kg
+  claim if suggested_kg > 0 or not situation.job.lot().is_one_piece {
+    situation.lift_kg() == suggested_kg
+  }
 
   // At every moment that can then be shown, she's within the limits and her deck edge is dry. From
   // full reach on, the crane has room.
   claim every progress: Progress {
-    if offered > 0 {
+    if suggested_kg > 0 {
       is_safe_at(situation.job, situation.limits, situation.lift_kg(), progress)
     }
   }

@@ -19,10 +19,10 @@ test "the ships that are read back include every kind that matters" {
   situations = List.filled_by(fleet_size, seed => likely_situation(u32(seed)))
   expect situations.count(situation => reading_at(situation, 200).rest is :unstable) >= 3
   expect situations.count(situation => reading_at(situation, 200).rest is :leans(_)) >= 20
-  advice = situations.map(situation => heaviest_lift(situation.job, situation.limits))
-  expect advice.count(found => found.kg == 0) >= 3
-  expect advice.count(found => found.kg > 0 and found.obstacle is :breach(_, :deck_edge)) >= 3
-  expect advice.count(found => found.kg > 0 and found.obstacle is :breach(_, :heel)) >= 3
+  suggestions = situations.map(situation => heaviest_lift(situation.job, situation.limits))
+  expect suggestions.count(found => found.kg == 0) >= 3
+  expect suggestions.count(found => found.kg > 0 and found.obstacle is :breach(_, :deck_edge)) >= 3
+  expect suggestions.count(found => found.kg > 0 and found.obstacle is :breach(_, :heel)) >= 3
 }
 
 test "each stage shows her total weight, and an angle only if she's stable" with test_tabs {
@@ -45,7 +45,7 @@ test "each stage shows her total weight, and an angle only if she's stable" with
   }
 }
 
-test "the page offers the solver's lift, and shows her dry all through it" with test_tabs {
+test "the page suggests the solver's lift, and shows her dry all through it" with test_tabs {
   set_time_limit(3m)
   situation = likely_situation(u32(each(0..fleet_size)))
   (tab, kg) = (open_with(situation), heaviest_lift(situation.job, situation.limits).kg)

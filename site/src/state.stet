@@ -1,9 +1,9 @@
 // What the page knows, and what follows from it.
-import ./advice { obstacle }
 import ./choice { set_up_the_next }
 import ./exercises { Exercise }
-import ./reading { offer_for, reading_at, take_the_offer }
+import ./reading { reading_at, take_the_suggestion, worded_suggestion }
 import ./saved
+import ./solver { obstacle }
 import ./timeline { Progress, Step }
 
 pub var progress: Progress = Step.swung_out.progress
@@ -13,8 +13,8 @@ pub live job = @situation.job
 pub live hull = @job.ship.hull
 pub live lift_kg = @situation.lift_kg()
 live limits = @situation.limits
-pub live offer = offer_for(@job, @limits)
-pub live best = @offer.advice
+pub live worded = worded_suggestion(@job, @limits)
+pub live suggestion = @worded.suggestion
 pub live objection = obstacle(@job, @limits, @lift_kg)
 
 // These describe the moment of the lift that's being shown.
@@ -38,8 +38,8 @@ pub fn start_over() {
   jump_to(Step.swung_out.progress)
 }
 
-pub fn lift_the_heaviest() {
-  saved.change(it => take_the_offer(edit it))
+pub fn lift_the_suggestion() {
+  saved.change(it => take_the_suggestion(edit it))
   jump_to(Step.swung_out.progress)
 }
 

@@ -24,7 +24,7 @@ pub type Obstacle =
 // The heaviest lift that splits no pack, which is 0 if there's none, and what stands in the way of
 // one pack more, or of all of the lot if that's less. For a one-piece lot that can't go, it's what
 // stands in the way of all of it. If part of that could have gone, `excess_kg` is the rest.
-pub data Advice { kg: Kilograms, obstacle: Obstacle, excess_kg: Kilograms? = none }
+pub data Suggestion { kg: Kilograms, obstacle: Obstacle, excess_kg: Kilograms? = none }
 
 spec fn can_swing(job: Job, limits: Limits, kg: Int) -> Bool {
   0 <= kg <= min(job.lot().kg, job.ship.crane.rating)
@@ -153,7 +153,7 @@ fn obstacle_to_land(job: Job, limits: Limits, kg: Int) -> Obstacle? {
   if is_hook_clear(job.ship, loading) { none } else { :foul(:landing, :side) }
 }
 
-pub fn heaviest_lift(job: Job, limits: Limits) -> Advice {
+pub fn heaviest_lift(job: Job, limits: Limits) -> Suggestion {
   claim terminates
   claim result.kg == 0 or is_allowed(job, limits, result.kg)
   claim every heavier: Int {
@@ -233,7 +233,7 @@ pub fn heaviest_lift(job: Job, limits: Limits) -> Advice {
 
   (lot, most) = (job.lot(), heaviest_in_packs(job, limits))
   if lot.is_one_piece and most < lot.kg {
-    return Advice {
+    return Suggestion {
       kg: 0,
       obstacle: obstacle(job, limits, lot.kg) else panic("a heavier lift is allowed"),
       excess_kg: if most > 0 { lot.kg - most } else { none },
@@ -255,7 +255,10 @@ pub fn heaviest_lift(job: Job, limits: Limits) -> Advice {
   }
 
   more = if most == lot.kg { most + 1 } else { min(most + lot.pack(), lot.kg) }
-  Advice { kg: most, obstacle: obstacle(job, limits, more) else panic("a heavier lift is allowed") }
+  Suggestion {
+    kg: most,
+    obstacle: obstacle(job, limits, more) else panic("a heavier lift is allowed"),
+  }
 }
 
 spec fn is_most_unmarked(job: Job, limits: Limits, kg: Int) -> Bool {
