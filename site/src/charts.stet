@@ -83,9 +83,9 @@ view LeverChart() {
     return
   }
 
-  curve = lever_curve(@sums.trim)
+  curve = lever_curve(@sums.hydrostatics)
   frame = Frame { across: axis_over([steepest]), up: axis_over(curve.map(point => point.y)) }
-  deck_edge = @sums.trim.deck_edge_angle()
+  deck_edge = @sums.hydrostatics.deck_edge_angle()
 
   <Chart
     frame={frame}

@@ -1,5 +1,5 @@
 // The numbers behind the charts.
-import ./heel { Heel, Trim, heel_of, steepest, trim_of }
+import ./heel { Heel, Hydrostatics, heel_of, steepest, hydrostatics_of }
 import ./loading { Job, Loading }
 import ./section { Point }
 import ./swing
@@ -43,7 +43,7 @@ fn heel_with(job: Job, kg: Int) -> Heel { heel_of(job.ship, at_full_reach(job, k
 
 fn is_dry_with(job: Job, kg: Int) -> Bool {
   degrees = heel_with(job, kg).degrees() else return false
-  trim_of(job.ship, at_full_reach(job, kg)).freeboard(degrees) > 0.0
+  hydrostatics_of(job.ship, at_full_reach(job, kg)).freeboard(degrees) > 0.0
 }
 
 // How far the load can go from `from` toward `to`, up or down, before it stops passing a test.
@@ -59,10 +59,10 @@ fn furthest(from: Int, to: Int, passes: fn(Int) -> Bool) -> Int {
 }
 
 // Her righting lever at each whole degree.
-pub fn lever_curve(trim: Trim) -> List<Point> {
+pub fn lever_curve(hydrostatics: Hydrostatics) -> List<Point> {
   List.filled_by(steepest.to_int_clamped(0, 90) + 1, i => Point {
     x: F64(i),
-    y: trim.lever(F64(i)),
+    y: hydrostatics.lever(F64(i)),
   })
 }
 

@@ -18,7 +18,7 @@ fn swung_out(situation: Situation, kg: Int) -> Reading {
 }
 
 fn is_dry(reading: Reading) -> Bool {
-  reading.rest is :leans(degrees) and reading.trim.freeboard(degrees) > 0.0
+  reading.rest is :leans(degrees) and reading.hydrostatics.freeboard(degrees) > 0.0
 }
 
 test "the lean chart shades a load exactly when the readout doesn't show her dry with it" {

@@ -18,9 +18,9 @@ pub fn Heel.degrees(self) -> F64? {
   if self is :leans(degrees) { degrees } else { none }
 }
 
-// The heights above the keel that a mate works with, in metres. `gravity` is where the weight acts
-// in effect when she's upright, so it has been raised by `slosh`, the loss to slack tanks.
-pub data Trim {
+// How she floats with one loading, in metres. `gravity` is where the weight acts in effect when
+// she's upright, so it has been raised by `slosh`, the loss to slack tanks.
+pub data Hydrostatics {
   beam: F64,
   depth: F64,
   draught: F64,
@@ -53,9 +53,9 @@ fn SlackLiquid.rise(self, degrees: F64) -> F64 {
   @share * run.heeled(degrees).x / degrees.to_radians().sin()
 }
 
-pub fn trim_of(ship: Ship, loading: Loading) -> Trim {
+pub fn hydrostatics_of(ship: Ship, loading: Loading) -> Hydrostatics {
   (hull, kg) = (ship.hull, F64(loading.kg))
-  Trim {
+  Hydrostatics {
     beam: F64(hull.beam),
     depth: F64(hull.depth),
     draught: kg / (F64(sea_density) * F64(hull.length) * F64(hull.beam)),
@@ -68,22 +68,22 @@ pub fn trim_of(ship: Ship, loading: Loading) -> Trim {
   }
 }
 
-pub fn Trim.kb(self) -> F64 { @draught / 2.0 }
-pub fn Trim.bm(self) -> F64 { @beam * @beam / (12.0 * @draught) }
-pub fn Trim.km(self) -> F64 { @kb() + @bm() }
-pub fn Trim.gm(self) -> F64 { @km() - @gravity.y }
+pub fn Hydrostatics.kb(self) -> F64 { @draught / 2.0 }
+pub fn Hydrostatics.bm(self) -> F64 { @beam * @beam / (12.0 * @draught) }
+pub fn Hydrostatics.km(self) -> F64 { @kb() + @bm() }
+pub fn Hydrostatics.gm(self) -> F64 { @km() - @gravity.y }
 
-pub fn Trim.displaced(self, degrees: F64) -> section.Water {
+pub fn Hydrostatics.displaced(self, degrees: F64) -> section.Water {
   Section { width: @beam, height: @depth, depth: min(@draught, @depth) }.water(degrees)
 }
 
 // How far up her low side the deck edge is from the sea. It's negative once that's under water.
-pub fn Trim.freeboard(self, degrees: F64) -> F64 {
+pub fn Hydrostatics.freeboard(self, degrees: F64) -> F64 {
   @depth - @displaced(degrees).level - @beam / 2.0 * degrees.abs().to_radians().tan()
 }
 
 // 1 if she leans to starboard or is upright, and -1 if she leans to port.
-pub fn Trim.side(self) -> F64 {
+pub fn Hydrostatics.side(self) -> F64 {
   if @gravity.x < 0.0 { -1.0 } else { 1.0 }
 }
 
@@ -91,7 +91,7 @@ pub fn Trim.side(self) -> F64 {
 // put it. Within any limit it's where the solver has it, as if no tank had a top or a floor for its
 // liquid to meet. That would soon overstate the loss, so beyond there the liquids' own shapes
 // count.
-pub fn Trim.gravity_at(self, degrees: F64) -> Point {
+pub fn Hydrostatics.gravity_at(self, degrees: F64) -> Point {
   slope = min(degrees.abs(), steepest_limit).to_radians().tan()
   var loss = @slosh * (1.0 + slope * slope / 2.0)
   if degrees.abs() > steepest_limit {
@@ -102,13 +102,13 @@ pub fn Trim.gravity_at(self, degrees: F64) -> Point {
 }
 
 // GZ, the lever by which buoyancy turns her back when she's `degrees` over toward her low side.
-pub fn Trim.lever(self, degrees: F64) -> F64 {
+pub fn Hydrostatics.lever(self, degrees: F64) -> F64 {
   gravity = @gravity_at(degrees)
   @displaced(degrees).centre.plus(-gravity.x.abs(), -gravity.y).heeled(degrees).x
 }
 
 // The angle at which her deck edge goes under.
-pub fn Trim.deck_edge_angle(self) -> F64 {
+pub fn Hydrostatics.deck_edge_angle(self) -> F64 {
   first_where(0.0, 89.0, degrees => @freeboard(degrees) <= 0.0)
 }
 
@@ -123,7 +123,7 @@ fn first_where(low: F64, high: F64, passes: fn(F64) -> Bool) -> F64 {
   above
 }
 
-fn Trim.resting_angle(self) -> F64? {
+fn Hydrostatics.resting_angle(self) -> F64? {
   if @gravity.x == 0.0 { return 0.0 }
 
   // The lever can't change sign twice while the wall-sided formula holds and has yet to peak. After
@@ -151,5 +151,9 @@ pub fn heel_of(ship: Ship, loading: Loading) -> Heel {
 
   if not floats(ship.hull, loading.kg) { return :sinks }
   if stiffness(ship.hull, loading) <= 0 { return :unstable }
-  if trim_of(ship, loading).resting_angle() is some(degrees) { :leans(degrees) } else { :capsizes }
+  if hydrostatics_of(ship, loading).resting_angle() is some(degrees) {
+    :leans(degrees)
+  } else {
+    :capsizes
+  }
 }

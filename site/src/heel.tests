@@ -10,7 +10,7 @@ const tankless = Ship { ..coaster, tanks: [] }
 fn rests_at(loading: Loading, degrees: F64, freeboard: F64) -> Bool {
   found = heel_of(tankless, loading).degrees() else return false
   found.is_near(degrees, 1e-4)
-    and trim_of(tankless, loading).freeboard(found).is_near(freeboard, 1e-4)
+    and hydrostatics_of(tankless, loading).freeboard(found).is_near(freeboard, 1e-4)
 }
 
 test "she leans toward her weight, and not at all if it's in the middle" {
@@ -33,10 +33,10 @@ test "there's no angle for a ship that's unstable, pulled right over or sunk" {
 }
 
 test "the deck edge goes under where the freeboard meets half the beam" {
-  expect trim_of(tankless, loaded(820, 300)).deck_edge_angle().is_near(21.8014, 1e-4)
+  expect hydrostatics_of(tankless, loaded(820, 300)).deck_edge_angle().is_near(21.8014, 1e-4)
 
   // Her bilge is out by then, and the sea makes a triangle of 4 m² that's 4 m high.
-  expect trim_of(tankless, loaded(164, 300)).deck_edge_angle().is_near(63.4349, 1e-4)
+  expect hydrostatics_of(tankless, loaded(164, 300)).deck_edge_angle().is_near(63.4349, 1e-4)
 }
 
 // A number from 0 to 100, which says how far up a range to go.
@@ -74,7 +74,7 @@ fn worst_of_lift(job: Job, kg: Int) -> (F64, F64)? {
     loading = job.loading(kg, place)
     degrees = try heel_of(job.ship, loading).degrees()
     most_heel = max(most_heel, degrees.abs())
-    least_freeboard = min(least_freeboard, trim_of(job.ship, loading).freeboard(degrees))
+    least_freeboard = min(least_freeboard, hydrostatics_of(job.ship, loading).freeboard(degrees))
   }
 
   (most_heel, least_freeboard)

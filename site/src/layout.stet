@@ -1,7 +1,7 @@
 // Where things go in the picture, which looks forward from astern. Points aboard are in metres from
 // the middle of the keel. Points in the world are in metres from where the centreline meets the
 // sea.
-import ./heel { Trim, heel_of, trim_of }
+import ./heel { Hydrostatics, heel_of, hydrostatics_of }
 import ./loading { Job }
 import ./section { Point, metres }
 import ./ship { Hull, Lot }
@@ -22,7 +22,7 @@ pub fn Camera.pixel(self, world: Point) -> Point {
 
 // The camera fits the whole lift, and so stays still while one is played.
 pub fn camera_for(job: Job) -> Camera {
-  stowed = trim_of(job.ship, job.stowed())
+  stowed = hydrostatics_of(job.ship, job.stowed())
   height = metres(job.ship.tip_height())
   left = stowed.beam / 2.0 + 0.1 * height
   right = metres(job.ship.tip_offset()) + 0.12 * height + boat_width(job) / 2.0
@@ -40,9 +40,12 @@ pub fn camera_for(job: Job) -> Camera {
 // How the ship lies: her heel, and how far up her centreline the sea comes.
 pub data Pose { degrees: F64, level: F64 }
 
-pub fn pose_of(trim: Trim, degrees: F64) -> Pose {
-  is_sunk = trim.draught >= trim.depth
-  Pose { degrees, level: if is_sunk { 1.15 * trim.depth } else { trim.displaced(degrees).level } }
+pub fn pose_of(hydrostatics: Hydrostatics, degrees: F64) -> Pose {
+  is_sunk = hydrostatics.draught >= hydrostatics.depth
+  Pose {
+    degrees,
+    level: if is_sunk { 1.15 * hydrostatics.depth } else { hydrostatics.displaced(degrees).level },
+  }
 }
 
 pub fn Pose.world(self, aboard: Point) -> Point { aboard.plus(0.0, -@level).heeled(@degrees) }
@@ -72,7 +75,7 @@ pub fn boat_width(job: Job) -> F64 {
 pub fn boat_at(job: Job, kg: Int) -> Point {
   (ship, loading) = (job.ship, job.loading(kg, :hanging(job.ship.tip_offset())))
   degrees = (heel_of(ship, loading).degrees() else 0.0).clamp(-15.0, 15.0)
-  tip = pose_of(trim_of(ship, loading), degrees).world(tip_at(job, Step.swung_out.progress))
+  tip = pose_of(hydrostatics_of(ship, loading), degrees).world(tip_at(job, Step.swung_out.progress))
   Point { x: max(tip.x, (F64(ship.hull.beam) + 1.1 * boat_width(job)) / 2.0), y: 0.0 }
 }
 

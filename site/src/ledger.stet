@@ -61,12 +61,12 @@ pub view Ledger() {
 }
 
 view Formula() {
-  trim = state.trim
-  kg = trim.gravity.y - trim.slosh
+  hydrostatics = state.hydrostatics
+  height_of_g = hydrostatics.gravity.y - hydrostatics.slosh
 
   <p class="formula">
-    "GM = KB + BM − KG − free surface = {fixed(trim.kb(), 3)} + {fixed(trim.bm(), 3)} − {fixed(kg, 3)} − {fixed(trim.slosh, 3)} = "
-    <b>"{fixed(trim.gm(), 3)} m"</b>
+    "GM = KB + BM − KG − free surface = {fixed(hydrostatics.kb(), 3)} + {fixed(hydrostatics.bm(), 3)} − {fixed(height_of_g, 3)} − {fixed(hydrostatics.slosh, 3)} = "
+    <b>"{fixed(hydrostatics.gm(), 3)} m"</b>
   </p>
   <p class="hint">
     "K is the keel. KB is half the draught, and BM is beam² ÷ (12 × draught). KG and the loss to free surface are their total moments ÷ the total weight."

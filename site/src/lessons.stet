@@ -67,7 +67,7 @@ view SloshLesson(sums: Working) {
 }
 
 fn if_frozen(sums: Working) -> Text {
-  if sums.trim.slosh == 0.0 { return "No tank is slack, so she loses nothing." }
+  if sums.hydrostatics.slosh == 0.0 { return "No tank is slack, so she loses nothing." }
   match (sums.rest_if_frozen, sums.rest) {
     (:leans(frozen), :leans(real)) =>
       "If it were all frozen, she'd lean {angle(frozen)} instead of {angle(real)}."
@@ -77,7 +77,7 @@ fn if_frozen(sums: Working) -> Text {
 }
 
 view BudgetLesson(sums: Working) {
-  (start, left) = (sums.solid_gm(), sums.trim.gm())
+  (start, left) = (sums.solid_gm(), sums.hydrostatics.gm())
   hung = start - sums.shift(sums.up)
   span = (min(left, 0.0), max(start, 0.01))
 
@@ -100,7 +100,7 @@ view BudgetLesson(sums: Working) {
         />
       </dl>
     }
-    <p class="hint">{conclusion(sums.rest, sums.trim.gravity.x, left)}</p>
+    <p class="hint">{conclusion(sums.rest, sums.hydrostatics.gravity.x, left)}</p>
   </article>
 }
 

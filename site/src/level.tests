@@ -1,7 +1,7 @@
 // Compares the solver and the angle that's shown with a model whose liquids run level.
 import ./exercises { Exercise }
 import ./fleet { likely_situation }
-import ./heel { heel_of, trim_of }
+import ./heel { heel_of, hydrostatics_of }
 import ./loading { Job, Place }
 import ./model { at_rest, held_at }
 import ./samples { coaster, tank, tanker }
@@ -89,13 +89,14 @@ test "a top heavy ship whose bilge is about to lift is held, if only just" {
 test "at no angle is she shown with more righting lever than level liquid leaves her" (seed: u32) {
   situation = likely_situation(seed)
   (job, kg) = (situation.job, situation.lift_kg())
-  trim = trim_of(job.ship, job.loading(kg, full_reach(job)))
-  if trim.draught >= trim.depth { return }
+  hydrostatics = hydrostatics_of(job.ship, job.loading(kg, full_reach(job)))
+  if hydrostatics.draught >= hydrostatics.depth { return }
 
   for degrees in [2.0, 10.0, 19.0, 21.0, 35.0, 60.0] {
-    modelled = trim.side() * held_at(job, kg, full_reach(job), trim.side() * degrees).lever
-    expect trim.lever(degrees) <= modelled + 1e-6
-    if trim.slosh == 0.0 { expect trim.lever(degrees) > modelled - 0.005 }
+    modelled =
+      hydrostatics.side() * held_at(job, kg, full_reach(job), hydrostatics.side() * degrees).lever
+    expect hydrostatics.lever(degrees) <= modelled + 1e-6
+    if hydrostatics.slosh == 0.0 { expect hydrostatics.lever(degrees) > modelled - 0.005 }
   }
 }
 

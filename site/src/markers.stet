@@ -1,23 +1,23 @@
 // What a naval architect would draw over the picture: G, B and M, and where the load acts.
-import ./heel { Trim }
+import ./heel { Hydrostatics }
 import ./layout { Camera, Pose }
 import ./section { Point }
 import ./words { kilograms }
 
-pub view Centres(trim: Trim, pose: Pose, camera: Camera) {
-  gravity = camera.pixel(pose.world(trim.gravity_at(pose.degrees)))
-  buoyancy = camera.pixel(pose.world(trim.displaced(pose.degrees).centre))
-  metacentre = camera.pixel(pose.world(Point { x: 0.0, y: trim.km() }))
+pub view Centres(hydrostatics: Hydrostatics, pose: Pose, camera: Camera) {
+  gravity = camera.pixel(pose.world(hydrostatics.gravity_at(pose.degrees)))
+  buoyancy = camera.pixel(pose.world(hydrostatics.displaced(pose.degrees).centre))
+  metacentre = camera.pixel(pose.world(Point { x: 0.0, y: hydrostatics.km() }))
 
   <path class="plumb" d="M{buoyancy.x} {buoyancy.y}V{min(metacentre.y, gravity.y)}"/>
   <g class="buoyancy">
     <Arrow from={buoyancy.plus(0.0, 46.0)} length={-35.0}/>
-    <Centre at={buoyancy} letter="B" side={-trim.side()}/>
+    <Centre at={buoyancy} letter="B" side={-hydrostatics.side()}/>
   </g>
-  <g class="metacentre"><Centre at={metacentre} letter="M" side={-trim.side()}/></g>
+  <g class="metacentre"><Centre at={metacentre} letter="M" side={-hydrostatics.side()}/></g>
   <g class="gravity">
     <Arrow from={gravity} length={38.0}/>
-    <Centre at={gravity} letter="G" side={trim.side()}/>
+    <Centre at={gravity} letter="G" side={hydrostatics.side()}/>
   </g>
 }
 
@@ -46,8 +46,11 @@ pub view LoadPoint(tip: Point, kg: Int) {
 }
 
 // A ring round the low deck edge, for when it's nearer the sea than it should be.
-pub view DeckEdge(trim: Trim, pose: Pose, camera: Camera) {
-  edge = camera.pixel(pose.world(Point { x: trim.side() * trim.beam / 2.0, y: trim.depth }))
+pub view DeckEdge(hydrostatics: Hydrostatics, pose: Pose, camera: Camera) {
+  edge = camera.pixel(pose.world(Point {
+    x: hydrostatics.side() * hydrostatics.beam / 2.0,
+    y: hydrostatics.depth,
+  }))
 
   <circle class="deck-edge" cx={edge.x} cy={edge.y} r="17"/>
 }

@@ -1,7 +1,7 @@
 // What the page says about a situation, down to its words. No claim can say what a view draws, so
 // SPEC.md's rules are claimed here, and the views only copy these answers out.
 import ./clearance { Clearance, fouled, has_room, is_clear_of }
-import ./heel { Heel, Trim, heel_of, trim_of }
+import ./heel { Heel, Hydrostatics, heel_of, hydrostatics_of }
 import ./level { stays_dry_as_drawn }
 import ./loading { Job, Loading, Place, total_kg }
 import ./situation { Situation }
@@ -32,7 +32,7 @@ pub fn headline_for(rest: Heel) -> Headline {
 pub type Reading {
   pub readonly place: Place,
   pub readonly loading: Loading,
-  pub readonly trim: Trim,
+  pub readonly hydrostatics: Hydrostatics,
   pub readonly rest: Heel,
   pub readonly breach: Breach?,
   pub readonly foul: Clearance?,
@@ -86,7 +86,7 @@ pub fn reading_at(situation: Situation, progress: Progress) -> Reading {
   Reading {
     place,
     loading,
-    trim: trim_of(ship, loading),
+    hydrostatics: hydrostatics_of(ship, loading),
     rest,
     breach,
     foul: if is_out and breach is none { fouled(ship, loading) } else { none },

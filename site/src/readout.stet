@@ -51,10 +51,13 @@ pub view Figures() {
 
   <dl class="figures">
     <Figure label="Total weight" figure={state.shown.total_weight}/>
-    <Figure label="Draught" figure={if is_afloat { in_metres(state.trim.draught) } else { none }}/>
+    <Figure
+      label="Draught"
+      figure={if is_afloat { in_metres(state.hydrostatics.draught) } else { none }}
+    />
     <Figure
       label="Stability, GM"
-      figure={if is_afloat { in_metres(state.trim.gm()) } else { none }}
+      figure={if is_afloat { in_metres(state.hydrostatics.gm()) } else { none }}
     />
     <Figure label="Low-side freeboard" figure={state.freeboard.map(in_metres)}/>
   </dl>

@@ -10,7 +10,7 @@ import ./vessel { Crate, Vessel }
 pub view Scene() {
   live camera = camera_for(state.job)
   live boat = layout.boat_at(state.job, state.lift_kg)
-  live pose = layout.pose_of(state.trim, motion.roll)
+  live pose = layout.pose_of(state.hydrostatics, motion.roll)
   live tip = layout.tip_at(state.job, state.progress)
   live load = layout.load_at(state.job, state.lift_kg, state.progress, @pose, @boat)
   live lifted = if state.place is :stowed { 0 } else { state.lift_kg }
@@ -34,16 +34,16 @@ pub view Scene() {
       >
         <Vessel job={state.job} lifted={@lifted} tip={@tip} tilt={motion.tilt}/>
       </g>
-      <path class="waterline" d="M{-state.trim.beam / 2.0} 0h{state.trim.beam}"/>
+      <path class="waterline" d="M{-state.hydrostatics.beam / 2.0} 0h{state.hydrostatics.beam}"/>
       <Tackle tip={@pose.world(@tip)} load={@load}/>
       <g class="load"><Crate at={@load} kg={@lifted} hull={state.hull}/></g>
       <Boat at={@boat} width={layout.boat_width(state.job)}/>
     </g>
     if state.rest is not :sinks {
-      <Centres trim={state.trim} pose={@pose} camera={@camera}/>
+      <Centres hydrostatics={state.hydrostatics} pose={@pose} camera={@camera}/>
     }
     if state.freeboard is some(metres) and metres < F64(state.situation.limits.freeboard) {
-      <DeckEdge trim={state.trim} pose={@pose} camera={@camera}/>
+      <DeckEdge hydrostatics={state.hydrostatics} pose={@pose} camera={@camera}/>
     }
     if state.place is :hanging(_) and @lifted > 0 {
       <LoadPoint tip={@camera.pixel(@pose.world(@tip))} kg={@lifted}/>

@@ -21,9 +21,9 @@ pub live objection = obstacle(@job, @limits, @lift_kg)
 pub live shown = reading_at(@situation, @progress)
 pub live place = @shown.place
 pub live loading = @shown.loading
-pub live trim = @shown.trim
+pub live hydrostatics = @shown.hydrostatics
 pub live rest = @shown.rest
-pub live freeboard = @rest.degrees().map(degrees => @trim.freeboard(degrees))
+pub live freeboard = @rest.degrees().map(degrees => @hydrostatics.freeboard(degrees))
 pub live is_awash = @freeboard is some(metres) and metres <= 0.0
 
 pub fn turn_to(exercise: Exercise) {

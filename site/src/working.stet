@@ -1,5 +1,5 @@
 // The sums behind a lift at full reach, set out as a trainee would do them. They're in metres.
-import ./heel { Heel, Trim, heel_of, trim_of }
+import ./heel { Heel, Hydrostatics, heel_of, hydrostatics_of }
 import ./loading { Job, Loading }
 import ./section { metres }
 import ./ship { Ship }
@@ -12,7 +12,7 @@ pub data Working {
   // How far the load has in effect been moved, from its stow to the crane's tip.
   up: F64,
   out: F64,
-  trim: Trim,
+  hydrostatics: Hydrostatics,
   rest: Heel,
 
   // What would happen if no liquid could move.
@@ -34,7 +34,7 @@ pub fn work_out(job: Job, kg: Int) -> Working {
     total_kg: swung.kg,
     up: metres(ship.tip_height() - lot.height.units),
     out: metres(ship.tip_offset() - lot.offset.units),
-    trim: trim_of(ship, swung),
+    hydrostatics: hydrostatics_of(ship, swung),
     rest: heel_of(ship, swung),
     rest_if_frozen: heel_of(Ship { ..ship, tanks: [] }, Loading { ..swung, slosh: 0 }),
     losses: ship.tanks.map(tank => (tank.name, metres(tank.slosh()) / F64(swung.kg))),
@@ -45,4 +45,4 @@ pub fn work_out(job: Job, kg: Int) -> Working {
 pub fn Working.shift(self, distance: F64) -> F64 { F64(@kg) * distance / F64(@total_kg) }
 
 // Her GM with the load in its stow and her liquids frozen.
-pub fn Working.solid_gm(self) -> F64 { @trim.gm() + @shift(@up) + @trim.slosh }
+pub fn Working.solid_gm(self) -> F64 { @hydrostatics.gm() + @shift(@up) + @hydrostatics.slosh }
