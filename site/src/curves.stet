@@ -1,6 +1,6 @@
 // The numbers behind the charts.
 import ./heel { Heel, Hydrostatics, heel_of, steepest, hydrostatics_of }
-import ./loading { Job, Loading }
+import ./loading { Job }
 import ./section { Point }
 import ./swing
 
@@ -37,13 +37,11 @@ pub fn lean_curve(job: Job, most_kg: Int) -> LeanCurve {
   LeanCurve { leans, dry }
 }
 
-fn at_full_reach(job: Job, kg: Int) -> Loading { job.loading(kg, :hanging(job.ship.tip_offset())) }
-
-fn heel_with(job: Job, kg: Int) -> Heel { heel_of(job.ship, at_full_reach(job, kg)) }
+fn heel_with(job: Job, kg: Int) -> Heel { heel_of(job.ship, job.at_full_reach(kg)) }
 
 fn is_dry_with(job: Job, kg: Int) -> Bool {
   degrees = heel_with(job, kg).degrees() else return false
-  hydrostatics_of(job.ship, at_full_reach(job, kg)).freeboard(degrees) > 0.0
+  hydrostatics_of(job.ship, job.at_full_reach(kg)).freeboard(degrees) > 0.0
 }
 
 // How far the load can go from `from` toward `to`, up or down, before it stops passing a test.

@@ -73,7 +73,7 @@ pub fn boat_width(job: Job) -> F64 {
 
 // The boat waits where the load will come down, but never against the hull or out of the picture.
 pub fn boat_at(job: Job, kg: Int) -> Point {
-  (ship, loading) = (job.ship, job.loading(kg, :hanging(job.ship.tip_offset())))
+  (ship, loading) = (job.ship, job.at_full_reach(kg))
   degrees = (heel_of(ship, loading).degrees() else 0.0).clamp(-15.0, 15.0)
   tip = pose_of(hydrostatics_of(ship, loading), degrees).world(tip_at(job, Step.swung_out.progress))
   Point { x: max(tip.x, (F64(ship.hull.beam) + 1.1 * boat_width(job)) / 2.0), y: 0.0 }

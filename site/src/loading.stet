@@ -89,6 +89,8 @@ pub fn Job.is_outboard(self) -> Bool { 2 * @lot().offset.units > @ship.hull.beam
 
 pub fn Job.stowed(self) -> Loading { @loading(0, :stowed) }
 
+pub fn Job.at_full_reach(self, kg: Int) -> Loading { @loading(kg, :hanging(@ship.tip_offset())) }
+
 // The table when `kg` of the chosen lot is at `place`.
 pub fn Job.weights(self, kg: Int, place: Place) -> List<Weight> {
   require 0 <= kg <= @lot().kg

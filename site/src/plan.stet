@@ -128,7 +128,7 @@ fn take_a_turn(edit situation: Situation) -> Row? {
     after: proof_only(situation),
     lift,
     over_kg,
-    at_full_reach: heel_of(job.ship, job.loading(lift.kg, :hanging(job.ship.tip_offset()))),
+    at_full_reach: heel_of(job.ship, job.at_full_reach(lift.kg)),
     once_landed: heel_of(job.ship, job.loading(lift.kg, :landed)),
   }
 }

@@ -104,9 +104,8 @@ pub fn obstacle(job: Job, limits: Limits, kg: Int) -> Obstacle? {
   claim if result is some(found) { is_in_the_way(job, limits, kg, found) }
 
   if obstacle_to_swing(job, limits, kg) is some(found) { return found }
-  swung_out = job.loading(kg, :hanging(job.ship.tip_offset()))
   prove handing_over(job, kg, 0) == hanging(job, kg, job.ship.tip_offset())
-  if not is_hook_clear(job.ship, swung_out) { return :foul(:full_reach, :side) }
+  if not is_hook_clear(job.ship, job.at_full_reach(kg)) { return :foul(:full_reach, :side) }
   if obstacle_to_land(job, limits, kg) is some(found) { return found }
   proof is_safe_in_between(job, limits, kg)
   none
@@ -126,11 +125,7 @@ fn obstacle_to_swing(job: Job, limits: Limits, kg: Int) -> Obstacle? {
   if breach_hanging(job, limits, kg, stow) is some(limit) { return :breach(:pick_up, limit) }
   if breach_hanging(job, limits, kg, tip) is some(limit) { return :breach(:full_reach, limit) }
   proof swing.the_ends_are_worst(job, limits, kg, kg)
-  if is_tip_clear(job.ship, job.loading(kg, :hanging(tip))) {
-    none
-  } else {
-    :foul(:full_reach, :sea)
-  }
+  if is_tip_clear(job.ship, job.at_full_reach(kg)) { none } else { :foul(:full_reach, :sea) }
 }
 
 fn breach_hanging(job: Job, limits: Limits, kg: Int, offset: Int) -> Breach? {

@@ -28,7 +28,7 @@ pub fn work_out(job: Job, kg: Int) -> Working {
   claim if result.rest is :leans(_) { swing.hanging(job, kg, job.ship.tip_offset()).stiffness > 0 }
 
   (ship, lot) = (job.ship, job.lot())
-  swung = job.loading(kg, :hanging(ship.tip_offset()))
+  swung = job.at_full_reach(kg)
   Working {
     kg,
     total_kg: swung.kg,
