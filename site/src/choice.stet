@@ -26,7 +26,6 @@ pub fn next_kg(situation: Situation, index: Int) -> Kilograms {
 
   // Only the last of an order may split a pack, and until then the boat has no room for another.
   claim result == to_go or (result % pack == 0 and result + pack > situation.boat_kg)
-  claim if pack == 1 and not is_piece { result == min(to_go, situation.boat_kg) }
 
   lot = situation.job.ship.lots[index]
   if lot.is_one_piece { return lot.to_go() }

@@ -5,7 +5,7 @@ import ./reading { Packs }
 import ./saved
 import ./ship { Lot }
 import ./slider { Slider }
-import ./solver { Obstacle, Stage, Suggestion }
+import ./solver { LoadKind, Obstacle, Stage, Suggestion, next_load }
 import ./stability { Breach }
 import ./state
 import ./words { kilograms }
@@ -99,25 +99,27 @@ fn counted(packs: Packs) -> Text {
 }
 
 fn reason(suggestion: Suggestion, lot: Lot) -> Text {
-  match (suggestion.kg, suggestion.obstacle) {
-    (0, :no_more_cargo) => "There's none of this cargo left to lift."
-    (_, :no_more_cargo) => "That's all of it."
-    (0, :tip_too_low) => "The crane's tip is no higher than this cargo."
-    (0, :stowed_outboard) => "This cargo is stowed outside her starboard side."
-    (_, other) if lot.pack() > 1 =>
-      "With {next_in_packs(suggestion.kg, lot)}, {consequence(other)}."
-    (0, :crane_rating) => "In one piece, it's more than the crane is rated for."
-    (_, :crane_rating) => "That's as much as the crane is rated for."
-    (0, other) if lot.is_one_piece => "With all of it, {consequence(other)}."
-    (0, other) => "Even with one kilogram, {consequence(other)}."
-    (_, other) => "With any more, {consequence(other)}."
+  load = next_load(lot, suggestion.kg).kind
+  match (suggestion.obstacle, load) {
+    (:no_more_cargo, _) => if suggestion.kg > 0 {
+      "That's all of it."
+    } else {
+      "There's none of this cargo left to lift."
+    }
+    (:tip_too_low, _) => "The crane's tip is no higher than this cargo."
+    (:stowed_outboard, _) => "This cargo is stowed outside her starboard side."
+    (:crane_rating, :whole_piece) => "In one piece, it's more than the crane is rated for."
+    (:crane_rating, :kilogram_more) => "That's as much as the crane is rated for."
+    else => "{with_load(load)}, {consequence(suggestion.obstacle)}."
   }
 }
 
-// The load that the solver's reason is against, when it suggests `kg`.
-fn next_in_packs(kg: Int, lot: Lot) -> Str {
-  if kg + lot.pack() > lot.kg { return "all of it" }
-  if kg > 0 { "a pack more" } else { "one pack" }
+table with_load(load: LoadKind) -> Str {
+  :one_kilogram              => "Even with one kilogram"
+  :kilogram_more             => "With any more"
+  :one_pack                  => "With one pack"
+  :pack_more                 => "With a pack more"
+  :all_of_it or :whole_piece => "With all of it"
 }
 
 pub fn consequence(obstacle: Obstacle) -> Text {

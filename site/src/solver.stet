@@ -6,7 +6,7 @@ import ./clearance { is_clear_of, is_hook_clear, is_tip_clear, tip_clears_the_se
 import ./handover
 import ./level { stays_above_the_sea, stays_dry_as_drawn }
 import ./loading { Job }
-import ./ship { Kilograms }
+import ./ship { Kilograms, Lot, Ship }
 import ./stability { Breach, Condition, Limits, all_breach_between, breach }
 import ./stability { is_all_but_within, is_to_blame, is_within, keeps_deck_dry }
 import ./swing { handing_over, hanging, is_on_the_way, landed, swings_within }
@@ -22,9 +22,26 @@ pub type Obstacle =
   | foul(Stage, Clearance)
 
 // The heaviest lift that splits no pack, which is 0 if there's none, and what stands in the way of
-// one pack more, or of all of the lot if that's less. For a one-piece lot that can't go, it's what
-// stands in the way of all of it. If part of that could have gone, `excess_kg` is the rest.
+// its `next_load`. If a piece can't go but part of it could have, `excess_kg` is the rest.
 pub data Suggestion { kg: Kilograms, obstacle: Obstacle, excess_kg: Kilograms? = none }
+
+// The next load up from a suggestion, which is the one that its reason is against.
+pub data NextLoad { kind: LoadKind, kg: Int }
+
+pub type LoadKind = one_kilogram | kilogram_more | one_pack | pack_more | all_of_it | whole_piece
+
+pub fn next_load(lot: Lot, suggested_kg: Kilograms) -> NextLoad {
+  if suggested_kg == lot.kg { return NextLoad { kind: :kilogram_more, kg: lot.kg + 1 } }
+  if lot.is_one_piece { return NextLoad { kind: :whole_piece, kg: lot.kg } }
+
+  kg = suggested_kg + lot.pack_kg
+  if kg > lot.kg { return NextLoad { kind: :all_of_it, kg: lot.kg } }
+  if lot.pack_kg == 1 {
+    NextLoad { kind: if suggested_kg == 0 { :one_kilogram } else { :kilogram_more }, kg }
+  } else {
+    NextLoad { kind: if suggested_kg == 0 { :one_pack } else { :pack_more }, kg }
+  }
+}
 
 spec fn can_swing(job: Job, limits: Limits, kg: Int) -> Bool {
   0 <= kg <= min(job.lot().kg, job.ship.crane.rating)
@@ -39,35 +56,34 @@ spec fn can_land(job: Job, limits: Limits, kg: Int) -> Bool {
     and hook_clears_her_side(job.ship, landed(job, kg))
 }
 
-spec fn is_allowed_unmarked(job: Job, limits: Limits, kg: Int) -> Bool {
+// It would be allowed if any part of the lot could go, even of one that's one piece.
+spec fn is_allowed_if_divisible(job: Job, limits: Limits, kg: Int) -> Bool {
   can_swing(job, limits, kg)
     and can_land(job, limits, kg)
     and every taken in 0..=kg { has_room(job.ship, handing_over(job, kg, taken)) }
 }
 
 pub spec fn is_allowed(job: Job, limits: Limits, kg: Int) -> Bool {
-  is_allowed_unmarked(job, limits, kg) and not job.lot().is_broken_by(kg)
+  is_allowed_if_divisible(job, limits, kg) and not job.lot().is_broken_by(kg)
 }
 
-spec fn is_safe_to_hand_over(job: Job, limits: Limits, condition: Condition) -> Bool {
-  stays_above_the_sea(job.ship, condition)
-    and is_all_but_within(job.ship.hull, condition, limits)
-    and has_room(job.ship, condition)
+spec fn hands_over_within(job: Job, limits: Limits, kg: Int) -> Bool {
+  every taken in 0..=kg {
+    is_all_but_within(job.ship.hull, handing_over(job, kg, taken), limits)
+      and has_room(job.ship, handing_over(job, kg, taken))
+  }
 }
 
 // The solver looks only before and after the boat takes the weight, and that's enough.
 proof fn is_safe_in_between(job: Job, limits: Limits, kg: Int) {
   require can_swing(job, limits, kg), can_land(job, limits, kg)
-  claim is_allowed_unmarked(job, limits, kg)
-  claim every taken in 0..=kg {
-    is_safe_to_hand_over(job, limits, handing_over(job, kg, taken))
-  }
+  claim is_allowed_if_divisible(job, limits, kg) and hands_over_within(job, limits, kg)
 
   prove every taken in 0..=kg {
-    is_safe_to_hand_over(job, limits, handing_over(job, kg, taken))
+    is_all_but_within(job.ship.hull, handing_over(job, kg, taken), limits)
+      and has_room(job.ship, handing_over(job, kg, taken))
   } by {
     handover.the_ends_are_enough(job, limits, kg, taken)
-    level.any_limits_keep_her_above_the_sea(job.ship, handing_over(job, kg, taken), limits)
   }
 }
 
@@ -100,7 +116,7 @@ spec fn at_stage(job: Job, kg: Int, stage: Stage) -> Condition {
 // the lot can be split.
 pub fn obstacle(job: Job, limits: Limits, kg: Int) -> Obstacle? {
   require kg >= 0
-  claim (result is none) == is_allowed_unmarked(job, limits, kg)
+  claim (result is none) == is_allowed_if_divisible(job, limits, kg)
   claim if result is some(found) { is_in_the_way(job, limits, kg, found) }
 
   if obstacle_to_swing(job, limits, kg) is some(found) { return found }
@@ -148,128 +164,114 @@ fn obstacle_to_land(job: Job, limits: Limits, kg: Int) -> Obstacle? {
   if is_hook_clear(job.ship, loading) { none } else { :foul(:landing, :side) }
 }
 
+// Each comment begins one of README.md's promises about the suggestion.
 pub fn heaviest_lift(job: Job, limits: Limits) -> Suggestion {
+  spec lot = job.lot()
   claim terminates
+
+  // It's allowed, and no heavier lift is, unless that would split a pack.
   claim result.kg == 0 or is_allowed(job, limits, result.kg)
   claim every heavier: Int {
-    if heavier > result.kg and not job.lot().splits_a_pack(heavier) {
+    if heavier > result.kg and not lot.splits_a_pack(heavier) {
       not is_allowed(job, limits, heavier)
     }
   }
 
   // It's a whole number of packs, or all of the lot.
-  claim result.kg % job.lot().pack_kg == 0 or result.kg == job.lot().kg
-
-  spec is_held_back = job.lot().is_one_piece and result.kg < job.lot().kg
-  spec refused = if result.kg == job.lot().kg {
-    result.kg + 1
-  } else if is_held_back {
-    job.lot().kg
-  } else {
-    min(result.kg + job.lot().pack_kg, job.lot().kg)
-  }
-
-  claim obstacle(job, limits, refused) == some(result.obstacle)
-
-  // A loose lot or a piece loses nothing to packs, and a loose lot is refused one kilogram more.
-  claim if job.lot().pack_kg == 1 or job.lot().is_one_piece {
-    every heavier: Int {
-      if heavier > result.kg { not is_allowed(job, limits, heavier) }
-    }
-  }
-
-  claim if job.lot().pack_kg == 1 and not is_held_back {
-    obstacle(job, limits, result.kg + 1) == some(result.obstacle)
-  }
-
-  // A piece is too heavy by its weight less what would be suggested unmarked and loose, if anything
-  // would.
-  claim match result.excess_kg {
-    some(excess) => is_held_back
-      and 0 < excess < job.lot().kg
-      and is_most_unmarked(job, limits, job.lot().kg - excess)
-    none => not is_held_back or is_most_unmarked(job, limits, 0)
-  }
+  claim result.kg % lot.pack_kg == 0 or result.kg == lot.kg
 
   // Part of a one-piece lot is never suggested.
-  claim not job.lot().is_broken_by(result.kg)
+  claim not lot.is_broken_by(result.kg) and has_the_true_excess(job, limits, result)
 
-  // The harm: whatever the limits are, no suggested lift puts her deck edge under at any stage.
-  claim every offset: Int {
-    if result.kg > 0 and is_on_the_way(job, offset) {
-      keeps_deck_dry(job.ship.hull, hanging(job, result.kg, offset))
-    }
-  }
+  // The reason is true.
+  claim obstacle(job, limits, refused_kg(lot, result.kg)) == some(result.obstacle)
 
-  claim if result.kg > 0 { keeps_deck_dry(job.ship.hull, landed(job, result.kg)) }
+  // No suggested lift puts the deck edge under water.
+  claim result.kg == 0 or keeps_the_deck_edge_dry(job, result.kg)
 
-  // Nor does it with each tank's liquid level, whether or not that has met the top or the floor.
-  claim every offset: Int {
-    if result.kg > 0 and is_on_the_way(job, offset) {
-      stays_dry_as_drawn(job.ship, hanging(job, result.kg, offset))
-    }
-  }
+  // She keeps to your limits and both clearances while the boat takes the weight.
+  claim result.kg == 0 or hands_over_within(job, limits, result.kg)
 
-  claim if result.kg > 0 { stays_dry_as_drawn(job.ship, landed(job, result.kg)) }
-
-  // Nor while the hook is taking the weight from the stow.
-  claim every borne in 0..=result.kg {
-    if result.kg > 0 {
-      stays_dry_as_drawn(job.ship, hanging(job, borne, job.lot().offset.units))
-    }
-  }
-
-  // Nor while the boat is taking the weight, when she keeps to the limits and both clearances.
-  claim every taken in 0..=result.kg {
-    if result.kg > 0 {
-      is_safe_to_hand_over(job, limits, handing_over(job, result.kg, taken))
-    }
-  }
-
-  (lot, most) = (job.lot(), heaviest_in_packs(job, limits))
-  if lot.is_one_piece and most < lot.kg {
-    return Suggestion {
-      kg: 0,
-      obstacle: obstacle(job, limits, lot.kg) else panic("a heavier lift is allowed"),
-      excess_kg: if most > 0 { lot.kg - most } else { none },
-    }
-  }
-
-  proof if most > 0 { is_safe_in_between(job, limits, most) }
-  prove every borne in 0..=most {
-    if most > 0 {
-      stays_dry_as_drawn(job.ship, hanging(job, borne, lot.offset.units))
-    }
-  } by {
-    a_lighter_load_swings(job, limits, most, borne)
-    stability.any_limits_keep_the_deck_dry(
-      job.ship.hull,
-      hanging(job, borne, lot.offset.units),
-      limits,
-    )
-  }
-
-  more = if most == lot.kg { most + 1 } else { min(most + lot.pack(), lot.kg) }
+  (whole_kg, most) = (job.lot().kg, heaviest_in_packs(job, limits))
+  is_held_back = job.lot().is_one_piece and most < whole_kg
+  kg = if is_held_back { 0 } else { most }
+  proof if kg > 0 { an_allowed_lift_is_harmless(job, limits, kg) }
+  refused = next_load(job.lot(), kg)
   Suggestion {
-    kg: most,
-    obstacle: obstacle(job, limits, more) else panic("a heavier lift is allowed"),
+    kg,
+    obstacle: obstacle(job, limits, refused.kg) else panic("a heavier lift is allowed"),
+    excess_kg: if is_held_back and most > 0 { whole_kg - most } else { none },
   }
 }
 
-spec fn is_most_unmarked(job: Job, limits: Limits, kg: Int) -> Bool {
-  (kg == 0 or is_allowed_unmarked(job, limits, kg)) and every heavier: Int {
-    if heavier > kg { not is_allowed_unmarked(job, limits, heavier) }
+// A piece that can't go is too heavy by its weight less the most that could if it were divisible.
+// It has no excess if none of it could, and nor has any other lot.
+spec fn has_the_true_excess(job: Job, limits: Limits, suggestion: Suggestion) -> Bool {
+  lot = job.lot()
+  is_held_back = lot.is_one_piece and suggestion.kg < lot.kg
+  match suggestion.excess_kg {
+    some(excess) => is_held_back
+      and 0 < excess < lot.kg
+      and is_heaviest_if_divisible(job, limits, lot.kg - excess)
+    none => not is_held_back or is_heaviest_if_divisible(job, limits, 0)
   }
 }
 
-// The heaviest lift that splits no pack, or 0. A piece is treated as if it were unmarked and loose.
-// These claims show that the panics above are never reached.
+spec fn is_heaviest_if_divisible(job: Job, limits: Limits, kg: Int) -> Bool {
+  (kg == 0 or is_allowed_if_divisible(job, limits, kg)) and every heavier: Int {
+    if heavier > kg { not is_allowed_if_divisible(job, limits, heavier) }
+  }
+}
+
+// The reason has to be against a pack more, or all of the lot if that's less or it's one piece.
+spec fn refused_kg(lot: Lot, kg: Int) -> Int {
+  if kg == lot.kg { return kg + 1 }
+  if lot.is_one_piece { lot.kg } else { min(kg + lot.pack_kg, lot.kg) }
+}
+
+// The harm, which doesn't depend on the limits. It's dry as the hook takes the weight from the
+// stow, all through the swing, as the boat takes the weight, and once it's landed.
+spec fn keeps_the_deck_edge_dry(job: Job, kg: Int) -> Bool {
+  (ship, stow) = (job.ship, job.lot().offset.units)
+  (every borne in 0..=kg { is_dry(ship, hanging(job, borne, stow)) })
+    and (every offset: Int {
+      if is_on_the_way(job, offset) { is_dry(ship, hanging(job, kg, offset)) }
+    })
+    and (every taken in 0..=kg { stays_above_the_sea(ship, handing_over(job, kg, taken)) })
+    and is_dry(ship, landed(job, kg))
+}
+
+// It's so both by the formula and with each tank's liquid level, even against its top or floor.
+spec fn is_dry(ship: Ship, condition: Condition) -> Bool {
+  keeps_deck_dry(ship.hull, condition) and stays_dry_as_drawn(ship, condition)
+}
+
+proof fn an_allowed_lift_is_harmless(job: Job, limits: Limits, kg: Int) {
+  require is_allowed_if_divisible(job, limits, kg)
+  claim keeps_the_deck_edge_dry(job, kg) and hands_over_within(job, limits, kg)
+
+  (ship, stow) = (job.ship, job.lot().offset.units)
+  is_safe_in_between(job, limits, kg)
+
+  // Part of the weight on the hook is the same as a lighter load.
+  prove every borne in 0..=kg { is_dry(ship, hanging(job, borne, stow)) } by {
+    a_lighter_load_swings(job, limits, kg, borne)
+    stability.any_limits_keep_the_deck_dry(ship.hull, hanging(job, borne, stow), limits)
+  }
+
+  prove every taken in 0..=kg { stays_above_the_sea(ship, handing_over(job, kg, taken)) } by {
+    level.any_limits_keep_her_above_the_sea(ship, handing_over(job, kg, taken), limits)
+  }
+}
+
+// The heaviest lift that splits no pack, or 0. A piece is treated as if it were a loose lot.
+// These claims show that the panic in `heaviest_lift` is never reached.
 fn heaviest_in_packs(job: Job, limits: Limits) -> Kilograms {
-  claim result == 0 or is_allowed_unmarked(job, limits, result)
+  claim result == 0 or is_allowed_if_divisible(job, limits, result)
   claim not job.lot().splits_a_pack(result)
   claim every heavier: Int {
     if heavier > result and not job.lot().splits_a_pack(heavier) {
-      not is_allowed_unmarked(job, limits, heavier)
+      not is_allowed_if_divisible(job, limits, heavier)
     }
   }
 
@@ -280,7 +282,7 @@ fn heaviest_in_packs(job: Job, limits: Limits) -> Kilograms {
     invariant most <= job.lot().kg and (most == 0 or can_swing(job, limits, most))
     invariant every heavier: Int {
       if heavier > most and not job.lot().splits_a_pack(heavier) {
-        not is_allowed_unmarked(job, limits, heavier)
+        not is_allowed_if_divisible(job, limits, heavier)
       }
     }
 

@@ -1,6 +1,6 @@
 import ./fleet { cramped_situation, likely_situation }
 import ./samples { balanced, coaster, limits }
-import ./ship { Lot, PackWeight }
+import ./ship { PackWeight }
 
 // With everything stowed, her weight × GM is 1818.33 tonne-metres, and her weight × BM 3416.67.
 const timber = Job { ship: coaster, chosen: 1 }
@@ -99,14 +99,14 @@ test "a piece is suggested whole or not at all, and is too heavy by what would b
   situation = likely_situation(seed)
   var job = situation.job
   job.ship.lots[job.chosen].kg /= each(1, 20)
-  (whole, unmarked) = (job.lot().kg, heaviest_lift(job, situation.limits))
+  (whole, divisible) = (job.lot().kg, heaviest_lift(job, situation.limits))
   job.ship.lots[job.chosen].is_one_piece = true
-  marked = heaviest_lift(job, situation.limits)
-  if unmarked.kg == whole {
-    expect marked == unmarked
+  piece = heaviest_lift(job, situation.limits)
+  if divisible.kg == whole {
+    expect piece == divisible
   } else {
-    expect marked.kg == 0 and some(marked.obstacle) == obstacle(job, situation.limits, whole)
-    expect marked.excess_kg == if unmarked.kg > 0 { some(whole - unmarked.kg) } else { none }
+    expect piece.kg == 0 and some(piece.obstacle) == obstacle(job, situation.limits, whole)
+    expect piece.excess_kg == if divisible.kg > 0 { some(whole - divisible.kg) } else { none }
   }
 }
 
