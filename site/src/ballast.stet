@@ -14,7 +14,7 @@ pub fn transfers(ship: Ship, pump: Pump) -> List<Transfer> {
   claim every transfer in result { can_pump(ship, transfer) and transfer.kg > 0 }
 
   (some(from), some(to)) = (pump.from, pump.to) else return []
-  if pump.refusal(ship, 0) is not none { return [] }
+  if pump.mismatch(ship) is not none { return [] }
   step = min(ship.tanks[from].capacity(), ship.tanks[to].capacity()).ceil_div(100)
   (one_way(ship, from, to, step) + one_way(ship, to, from, step)).sorted_by(transfer => transfer.kg)
 }

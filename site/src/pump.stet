@@ -40,6 +40,15 @@ pub spec fn can_pump(ship: Ship, transfer: Transfer) -> Bool {
     and tanks[to].kg() + transfer.kg <= tanks[to].capacity()
 }
 
+// Why nothing could ever go between the two tanks, if both are chosen and that's so.
+pub fn Pump.mismatch(self, ship: Ship) -> Refusal? {
+  require @is_among(ship.tanks.size)
+
+  (from, to) = (try @from, try @to)
+  if from == to { return :same_tank }
+  if ship.tanks[from].liquid != ship.tanks[to].liquid { :unlike_liquids } else { none }
+}
+
 // Why the pump can't move `kg`, if it can't.
 pub fn Pump.refusal(self, ship: Ship, kg: Int) -> Refusal? {
   require kg >= 0, @is_among(ship.tanks.size)
@@ -47,11 +56,9 @@ pub fn Pump.refusal(self, ship: Ship, kg: Int) -> Refusal? {
     == (@from is some(from) and @to is some(to) and can_pump(ship, Transfer { from, to, kg }))
 
   (some(from), some(to)) = (@from, @to) else return :unchosen
-  (source, target) = (ship.tanks[from], ship.tanks[to])
-  if from == to { return :same_tank }
-  if source.liquid != target.liquid { return :unlike_liquids }
-  if kg > source.kg() { return :too_little(from) }
-  if kg > target.room() { :no_room(to) } else { none }
+  if @mismatch(ship) is some(found) { return found }
+  if kg > ship.tanks[from].kg() { return :too_little(from) }
+  if kg > ship.tanks[to].room() { :no_room(to) } else { none }
 }
 
 // The ship as the transfer leaves her.

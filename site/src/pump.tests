@@ -24,6 +24,14 @@ test "the pump needs two tanks of the same liquid" {
   expect Pump { from: 0, to: 2 }.refusal(plumbed, 1) == some(:unlike_liquids)
 }
 
+test "a pair is mismatched only if both are chosen, however full they are" {
+  expect Pump { from: 1, to: 1 }.mismatch(plumbed) == some(:same_tank)
+  expect Pump { from: 0, to: 2 }.mismatch(plumbed) == some(:unlike_liquids)
+  expect Pump { from: 2 }.mismatch(plumbed) is none and Pump {}.mismatch(plumbed) is none
+  drained = Ship { ..plumbed, tanks: [Tank { ..tank, fill: 0 }, Tank { ..tank, fill: 100 }] }
+  expect Pump { from: 0, to: 1 }.mismatch(drained) is none
+}
+
 test "pumping between any two tanks keeps her weight, and a tank that's emptied or filled isn't slack" (
   first: Tank,
   second: Tank,

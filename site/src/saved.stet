@@ -47,7 +47,7 @@ pub fn amend(make_change: fn(edit Situation)) {
 
 // A pair that the pump refuses is only passed through, so the next pair counts from the one before.
 pub fn choose_tanks(pair: Pump) {
-  if pair.refusal(@situation.job.ship, 0) is some(:same_tank | :unlike_liquids) {
+  if pair.mismatch(@situation.job.ship) is not none {
     if @earlier_pair is none { @earlier_pair = @situation.pump }
     amend(it => it.pump = pair)
   } else {
