@@ -58,7 +58,7 @@ view CraneEditor() {
       max="25"
       step="0.05"
       number={crane.reach}
-      on.slide={saved.change(it => it.job.ship.crane.reach = value, slider: "reach")}
+      on.slide={saved.change(it => it.job.ship.crane.reach = value, cause: :slider("reach"))}
     />
     <NumberField
       label="Tip above the deck"
@@ -72,7 +72,7 @@ view CraneEditor() {
       max="25"
       step="0.05"
       number={crane.height}
-      on.slide={saved.change(it => it.job.ship.crane.height = value, slider: "height")}
+      on.slide={saved.change(it => it.job.ship.crane.height = value, cause: :slider("height"))}
     />
     <NumberField
       label="Safe working load"

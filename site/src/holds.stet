@@ -125,7 +125,7 @@ view TankRow(index: Int, tank: Tank) {
         number={tank.percent()}
         on.slide={saved.change(
           it => it.job.ship.tanks[index].fill_to(value),
-          slider: "fill {index}",
+          cause: :slider("fill {index}"),
         )}
       />
     </div>

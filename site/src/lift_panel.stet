@@ -70,7 +70,7 @@ view LiftControls() {
       max={min(lot.kg, state.job.ship.crane.rating)}
       disabled={lot.is_one_piece or lot.kg == 0 or not state.job.can_reach()}
       number={weight}
-      on.slide={saved.change(it => it.asked_kg = value, slider: "weight")}
+      on.slide={saved.change(it => it.asked_kg = value, cause: :slider("weight"))}
     />
     if lot.is_one_piece and lot.kg > 0 {
       <p class="hint">"It's one piece, so all {kilograms(lot.kg)} goes at once."</p>

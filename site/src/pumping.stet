@@ -16,12 +16,12 @@ pub view PumpControls() {
     <TankChoice
       label="Pump from"
       chosen={chosen.from}
-      on.choose={saved.choose_tanks(Pump { ..chosen, from: value })}
+      on.choose={choose_tanks(Pump { ..chosen, from: value })}
     />
     <TankChoice
       label="Pump to"
       chosen={chosen.to}
-      on.choose={saved.choose_tanks(Pump { ..chosen, to: value })}
+      on.choose={choose_tanks(Pump { ..chosen, to: value })}
     />
     <label>
       "Weight to pump"
@@ -31,7 +31,7 @@ pub view PumpControls() {
           autocomplete="off"
           inputmode="decimal"
           value={state.situation.typed_for_pump}
-          on.input={saved.amend(it => it.typed_for_pump = copy value)}
+          on.input={saved.change(it => it.typed_for_pump = copy value, cause: :pump_weight)}
         />
         <span class="muted">"kg"</span>
       </span>
@@ -49,6 +49,8 @@ view TankChoice(label: Str, chosen: Int?, on.choose: Int?) {
     </select>
   </label>
 }
+
+fn choose_tanks(pair: Pump) { saved.change(it => it.pump = pair, cause: :pump_tanks) }
 
 fn run_the_pump() {
   kg = read_number<Amount>(state.situation.typed_for_pump) catch misread {

@@ -110,6 +110,22 @@ test "two uses of one slider are one step, unless something else was changed bet
   }
 }
 
+test "typing a weight to pump is no step, but it ends a slide, and so does Undo" {
+  tab = open_tab("/")
+  tab.type("Fill of Port ballast", "40")
+  tab.type("Weight to pump", "5")
+  tab.type("Fill of Port ballast", "50")
+  tab.type("Fill of Starboard ballast", "20")
+  tab.click("Undo")
+  tab.type("Fill of Port ballast", "60")
+  for (fill, typed) in [("50", "5"), ("40", "5"), ("35", "")] {
+    tab.click("Undo")
+    expect (tab.value("Fill of Port ballast"), tab.value("Weight to pump")) == (fill, typed)
+  }
+
+  expect tab.is_disabled("Undo")
+}
+
 test "Undo keeps the latest two hundred steps" {
   set_time_limit(3m)
   tab = open_tab("/")
