@@ -176,7 +176,6 @@ proof fn easing_costs_little(hull: Hull, now: Condition, slope: Int, easing: Int
   // Her stiffness is at most her weight × KM, and her walls at most her weight × BM.
   a_shallow_hull_is_tender(hull, now.kg, slope)
   mul_monotonic(12 * million * waterplane_moment(hull), sinks * beam * beam, slope * slope)
-  prove 6 * million * rate <= sinks * beam * bound
 
   // Multiply by the easing, and then put the weight that it's worth in its place.
   mul_monotonic(6 * million * rate, sinks * beam * bound, easing)
@@ -305,13 +304,12 @@ proof fn rests_to_port(
   // The eased slope gives her the freeboard, and holds her too.
   easing_keeps_the_freeboard(lean, limits.freeboard.units)
   if lean.easing > 0 {
-    prove lean.easing * kg <= lean.hung_kg * lean.span()
-    prove lean.easing <= lean.span()
     prove lean.resists_at_pick_up_slope() by {
       mul_monotonic(job.lot().offset.units, lean.half_beam, kg)
       mul_monotonic(handing_over(job, kg, 0).stiffness, now.stiffness, pick_up_slope)
     }
 
+    // If a limit on what can be entered is lowered too far, it's this lemma that fails.
     the_beam_and_reach_suffice(ship)
     the_sag_is_covered(lean)
     between_two_slopes(lean)
@@ -322,6 +320,7 @@ proof fn rests_to_port(
     mul_monotonic(lean.slope() - 1, landed_slope, sinkage(hull) * hull.beam.units)
   }
 
+  // So the eased slope is the one that was wanted.
   rests_by(hull, now, limits, lean.slope())
 }
 
@@ -339,8 +338,6 @@ proof fn the_hook_costs_only_its_reach(lean: PortLean, landed_stiffness: Int, ti
     >= to_hold(lean.landed_heeling)
   require lean.landed_slope * tip_height <= million * lean.reach, lean.hung_kg >= 0
   claim lean.resists_at_landed_slope()
-
-  mul_monotonic(lean.landed_slope * tip_height, million * lean.reach, lean.hung_kg)
 }
 
 // She has her freeboard at the eased slope, but for the millionth that rounding may lose.
@@ -398,7 +395,6 @@ proof fn between_two_slopes(lean: PortLean) {
       at_pick_up,
       lean.easing,
     )
-    mul_monotonic(lean.easing * lean.load_kg, lean.hung_kg * lean.span(), lean.half_beam)
   }
 }
 
@@ -412,6 +408,8 @@ proof fn the_sag_is_covered(lean: PortLean) {
   claim lean.sag() <= lean.spare()
 
   (steepest, past) = (lean.landed_slope, lean.past_pick_up())
+
+  // Together, these two bound the sag by the gain + 1.
   the_sag_is_small(lean)
   the_km_gain_keeps_up(lean)
   mul_monotonic(
@@ -424,15 +422,15 @@ proof fn the_sag_is_covered(lean: PortLean) {
   if lean.km_gain > 0 {
     // The credit is for twice the gain, which is at least the gain + 1.
     mul_monotonic(1, lean.km_gain, past * steepest)
-    mul_nonnegative(lean.easing * lean.hung_kg, lean.reach)
   } else {
-    // The gain has rounded to nothing, so she draws less than a centimetre. Then her bilge keeps
-    // the slope so slight that a kilogram at a lever of the reach covers the sag.
+    // The gain has rounded to nothing, so she draws less than a centimetre.
     mul_monotonic(1, lean.hung_kg, lean.landed_kg)
+
+    // Her bilge is wet, so the slope moves her side by less than that.
     prove lean.hull.beam.units * steepest <= 2 * million
+
+    // At so slight a slope, one kilogram at a lever of the reach covers the sag.
     a_slight_slope(lean.hull.beam.units, lean.reach, steepest)
-    mul_monotonic(past, steepest, steepest)
-    mul_monotonic(1, lean.easing * lean.hung_kg, lean.reach)
   }
 }
 
@@ -446,8 +444,6 @@ proof fn the_sag_is_small(lean: PortLean) {
   claim lean.sag() <= 3 * plane * parts * steepest * steepest
 
   slopes = lean.pick_up_slope + lean.slope() + steepest
-  mul_nonnegative(parts * lean.span(), slopes)
-  mul_monotonic(lean.walls, plane, parts * lean.span() * slopes)
   mul_monotonic(slopes, 3 * steepest, plane * parts * lean.span())
   mul_monotonic(lean.span(), steepest, 3 * plane * parts * steepest)
 }
@@ -489,8 +485,6 @@ proof fn a_slight_slope(beam: Int, reach: Int, slope: Int) {
   require beam > 0, slope >= 0, beam * slope <= 2 * million, is_wide_enough(beam, reach)
   claim slope * slope <= 2 * million * reach
 
-  // Square the bound on the slope, and compare that with the one on the beam.
+  // Square the bound on the slope, and the one on the beam does the rest.
   mul_monotonic(beam * slope, 2 * million, beam * slope)
-  mul_monotonic(2 * million, beam * beam * reach, slope * slope)
-  mul_monotonic(beam * beam * slope * slope, 4 * million * million, reach)
 }
