@@ -5,6 +5,7 @@
 :root {
   --font-heading: "Iowan Old Style", Charter, Georgia, "DejaVu Serif", serif;
   --paper: light-dark(#f7f4ec, #0c161d);
+  --panel-radius: 14px;
 
   /* Each of these colors means the same thing in the picture, the charts and the text. */
   --load: light-dark(#c8451b, #ff9468);
@@ -79,11 +80,15 @@ html, body {
   font-size: 0.875rem;
 }
 
+/* Every card on the page. The look has its own `card`, with rules that these don't want. */
+.panel, .cards > article {
+  border: 1px solid var(--border);
+  border-radius: var(--panel-radius);
+  background: var(--card);
+}
+
 .stage {
   overflow: hidden;
-  border: 1px solid var(--border);
-  border-radius: 14px;
-  background: var(--card);
 }
 
 .window {
@@ -139,13 +144,17 @@ aside {
 
 /* Two or three to a row, or fewer if that's too narrow for the longest weight or length. */
 .fields {
+  --least-width: 8.25rem;
+  --least-share: 40%;
   display: grid;
-  grid-template-columns: repeat(auto-fill, minmax(max(8.25rem, 40%), 1fr));
+  grid-template-columns:
+    repeat(auto-fill, minmax(max(var(--least-width), var(--least-share)), 1fr));
   gap: 0.5rem 0.6rem;
   align-items: start;
 
   &.thirds {
-    grid-template-columns: repeat(auto-fill, minmax(max(6.25rem, 30%), 1fr));
+    --least-width: 6.25rem;
+    --least-share: 30%;
   }
 }
 
@@ -195,9 +204,6 @@ aside {
     gap: 0.75rem;
     margin: 0;
     padding: 1.1rem 1.25rem;
-    border: 1px solid var(--border);
-    border-radius: 14px;
-    background: var(--card);
 
     > :is(h3, p) {
       margin: 0;
@@ -239,8 +245,17 @@ aside {
     gap: 0;
   }
 
+  /*
+   * The picture is as wide as the window, and its height is 540 ÷ 700 of that (scene.css). Its sky
+   * and the top of the crane scroll off before it sticks. The rest stays, above the legend and the
+   * readout, and a control that's scrolled to has to stop below all of those.
+   */
   html {
-    scroll-padding-top: calc(45vw + 5rem);
+    --picture-height: 77vw;
+    --scrolled-off: 32vw;
+    --legend-and-readout: 5rem;
+    scroll-padding-top:
+      calc(var(--picture-height) - var(--scrolled-off) + var(--legend-and-readout));
   }
 
   .stage {
@@ -254,7 +269,7 @@ aside {
     > .window {
       position: sticky;
       z-index: 2;
-      top: -32vw;
+      top: calc(-1 * var(--scrolled-off));
       border-bottom: 1px solid var(--border);
     }
   }

@@ -41,7 +41,7 @@ view Page() {
 // The ship, with the controls beside her.
 view Bridge() {
   <div class="bridge">
-    <section class="stage" aria-label="The ship">
+    <section class="panel stage" aria-label="The ship">
       <p class="task"><b>"{saved.exercise.title}. "</b>{saved.exercise.task}</p>
       <div class="window"><Readout/><Scene/></div>
       <Player/>

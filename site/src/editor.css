@@ -1,8 +1,5 @@
 .editor {
   padding: 0.35rem 1.1rem 1rem;
-  border: 1px solid var(--border);
-  border-radius: 14px;
-  background: var(--card);
 
   :global([role="tablist"]) {
     gap: min(1.25rem, 4vw);

@@ -17,7 +17,7 @@ table Part | title: Str {
 pub view Editor() {
   var part = Part.tanks
 
-  <section class="editor" aria-label="Your ship">
+  <section class="panel editor" aria-label="Your ship">
     <tabs.Tabs
       id="parts"
       aria-label="Parts of the ship"

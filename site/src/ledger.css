@@ -34,7 +34,4 @@
   gap: 0.6rem;
   padding: 0.5rem 1.25rem 1.1rem;
   --background: var(--card);
-  border: 1px solid var(--border);
-  border-radius: 14px;
-  background: var(--card);
 }

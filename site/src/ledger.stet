@@ -53,7 +53,7 @@ pub view Ledger() {
         </button>
       }
     </div>
-    <div class="sheet">
+    <div class="panel sheet">
       <data_table.Table table={@table} label="Weights and moments" cards={false} class="pin-first"/>
       if state.rest is not :sinks { <Formula/> }
     </div>

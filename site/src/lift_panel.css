@@ -1,19 +1,13 @@
-.lift-panel {
-  border: 1px solid var(--border);
-  border-radius: 14px;
-  background: var(--card);
-
-  p {
-    margin: 0;
-    font-size: 0.875rem;
-  }
+.lift-panel p {
+  margin: 0;
+  font-size: 0.875rem;
 }
 
 .suggestion {
   display: grid;
   gap: 0.35rem;
   padding: 0.9rem 1.1rem 0.4rem;
-  border-radius: 13px 13px 0 0;
+  border-radius: calc(var(--panel-radius) - 1px) calc(var(--panel-radius) - 1px) 0 0;
   background: color-mix(in srgb, var(--primary) 9%, var(--card));
 }
 
@@ -68,9 +62,6 @@
 }
 
 .lift {
-  display: grid;
-  grid-template-columns: repeat(auto-fill, minmax(max(8.25rem, 40%), 1fr));
-  align-items: start;
   gap: 0.6rem 0.75rem;
   padding: 0.9rem 1.1rem 0.6rem;
 

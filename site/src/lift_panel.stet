@@ -11,7 +11,7 @@ import ./state
 import ./words { kilograms }
 
 pub view LiftPanel() {
-  <section class="lift-panel" aria-label="The lift">
+  <section class="panel lift-panel" aria-label="The lift">
     <SuggestionBox/>
     <LiftControls/>
   </section>
@@ -48,7 +48,7 @@ view LiftControls() {
   lot = state.job.lot()
   weight = if lot.is_one_piece { lot.kg } else { state.lift_kg }
 
-  <div class="lift">
+  <div class="fields lift">
     <label>
       "Lift from"
       <select value={state.job.chosen} on.change={saved.change(it => it.choose(value))}>

@@ -4,9 +4,6 @@
   gap: 0.7rem;
   padding: 0.9rem 1.1rem 1rem;
   --background: var(--card);
-  border: 1px solid var(--border);
-  border-radius: 14px;
-  background: var(--card);
   font-size: 0.875rem;
 
   h2 {
@@ -73,11 +70,17 @@
   min-height: 40rem;
 }
 
-/* The ship scrolls away with the plan's end, so a plan keeps its height as its rows run out. */
+/*
+ * The ship scrolls away with the plan's end, so a plan keeps its height as its rows run out. Below
+ * its heading, it's as tall as the stage can be. That's the window's height, or a little over
+ * the 50.5rem that the stage comes to when the page is at its widest (`.page` in style.css).
+ */
 @media (width >= 62rem) and (height >= 37rem) {
   .plan:has(.totals, .waiting) {
+    --tallest-stage: 52rem;
+    --heading: 4rem;
     align-content: start;
-    min-height: calc(min(100dvh, 52rem) + 4rem);
+    min-height: calc(min(100dvh, var(--tallest-stage)) + var(--heading));
   }
 }
 

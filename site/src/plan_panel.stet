@@ -13,7 +13,7 @@ import ./state
 import ./words { kilograms }
 
 pub view PlanPanel() {
-  <section class="plan" aria-label="The plan">
+  <section class="panel plan" aria-label="The plan">
     <h2>"The plan for this call"</h2>
     <PlanControls/>
     if planning.plan is some(plan) {

@@ -1,7 +1,6 @@
+/* Its weight keeps its commas, and so needs a wider field than the others. */
 .pump {
-  display: grid;
-  grid-template-columns: repeat(auto-fill, minmax(max(9.25rem, 40%), 1fr));
-  gap: 0.5rem 0.6rem;
+  --least-width: 9.25rem;
   align-items: end;
   margin: 0;
   padding-top: 0.75rem;

@@ -12,7 +12,7 @@ type Amount = Int where it >= 1, "Enter 1 or more whole kilograms."
 pub view PumpControls() {
   chosen = state.situation.pump
 
-  <form class="pump" aria-label="The pump" on.submit={run_the_pump()}>
+  <form class="fields pump" aria-label="The pump" on.submit={run_the_pump()}>
     <TankChoice
       label="Pump from"
       chosen={chosen.from}
