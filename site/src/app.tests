@@ -1,5 +1,5 @@
-import test_tabs { css, open_tab }
-import ./screen { angle_shown, figures, open_with, verdict }
+import test_tabs { css, open_tab, wait }
+import ./screen { angle_shown, figures, open_with, suggestion, too_far, verdict }
 import ./situation { Situation }
 import ./timeline { Progress }
 
@@ -10,6 +10,25 @@ test "the page opens with ten tonnes of cement swung out" {
   expect angle_shown(tab) == ["3.7° to starboard"]
   expect verdict(tab) == ["Within your limits"]
   expect figures(tab) == ["817,680 kg", "2.11 m", "1.32 m", "1.80 m"]
+}
+
+test "README.md's first lift goes as it says" {
+  tab = open_tab("/")
+  tab.set_frame_rate(4)
+  expect tab.value("Heaviest lift within") == "5.0"
+  expect suggestion(tab) == ["13,390 kg", "With any more, {too_far}"]
+  tab.click("Lift it")
+  expect angle_shown(tab) == ["5.0° to starboard"]
+  tab.type("Fill of Drinking water", "100")
+  expect suggestion(tab)[0] == "16,102 kg"
+
+  tab.click("Lift it")
+  tab.click("Play the lift")
+  expect figures(tab)[0] == "845,580 kg"
+  wait(30s)
+  expect figures(tab)[0] == "829,478 kg"
+  tab.click("Send the boat ashore")
+  expect figures(tab)[0] == "829,478 kg" and tab.value("Stage of the lift") == "0"
 }
 
 test "an unstable ship gets a warning in place of an angle" {
